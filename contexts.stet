@@ -1,0 +1,127 @@
+// What a context is, the order in which contexts widen, and how they're hashed.
+//
+// A word is treated as a row of symbols: an edge, its letters, and another edge. A letter's
+// narrowest context is the letter alone. Each wider one takes in one more symbol, on the right and
+// the left in turn, and only on the other side once it has reached an edge.
+
+// A letter with some of its surroundings. The letter starts at the byte `letter_at` of `letters`.
+pub data Context { letters: Str, letter_at: Size, starts_word: Bool, ends_word: Bool }
+
+// The number of letters and word edges that the context covers.
+pub fn Context.width(self) -> Int { @letters.char_count() + Int(@starts_word) + Int(@ends_word) }
+
+pub Context is Shown {
+  // The letter is in brackets and an edge is a #, so the c of "chord" may show as "#[c]ho".
+  fn text(self) -> Text {
+    var after = @letters[@letter_at..]
+    letter = after.next_char() else panic("a context has a letter")
+    start = if @starts_word { "#" } else { "" }
+    end = if @ends_word { "#" } else { "" }
+    "{start}{@letters[..@letter_at]}[{letter}]{after}{end}"
+  }
+}
+
+// A letter's symbol is its code point. An edge's is the first number that isn't one.
+pub const edge: u32 = 0x11_0000
+
+pub fn symbol_of(letter: Char) -> u32 { u32(Int(letter)) }
+
+// The index of the first symbol in the context of this width, for the letter at `focus` in a row of
+// `size` symbols.
+pub fn window_start(focus: Size, width: Size, size: Size) -> Size {
+  require focus < size, 1 <= width <= size
+
+  claim result <= focus < result + width <= size
+
+  min(max(focus - (width - 1) / 2, 0), size - width)
+}
+
+// The same order, a step at a time, for code that knows a context but not the word that it's from.
+pub fn widens_rightward(width: Size, starts_word: Bool, ends_word: Bool) -> Bool {
+  not ends_word and (starts_word or width % 2 == 1)
+}
+
+// Each context is the one before it and one more symbol, on the side that `widens_rightward` gives.
+// Training widens by that function and lookup by `window_start`, so they have to agree.
+pub proof fn both_widen_alike(focus: Size, width: Size, size: Size) {
+  require focus < size, 1 <= width < size
+
+  spec start = window_start(focus, width, size)
+  spec is_rightward = widens_rightward(width, start == 0, start + width == size)
+
+  claim window_start(focus, width + 1, size) == if is_rightward { start } else { start - 1 }
+}
+
+// A context's hash is the sum of its symbols, each times `base` to the power of its distance from
+// the letter, modulo 2^64. That makes it a difference of two running sums, whatever its width.
+const base: u64 = 0x9e37_79b9_7f4a_7c15
+const inverse_base: u64 = 0xf1de_83e1_9937_733d
+
+// The 1 keeps the character 0 from adding nothing.
+fn term(symbol: u32, power: u64) -> u64 { (u64(symbol) + 1) *% power }
+
+// Spreads a sum over all 64 bits, since the table uses both ends of a hash.
+fn mix(sum: u64) -> u64 {
+  multiplier: u64 = 0xd6e8_feb8_6659_fd93
+  sum.mul_high(multiplier) ^ (sum *% multiplier)
+}
+
+pub fn Context.hash_code(self) -> u64 {
+  var sum: u64 = 0, power: u64 = 1
+  for _ in @letters[..@letter_at].chars { power = power *% inverse_base }
+  if @starts_word { sum = term(edge, power *% inverse_base) }
+  for letter in @letters.chars {
+    sum = sum +% term(symbol_of(letter), power)
+    power = power *% base
+  }
+
+  if @ends_word { sum = sum +% term(edge, power) }
+  mix(sum)
+}
+
+// What's known just before a symbol: its offset in the word, the sum of the earlier terms, and the
+// factor that makes such a sum relative to this symbol.
+type Mark { offset: Size, sum: u64, inverse_power: u64 }
+
+// A word that's been prepared to give any of its contexts, or the hash of one, in constant time.
+pub type Spelling { word: Str, marks: List<Mark> }
+
+pub fn Spelling.new(word: Str) -> Spelling {
+  var marks = List<Mark>()
+  marks.reserve_exact(word.size + 3)
+  marks.push(Mark { offset: 0, sum: 0, inverse_power: 1 })
+
+  var offset = 0, sum = term(edge, 1), power = base, inverse_power = inverse_base
+  for letter in word.chars {
+    marks.push(Mark { offset, sum, inverse_power })
+    offset += letter.utf8_size()
+    sum = sum +% term(symbol_of(letter), power)
+    power = power *% base
+    inverse_power = inverse_power *% inverse_base
+  }
+
+  marks.push(Mark { offset, sum, inverse_power })
+  marks.push(Mark { offset, sum: sum +% term(edge, power), inverse_power: 0 })
+  Spelling { word, marks }
+}
+
+// The number of symbols, which includes both edges. So the first letter's `focus` is 1.
+pub fn Spelling.symbol_count(self) -> Size { @marks.size - 1 }
+
+pub inline fn Spelling.context(self, focus: Size, width: Size) -> Context {
+  from self
+
+  start = window_start(focus, width, @symbol_count())
+  offset = @marks[start].offset
+  Context {
+    letters: @word[offset..@marks[start + width].offset],
+    letter_at: @marks[focus].offset - offset,
+    starts_word: start == 0,
+    ends_word: start + width == @symbol_count(),
+  }
+}
+
+pub inline fn Spelling.hash_code(self, focus: Size, width: Size) -> u64 {
+  start = window_start(focus, width, @symbol_count())
+  mix((@marks[start + width].sum -% @marks[start].sum) *% @marks[focus].inverse_power)
+}
