@@ -22,9 +22,9 @@ pub Context is Shown {
 }
 
 // A letter's symbol is its code point. An edge's is the first number that isn't one.
-pub const edge: u32 = 0x11_0000
+const edge: u32 = 0x11_0000
 
-pub fn symbol_of(letter: Char) -> u32 { u32(Int(letter)) }
+fn symbol_of(letter: Char) -> u32 { u32(Int(letter)) }
 
 // The index of the first symbol in the context of this width, for the letter at `focus` in a row of
 // `size` symbols.
