@@ -1,0 +1,150 @@
+// Works out which contexts to store, without ever listing them all.
+//
+// It's a radix sort of the training letters by their surroundings. At each width, the letters that
+// share a context are side by side, as a group. The group votes on a sound, and its context is
+// stored if that overrules the sound that it inherited from the narrower one. A unanimous group
+// goes no further, since no wider context could overrule it. The others are split by their next
+// symbol. So the time depends on how far out each letter has to look, and not on its word's length.
+
+import ./contexts { Context, widens_rightward }
+import ./corpus { Corpus, Occurrence, TrainingError, edge }
+import ./flat_table { Builder, FlatTable, Verdict, max_entry_bytes }
+
+// No stored context is wider than `widest`.
+pub data Learned { entries: FlatTable, widest: Size }
+
+// The occurrences from `start` to `end` share a context, with `before` symbols left of its letter.
+// Splits are stable, so they're in the order that they were supplied.
+type Group { start: u32, end: u32, before: u32, inherited: u32? }
+
+// The groups that are still undecided at one width.
+type Level { occurrences: List<Occurrence> = [], groups: List<Group> = [] }
+
+// Counts small numbers. It lists those that it met, so clearing it costs no more than counting did.
+type Tally { counts: List<u32>, keys: List<u32> = [] }
+
+inline fn Tally.add(edit self, key: u32) {
+  if @counts[key] == 0 { @keys.push(key) }
+  @counts[key] += 1
+}
+
+fn Tally.clear(edit self) {
+  for key in @keys { @counts[key] = 0 }
+  @keys.clear()
+}
+
+pub fn learn(corpus: Corpus, byte_limit: u32 = max_entry_bytes) -> Learned fails TrainingError {
+  var builder = Builder(byte_limit), widest: Size = 0, letters = ""
+  var votes = Tally { counts: List.filled(corpus.sounds.size, u32(0)) }
+  var symbols = Tally { counts: List.filled(corpus.alphabet.size + 1, u32(0)) }
+  var level = Level {}, next = Level {}, width = 1
+  level.add_split(corpus.symbols, corpus.occurrences, 0, 0, none, edit symbols)
+
+  while not level.groups.is_empty() {
+    decreases corpus.symbols.size - width
+
+    for group in level.groups {
+      members = level.occurrences[group.start..group.end]
+      start = Int(members[0].at) - group.before
+      window = corpus.symbols[start..start + width]
+      starts_word = window[0] == edge
+      ends_word = window[width - 1] == edge
+      is_whole_word = starts_word and ends_word
+
+      votes.clear()
+      for member in members { votes.add(member.sound) }
+
+      // A whole word's members are its pronunciations, and the first is kept so as not to mix them.
+      sound = if is_whole_word {
+        members[0].sound
+      } else {
+        winner(votes, group.inherited, corpus.sounds)
+      }
+
+      if group.inherited != sound {
+        letter_at = spell(window, group.before, corpus.alphabet, edit letters)
+        context = Context { letters, letter_at, starts_word, ends_word }
+        verdict = Verdict { sound, agreeing: votes.counts[sound], seen: u32(members.size) }
+        builder.add(context, context.hash_code(), verdict) catch _ { fail :too_large }
+        widest = width
+      }
+
+      if votes.keys.size == 1 or is_whole_word { continue }
+      if widens_rightward(width, starts_word, ends_word) {
+        next.add_split(
+          corpus.symbols,
+          members,
+          width - group.before,
+          group.before,
+          sound,
+          edit symbols,
+        )
+      } else {
+        before = group.before + 1
+        next.add_split(corpus.symbols, members, -Int(before), before, sound, edit symbols)
+      }
+    }
+
+    swap(edit level, edit next)
+    next.occurrences.clear()
+    next.groups.clear()
+    width += 1
+  }
+
+  Learned { entries: builder.finish(), widest }
+}
+
+// The sound with the most votes. A tie doesn't overrule the inherited sound. Any other tie goes by
+// the sounds' text, so that the order of the examples doesn't matter.
+fn winner(votes: Tally, inherited: u32?, sounds: [Text]) -> u32 {
+  claim every sound in votes.keys { votes.counts[sound] <= votes.counts[result] }
+
+  var best = votes.keys[0]
+  for sound in votes.keys[1..] {
+    lead = Int(votes.counts[sound]) - votes.counts[best]
+    if lead > 0 or (lead == 0 and sounds[sound] < sounds[best]) { best = sound }
+  }
+
+  if inherited is some(sound) and votes.counts[sound] == votes.counts[best] { sound } else { best }
+}
+
+// Adds a group for each symbol that's `distance` to the right of some member, by a counting sort.
+fn Level.add_split(
+  edit self,
+  symbols: [u32],
+  members: [Occurrence],
+  distance: Int,
+  before: u32,
+  inherited: u32?,
+  edit tally: Tally,
+) {
+  tally.clear()
+  for member in members { tally.add(symbols[member.at + distance]) }
+
+  // From here on, a symbol's count is the place for its next member.
+  var start = u32(@occurrences.size)
+  for symbol in tally.keys {
+    end = start + replace(edit tally.counts[symbol], start)
+    @groups.push(Group { start, end, before, inherited })
+    start = end
+  }
+
+  @occurrences.grow_by(members.size, Occurrence { at: 0, sound: 0 })
+  for member in members {
+    edit place = tally.counts[symbols[member.at + distance]]
+    @occurrences[place] = member
+    place += 1
+  }
+}
+
+// Sets `letters` to the window's letters, and returns the offset there of the symbol at `focus`.
+fn spell(window: [u32], focus: Size, alphabet: [Char], edit letters: Text) -> Size {
+  letters.clear()
+  var letter_at: Size = 0
+  for index, symbol in window {
+    if index == focus { letter_at = letters.size }
+    if symbol != edge { letters.push_char(alphabet[symbol - 1]) }
+  }
+
+  letter_at
+}
