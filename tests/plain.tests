@@ -1,0 +1,83 @@
+// A slow pronouncer that keeps every context and prunes nothing. It's written from SPEC.md and
+// NOTES.md, and shares no code with the package.
+
+import pronouncer { Example }
+
+// A context is kept as it's shown, as in "#[c]ho", so test words mustn't have a # or a bracket.
+pub data Entry { context: Text, sound: Text, agreeing: Int, seen: Int }
+
+// Every context of a letter, from the narrowest to the whole word.
+pub fn contexts_of(word: Str, index: Int) -> List<Text> {
+  row = "#{word}#".char_list()
+  var context = "[{row[index + 1]}]", left = index, right = index + 2
+  var all: List<Text> = [context]
+  while left >= 0 or right < row.size {
+    if right < row.size {
+      context = "{context}{row[right]}"
+      all.push(context)
+      right += 1
+    }
+
+    if left >= 0 {
+      context = "{row[left]}{context}"
+      all.push(context)
+      left -= 1
+    }
+  }
+
+  all
+}
+
+// `overruling` has the entries that don't just repeat the next narrower context.
+pub data Plain { entries: Map<Text, Entry>, overruling: Map<Text, Entry> }
+
+pub fn train(examples: [Example]) -> Plain {
+  var heard = Map<Text, List<Text>>()
+  for example in examples {
+    for index, sound in example.sounds {
+      for context in contexts_of(example.word, index) {
+        heard.get_or_insert(context, []).push(sound)
+      }
+    }
+  }
+
+  var plain = Plain { entries: Map(), overruling: Map() }
+  for example in examples {
+    for index in 0..example.sounds.size {
+      var narrower: Text? = none
+      for context in contexts_of(example.word, index) {
+        if not plain.entries.has(context) {
+          entry = vote(context, heard.get(context) else panic("it was filed above"), narrower)
+          plain.entries[context] = entry
+          if narrower != entry.sound { plain.overruling[context] = entry }
+        }
+
+        narrower = plain.entries.get(context)?.sound
+      }
+    }
+  }
+
+  plain
+}
+
+fn vote(context: Str, sounds: [Text], narrower: Text?) -> Entry {
+  choices = Set.of(sounds).keys().sorted()
+  most = choices.map(choice => sounds.count(each => each == choice)).max() else 0
+  leaders = choices.filter(choice => sounds.count(each => each == choice) == most)
+  sound = if context.starts_with("#") and context.ends_with("#") {
+    sounds[0]
+  } else if narrower is some(it) and leaders.has(it) {
+    it
+  } else {
+    leaders[0]
+  }
+
+  Entry { context, sound, agreeing: sounds.count(each => each == sound), seen: sounds.size }
+}
+
+// Each letter's sound by its widest context, or none for a letter that has no context here.
+pub fn Plain.sounds(self, word: Str) -> List<Text?> {
+  List.filled_by(word.char_count(), index => {
+    contexts_of(word, index).filter_map(context => @entries.get(context)?.sound).last()
+  })
+}

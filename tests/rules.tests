@@ -1,0 +1,148 @@
+// Tries each rule in NOTES.md on generated dictionaries.
+
+import pronouncer { Context, Evidence, Example, Pronouncer }
+import random
+import ./plain { Entry }
+
+// With so few letters and sounds, contexts overlap, votes tie and words repeat.
+table Letter | spelled: Str {
+  a          | "a"
+  b          | "b"
+  accented   | "é"
+  nul        | "\u{0}"
+  emoji      | "🙂"
+}
+
+table Sound | said: Str {
+  silent    | ""
+  short     | "AE"
+  double    | "K S"
+}
+
+fn word_of(letters: [Letter]) -> Text { letters.first_items(12).map(it => it.spelled).join("") }
+
+fn example_of(pairs: [(Letter, Sound)]) -> Example {
+  Example {
+    word: word_of(pairs.map(pair => pair.0)),
+    sounds: pairs.first_items(12).map(pair => "{pair.1.said}"),
+  }
+}
+
+fn entry_of(it: Evidence) -> Entry {
+  Entry { context: "{it.context}", sound: it.sound, agreeing: it.agreeing, seen: it.seen }
+}
+
+fn sounds_of(voice: Pronouncer, word: Str) -> List<Text?> {
+  voice.pronounce(word).map(reading => {
+    if reading is :known(evidence) { some("{evidence.sound}") } else { none }
+  })
+}
+
+// Whether a context fits around the letter at this byte. It knows nothing of how contexts widen.
+fn fits(context: Context, word: Str, offset: Int) -> Bool {
+  start = offset - context.letter_at
+  end = start + context.letters.size
+  word.slice(start, end) == context.letters
+    and (start == 0 or not context.starts_word)
+    and (end == word.size or not context.ends_word)
+}
+
+fn expect_rules(examples: [Example], new_words: [Text]) {
+  voice = Pronouncer.train(examples)
+  unpruned = plain.train(examples)
+  stored = voice.stored()
+
+  // A word comes back as it was taught, or as it was first taught.
+  var first = Map<Text, List<Text>>()
+  for example in examples { _ = first.get_or_insert(example.word, example.sounds) }
+  for word, sounds in first { expect voice.sounds(word).map(sound => "{sound}") == sounds }
+
+  // Just the contexts that overrule are stored, each once and with its true counts.
+  expect Map.of(stored, it => ("{it.context}", entry_of(it))) == unpruned.overruling
+  expect stored.size == unpruned.overruling.size and voice.entry_count() == stored.size
+
+  familiar = Set.of(examples.flat_map(example => example.word.char_list()))
+  for word in first.keys() + new_words {
+    // Pruning changes no sound, even of a new word.
+    expect sounds_of(voice, word) == unpruned.sounds(word)
+
+    readings = voice.pronounce(word)
+    var offset = 0
+    for index, letter in word.char_list() {
+      if familiar.has(letter) {
+        // The widest stored context that fits is the one that decides.
+        fitting = stored.filter(it => fits(it.context, word, offset))
+        expect readings[index] == :known(try fitting.max_by(it => it.context.width()))
+      } else {
+        expect readings[index] == :unfamiliar(letter)
+      }
+
+      offset += letter.utf8_size()
+    }
+  }
+}
+
+test "the rules hold for any small dictionary" (
+  words: List<List<(Letter, Sound)>>,
+  new_words: List<List<Letter>>,
+) {
+  expect_rules(
+    words.first_items(12).map(pairs => example_of(pairs)),
+    new_words.first_items(6).map(letters => word_of(letters)),
+  )
+}
+
+// All the words of up to `size` letters that use a and b.
+fn words_up_to(size: Int) -> List<Text> {
+  var words: List<Text> = [""]
+  for index in 0..(1 << size) - 1 { words.append(["{words[index]}a", "{words[index]}b"]) }
+  words
+}
+
+test "the rules hold for every pair of examples of up to three letters and two sounds" {
+  set_time_limit(120s)
+  words = words_up_to(3)
+  examples = words.flat_map(word => {
+    words.filter(sounds => sounds.size == word.size).map(sounds => {
+      Example { word, sounds: sounds.char_list().map(sound => "{sound}") }
+    })
+  })
+
+  for first in examples {
+    for second in examples { expect_rules([first, second], words) }
+  }
+}
+
+test "the rules hold for a crowded dictionary, with counts and sound numbers over 127" {
+  set_time_limit(120s)
+  var rng = random.new(each(1, 2))
+  var examples = List<Example>()
+  for _ in 0..250 {
+    letters = List.filled_by(rng.between(1, 8), _ => Letter.all[rng.below(3)])
+    sounds =
+      letters.map(letter => if rng.chance(0.2) { "{rng.below(500)}" } else { "{letter.name}" })
+    examples.push(Example { word: word_of(letters), sounds })
+  }
+
+  expect_rules(examples, words_up_to(5))
+}
+
+test "any text can be taught, and comes back" (words: List<List<(Char, Text)>>) {
+  examples = words.map(pairs => {
+    Example { word: Text.from_chars(pairs.map(pair => pair.0)), sounds: pairs.map(pair => pair.1) }
+  })
+
+  voice = Pronouncer.train(examples)
+  for example in examples {
+    first = try examples.first_where(other => other.word == example.word)
+    expect voice.sounds(example.word).map(sound => "{sound}") == first.sounds
+  }
+}
+
+test "the order of different words doesn't matter" (words: List<List<(Letter, Sound)>>) {
+  examples = words.map(pairs => example_of(pairs))
+  as_given = Pronouncer.train(examples)
+  sorted = Pronouncer.train(examples.sorted_by(example => example.word))
+  expect Set.of(as_given.stored().map(it => entry_of(it)))
+    == Set.of(sorted.stored().map(it => entry_of(it)))
+}
