@@ -1,0 +1,45 @@
+// Learns from a small dictionary, and suggests how to say each word on the command line.
+
+import pronouncer { Example, Pronouncer }
+
+// A line has a word and then a sound for each letter. A - is silent, and a + joins two sounds.
+const dictionary: [u8] = embed "dictionary.txt"
+
+fn examples() -> List<Example> {
+  dictionary.utf8_lossy().lines().map(line => {
+    parts = line.words().list()
+    Example { word: parts[0], sounds: parts[1..].map(it => it.replace("-", "").replace("+", " ")) }
+  })
+}
+
+fn explain(voice: Pronouncer, word: Str) {
+  var spoken = List<Str>(), reasons = ""
+  for reading in voice.pronounce(word) {
+    match reading {
+      :known(evidence) => {
+        if evidence.sound != "" { spoken.push(evidence.sound) }
+        sound = if evidence.sound == "" { "silent" } else { evidence.sound }
+        context = "{evidence.context}".pad_end(10)
+        reasons.add("\n  {context} {sound.pad_end(6)} {evidence.agreeing} of {evidence.seen}")
+      }
+      :unfamiliar(letter) => {
+        spoken.push("?")
+        reasons.add("\n  {letter} is unfamiliar")
+      }
+    }
+  }
+
+  Console.print("{word}: {spoken.join(" ")}{reasons}")
+}
+
+fn main() -> u8 {
+  words = Env.args()
+  if words.is_empty() {
+    Log.line("usage: demo WORD...")
+    return 2
+  }
+
+  voice = Pronouncer.train(examples())
+  for word in words { explain(voice, word.lower_ascii()) }
+  0
+}
