@@ -66,7 +66,7 @@ fn mix(sum: u64) -> u64 {
   sum.mul_high(multiplier) ^ (sum *% multiplier)
 }
 
-pub fn Context.hash_code(self) -> u64 {
+internal fn Context.hash_code(self) -> u64 {
   var sum: u64 = 0, power: u64 = 1
   for _ in @letters[..@letter_at].chars { power = power *% inverse_base }
   if @starts_word { sum = term(edge, power *% inverse_base) }

@@ -43,6 +43,8 @@ pub fn Pronouncer.train(examples: [Example]) -> Pronouncer fails TrainingError {
 
 // Returns a reading for each letter of the word, in order.
 pub fn Pronouncer.pronounce(self, word: Str) -> List<Reading> {
+  claim result.size == word.char_count()
+
   spelling = Spelling(word)
   var readings = List<Reading>()
   readings.reserve_exact(spelling.symbol_count() - 2)

@@ -99,13 +99,21 @@ pub fn learn(corpus: Corpus, byte_limit: u32 = max_entry_bytes) -> Learned fails
 fn winner(votes: Tally, inherited: u32?, sounds: [Text]) -> u32 {
   claim every sound in votes.keys { votes.counts[sound] <= votes.counts[result] }
 
-  var best = votes.keys[0]
-  for sound in votes.keys[1..] {
-    lead = Int(votes.counts[sound]) - votes.counts[best]
-    if lead > 0 or (lead == 0 and sounds[sound] < sounds[best]) { best = sound }
+  var best = votes.keys[0], most = votes.counts[best]
+  for index, sound in votes.keys {
+    invariant best < votes.counts.size and most == votes.counts[best]
+    invariant every key in votes.keys[..index] {
+      key < votes.counts.size and votes.counts[key] <= most
+    }
+
+    count = votes.counts[sound]
+    if count > most or (count == most and sounds[sound] < sounds[best]) {
+      best = sound
+      most = count
+    }
   }
 
-  if inherited is some(sound) and votes.counts[sound] == votes.counts[best] { sound } else { best }
+  if inherited is some(sound) and votes.counts[sound] == most { sound } else { best }
 }
 
 // Adds a group for each symbol that's `distance` to the right of some member, by a counting sort.
