@@ -81,3 +81,20 @@ test "the table can be listed and measured" {
   // That's two entries of six bytes, three buckets of eight, and the sounds.
   expect voice.entry_count() == 2 and voice.byte_size() == 12 + 24 + 3
 }
+
+// A long Thue-Morse string and its complement have the same polynomial hash modulo 2^64.
+fn thue_morse(even: Str, odd: Str) -> Text {
+  List.filled_by(1024, i => if u32(i).count_ones() % 2 == 0 { even } else { odd }).join("")
+}
+
+test "a context that only has a stored one's hash doesn't decide" {
+  set_time_limit(120s)
+  real = thue_morse("a", "b")
+  impostor = thue_morse("b", "a")
+  expect Spelling("x{real}q").hash_code(1, 1027) == Spelling("x{impostor}q").hash_code(1, 1027)
+
+  hum = " M".repeat(1024)
+  voice = taught(["x{real}p A{hum} P", "x{real}q B{hum} Q"])
+  expect voice.pronounce("x{real}q")[0] is :known(it) and it.context.width() == 1027
+  expect voice.sounds("x{impostor}q")[0] == "A"
+}
