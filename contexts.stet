@@ -6,6 +6,7 @@
 
 // A letter with some of its surroundings. The letter starts at the byte `letter_at` of `letters`.
 pub data Context { letters: Str, letter_at: Size, starts_word: Bool, ends_word: Bool }
+  where letter_at < letters.size and letters.is_boundary(letter_at)
 
 // The number of letters and word edges that the context covers.
 pub fn Context.width(self) -> Int { @letters.char_count() + Int(@starts_word) + Int(@ends_word) }
@@ -110,6 +111,7 @@ pub fn Spelling.symbol_count(self) -> Size { @marks.size - 1 }
 
 pub inline fn Spelling.context(self, focus: Size, width: Size) -> Context {
   from self
+  require 1 <= focus < @symbol_count() - 1, 1 <= width <= @symbol_count()
 
   start = window_start(focus, width, @symbol_count())
   offset = @marks[start].offset
@@ -122,6 +124,8 @@ pub inline fn Spelling.context(self, focus: Size, width: Size) -> Context {
 }
 
 pub inline fn Spelling.hash_code(self, focus: Size, width: Size) -> u64 {
+  require 1 <= focus < @symbol_count() - 1, 1 <= width <= @symbol_count()
+
   start = window_start(focus, width, @symbol_count())
   mix((@marks[start + width].sum -% @marks[start].sum) *% @marks[focus].inverse_power)
 }

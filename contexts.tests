@@ -1,4 +1,6 @@
 fn contexts_of(word: Str, focus: Size) -> Text {
+  require 1 <= focus <= word.char_count()
+
   spelling = Spelling(word)
   List.filled_by(spelling.symbol_count(), i => "{spelling.context(focus, i + 1)}").join(" ")
 }
