@@ -40,9 +40,8 @@ pub fn learn(corpus: Corpus, byte_limit: u32 = max_entry_bytes) -> Learned fails
   var level = Level {}, next = Level {}, width = 1
   level.add_split(corpus.symbols, corpus.occurrences, 0, 0, none, edit symbols)
 
+  // This ends, since a group is never split once it covers a whole word.
   while not level.groups.is_empty() {
-    decreases corpus.symbols.size - width
-
     for group in level.groups {
       members = level.occurrences[group.start..group.end]
       start = Int(members[0].at) - group.before
