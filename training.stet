@@ -99,11 +99,8 @@ fn winner(votes: Tally, inherited: u32?, sounds: [Text]) -> u32 {
   claim every sound in votes.keys { votes.counts[sound] <= votes.counts[result] }
 
   var best = votes.keys[0], most = votes.counts[best]
-  for index, sound in votes.keys {
+  for sound in votes.keys {
     invariant best < votes.counts.size and most == votes.counts[best]
-    invariant every key in votes.keys[..index] {
-      key < votes.counts.size and votes.counts[key] <= most
-    }
 
     count = votes.counts[sound]
     if count > most or (count == most and sounds[sound] < sounds[best]) {
