@@ -33,10 +33,42 @@ pub data Corpus {
   sounds: List<Text>,
 }
 
-pub fn Corpus.new(examples: [Example]) -> Corpus fails TrainingError {
+// An occurrence's position is a u32, so that's all the symbols that a corpus can have.
+const max_symbols: u32 = 0xffff_ffff
+
+pub spec fn Example.is_aligned(self) -> Bool { @word.char_count() == @sounds.size }
+
+// The letters of all the words, and the edges around and between them.
+pub spec fn symbols_in(examples: [Example]) -> Int {
+  examples.sum(example => example.sounds.size) + examples.size + 1
+}
+
+// The error names the first example that has the wrong number of sounds, and gives its counts.
+pub spec fn is_first_misaligned(
+  examples: [Example],
+  index: Int,
+  letters: Int,
+  sounds: Int,
+) -> Bool {
+  0 <= index < examples.size
+    and (every i in 0..index { examples[i].is_aligned() })
+    and letters == examples[index].word.char_count()
+    and sounds == examples[index].sounds.size
+    and letters != sounds
+}
+
+pub fn Corpus.new(examples: [Example], limit: u32 = max_symbols) -> Corpus fails TrainingError {
+  spec are_aligned = every example in examples { example.is_aligned() }
+
+  claim succeeds == (are_aligned and symbols_in(examples) <= limit)
+  claim if fails :too_large { are_aligned }
+  claim if fails :misaligned(i, letters, sounds) {
+    is_first_misaligned(examples, i, letters, sounds)
+  }
+
   letter_count = count_letters(examples)
   symbol_count = letter_count + examples.size + 1
-  if u32.of(symbol_count) is none { fail :too_large }
+  if symbol_count > limit { fail :too_large }
 
   var symbols: List<u32> = [edge], occurrences = List<Occurrence>()
   symbols.reserve_exact(symbol_count - 1)
@@ -59,6 +91,11 @@ pub fn Corpus.new(examples: [Example]) -> Corpus fails TrainingError {
 
 fn count_letters(examples: [Example]) -> Int fails TrainingError {
   claim succeeds == examples.all(example => example.word.char_count() == example.sounds.size)
+  claim if succeeds { result == examples.sum(example => example.sounds.size) }
+  claim never fails :too_large
+  claim if fails :misaligned(i, letters, sounds) {
+    is_first_misaligned(examples, i, letters, sounds)
+  }
 
   var total = 0
   for index, example in examples {
