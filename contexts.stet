@@ -4,9 +4,27 @@
 // narrowest context is the letter alone. Each wider one takes in one more symbol, on the right and
 // the left in turn, and only on the other side once it has reached an edge.
 
+part proofs/contexts
+
+import ./model { Place, letter_count, place_in, row_of, word_edge }
+
 // A letter with some of its surroundings. The letter starts at the byte `letter_at` of `letters`.
 pub data Context { letters: Str, letter_at: Size, starts_word: Bool, ends_word: Bool }
   where letter_at < letters.size and letters.is_boundary(letter_at)
+
+// What the context stands for in model.stet.
+internal spec fn Context.place(self) -> Place {
+  opaque
+
+  left: [Int] = if @starts_word { [word_edge] } else { [] }
+  right: [Int] = if @ends_word { [word_edge] } else { [] }
+  utf8_chars_cut(@letters, @letter_at)
+  utf8_rest(@letters[@letter_at..])
+  Place {
+    symbols: left + utf8_chars(@letters) + right,
+    focus: left.size + letter_count(@letters[..@letter_at]),
+  }
+}
 
 // The number of letters and word edges that the context covers.
 pub fn Context.width(self) -> Int { @letters.char_count() + Int(@starts_word) + Int(@ends_word) }
@@ -85,15 +103,27 @@ internal fn Context.hash_code(self) -> u64 {
 type Mark { offset: Size, sum: u64, inverse_power: u64 }
 
 // A word that's been prepared to give any of its contexts, or the hash of one, in constant time.
-pub type Spelling { word: Str, marks: List<Mark> }
+pub type Spelling { pub readonly word: Str, marks: List<Mark> }
+  claim @marks.size == letter_count(@word) + 3
+  claim every index, mark in @marks {
+    is_offset(@word, mark.offset, min(max(index - 1, 0), @marks.size - 3))
+  }
 
 pub fn Spelling.new(word: Str) -> Spelling {
+  claim result.word == word
+
+  proof end_offsets(word)
   var marks = List<Mark>()
   marks.reserve_exact(word.size + 3)
   marks.push(Mark { offset: 0, sum: 0, inverse_power: 1 })
 
   var offset = 0, sum = term(edge, 1), power = base, inverse_power = inverse_base
   for letter in word.chars {
+    invariant marks.size >= 1 and is_offset(word, offset, marks.size - 1)
+    invariant _rest == word[offset..]
+    invariant every index, mark in marks { is_offset(word, mark.offset, max(index - 1, 0)) }
+
+    proof next_offset(word, offset, marks.size - 1)
     marks.push(Mark { offset, sum, inverse_power })
     offset += letter.utf8_size()
     sum = sum +% term(symbol_of(letter), power)
@@ -107,14 +137,27 @@ pub fn Spelling.new(word: Str) -> Spelling {
 }
 
 // The number of symbols, which includes both edges. So the first letter's `focus` is 1.
-pub fn Spelling.symbol_count(self) -> Size { @marks.size - 1 }
+pub fn Spelling.symbol_count(self) -> Size {
+  claim result == letter_count(@word) + 2
+
+  @marks.size - 1
+}
 
 pub inline fn Spelling.context(self, focus: Size, width: Size) -> Context {
   from self
   require 1 <= focus < @symbol_count() - 1, 1 <= width <= @symbol_count()
+  claim result.place() == place_in(@word, focus - 1).narrowed(width)
 
   start = window_start(focus, width, @symbol_count())
   offset = @marks[start].offset
+  spec first = max(start - 1, 0)
+  spec last = min(start + width - 1, @marks.size - 3)
+  proof {
+    offsets_rise(@word, offset, first, @marks[focus].offset, focus - 1)
+    offsets_rise(@word, @marks[focus].offset, focus - 1, @marks[start + width].offset, last)
+    offsets_rise(@word, offset, first, @marks[start + width].offset, last)
+  }
+
   Context {
     letters: @word[offset..@marks[start + width].offset],
     letter_at: @marks[focus].offset - offset,

@@ -1,0 +1,41 @@
+// What a pronouncer has to do, in the terms that the claims use. It's written from SPEC.md and
+// NOTES.md, calls none of the package's code, and is never built.
+
+// A letter's symbol is its code point, and a word's edge is a number that isn't one.
+pub const word_edge = 0x11_0000
+
+// A letter among its surroundings. They may be its whole word, or just one of its contexts.
+pub spec data Place { symbols: List<Int>, focus: Int } where 0 <= focus < symbols.size
+
+pub spec fn Place.width(self) -> Int { @symbols.size }
+
+pub spec fn row_of(word: [u8]) -> [Int] { [word_edge] + utf8_chars(word) + [word_edge] }
+
+pub spec fn letter_count(word: [u8]) -> Int { utf8_chars(word).size }
+
+// The letter at this index, in its whole word.
+pub spec fn place_in(word: [u8], index: Int) -> Place {
+  require 0 <= index < letter_count(word)
+
+  Place { symbols: row_of(word), focus: index + 1 }
+}
+
+// How many symbols the context of this width has to the left of the letter. The right side gets
+// the odd one, and either side gets those that the other has no room for.
+pub spec fn Place.reach_left(self, width: Int) -> Int {
+  require 1 <= width <= @width()
+
+  room_on_right = @width() - 1 - @focus
+  min(@focus, max((width - 1) / 2, width - 1 - room_on_right))
+}
+
+// The letter's context of this width.
+pub spec fn Place.narrowed(self, width: Int) -> Place {
+  opaque
+
+  require 1 <= width <= @width()
+  claim result.width() == width and result.focus == @reach_left(width)
+
+  start = @focus - @reach_left(width)
+  Place { symbols: @symbols[start..start + width], focus: @focus - start }
+}
