@@ -85,16 +85,53 @@ fn mix(sum: u64) -> u64 {
   sum.mul_high(multiplier) ^ (sum *% multiplier)
 }
 
+// The hash that a context has, however it's worked out.
+pub spec fn hash_of(place: Place) -> u64 {
+  opaque
+
+  mix(sum_of(place.symbols, place.width(), place.focus))
+}
+
 internal fn Context.hash_code(self) -> u64 {
-  var sum: u64 = 0, power: u64 = 1
-  for _ in @letters[..@letter_at].chars { power = power *% inverse_base }
-  if @starts_word { sum = term(edge, power *% inverse_base) }
-  for letter in @letters.chars {
-    sum = sum +% term(symbol_of(letter), power)
-    power = power *% base
+  claim result == hash_of(@place())
+
+  spec symbols = @place().symbols
+  spec focus = @place().focus
+  spec before = letter_count(@letters[..@letter_at])
+  spec var count = 0
+  proof {
+    unfold @place()
+    power_steps(0)
+    power_steps(-before)
   }
 
+  var sum: u64 = 0, power: u64 = 1
+  for _ in @letters[..@letter_at].chars {
+    invariant power == power_of(letter_count(_rest) - before)
+
+    proof power_steps(letter_count(_rest) - before)
+    power = power *% inverse_base
+  }
+
+  if @starts_word { sum = term(edge, power *% inverse_base) }
+  spec count = Int(@starts_word)
+  prove sum == sum_of(symbols, count, focus) by { unfold sum_of(symbols, count, focus) 2 }
+  for letter in @letters.chars {
+    invariant 0 <= count <= symbols.size - Int(@ends_word)
+    invariant utf8_chars(_rest) == symbols[count..symbols.size - Int(@ends_word)]
+    invariant power == power_of(count - focus) and sum == sum_of(symbols, count, focus)
+
+    proof power_steps(count - focus)
+    prove count < symbols.size and symbols[count] == Int(letter)
+    proof unfold sum_of(symbols, count + 1, focus)
+    sum = sum +% term(symbol_of(letter), power)
+    power = power *% base
+    spec count += 1
+  }
+
+  proof unfold sum_of(symbols, count + 1, focus)
   if @ends_word { sum = sum +% term(edge, power) }
+  prove sum == sum_of(symbols, symbols.size, focus)
   mix(sum)
 }
 
@@ -108,11 +145,19 @@ pub type Spelling { pub readonly word: Str, marks: List<Mark> }
   claim every index, mark in @marks {
     is_offset(@word, mark.offset, min(max(index - 1, 0), @marks.size - 3))
   }
+  claim every index, mark in @marks { mark.sum == sum_of(row_of(@word), index, 0) }
+  claim every index in 0..@marks.size - 1 { @marks[index].inverse_power == power_of(-index) }
 
 pub fn Spelling.new(word: Str) -> Spelling {
   claim result.word == word
 
-  proof end_offsets(word)
+  spec row = row_of(word)
+  proof {
+    end_offsets(word)
+    power_steps(0)
+    unfold sum_of(row, 1, 0) 2
+  }
+
   var marks = List<Mark>()
   marks.reserve_exact(word.size + 3)
   marks.push(Mark { offset: 0, sum: 0, inverse_power: 1 })
@@ -122,8 +167,19 @@ pub fn Spelling.new(word: Str) -> Spelling {
     invariant marks.size >= 1 and is_offset(word, offset, marks.size - 1)
     invariant _rest == word[offset..]
     invariant every index, mark in marks { is_offset(word, mark.offset, max(index - 1, 0)) }
+    invariant every index, mark in marks { mark.sum == sum_of(row, index, 0) }
+    invariant every index, mark in marks { mark.inverse_power == power_of(-index) }
+    invariant sum == sum_of(row, marks.size, 0)
+    invariant power == power_of(marks.size) and inverse_power == power_of(-marks.size)
 
-    proof next_offset(word, offset, marks.size - 1)
+    proof {
+      next_offset(word, offset, marks.size - 1)
+      power_steps(marks.size)
+      power_steps(-marks.size)
+      prove row[marks.size] == Int(letter)
+      unfold sum_of(row, marks.size + 1, 0)
+    }
+
     marks.push(Mark { offset, sum, inverse_power })
     offset += letter.utf8_size()
     sum = sum +% term(symbol_of(letter), power)
@@ -131,6 +187,7 @@ pub fn Spelling.new(word: Str) -> Spelling {
     inverse_power = inverse_power *% inverse_base
   }
 
+  proof unfold sum_of(row, marks.size + 1, 0)
   marks.push(Mark { offset, sum, inverse_power })
   marks.push(Mark { offset, sum: sum +% term(edge, power), inverse_power: 0 })
   Spelling { word, marks }
@@ -168,7 +225,13 @@ pub inline fn Spelling.context(self, focus: Size, width: Size) -> Context {
 
 pub inline fn Spelling.hash_code(self, focus: Size, width: Size) -> u64 {
   require 1 <= focus < @symbol_count() - 1, 1 <= width <= @symbol_count()
+  claim result == hash_of(place_in(@word, focus - 1).narrowed(width))
 
   start = window_start(focus, width, @symbol_count())
+  proof {
+    unfold place_in(@word, focus - 1).narrowed(width)
+    running_sums(row_of(@word), row_of(@word)[start..start + width], start, width, focus)
+  }
+
   mix((@marks[start + width].sum -% @marks[start].sum) *% @marks[focus].inverse_power)
 }

@@ -63,3 +63,86 @@ proof fn offsets_rise(word: [u8], start: Int, first: Int, end: Int, last: Int) {
     letters_between(word, end, last, start, first)
   }
 }
+
+// `base` to this power, which may be negative, modulo 2^64.
+spec fn power_of(exponent: Int) -> u64 {
+  opaque
+
+  decreases exponent.abs()
+
+  if exponent == 0 { return 1 }
+  if exponent > 0 { power_of(exponent - 1) *% base } else { power_of(exponent + 1) *% inverse_base }
+}
+
+// What's hashed: the sum of the first `count` symbols' terms, around the one at `focus`.
+spec fn sum_of(symbols: [Int], count: Int, focus: Int) -> u64 {
+  opaque
+
+  if not (0 < count <= symbols.size) { return 0 }
+  sum_of(symbols, count - 1, focus) +% term_of(symbols[count - 1], power_of(count - 1 - focus))
+}
+
+spec fn term_of(symbol: Int, power: u64) -> u64 {
+  if 0 <= symbol <= word_edge { u64(symbol + 1) *% power } else { 0 }
+}
+
+proof fn regroups(a: u64, b: u64, c: u64) { claim (a *% b) *% c == a *% (b *% c) }
+
+proof fn distributes(a: u64, b: u64, c: u64) { claim (a +% b) *% c == a *% c +% b *% c }
+
+proof fn power_steps(exponent: Int) {
+  claim power_of(0) == 1
+  claim power_of(exponent + 1) == power_of(exponent) *% base
+  claim power_of(exponent - 1) == power_of(exponent) *% inverse_base
+
+  unfold power_of(0)
+  unfold power_of(exponent)
+  unfold power_of(exponent + 1)
+  unfold power_of(exponent - 1)
+  regroups(power_of(exponent + 1), inverse_base, base)
+  regroups(power_of(exponent - 1), base, inverse_base)
+}
+
+proof fn powers_add(a: Int, b: Int) {
+  decreases b.abs()
+  claim power_of(a) *% power_of(b) == power_of(a + b)
+
+  power_steps(0)
+  if b != 0 {
+    nearer = if b > 0 { b - 1 } else { b + 1 }
+    powers_add(a, nearer)
+    power_steps(nearer)
+    power_steps(a + nearer)
+    regroups(power_of(a), power_of(nearer), base)
+    regroups(power_of(a), power_of(nearer), inverse_base)
+  }
+}
+
+proof fn term_moves(symbol: Int, exponent: Int, by: Int) {
+  claim term_of(symbol, power_of(exponent)) *% power_of(by)
+    == term_of(symbol, power_of(exponent + by))
+
+  powers_add(exponent, by)
+  if 0 <= symbol <= word_edge { regroups(u64(symbol + 1), power_of(exponent), power_of(by)) }
+}
+
+// The difference of two running sums gives the sum of the part between them.
+proof fn running_sums(row: [Int], part: [Int], start: Int, count: Int, focus: Int) {
+  require 0 <= start, start + part.size <= row.size, part == row[start..start + part.size]
+  require 0 <= count <= part.size
+  decreases count
+  claim (sum_of(row, start + count, 0) -% sum_of(row, start, 0)) *% power_of(-focus)
+    == sum_of(part, count, focus - start)
+
+  unfold sum_of(part, count, focus - start)
+  if count > 0 {
+    last = start + count - 1
+    before = sum_of(row, last, 0) -% sum_of(row, start, 0)
+    added = term_of(row[last], power_of(last))
+    unfold sum_of(row, start + count, 0)
+    prove sum_of(row, start + count, 0) -% sum_of(row, start, 0) == before +% added
+    running_sums(row, part, start, count - 1, focus)
+    distributes(before, added, power_of(-focus))
+    term_moves(row[last], last, -focus)
+  }
+}
