@@ -8,6 +8,8 @@
 // The letters are there so that a lookup can compare them. Two contexts with one hash only cost
 // time, and are never mistaken for each other.
 
+part proofs/flat_table
+
 import leb128
 import ./contexts { Context }
 
@@ -15,16 +17,34 @@ const entries_per_bucket = 2
 
 // A context's sound, as an index into a list of sounds. Of the `seen` training letters that had
 // this context, `agreeing` had this sound.
-pub data Verdict { sound: u32, agreeing: u32, seen: u32 }
+pub data Verdict { sound: u32, agreeing: u32, seen: u32 } where agreeing <= seen
+
+// An entry as it was added. Only proofs keep these.
+pub spec data Item { context: Context, hash: u64, verdict: Verdict }
 
 // A bucket's entries run from its `start` to the next bucket's. Each sets three bits of `filter`.
 // Most lookups are for a context that isn't stored, and the filter ends nearly all of those.
 type Bucket { start: u32, filter: u32 }
 
 // The last bucket only marks where the entries end.
-pub type FlatTable { buckets: List<Bucket>, entries: List<u8>, pub readonly size: Size }
+pub type FlatTable {
+  buckets: List<Bucket>,
+  entries: List<u8>,
+  pub readonly size: Size,
+  pub readonly added: ProofOnly<List<Item>>,
+}
+  claim @size == @added.size and @buckets.size >= 2
+  claim is_laid_out(@buckets, @entries, @added)
+  claim every item in @added {
+    has_bits(@buckets[bucket_of(item.hash, @buckets.size - 1)].filter, filter_bits(item.hash))
+  }
 
-fn bucket_index(hash: u64, bucket_count: Int) -> Int { Int(hash.mul_high(u64(bucket_count))) }
+fn bucket_index(hash: u64, bucket_count: Size) -> Int {
+  require bucket_count > 0
+  claim 0 <= result < bucket_count and result == bucket_of(hash, bucket_count)
+
+  Int(hash.mul_high(u64(bucket_count)))
+}
 
 fn filter_bits(hash: u64) -> u32 {
   (u32(1) << Int(hash & 31))
@@ -39,30 +59,73 @@ fn shape_of(context: Context) -> Int {
 
 // If this is false, no context with this hash is stored.
 pub inline fn FlatTable.may_have(self, hash: u64) -> Bool {
+  claim result or every item in @added { item.hash != hash }
+
   bits = filter_bits(hash)
   (@buckets[bucket_index(hash, @buckets.size - 1)].filter & bits) == bits
 }
 
 // `hash` is the one that the context was added with.
 pub fn FlatTable.get(self, context: Context, hash: u64) -> Verdict? {
+  claim if result is some(verdict) {
+    any item in @added { item.context == context and item.verdict == verdict }
+  }
+
+  claim if result is none {
+    every item in @added { item.context != context or item.hash != hash }
+  }
+
   index = bucket_index(hash, @buckets.size - 1)
+  spec items = in_bucket(@added, 0, @buckets.size - 1, index)
+  spec var done = 0
+  proof bucket_members(@added, 0, @buckets.size - 1, index)
+  prove items[done..] == items
   shape = shape_of(context)
   var at = Int(@buckets[index].start)
   while at < @buckets[index + 1].start {
-    entry = read_entry(@entries, edit at)
+    invariant 0 <= done <= items.size and lies_at(@entries, all_packed(items[done..]), at)
+    invariant at + all_packed(items[done..]).size == @buckets[index + 1].start
+    invariant every i in 0..done { items[i].context != context }
+    decreases items.size - done
+
+    proof next_lies_at(@entries, items, done, at)
+    entry = read_entry(@entries, edit at, proof_only(items[done]))
     if entry.shape == shape and entry.letters == context.letters.bytes { return entry.verdict }
+    spec done += 1
   }
 
   none
 }
 
+// The order that `list` has. It's just what was added, each entry as often as it was added.
+pub spec fn FlatTable.listed(self) -> [Item] {
+  claim result.size == @added.size and is_permutation(result, @added)
+
+  sorting_keeps_all(@added, 0, @buckets.size - 1)
+  prove @added[0..] == @added
+  in_buckets_below(@added, 0, @buckets.size - 1, @buckets.size - 1)
+}
+
 // Every entry, in no particular order.
 pub fn FlatTable.list(self) -> List<(Context, Verdict)> {
+  spec items = @listed()
+
+  claim result.size == items.size
+  claim every i, item in items { result[i].0 == item.context and result[i].1 == item.verdict }
+
   var all = List<(Context, Verdict)>(), at = 0
-  for _ in 0..@size {
-    entry = read_entry(@entries, edit at)
+  proof buckets_lie_in_order(@buckets, @entries, @added, @buckets.size - 1)
+  prove items[0..] == items
+  for done in 0..@size {
+    invariant all.size == done and lies_at(@entries, all_packed(items[done..]), at)
+    invariant every i in 0..done {
+      all[i].0 == items[i].context and all[i].1 == items[i].verdict
+    }
+
+    proof next_lies_at(@entries, items, done, at)
+    entry = read_entry(@entries, edit at, proof_only(items[done]))
     context = Context {
-      letters: entry.letters.utf8() else panic("an entry's letters came from text"),
+      letters: entry.letters.utf8() else never,
       letter_at: entry.shape / 4,
       starts_word: (entry.shape & 2) != 0,
       ends_word: (entry.shape & 1) != 0,
@@ -79,7 +142,7 @@ pub fn FlatTable.byte_size(self) -> Int { @entries.size + @buckets.size * 8 }
 type PackedEntry { shape: Int, letters: [u8], verdict: Verdict }
 
 fn write_entry(edit out: List<u8>, context: Context, verdict: Verdict) {
-  require verdict.agreeing <= verdict.seen
+  claim out == old out + packed(context, verdict)
 
   leb128.put(edit out, u64(shape_of(context)))
   leb128.put(edit out, u64(context.letters.size))
@@ -89,25 +152,42 @@ fn write_entry(edit out: List<u8>, context: Context, verdict: Verdict) {
   leb128.put(edit out, verdict.seen - verdict.agreeing)
 }
 
-inline fn read_entry(bytes: [u8], edit at: Int) -> PackedEntry {
-  shape = Int(read_number(bytes, edit at))
-  size = Int(read_number(bytes, edit at))
+// `item` is what was written at `at`. It's read back, and the read stops where the write did.
+inline fn read_entry(bytes: [u8], edit at: Int, item: ProofOnly<Item>) -> PackedEntry {
+  proved require lies_at(bytes, packed(item.context, item.verdict), at)
+  claim result.shape == shape_of(item.context) and result.letters == item.context.letters.bytes
+  claim result.verdict == item.verdict
+  claim at == old at + packed(item.context, item.verdict).size
+
+  proof fields_lie_at(bytes, item.context, item.verdict, at)
+  shape = Int(read_number(bytes, edit at, proof_only(shape_of(item.context))))
+  size = Int(read_number(bytes, edit at, proof_only(item.context.letters.size)))
   letters = bytes[at..at + size]
   at += size
-  sound = u32(read_number(bytes, edit at))
-  agreeing = u32(read_number(bytes, edit at))
-  seen = agreeing + u32(read_number(bytes, edit at))
-  PackedEntry { shape, letters, verdict: Verdict { sound, agreeing, seen } }
+  sound = u32(read_number(bytes, edit at, proof_only(item.verdict.sound)))
+  agreeing = u32(read_number(bytes, edit at, proof_only(item.verdict.agreeing)))
+  others = u32(read_number(bytes, edit at, proof_only(item.verdict.seen - item.verdict.agreeing)))
+  PackedEntry { shape, letters, verdict: Verdict { sound, agreeing, seen: agreeing + others } }
 }
 
-inline fn read_number(bytes: [u8], edit at: Int) -> u64 {
+inline fn read_number(bytes: [u8], edit at: Int, written: ProofOnly<Int>) -> u64 {
+  proved require written >= 0 and lies_at(bytes, number(written), at)
+  claim result == written and at == old at + number(written).size
+
+  proof {
+    unfold lies_at(bytes, number(written), at)
+    unfold number(written)
+    unfold leb128.encoding(written)
+    leb128.reads_back(bytes[at..], u64(written))
+  }
+
   first = bytes[at]
   if first < 0x80 {
     at += 1
     return first
   }
 
-  leb128.read(bytes, edit at) else panic("write_entry wrote a whole number here")
+  leb128.read(bytes, edit at) else never
 }
 
 // A bucket's start is a u32, so that's all the bytes of entries that a table can have.
@@ -118,42 +198,138 @@ pub data Full {}
 // Where an entry is in a builder's bytes.
 type Pending { hash: u64, start: u32, end: u32 }
 
-pub type Builder { limit: u32, entries: List<u8> = [], pending: List<Pending> = [] }
+pub type Builder {
+  pub readonly limit: u32,
+  entries: List<u8> = [],
+  pending: List<Pending> = [],
+  pub readonly added: ProofOnly<List<Item>> = proof_only([]),
+}
+  claim @pending.size == @added.size and @entries.size == packed_size(@added) <= @limit
+  claim every i, entry in @pending { is_pending(@entries, entry, @added[i]) }
 
-pub fn Builder.new(limit: u32 = max_entry_bytes) -> Builder { Builder { limit } }
+// The bytes that these entries take.
+pub spec fn packed_size(items: [Item]) -> Int {
+  items.sum(item => packed(item.context, item.verdict).size)
+}
+
+pub fn Builder.new(limit: u32 = max_entry_bytes) -> Builder {
+  claim result.added.is_empty() and result.limit == limit
+
+  Builder { limit }
+}
 
 // Each context may be added once. Within a bucket, those that were added first are found soonest.
 pub fn Builder.add(edit self, context: Context, hash: u64, verdict: Verdict) fails Full {
+  spec extended = old @added + [Item { context, hash, verdict }]
+
+  claim succeeds == (packed_size(extended) <= @limit) and @limit == old @limit
+  claim @added == if succeeds { extended } else { old @added }
+
   start = @entries.size
+  spec before = @entries
   write_entry(edit @entries, context, verdict)
   if @entries.size > @limit {
     @entries.truncate(start)
+    prove @entries == before
     fail Full {}
   }
 
+  prove every i, entry in @pending { is_pending(@entries, entry, @added[i]) } by {
+    stays_pending(before, packed(context, verdict), entry, @added[i])
+  }
+
   @pending.push(Pending { hash, start: u32(start), end: u32(@entries.size) })
+  @added = proof_only(extended)
 }
 
 // Puts the entries in their buckets' order, by a counting sort.
 pub fn Builder.finish(self) -> FlatTable {
+  claim result.added == @added
+
+  var buckets = @measure_buckets()
+  entries = @fill_buckets(edit buckets)
+  FlatTable { buckets, entries, size: @pending.size, added: @added }
+}
+
+// Each start is set to its bucket's end, and moves back as the bucket is filled from there.
+fn Builder.measure_buckets(self) -> List<Bucket> {
+  claim result.size >= 2
+  claim every b, bucket in result {
+    bucket.start == bytes_below(@added, 0, result.size - 1, b + 1)
+  }
+
+  claim every item in @added {
+    has_bits(result[bucket_of(item.hash, result.size - 1)].filter, filter_bits(item.hash))
+  }
+
   bucket_count = @pending.size / entries_per_bucket + 1
   var buckets = List.filled(bucket_count + 1, Bucket { start: 0, filter: 0 })
-  for entry in @pending {
+  proof buckets_fit(@added, bucket_count)
+  for done, entry in @pending {
+    invariant buckets.size == bucket_count + 1
+    invariant every b, each in buckets {
+      each.start + contents(@added, done, bucket_count, b).size
+        == contents(@added, 0, bucket_count, b).size
+    }
+
+    invariant every i in 0..done {
+      has_bits(buckets[bucket_of(@added[i].hash, bucket_count)].filter, filter_bits(@added[i].hash))
+    }
+
+    proof contents_step(@added, done, bucket_count)
+    prove is_pending(@entries, entry, @added[done])
     edit bucket = buckets[bucket_index(entry.hash, bucket_count)]
+    proof bits_are_kept(bucket.filter, filter_bits(entry.hash))
     bucket.start += entry.end - entry.start
     bucket.filter |= filter_bits(entry.hash)
   }
 
-  // Each start is set to its bucket's end, and moves back as the bucket is filled from there.
-  for index in 1..buckets.size { buckets[index].start += buckets[index - 1].start }
+  spec sized = buckets
+  for index in 1..buckets.size {
+    invariant buckets.size == sized.size
+    invariant every b, bucket in buckets { bucket.filter == sized[b].filter }
+    invariant every b in 0..index {
+      buckets[b].start == bytes_below(@added, 0, bucket_count, b + 1)
+    }
 
+    invariant every b in index..buckets.size {
+      buckets[b].start == contents(@added, 0, bucket_count, b).size
+    }
+
+    buckets[index].start += buckets[index - 1].start
+  }
+
+  buckets
+}
+
+fn Builder.fill_buckets(self, edit buckets: List<Bucket>) -> List<u8> {
+  proved require buckets.size >= 2
+  proved require every b, bucket in buckets {
+    bucket.start == bytes_below(@added, 0, buckets.size - 1, b + 1)
+  }
+
+  claim buckets.size == old buckets.size and is_laid_out(buckets, result, @added)
+  claim every b, bucket in buckets { bucket.filter == (old buckets)[b].filter }
+
+  bucket_count = buckets.size - 1
   var entries = List.filled(@entries.size, u8(0))
-  for entry in reverse @pending {
+  proof starts_unfilled(buckets, entries, @added)
+  for left, entry in reverse @pending {
+    invariant buckets.size == bucket_count + 1 and entries.size == @entries.size
+    invariant every b, each in buckets { each.filter == (old buckets)[b].filter }
+    invariant is_filled(buckets, entries, @added, left)
+
+    spec old_buckets = buckets
+    spec old_entries = entries
+    prove is_pending(@entries, entry, @added[left])
+    proof has_room(buckets, entries, @added, left)
     edit bucket = buckets[bucket_index(entry.hash, bucket_count)]
     end = bucket.start
     bucket.start -= entry.end - entry.start
     entries[bucket.start..end].copy_from(@entries[entry.start..entry.end])
+    proof fills_one(old_buckets, old_entries, buckets, entries, @added, left)
   }
 
-  FlatTable { buckets, entries, size: @pending.size }
+  proof ends_laid_out(buckets, entries, @added)
+  entries
 }
