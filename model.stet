@@ -39,3 +39,40 @@ pub spec fn Place.narrowed(self, width: Int) -> Place {
   start = @focus - @reach_left(width)
   Place { symbols: @symbols[start..start + width], focus: @focus - start }
 }
+
+// The sound with the most votes. Of several, it's the narrower context's if that's one of them, and
+// otherwise the first in byte order.
+pub spec fn vote(heard: [Text], narrower: Text?) -> Text {
+  opaque
+
+  require heard.size > 0
+
+  best = favorite(heard, heard.size)
+  if narrower is some(sound) and heard.count_of(sound) == heard.count_of(best) {
+    sound
+  } else {
+    best
+  }
+}
+
+pub spec fn beats(heard: [Text], sound: Text, other: Text) -> Bool {
+  heard.count_of(sound) > heard.count_of(other)
+    or (heard.count_of(sound) == heard.count_of(other) and sound < other)
+}
+
+// The best of the first `count` sounds.
+pub spec fn favorite(heard: [Text], count: Int) -> Text {
+  require 1 <= count <= heard.size
+  claim heard.has(result)
+  claim every i in 0..count { not beats(heard, heard[i], result) }
+
+  if count == 1 { return heard[0] }
+  best = favorite(heard, count - 1)
+  if beats(heard, heard[count - 1], best) { heard[count - 1] } else { best }
+}
+
+pub spec fn are_distinct<T: Exact>(items: [T]) -> Bool {
+  every j in 0..items.size {
+    every i in 0..j { not identical(items[i], items[j]) }
+  }
+}

@@ -9,6 +9,7 @@
 import ./contexts { Context, widens_rightward }
 import ./corpus { Corpus, Occurrence, TrainingError, edge }
 import ./flat_table { Builder, FlatTable, Verdict, max_entry_bytes }
+import ./tally { Tally, winner }
 
 // No stored context is wider than `widest`.
 pub data Learned { entries: FlatTable, widest: Size }
@@ -19,19 +20,6 @@ type Group { start: u32, end: u32, before: u32, inherited: u32? }
 
 // The groups that are still undecided at one width.
 type Level { occurrences: List<Occurrence> = [], groups: List<Group> = [] }
-
-// Counts small numbers. It lists those that it met, so clearing it costs no more than counting did.
-type Tally { counts: List<u32>, keys: List<u32> = [] }
-
-inline fn Tally.add(edit self, key: u32) {
-  if @counts[key] == 0 { @keys.push(key) }
-  @counts[key] += 1
-}
-
-fn Tally.clear(edit self) {
-  for key in @keys { @counts[key] = 0 }
-  @keys.clear()
-}
 
 pub fn learn(corpus: Corpus, byte_limit: u32 = max_entry_bytes) -> Learned fails TrainingError {
   var builder = Builder(byte_limit), widest: Size = 0, letters = ""
@@ -51,13 +39,14 @@ pub fn learn(corpus: Corpus, byte_limit: u32 = max_entry_bytes) -> Learned fails
       is_whole_word = starts_word and ends_word
 
       votes.clear()
-      for member in members { votes.add(member.sound) }
+      spec cast = members.map(member => member.sound)
+      for i, member in members { votes.add(member.sound, proof_only(cast[..i])) }
 
       // A whole word's members are its pronunciations, and the first is kept so as not to mix them.
       sound = if is_whole_word {
         members[0].sound
       } else {
-        winner(votes, group.inherited, corpus.sounds)
+        winner(votes, group.inherited, corpus.sounds, proof_only(cast))
       }
 
       if group.inherited != sound {
@@ -93,25 +82,6 @@ pub fn learn(corpus: Corpus, byte_limit: u32 = max_entry_bytes) -> Learned fails
   Learned { entries: builder.finish(), widest }
 }
 
-// The sound with the most votes. A tie doesn't overrule the inherited sound. Any other tie goes by
-// the sounds' text, so that the order of the examples doesn't matter.
-fn winner(votes: Tally, inherited: u32?, sounds: [Text]) -> u32 {
-  claim every sound in votes.keys { votes.counts[sound] <= votes.counts[result] }
-
-  var best = votes.keys[0], most = votes.counts[best]
-  for sound in votes.keys {
-    invariant best < votes.counts.size and most == votes.counts[best]
-
-    count = votes.counts[sound]
-    if count > most or (count == most and sounds[sound] < sounds[best]) {
-      best = sound
-      most = count
-    }
-  }
-
-  if inherited is some(sound) and votes.counts[sound] == most { sound } else { best }
-}
-
 // Adds a group for each symbol that's `distance` to the right of some member, by a counting sort.
 fn Level.add_split(
   edit self,
@@ -123,7 +93,10 @@ fn Level.add_split(
   edit tally: Tally,
 ) {
   tally.clear()
-  for member in members { tally.add(symbols[member.at + distance]) }
+  spec keys = members.map(member => symbols[member.at + distance])
+  for i, member in members {
+    tally.add(symbols[member.at + distance], proof_only(keys[..i]))
+  }
 
   // From here on, a symbol's count is the place for its next member.
   var start = u32(@occurrences.size)
