@@ -1,5 +1,9 @@
 // Checks the training words, and lays them out as rows of numbers for training to sort.
 
+part proofs/corpus
+
+import ./model { Place, Sample, are_distinct, place_in, row_of, samples_in, samples_of, word_edge }
+
 // A word, with one sound for each of its letters. A letter is a Unicode code point, and a sound is
 // any text. By convention a silent letter has "", and one like the x of "box" has "K S".
 pub data Example { word: Text, sounds: List<Text> }
@@ -23,15 +27,46 @@ pub TrainingError is Shown {
 pub const edge: u32 = 0
 
 // One letter of one example. It's at `symbols[at]`, and has the sound `sounds[sound]`.
-pub data Occurrence { at: u32, sound: u32 }
+pub data Occurrence { at: u32, sound: u32, sample: ProofOnly<Sample> }
 
-// `symbols` has the words in order, with an edge before the first and after each.
-pub data Corpus {
-  symbols: List<u32>,
-  occurrences: List<Occurrence>,
-  alphabet: List<Char>,
-  sounds: List<Text>,
+// `symbols` has the words in order, with an edge before the first and after each. `text` is the
+// same in the model's symbols.
+pub type Corpus {
+  pub readonly symbols: List<u32>,
+  pub readonly occurrences: List<Occurrence>,
+  pub readonly alphabet: List<Char>,
+  pub readonly sounds: List<Text>,
+  pub readonly text: ProofOnly<List<Int>>,
 }
+  claim @occurrences.size < @symbols.size <= max_symbols and @text.size == @symbols.size
+  claim are_distinct(@alphabet) and are_distinct(@sounds)
+  claim every i, symbol in @symbols {
+    symbol <= @alphabet.size and @text[i] == meaning(symbol, @alphabet)
+  }
+  claim every it in @occurrences {
+    @sounds.get(it.sound) == it.sample.sound and is_at(@text, it.sample.place, it.at)
+  }
+
+pub spec fn meaning(symbol: u32, alphabet: [Char]) -> Int {
+  require symbol <= alphabet.size
+
+  if symbol == edge { word_edge } else { Int(alphabet[symbol - 1]) }
+}
+
+// The text has this letter at `at`, and the rest of its word around it.
+pub spec fn is_at(text: [Int], place: Place, at: Int) -> Bool {
+  opaque
+
+  start = at - place.focus
+  place.is_in_word()
+    and 0 <= start
+    and start + place.width() <= text.size
+    and text[start..start + place.width()] == place.symbols
+}
+
+pub spec fn Corpus.samples(self) -> [Sample] { samples_at(@occurrences) }
+
+pub spec fn samples_at(occurrences: [Occurrence]) -> [Sample] { occurrences.map(it => it.sample) }
 
 // An occurrence's position is a u32, so that's all the symbols that a corpus can have.
 const max_symbols: u32 = 0xffff_ffff
@@ -61,6 +96,7 @@ pub fn Corpus.new(examples: [Example], limit: u32 = max_symbols) -> Corpus fails
   spec are_aligned = every example in examples { example.is_aligned() }
 
   claim succeeds == (are_aligned and symbols_in(examples) <= limit)
+  claim if succeeds { result.samples() == samples_of(examples) }
   claim if fails :too_large { are_aligned }
   claim if fails :misaligned(i, letters, sounds) {
     is_first_misaligned(examples, i, letters, sounds)
@@ -70,23 +106,75 @@ pub fn Corpus.new(examples: [Example], limit: u32 = max_symbols) -> Corpus fails
   symbol_count = letter_count + examples.size + 1
   if symbol_count > limit { fail :too_large }
 
-  var symbols: List<u32> = [edge], occurrences = List<Occurrence>()
-  symbols.reserve_exact(symbol_count - 1)
-  occurrences.reserve_exact(letter_count)
-  var letter_ids = Map<Char, u32>(), sound_ids = Map<Text, u32>()
-  for example in examples {
-    var index = 0
-    for letter in example.word.chars {
-      sound = sound_ids.get_or_insert(example.sounds[index], u32(sound_ids.size))
-      occurrences.push(Occurrence { at: u32(symbols.size), sound })
-      symbols.push(letter_ids.get_or_insert(letter, u32(letter_ids.size + 1)))
-      index += 1
-    }
+  var layout = Layout {}
+  layout.symbols.reserve_exact(symbol_count - 1)
+  layout.occurrences.reserve_exact(letter_count)
+  for done, example in examples {
+    invariant layout.is_valid(layout.text) and layout.text.size == layout.symbols.size
+    invariant layout.text[layout.text.size - 1] == word_edge
+    invariant layout.symbols.size == symbols_in(examples[..done])
+    invariant samples_at(layout.occurrences) == samples_of(examples[..done])
 
-    symbols.push(edge)
+    proof one_more_example(examples, done)
+    layout.add(example)
   }
 
-  Corpus { symbols, occurrences, alphabet: letter_ids.keys(), sounds: sound_ids.keys() }
+  prove examples[..examples.size] == examples
+  Corpus {
+    symbols: take layout.symbols,
+    occurrences: take layout.occurrences,
+    alphabet: layout.letter_ids.keys(),
+    sounds: layout.sound_ids.keys(),
+    text: layout.text,
+  }
+}
+
+// A corpus that's being built.
+type Layout {
+  symbols: List<u32> = [edge],
+  occurrences: List<Occurrence> = [],
+  letter_ids: Map<Char, u32> = Map(),
+  sound_ids: Map<Text, u32> = Map(),
+  text: ProofOnly<List<Int>> = proof_only([word_edge]),
+}
+
+inline fn Layout.add(edit self, example: Example) {
+  proved require @is_valid(@text) and @text.size == @symbols.size
+  proved require @text[@text.size - 1] == word_edge
+  proved require example.is_aligned() and @symbols.size + example.sounds.size < max_symbols
+  claim @is_valid(@text) and @text.size == @symbols.size and @text[@text.size - 1] == word_edge
+  claim @symbols.size == old @symbols.size + example.sounds.size + 1
+  claim samples_at(@occurrences) == samples_at(old @occurrences) + samples_in(example)
+
+  spec letters = utf8_chars(example.word)
+  spec samples = samples_in(example)
+  spec start = @symbols.size
+  proof appends_word(@text, example.word)
+  spec text = @text + letters + [word_edge]
+  prove every it in @occurrences { is_at(text, it.sample.place, it.at) } by {
+    stays_at(@text, letters + [word_edge], it.sample.place, it.at)
+  }
+
+  var index = 0
+  for letter in example.word.chars {
+    invariant 0 <= index <= letters.size and utf8_chars(_rest) == letters[index..]
+    invariant @is_valid(text) and @symbols.size == start + index
+    invariant samples_at(@occurrences) == samples_at(old @occurrences) + samples[..index]
+
+    prove index < letters.size and text[@symbols.size] == Int(letter)
+    sound = @sound_ids.get_or_insert(example.sounds[index], u32(@sound_ids.size))
+    @occurrences.push(Occurrence {
+      at: u32(@symbols.size),
+      sound,
+      sample: proof_only(samples[index]),
+    })
+
+    @symbols.push(@letter_ids.get_or_insert(letter, u32(@letter_ids.size + 1)))
+    index += 1
+  }
+
+  @symbols.push(edge)
+  @text = proof_only(text)
 }
 
 fn count_letters(examples: [Example]) -> Int fails TrainingError {

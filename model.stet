@@ -1,6 +1,10 @@
 // What a pronouncer has to do, in the terms that the claims use. It's written from SPEC.md and
 // NOTES.md, calls none of the package's code, and is never built.
 
+part proofs/model
+
+import ./corpus { Example }
+
 // A letter's symbol is its code point, and a word's edge is a number that isn't one.
 pub const word_edge = 0x11_0000
 
@@ -18,6 +22,12 @@ pub spec fn place_in(word: [u8], index: Int) -> Place {
   require 0 <= index < letter_count(word)
 
   Place { symbols: row_of(word), focus: index + 1 }
+}
+
+// It's a letter in its whole word, which has an edge at each end and none inside.
+pub spec fn Place.is_in_word(self) -> Bool {
+  1 <= @focus < @width() - 1
+    and every i, symbol in @symbols { (symbol == word_edge) == (i == 0 or i == @width() - 1) }
 }
 
 // How many symbols the context of this width has to the left of the letter. The right side gets
@@ -38,6 +48,29 @@ pub spec fn Place.narrowed(self, width: Int) -> Place {
 
   start = @focus - @reach_left(width)
   Place { symbols: @symbols[start..start + width], focus: @focus - start }
+}
+
+// One letter of one example.
+pub spec data Sample { place: Place, sound: Text }
+
+pub spec fn samples_in(example: Example) -> [Sample] {
+  opaque
+
+  claim result.size == min(letter_count(example.word), example.sounds.size)
+  claim every i, sample in result {
+    sample.place == place_in(example.word, i) and sample.sound == example.sounds[i]
+  }
+
+  range_list(0, min(letter_count(example.word), example.sounds.size))
+    .map(i => Sample { place: place_in(example.word, i), sound: example.sounds[i] })
+}
+
+// Every training letter, in the order that they were supplied.
+pub spec fn samples_of(examples: [Example]) -> [Sample] {
+  opaque
+
+  last = examples.last() else return []
+  samples_of(examples[..examples.size - 1]) + samples_in(last)
 }
 
 // The sound with the most votes. Of several, it's the narrower context's if that's one of them, and

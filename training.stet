@@ -9,6 +9,7 @@
 import ./contexts { Context, widens_rightward }
 import ./corpus { Corpus, Occurrence, TrainingError, edge }
 import ./flat_table { Builder, FlatTable, Verdict, max_entry_bytes }
+import ./model { Place, Sample }
 import ./tally { Tally, winner }
 
 // No stored context is wider than `widest`.
@@ -106,7 +107,12 @@ fn Level.add_split(
     start = end
   }
 
-  @occurrences.grow_by(members.size, Occurrence { at: 0, sound: 0 })
+  @occurrences.grow_by(members.size, Occurrence {
+    at: 0,
+    sound: 0,
+    sample: proof_only(Sample { place: Place { symbols: [0], focus: 0 }, sound: "" }),
+  })
+
   for member in members {
     edit place = tally.counts[symbols[member.at + distance]]
     @occurrences[place] = member
