@@ -7,32 +7,25 @@
 // symbol. So the time depends on how far out each letter has to look, and not on its word's length.
 
 import ./contexts { Context, widens_rightward }
-import ./corpus { Corpus, Occurrence, TrainingError, edge }
+import ./corpus { Corpus, TrainingError, edge }
 import ./flat_table { Builder, FlatTable, Verdict, max_entry_bytes }
-import ./model { Place, Sample }
+import ./level { Level }
 import ./tally { Tally, winner }
 
 // No stored context is wider than `widest`.
 pub data Learned { entries: FlatTable, widest: Size }
 
-// The occurrences from `start` to `end` share a context, with `before` symbols left of its letter.
-// Splits are stable, so they're in the order that they were supplied.
-type Group { start: u32, end: u32, before: u32, inherited: u32? }
-
-// The groups that are still undecided at one width.
-type Level { occurrences: List<Occurrence> = [], groups: List<Group> = [] }
-
 pub fn learn(corpus: Corpus, byte_limit: u32 = max_entry_bytes) -> Learned fails TrainingError {
   var builder = Builder(byte_limit), widest: Size = 0, letters = ""
   var votes = Tally { counts: List.filled(corpus.sounds.size, u32(0)) }
   var symbols = Tally { counts: List.filled(corpus.alphabet.size + 1, u32(0)) }
-  var level = Level {}, next = Level {}, width = 1
-  level.add_split(corpus.symbols, corpus.occurrences, 0, 0, none, edit symbols)
+  var current = Level {}, next = Level {}, width = 1
+  current.add_split(corpus.symbols, corpus.occurrences, 0, 0, none, edit symbols)
 
   // This ends, since a group is never split once it covers a whole word.
-  while not level.groups.is_empty() {
-    for group in level.groups {
-      members = level.occurrences[group.start..group.end]
+  while not current.groups.is_empty() {
+    for group in current.groups {
+      members = current.occurrences[group.start..group.end]
       start = Int(members[0].at) - group.before
       window = corpus.symbols[start..start + width]
       starts_word = window[0] == edge
@@ -74,50 +67,13 @@ pub fn learn(corpus: Corpus, byte_limit: u32 = max_entry_bytes) -> Learned fails
       }
     }
 
-    swap(edit level, edit next)
+    swap(edit current, edit next)
     next.occurrences.clear()
     next.groups.clear()
     width += 1
   }
 
   Learned { entries: builder.finish(), widest }
-}
-
-// Adds a group for each symbol that's `distance` to the right of some member, by a counting sort.
-fn Level.add_split(
-  edit self,
-  symbols: [u32],
-  members: [Occurrence],
-  distance: Int,
-  before: u32,
-  inherited: u32?,
-  edit tally: Tally,
-) {
-  tally.clear()
-  spec keys = members.map(member => symbols[member.at + distance])
-  for i, member in members {
-    tally.add(symbols[member.at + distance], proof_only(keys[..i]))
-  }
-
-  // From here on, a symbol's count is the place for its next member.
-  var start = u32(@occurrences.size)
-  for symbol in tally.keys {
-    end = start + replace(edit tally.counts[symbol], start)
-    @groups.push(Group { start, end, before, inherited })
-    start = end
-  }
-
-  @occurrences.grow_by(members.size, Occurrence {
-    at: 0,
-    sound: 0,
-    sample: proof_only(Sample { place: Place { symbols: [0], focus: 0 }, sound: "" }),
-  })
-
-  for member in members {
-    edit place = tally.counts[symbols[member.at + distance]]
-    @occurrences[place] = member
-    place += 1
-  }
 }
 
 // Sets `letters` to the window's letters, and returns the offset there of the symbol at `focus`.
