@@ -50,6 +50,14 @@ pub spec fn Place.narrowed(self, width: Int) -> Place {
   Place { symbols: @symbols[start..start + width], focus: @focus - start }
 }
 
+pub spec fn Place.is_context_of(self, place: Place) -> Bool {
+  @width() <= place.width() and place.narrowed(@width()) == self
+}
+
+pub spec fn Place.is_whole_word(self) -> Bool {
+  @symbols[0] == word_edge and @symbols[@width() - 1] == word_edge
+}
+
 // One letter of one example.
 pub spec data Sample { place: Place, sound: Text }
 
@@ -73,12 +81,47 @@ pub spec fn samples_of(examples: [Example]) -> [Sample] {
   samples_of(examples[..examples.size - 1]) + samples_in(last)
 }
 
+// The sounds of the training letters that have this context.
+pub spec fn heard_in(samples: [Sample], context: Place) -> [Text] {
+  opaque
+
+  last = samples.last() else return []
+  earlier = heard_in(samples[..samples.size - 1], context)
+  if context.is_context_of(last.place) { earlier + [last.sound] } else { earlier }
+}
+
+// The sound that a table of every context would give. A context that no training letter has leaves
+// it to the next narrower one, and a whole word keeps its first pronunciation.
+pub spec fn unpruned(samples: [Sample], context: Place) -> Text? {
+  opaque
+
+  decreases context.width()
+
+  heard = heard_in(samples, context)
+  width = context.width()
+  narrower = if width > 1 { unpruned(samples, context.narrowed(width - 1)) } else { none }
+  if heard.size == 0 { return narrower }
+  if context.is_whole_word() { heard[0] } else { vote(heard, narrower) }
+}
+
+pub spec fn narrower_sound(samples: [Sample], context: Place) -> Text? {
+  if context.width() > 1 { unpruned(samples, context.narrowed(context.width() - 1)) } else { none }
+}
+
+// These are the contexts that have to be stored.
+pub spec fn overrules(samples: [Sample], context: Place) -> Bool {
+  opaque
+
+  unpruned(samples, context) != narrower_sound(samples, context)
+}
+
 // The sound with the most votes. Of several, it's the narrower context's if that's one of them, and
 // otherwise the first in byte order.
 pub spec fn vote(heard: [Text], narrower: Text?) -> Text {
   opaque
 
   require heard.size > 0
+  claim heard.has(result)
 
   best = favorite(heard, heard.size)
   if narrower is some(sound) and heard.count_of(sound) == heard.count_of(best) {
