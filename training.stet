@@ -6,11 +6,16 @@
 // goes no further, since no wider context could overrule it. The others are split by their next
 // symbol. So the time depends on how far out each letter has to look, and not on its word's length.
 
+part proofs/groups
+
 import ./contexts { Context, widens_rightward }
-import ./corpus { Corpus, TrainingError, edge }
+import ./corpus { Corpus, Occurrence, TrainingError, edge, is_at, meaning, samples_at }
 import ./flat_table { Builder, FlatTable, Verdict, max_entry_bytes }
-import ./level { Level }
-import ./tally { Tally, winner }
+import ./level { Group, Level, are_in_order, having }
+import ./model {
+  Place, Sample, are_distinct, heard_in, narrower_sound, overrules, unpruned, word_edge,
+}
+import ./tally { Tally, name_of, winner }
 
 // No stored context is wider than `widest`.
 pub data Learned { entries: FlatTable, widest: Size }
