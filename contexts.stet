@@ -16,6 +16,8 @@ pub data Context { letters: Str, letter_at: Size, starts_word: Bool, ends_word: 
 internal spec fn Context.place(self) -> Place {
   opaque
 
+  claim result.width() == letter_count(@letters) + Int(@starts_word) + Int(@ends_word)
+
   left: [Int] = if @starts_word { [word_edge] } else { [] }
   right: [Int] = if @ends_word { [word_edge] } else { [] }
   utf8_chars_cut(@letters, @letter_at)

@@ -83,7 +83,7 @@ pub fn winner(votes: Tally, inherited: u32?, sounds: [Text], cast: ProofOnly<Lis
   if inherited is some(sound) and votes.counts[sound] == most { sound } else { best }
 }
 
-proof fn names_count_alike(cast: [u32], sounds: [Text], id: Int) {
+pub proof fn names_count_alike(cast: [u32], sounds: [Text], id: Int) {
   require are_distinct(sounds), 0 <= id < sounds.size, every each in cast { each < sounds.size }
   claim names_of(cast, sounds).count_of(sounds[id]) == cast.count(each => each == id)
 }

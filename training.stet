@@ -6,88 +6,301 @@
 // goes no further, since no wider context could overrule it. The others are split by their next
 // symbol. So the time depends on how far out each letter has to look, and not on its word's length.
 
-part proofs/groups
+part proofs/groups, proofs/training
 
-import ./contexts { Context, widens_rightward }
+import ./contexts { Context, hash_of, widens_rightward }
 import ./corpus { Corpus, Occurrence, TrainingError, edge, is_at, meaning, samples_at }
-import ./flat_table { Builder, FlatTable, Verdict, max_entry_bytes }
+import ./flat_table { Builder, FlatTable, Item, Verdict, max_entry_bytes, packed_size }
 import ./level { Group, Level, are_in_order, having }
 import ./model {
-  Place, Sample, are_distinct, heard_in, narrower_sound, overrules, unpruned, word_edge,
+  Place, Sample, are_distinct, heard_in, letter_count, narrower_sound, overrules, unpruned,
+  word_edge,
 }
-import ./tally { Tally, name_of, winner }
+import ./tally { Tally, name_of, names_of, winner }
 
 // No stored context is wider than `widest`.
 pub data Learned { entries: FlatTable, widest: Size }
 
+// It has the model's sound for the context, and the true counts.
+pub spec fn is_verdict(
+  verdict: Verdict,
+  context: Place,
+  samples: [Sample],
+  sounds: [Text],
+) -> Bool {
+  verdict.sound < sounds.size
+    and unpruned(samples, context) == sounds[verdict.sound]
+    and verdict.agreeing == heard_in(samples, context).count_of(sounds[verdict.sound])
+    and verdict.seen == heard_in(samples, context).size
+}
+
+pub spec fn places_of(items: [Item]) -> [Place] {
+  opaque
+
+  claim result.size == items.size and every i, it in items { result[i] == it.context.place() }
+
+  items.map(it => it.context.place())
+}
+
+// Each entry overrules, and has the right hash and verdict.
+pub spec fn are_needed(items: [Item], samples: [Sample], sounds: [Text]) -> Bool {
+  every it in items {
+    overrules(samples, it.context.place())
+      and it.hash == hash_of(it.context.place())
+      and is_verdict(it.verdict, it.context.place(), samples, sounds)
+  }
+}
+
+// The entries are the contexts that overrule, each once.
+pub spec fn is_table_for(items: [Item], samples: [Sample], sounds: [Text]) -> Bool {
+  are_needed(items, samples, sounds) and are_distinct(places_of(items)) and every context: Place {
+    if overrules(samples, context) { places_of(items).has(context) }
+  }
+}
+
+// Some of the entries that have to be stored already take more than `limit` bytes.
+pub spec fn outgrows(samples: [Sample], limit: Int) -> Bool {
+  any some_entries: Entries { some_entries.outgrow(samples, limit) }
+}
+
+pub spec data Entries { items: List<Item> }
+
+pub spec fn Entries.outgrow(self, samples: [Sample], limit: Int) -> Bool {
+  are_distinct(places_of(@items))
+    and (every it in @items { overrules(samples, it.context.place()) })
+    and packed_size(@items) > limit
+}
+
 pub fn learn(corpus: Corpus, byte_limit: u32 = max_entry_bytes) -> Learned fails TrainingError {
+  spec samples = corpus.samples()
+
+  claim if succeeds { is_table_for(result.entries.added, samples, corpus.sounds) }
+  claim if succeeds {
+    every it in result.entries.added { it.context.place().width() <= result.widest }
+  }
+
+  claim if fails { fails :too_large and outgrows(samples, byte_limit) }
+
   var builder = Builder(byte_limit), widest: Size = 0, letters = ""
   var votes = Tally { counts: List.filled(corpus.sounds.size, u32(0)) }
   var symbols = Tally { counts: List.filled(corpus.alphabet.size + 1, u32(0)) }
   var current = Level {}, next = Level {}, width = 1
-  current.add_split(corpus.symbols, corpus.occurrences, 0, 0, none, edit symbols)
+  proof members_match(corpus.occurrences, corpus.occurrences.size, none)
+  add_children(
+    edit current,
+    corpus,
+    corpus.occurrences,
+    0,
+    0,
+    none,
+    edit symbols,
+    proof_only(none),
+    proof_only([]),
+  )
+  spec var progress = first_progress(children_of(corpus, none, symbols.keys))
+  proof starts_sound(samples, progress.current)
 
   // This ends, since a group is never split once it covers a whole word.
   while not current.groups.is_empty() {
-    for group in current.groups {
+    invariant votes.is_clearable() and votes.counts.size == corpus.sounds.size
+    invariant symbols.is_clearable() and symbols.counts.size == corpus.alphabet.size + 1
+    invariant builder.limit == byte_limit and are_needed(builder.added, samples, corpus.sounds)
+    invariant widest <= width and every it in progress.stored { it.width() <= widest }
+    invariant progress.is_sound(samples) and progress.stored == places_of(builder.added)
+    invariant progress.width == width and progress.done == 0 and progress.next.is_empty()
+    invariant stands_for(corpus, current, progress.current)
+    invariant current.occurrences.size <= corpus.occurrences.size
+    invariant next.groups.is_empty() and next.occurrences.is_empty()
+    decreases corpus.symbols.size - width
+
+    proof group_has_window(corpus, current.occurrences, current.groups[0], progress.current[0])
+    for done, group in current.groups {
+      invariant votes.is_clearable() and votes.counts.size == corpus.sounds.size
+      invariant symbols.is_clearable() and symbols.counts.size == corpus.alphabet.size + 1
+      invariant builder.limit == byte_limit and are_needed(builder.added, samples, corpus.sounds)
+      invariant widest <= width and every it in progress.stored { it.width() <= widest }
+      invariant progress.is_sound(samples) and progress.stored == places_of(builder.added)
+      invariant progress.width == width and progress.done == done
+      invariant stands_for(corpus, current, progress.current)
+        and stands_for(corpus, next, progress.next)
+      invariant next.occurrences.size <= if done == 0 { 0 } else { current.groups[done - 1].end }
+
+      spec place = progress.current[done]
+      proof group_has_window(corpus, current.occurrences, group, place)
       members = current.occurrences[group.start..group.end]
       start = Int(members[0].at) - group.before
       window = corpus.symbols[start..start + width]
       starts_word = window[0] == edge
       ends_word = window[width - 1] == edge
       is_whole_word = starts_word and ends_word
+      prove starts_word == (place.symbols[0] == word_edge)
+        and ends_word == (place.symbols[width - 1] == word_edge)
+      verdict =
+        hold_vote(corpus, members, group.inherited, is_whole_word, edit votes, proof_only(place))
 
-      votes.clear()
-      spec cast = members.map(member => member.sound)
-      for i, member in members { votes.add(member.sound, proof_only(cast[..i])) }
-
-      // A whole word's members are its pronunciations, and the first is kept so as not to mix them.
-      sound = if is_whole_word {
-        members[0].sound
-      } else {
-        winner(votes, group.inherited, corpus.sounds, proof_only(cast))
-      }
-
-      if group.inherited != sound {
-        letter_at = spell(window, group.before, corpus.alphabet, edit letters)
+      if group.inherited != verdict.sound {
+        letter_at = spell(window, group.before, corpus.alphabet, edit letters, proof_only(place))
         context = Context { letters, letter_at, starts_word, ends_word }
-        verdict = Verdict { sound, agreeing: votes.counts[sound], seen: u32(members.size) }
+        prove context.place() == place by { unfold context.place() }
+        spec entries = Entries {
+          items: builder.added + [Item { context, hash: hash_of(place), verdict }],
+        }
+
+        proof is_not_stored_yet(samples, progress)
+        prove places_of(entries.items) == progress.stored + [place]
+        prove packed_size(entries.items) <= byte_limit or entries.outgrow(samples, byte_limit)
         builder.add(context, context.hash_code(), verdict) catch _ { fail :too_large }
         widest = width
       }
 
-      if votes.keys.size == 1 or is_whole_word { continue }
-      if widens_rightward(width, starts_word, ends_word) {
-        next.add_split(
-          corpus.symbols,
-          members,
-          width - group.before,
-          group.before,
-          sound,
-          edit symbols,
-        )
+      spec var children: [Place] = []
+      if votes.keys.size == 1 or is_whole_word {
+        proof has_no_children(corpus, place, corpus.sounds[verdict.sound])
       } else {
-        before = group.before + 1
-        next.add_split(corpus.symbols, members, -Int(before), before, sound, edit symbols)
+        is_rightward = widens_rightward(width, starts_word, ends_word)
+        before = if is_rightward { group.before } else { group.before + 1 }
+        distance = if is_rightward { width - before } else { -Int(before) }
+        add_children(
+          edit next,
+          corpus,
+          members,
+          distance,
+          before,
+          verdict.sound,
+          edit symbols,
+          proof_only(place),
+          proof_only(progress.next),
+        )
+        spec children = children_of(corpus, place, symbols.keys)
       }
+
+      proof deciding_is_sound(samples, progress, children)
+      spec progress = progress.decided(samples, children)
     }
 
+    proof widening_is_sound(samples, progress)
+    spec progress = progress.widened()
     swap(edit current, edit next)
     next.occurrences.clear()
     next.groups.clear()
     width += 1
   }
 
+  proof ends_complete(samples, progress)
   Learned { entries: builder.finish(), widest }
 }
 
+// Counts the members' sounds into `votes`, and chooses their context's sound.
+inline fn hold_vote(
+  corpus: Corpus,
+  members: [Occurrence],
+  inherited: u32?,
+  is_whole_word: Bool,
+  edit votes: Tally,
+  context: ProofOnly<Place>,
+) -> Verdict {
+  spec samples = corpus.samples()
+
+  proved require votes.is_clearable() and votes.counts.size == corpus.sounds.size
+  proved require members == members_in(corpus, context) and members.size > 0
+  proved require is_whole_word == context.is_whole_word()
+  proved require if inherited is some(sound) { sound < corpus.sounds.size }
+  proved require name_of(inherited, corpus.sounds) == narrower_sound(samples, context)
+  claim votes.is_clearable() and votes.counts.size == corpus.sounds.size
+  claim is_verdict(result, context, samples, corpus.sounds)
+  claim overrules(samples, context) == (inherited != result.sound)
+  claim if votes.keys.size == 1 {
+    every sound in heard_in(samples, context) { sound == corpus.sounds[result.sound] }
+  }
+
+  spec cast = members.map(it => it.sound)
+  proof members_cast_votes(corpus, context)
+  votes.clear()
+  for done, member in members {
+    invariant votes.has_counted(cast[..done]) and votes.counts.size == corpus.sounds.size
+
+    prove cast[..done + 1] == cast[..done] + [cast[done]]
+    votes.add(member.sound, proof_only(cast[..done]))
+  }
+
+  prove cast[..cast.size] == cast
+
+  // A whole word's members are its pronunciations, and the first is kept so as not to mix them.
+  sound = if is_whole_word {
+    members[0].sound
+  } else {
+    winner(votes, inherited, corpus.sounds, proof_only(cast))
+  }
+
+  proof {
+    unfold unpruned(samples, context)
+    unfold overrules(samples, context)
+    tally.names_count_alike(cast, corpus.sounds, sound)
+  }
+
+  prove votes.keys.size != 1 or every each in cast { each == votes.keys[0] }
+  Verdict { sound, agreeing: votes.counts[sound], seen: u32(members.size) }
+}
+
+// Splits the members of `parent` by their next symbol. The groups in `into` stand for `contexts`.
+inline fn add_children(
+  edit into: Level,
+  corpus: Corpus,
+  members: [Occurrence],
+  distance: Int,
+  before: u32,
+  inherited: u32?,
+  edit symbols: Tally,
+  parent: ProofOnly<Place?>,
+  contexts: ProofOnly<List<Place>>,
+) {
+  proved require symbols.is_clearable() and symbols.counts.size == corpus.alphabet.size + 1
+  proved require stands_for(corpus, into, contexts) and can_widen(parent)
+  proved require members == members_in(corpus, parent)
+  proved require into.occurrences.size + members.size <= corpus.occurrences.size
+  proved require distance == next_distance(parent) and before == next_focus(parent)
+  proved require is_sound_of(corpus, parent, inherited)
+  claim symbols.is_clearable() and symbols.counts.size == corpus.alphabet.size + 1
+  claim stands_for(corpus, into, contexts + children_of(corpus, parent, symbols.keys))
+  claim are_children(corpus.samples(), parent, children_of(corpus, parent, symbols.keys))
+  claim into.occurrences.size == old into.occurrences.size + members.size
+
+  spec was = into
+  proof can_split(corpus, parent)
+  into.add_split(corpus.symbols, members, distance, before, inherited, edit symbols)
+  proof split_adds_children(corpus, was, contexts, into, parent, inherited, symbols.keys)
+}
+
 // Sets `letters` to the window's letters, and returns the offset there of the symbol at `focus`.
-fn spell(window: [u32], focus: Size, alphabet: [Char], edit letters: Text) -> Size {
+fn spell(
+  window: [u32],
+  focus: Size,
+  alphabet: [Char],
+  edit letters: Text,
+  context: ProofOnly<Place>,
+) -> Size {
+  spec first = Int(window[0] == edge)
+  spec end = window.size - Int(window[window.size - 1] == edge)
+
+  proved require is_window(window, alphabet, context) and focus == context.focus
+  claim utf8_chars(letters) == context.symbols[first..end]
+  claim result < letters.size and letters.is_boundary(result)
+  claim letter_count(letters[..result]) == focus - first
+
   letters.clear()
   var letter_at: Size = 0
   for index, symbol in window {
+    invariant utf8_chars(letters) == context.symbols[first..min(max(index, first), end)]
+    invariant if index > focus {
+      letter_at < letters.size
+        and letters.is_boundary(letter_at)
+        and letter_count(letters[..letter_at]) == focus - first
+    }
+
+    spec was = letters.bytes
     if index == focus { letter_at = letters.size }
     if symbol != edge { letters.push_char(alphabet[symbol - 1]) }
+    prove index < focus or letters[..letter_at] == was[..letter_at]
   }
 
   letter_at

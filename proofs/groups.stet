@@ -307,6 +307,11 @@ spec fn witness(corpus: Corpus, context: Place) -> Int {
   corpus.samples().find_where(it => context.is_context_of(it.place)) else 0
 }
 
+spec fn is_sound_of(corpus: Corpus, parent: Place?, sound: u32?) -> Bool {
+  some(it) = parent else return sound is none
+  name_of(sound, corpus.sounds) is some(name) and name == unpruned(corpus.samples(), it)
+}
+
 // After `add_split`, the level stands for the parent's children too.
 proof fn split_adds_children(
   corpus: Corpus,
@@ -327,11 +332,7 @@ proof fn split_adds_children(
     now.groups[i].before == next_focus(parent) and now.groups[i].inherited == inherited
   }
 
-  require if parent is some(it) {
-    name_of(inherited, corpus.sounds) is some(name) and name == unpruned(corpus.samples(), it)
-  } else {
-    inherited is none
-  }
+  require is_sound_of(corpus, parent, inherited)
 
   claim stands_for(corpus, now, contexts + children)
   claim are_children(corpus.samples(), parent, children)

@@ -1,0 +1,196 @@
+// Lemmas for training.stet: going through the groups stores just the contexts that overrule.
+
+part of training
+
+// The window of the corpus spells this context, whose edges can only be at its ends.
+spec fn is_window(window: [u32], alphabet: [Char], context: Place) -> Bool {
+  window.size == context.width()
+    and window[context.focus] != edge
+    and (every i in 1..window.size - 1 { window[i] != edge })
+    and every i, symbol in window {
+      symbol <= alphabet.size and context.symbols[i] == meaning(symbol, alphabet)
+    }
+}
+
+proof fn group_has_window(corpus: Corpus, occurrences: [Occurrence], group: Group, context: Place) {
+  spec start = occurrences[group.start].at - group.before
+
+  require is_group(corpus, occurrences, group, context)
+
+  claim group.start < group.end <= occurrences.size and group.before == context.focus
+  claim occurrences[group.start..group.end] == members_in(corpus, context)
+  claim 0 <= start and start + context.width() <= corpus.symbols.size
+  claim is_window(corpus.symbols[start..start + context.width()], corpus.alphabet, context)
+  claim if group.inherited is some(sound) { sound < corpus.sounds.size }
+  claim name_of(group.inherited, corpus.sounds) == narrower_sound(corpus.samples(), context)
+
+  unfold is_group(corpus, occurrences, group, context)
+  first = occurrences[group.start]
+  members_match(corpus.occurrences, corpus.occurrences.size, context)
+  prove first == members_in(corpus, context)[0]
+  prove corpus.occurrences.has(first) and context.is_context_of(first.sample.place)
+  unfold is_at(corpus.text, first.sample.place, first.at)
+  unfold first.sample.place.narrowed(context.width())
+  skipped = first.sample.place.focus - context.focus
+  prove every i, symbol in context.symbols {
+    symbol == first.sample.place.symbols[skipped + i] and symbol == corpus.text[start + i]
+  }
+}
+
+proof fn members_cast_votes(corpus: Corpus, context: Place) {
+  spec cast = members_in(corpus, context).map(it => it.sound)
+
+  claim every sound in cast { sound < corpus.sounds.size }
+  claim names_of(cast, corpus.sounds) == heard_in(corpus.samples(), context)
+
+  members_match(corpus.occurrences, corpus.occurrences.size, context)
+  members_are_heard(corpus.occurrences, corpus.occurrences.size, context)
+  prove corpus.samples()[..corpus.occurrences.size] == corpus.samples()
+  prove every it in members_in(corpus, context) { corpus.sounds.get(it.sound) == it.sample.sound }
+}
+
+// A group that's unanimous, or is a whole word, has no wider context that overrules.
+proof fn has_no_children(corpus: Corpus, context: Place, sound: Text) {
+  spec samples = corpus.samples()
+
+  require unpruned(samples, context) == sound
+  require context.is_whole_word() or every each in heard_in(samples, context) { each == sound }
+
+  claim are_children(samples, context, [])
+
+  prove every wider: Place {
+    if wider.width() > context.width() and context.is_context_of(wider) {
+      not overrules(samples, wider)
+    }
+  } by {
+    if not context.is_whole_word() {
+      model.unanimous_stays(samples, context, sound, wider)
+    } else if overrules(samples, wider) {
+      it = corpus.occurrences[witness(corpus, wider)]
+      unfold is_at(corpus.text, it.sample.place, it.at)
+      model.narrows_twice(it.sample.place, wider.width(), context.width())
+      model.whole_word_is_widest(it.sample.place, context.width())
+    }
+  }
+
+  unfold are_children(samples, context, [])
+}
+
+// Where training has got to. The first `done` of the `current` contexts have been decided, and
+// `next` has their children.
+spec data Progress {
+  width: Int,
+  stored: List<Place>,
+  current: List<Place>,
+  done: Int,
+  next: List<Place>,
+}
+
+// Nothing comes up twice, and every context that overrules is stored or still to come.
+spec fn Progress.is_sound(self, samples: [Sample]) -> Bool {
+  opaque
+
+  claim if result {
+    @width >= 1 and 0 <= @done <= @current.size and are_distinct(@stored)
+  }
+
+  claim if result {
+    every it in @current { it.width() == @width }
+  }
+
+  @width >= 1
+    and 0 <= @done <= @current.size
+    and are_distinct(@stored)
+    and are_distinct(@current)
+    and are_distinct(@next)
+    and (every it in @current { it.width() == @width })
+    and (every it in @stored {
+      it.width() < @width or any i in 0..@done { @current[i] == it }
+    })
+    and (every it in @next {
+      it.width() == @width + 1 and any i in 0..@done { @current[i] == it.narrowed(@width) }
+    })
+    and every it: Place {
+      if overrules(samples, it) { @covers(it) }
+    }
+}
+
+spec fn Progress.covers(self, it: Place) -> Bool {
+  require @width >= 1, 0 <= @done
+
+  @stored.has(it)
+    or (it.width() >= @width
+      and any i in @done..@current.size { @current[i] == it.narrowed(@width) })
+    or (it.width() > @width and @next.has(it.narrowed(@width + 1)))
+}
+
+spec fn first_progress(letters: [Place]) -> Progress {
+  Progress { width: 1, stored: [], current: letters, done: 0, next: [] }
+}
+
+proof fn starts_sound(samples: [Sample], letters: [Place]) {
+  require are_children(samples, none, letters)
+  claim first_progress(letters).is_sound(samples)
+
+  unfold are_children(samples, none, letters)
+  unfold first_progress(letters).is_sound(samples)
+}
+
+spec fn Progress.decided(self, samples: [Sample], children: [Place]) -> Progress {
+  require 0 <= @done < @current.size
+
+  context = @current[@done]
+  stored = if overrules(samples, context) { @stored + [context] } else { @stored }
+  Progress { ..self, stored, done: @done + 1, next: @next + children }
+}
+
+proof fn is_not_stored_yet(samples: [Sample], was: Progress) {
+  require was.is_sound(samples), was.done < was.current.size
+  claim are_distinct(was.stored + [was.current[was.done]])
+
+  unfold was.is_sound(samples)
+}
+
+proof fn deciding_is_sound(samples: [Sample], was: Progress, children: [Place]) {
+  spec now = was.decided(samples, children)
+
+  require was.is_sound(samples), was.done < was.current.size
+  require are_children(samples, was.current[was.done], children)
+
+  claim now.is_sound(samples)
+
+  unfold was.is_sound(samples)
+  unfold are_children(samples, was.current[was.done], children)
+  is_not_stored_yet(samples, was)
+  prove every it in was.next { not children.has(it) }
+  prove are_distinct(now.next)
+  prove every it: Place {
+    if overrules(samples, it) { now.covers(it) }
+  } by {
+    model.is_own_context(it)
+    prove was.covers(it)
+  }
+
+  unfold now.is_sound(samples)
+}
+
+spec fn Progress.widened(self) -> Progress {
+  Progress { width: @width + 1, stored: @stored, current: @next, done: 0, next: [] }
+}
+
+proof fn widening_is_sound(samples: [Sample], was: Progress) {
+  require was.is_sound(samples), was.done == was.current.size
+  claim was.widened().is_sound(samples)
+
+  unfold was.is_sound(samples)
+  unfold was.widened().is_sound(samples)
+}
+
+proof fn ends_complete(samples: [Sample], last: Progress) {
+  require last.is_sound(samples), last.current.size == 0, last.next.size == 0
+  claim every it: Place {
+    if overrules(samples, it) { last.stored.has(it) }
+  }
+
+  unfold last.is_sound(samples)
+}
