@@ -29,7 +29,12 @@ internal spec fn Context.place(self) -> Place {
 }
 
 // The number of letters and word edges that the context covers.
-pub fn Context.width(self) -> Int { @letters.char_count() + Int(@starts_word) + Int(@ends_word) }
+pub fn Context.width(self) -> Int {
+  claim result == @place().width()
+
+  proof utf8_chars_size(@letters)
+  @letters.char_count() + Int(@starts_word) + Int(@ends_word)
+}
 
 pub Context is Shown {
   // The letter is in brackets and an edge is a #, so the c of "chord" may show as "#[c]ho".

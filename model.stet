@@ -115,6 +115,11 @@ pub spec fn overrules(samples: [Sample], context: Place) -> Bool {
   unpruned(samples, context) != narrower_sound(samples, context)
 }
 
+// None of the letter's contexts that are wider than `width` overrules.
+pub spec fn Place.is_quiet_above(self, samples: [Sample], width: Int) -> Bool {
+  every wider in max(width, 0) + 1..@width() + 1 { not overrules(samples, @narrowed(wider)) }
+}
+
 // The sound with the most votes. Of several, it's the narrower context's if that's one of them, and
 // otherwise the first in byte order.
 pub spec fn vote(heard: [Text], narrower: Text?) -> Text {

@@ -9,10 +9,15 @@
 
 pub module
 
-import ./contexts { Spelling }
-import ./corpus { Corpus }
-import ./flat_table { FlatTable, Verdict }
-import ./training
+part proofs/pronouncer
+
+import ./contexts { Spelling, hash_of }
+import ./corpus { Corpus, is_first_misaligned, symbols_in }
+import ./flat_table { FlatTable, Item, Verdict }
+import ./model {
+  Place, Sample, are_distinct, heard_in, letter_count, overrules, place_in, samples_of, unpruned,
+}
+import ./training { is_table_for, outgrows, places_of }
 
 pub type Context = contexts.Context
 pub type Example = corpus.Example
@@ -31,24 +36,84 @@ pub UnfamiliarLetter is Shown {
   fn text(self) -> Text { "no example has the letter '{@letter}'" }
 }
 
-pub type Pronouncer { entries: FlatTable, widest: Size, sound_names: List<Text> }
+// `samples` are the training letters. Only proofs keep them.
+pub type Pronouncer {
+  entries: FlatTable,
+  widest: Size,
+  sound_names: List<Text>,
+  samples: ProofOnly<List<Sample>>,
+}
+  claim is_table_for(@entries.added, @samples, @sound_names)
+  claim every it in @entries.added { it.context.place().width() <= @widest }
+
+internal spec fn Pronouncer.taught(self) -> [Sample] { @samples }
+
+// Its context overrules a narrower one, and it has that context's sound and true counts.
+internal spec fn Evidence.is_true_of(self, samples: [Sample]) -> Bool {
+  heard = heard_in(samples, @context.place())
+  overrules(samples, @context.place())
+    and unpruned(samples, @context.place()) is some(sound)
+    and @sound == sound
+    and @agreeing == heard.count_of(sound)
+    and @seen == heard.size
+}
+
+// It's true, and is for the widest of the letter's contexts that overrules.
+internal spec fn Evidence.decides(self, samples: [Sample], place: Place) -> Bool {
+  @is_true_of(samples)
+    and @context.place().is_context_of(place)
+    and place.is_quiet_above(samples, @context.place().width())
+}
+
+internal spec fn Reading.is_right(self, samples: [Sample], place: Place) -> Bool {
+  match self {
+    :known(evidence) => evidence.decides(samples, place)
+    :unfamiliar(letter) =>
+      Int(letter) == place.symbols[place.focus] and place.is_quiet_above(samples, 0)
+  }
+}
 
 // Learns from the examples, and keeps no reference to them. A word that's given several
 // pronunciations gets the first.
 pub fn Pronouncer.train(examples: [Example]) -> Pronouncer fails TrainingError {
+  spec are_aligned = every example in examples { example.is_aligned() }
+
+  claim if succeeds { are_aligned and result.taught() == samples_of(examples) }
+  claim if succeeds { symbols_in(examples) < 1 << 32 }
+  claim if fails :misaligned(i, letters, sounds) {
+    is_first_misaligned(examples, i, letters, sounds)
+  }
+
+  claim if fails :too_large {
+    are_aligned
+      and (symbols_in(examples) >= 1 << 32 or outgrows(samples_of(examples), (1 << 32) - 1))
+  }
+
   words = Corpus(examples)
   learned = training.learn(words)
-  Pronouncer { entries: learned.entries, widest: learned.widest, sound_names: words.sounds }
+  Pronouncer {
+    entries: learned.entries,
+    widest: learned.widest,
+    sound_names: words.sounds,
+    samples: proof_only(words.samples()),
+  }
 }
 
 // Returns a reading for each letter of the word, in order.
 pub fn Pronouncer.pronounce(self, word: Str) -> List<Reading> {
-  claim result.size == word.char_count()
+  claim result.size == word.char_count() and result.size == letter_count(word)
+  claim every i, reading in result { reading.is_right(@taught(), place_in(word, i)) }
 
+  proof utf8_chars_size(word)
   spelling = Spelling(word)
   var readings = List<Reading>()
   readings.reserve_exact(spelling.symbol_count() - 2)
   for letter in word.chars {
+    invariant readings.size <= letter_count(word)
+      and utf8_chars(_rest) == utf8_chars(word)[readings.size..]
+    invariant every i, reading in readings { reading.is_right(@samples, place_in(word, i)) }
+
+    prove readings.size < letter_count(word) and utf8_chars(word)[readings.size] == Int(letter)
     readings.push(match @decide(spelling, readings.size + 1) {
       some(evidence) => :known(evidence)
       none => :unfamiliar(letter)
@@ -69,10 +134,29 @@ pub fn Pronouncer.sounds(self, word: Str) -> List<Str> fails UnfamiliarLetter {
 // Finds the widest stored context of a letter. Pruning leaves gaps among the widths, so a miss says
 // nothing about the others. Each letter that was seen is stored by itself, at width 1.
 inline fn Pronouncer.decide(self, spelling: Spelling, focus: Size) -> Evidence? {
+  spec place = place_in(spelling.word, focus - 1)
+
+  proved require 1 <= focus <= letter_count(spelling.word)
+  claim if result is some(evidence) {
+    evidence.decides(@samples, place)
+  } else {
+    place.is_quiet_above(@samples, 0)
+  }
+
+  prove every width in @widest + 1..place.width() + 1 {
+    not overrules(@samples, place.narrowed(width))
+  } by {
+    is_stored(self, place.narrowed(width))
+  }
+
   for width in reverse 1..min(@widest, spelling.symbol_count()) + 1 {
+    invariant place.is_quiet_above(@samples, width - 1)
+
+    proof is_stored(self, place.narrowed(width))
     hash = spelling.hash_code(focus, width)
     if not @entries.may_have(hash) { continue }
     context = spelling.context(focus, width)
+    proof is_stored_as(self, context)
     if @entries.get(context, hash) is some(verdict) { return @evidence(context, verdict) }
   }
 
@@ -90,10 +174,36 @@ fn Pronouncer.evidence(self, context: Context, verdict: Verdict) -> Evidence {
 
 // Lists all that's stored, in no particular order.
 pub fn Pronouncer.stored(self) -> List<Evidence> {
+  claim every it in result { it.is_true_of(@taught()) }
+  claim every context: Place {
+    if overrules(@taught(), context) {
+      any it in result { it.context.place() == context }
+    }
+  }
+
+  claim every j in 0..result.size {
+    every i in 0..j { result[i].context != result[j].context }
+  }
+
+  spec listed = @entries.listed()
+  proof listed_are_distinct(@entries.added, listed)
+  prove every it in listed { @entries.added.has(it) }
+  prove every context: Place {
+    if overrules(@samples, context) {
+      any it in listed { it.context.place() == context }
+    }
+  } by {
+    is_stored(self, context)
+  }
+
   @entries.list().map(((context, verdict)) => @evidence(context, verdict))
 }
 
-pub fn Pronouncer.entry_count(self) -> Size { @entries.size }
+pub fn Pronouncer.entry_count(self) -> Size {
+  claim result == @stored().size
+
+  @entries.size
+}
 
 // The bytes of the table and of the sounds' text, without the allocator's overhead.
 pub fn Pronouncer.byte_size(self) -> Int {

@@ -146,3 +146,34 @@ proof fn running_sums(row: [Int], part: [Int], start: Int, count: Int, focus: In
     term_moves(row[last], last, -focus)
   }
 }
+
+// Two contexts that stand for the same place are the same.
+pub proof fn place_is_exact(a: Context, b: Context) {
+  require a.place() == b.place()
+  claim a == b
+
+  unfold a.place()
+  unfold b.place()
+  has_letters(a)
+  has_letters(b)
+  prove a.starts_word == b.starts_word and a.ends_word == b.ends_word
+  prove utf8_chars(a.letters) == utf8_chars(b.letters)
+  utf8_back(a.letters, b.letters)
+  count = letter_count(a.letters[..a.letter_at])
+  unfold is_offset(a.letters, a.letter_at, count)
+  unfold is_offset(a.letters, b.letter_at, count)
+  offsets_rise(a.letters, a.letter_at, count, b.letter_at, count)
+}
+
+proof fn has_letters(context: Context) {
+  spec symbols = context.place().symbols
+
+  claim (symbols[0] == word_edge) == context.starts_word
+  claim (symbols[symbols.size - 1] == word_edge) == context.ends_word
+  claim utf8_chars(context.letters)
+    == symbols[Int(context.starts_word)..symbols.size - Int(context.ends_word)]
+
+  unfold context.place()
+  utf8_rest(context.letters)
+  model.letters_are_not_edges(context.letters)
+}

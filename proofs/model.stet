@@ -2,7 +2,7 @@
 
 part of model
 
-proof fn letters_are_not_edges(word: [u8]) {
+pub proof fn letters_are_not_edges(word: [u8]) {
   decreases word.size
   claim every symbol in utf8_chars(word) { 0 <= symbol < word_edge }
 

@@ -1,0 +1,35 @@
+// Lemmas for pronouncer.stet.
+
+part of pronouncer
+
+// A context that overrules was added just as lookup will ask for it.
+proof fn is_stored(voice: Pronouncer, place: Place) {
+  claim if overrules(voice.samples, place) {
+    place.width() <= voice.widest and any it in voice.entries.added {
+      it.context.place() == place and it.hash == hash_of(place)
+    }
+  }
+
+  if overrules(voice.samples, place) { prove places_of(voice.entries.added).has(place) }
+}
+
+proof fn is_stored_as(voice: Pronouncer, context: Context) {
+  claim if overrules(voice.samples, context.place()) {
+    any it in voice.entries.added {
+      it.context == context and it.hash == hash_of(context.place())
+    }
+  }
+
+  is_stored(voice, context.place())
+  prove every it in voice.entries.added {
+    if it.context.place() == context.place() { it.context == context }
+  } by {
+    contexts.place_is_exact(it.context, context)
+  }
+}
+
+// An order of the entries in which none has the same context as another.
+proof fn listed_are_distinct(added: [Item], listed: [Item]) {
+  require is_permutation(listed, added), are_distinct(places_of(added))
+  claim are_distinct(places_of(listed))
+}
