@@ -13,6 +13,8 @@ pub spec data Place { symbols: List<Int>, focus: Int } where 0 <= focus < symbol
 
 pub spec fn Place.width(self) -> Int { @symbols.size }
 
+pub spec fn Place.letter(self) -> Int { @symbols[@focus] }
+
 pub spec fn row_of(word: [u8]) -> [Int] { [word_edge] + utf8_chars(word) + [word_edge] }
 
 pub spec fn letter_count(word: [u8]) -> Int { utf8_chars(word).size }
@@ -52,6 +54,14 @@ pub spec fn Place.narrowed(self, width: Int) -> Place {
 
 pub spec fn Place.is_context_of(self, place: Place) -> Bool {
   @width() <= place.width() and place.narrowed(@width()) == self
+}
+
+// The context is there around the letter. This knows nothing of how contexts widen.
+pub spec fn Place.fits(self, place: Place) -> Bool {
+  start = place.focus - @focus
+  0 <= start
+    and start + @width() <= place.width()
+    and place.symbols[start..start + @width()] == @symbols
 }
 
 pub spec fn Place.is_whole_word(self) -> Bool {

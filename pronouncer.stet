@@ -68,8 +68,7 @@ internal spec fn Evidence.decides(self, samples: [Sample], place: Place) -> Bool
 internal spec fn Reading.is_right(self, samples: [Sample], place: Place) -> Bool {
   match self {
     :known(evidence) => evidence.decides(samples, place)
-    :unfamiliar(letter) =>
-      Int(letter) == place.symbols[place.focus] and place.is_quiet_above(samples, 0)
+    :unfamiliar(letter) => Int(letter) == place.letter() and place.is_quiet_above(samples, 0)
   }
 }
 
@@ -125,6 +124,19 @@ pub fn Pronouncer.pronounce(self, word: Str) -> List<Reading> {
 
 // Returns just the sound of each letter, and fails at the first unfamiliar one.
 pub fn Pronouncer.sounds(self, word: Str) -> List<Str> fails UnfamiliarLetter {
+  spec readings = @pronounce(word)
+
+  claim succeeds == every reading in readings { reading is :known(_) }
+  claim if succeeds {
+    result.size == readings.size
+      and every i, reading in readings { reading is :known(it) and result[i] == it.sound }
+  }
+
+  claim if fails UnfamiliarLetter { letter } {
+    readings.first_where(reading => reading is :unfamiliar(_)) is some(:unfamiliar(first))
+      and first == letter
+  }
+
   @pronounce(word).map(reading => match reading {
     :known(evidence) => evidence.sound
     :unfamiliar(letter) => fail UnfamiliarLetter { letter }

@@ -1,0 +1,118 @@
+// The promises of SPEC.md, and the rules of NOTES.md, for any examples and any word. Each is about
+// what the package's own calls return. The words that they use are defined in model.stet.
+
+part proofs/promises
+
+import ./contexts
+import ./corpus { Example }
+import ./model {
+  Place, Sample, heard_in, letter_count, narrower_sound, overrules, place_in, samples_in,
+  samples_of, unpruned,
+}
+import ./pronouncer { Evidence, Pronouncer, Reading }
+
+// Rule 1. A word comes back as it was first taught. So one that has a single pronunciation comes
+// back exactly, however often it was supplied.
+pub proof fn taught_words_come_back(examples: [Example], index: Int) {
+  spec taught = examples[index]
+
+  require 0 <= index < examples.size
+  require every earlier in examples[..index] {
+    earlier.word != taught.word or earlier.sounds == taught.sounds
+  }
+
+  claim if Pronouncer.train(examples) returns voice {
+    voice.sounds(taught.word).size == taught.sounds.size
+      and every i, sound in voice.sounds(taught.word) { sound == taught.sounds[i] }
+  }
+
+  if Pronouncer.train(examples) returns voice {
+    utf8_chars_size(taught.word)
+    prove every i, reading in voice.pronounce(taught.word) {
+      reading is :known(it) and it.sound == taught.sounds[i]
+    } by {
+      whole_word_is_as_taught(examples, index, i)
+      reads_as_unpruned(samples_of(examples), place_in(taught.word, i), reading)
+    }
+  }
+}
+
+// Rule 2. A letter's evidence is one of the stored entries, its context is in the word, and every
+// other entry that fits there is narrower. If the letter is flagged, no entry fits.
+pub proof fn widest_match_decides(examples: [Example], word: Str, index: Int) {
+  spec place = place_in(word, index)
+
+  require 0 <= index < letter_count(word)
+
+  claim if Pronouncer.train(examples) returns voice {
+    match voice.pronounce(word)[index] {
+      :known(evidence) => voice.stored().has(evidence)
+        and evidence.context.place().fits(place)
+        and every other in voice.stored() {
+          if other.context.place().fits(place) {
+            other == evidence or other.context.width() < evidence.context.width()
+          }
+        }
+      :unfamiliar(_) => every other in voice.stored() { not other.context.place().fits(place) }
+    }
+  }
+
+  if Pronouncer.train(examples) returns voice {
+    samples_are_in_words(examples)
+    model.places_are_in_words(word, index)
+    reading = voice.pronounce(word)[index]
+    prove every other in voice.stored() {
+      other.context.place().fits(place) == other.context.place().is_context_of(place)
+    } by {
+      fits_as_context(samples_of(examples), other.context.place(), place)
+    }
+
+    if reading is :known(evidence) {
+      prove every other in voice.stored() {
+        if other.context.place() == evidence.context.place() { other == evidence }
+      } by {
+        contexts.place_is_exact(other.context, evidence.context)
+      }
+    }
+  }
+}
+
+// Rule 3. Each letter of any word, taught or new, gets the sound that a table of every context
+// would give it.
+pub proof fn pruning_changes_no_sound(examples: [Example], word: Str, index: Int) {
+  spec expected = unpruned(samples_of(examples), place_in(word, index))
+
+  require 0 <= index < letter_count(word)
+
+  claim if Pronouncer.train(examples) returns voice {
+    match voice.pronounce(word)[index] {
+      :known(evidence) => expected is some(sound) and evidence.sound == sound
+      :unfamiliar(_) => expected is none
+    }
+  }
+
+  if Pronouncer.train(examples) returns voice {
+    reads_as_unpruned(samples_of(examples), place_in(word, index), voice.pronounce(word)[index])
+  }
+}
+
+// Rule 4. A letter is flagged, as itself, exactly when it's in none of the examples.
+pub proof fn just_unfamiliar_letters_are_flagged(examples: [Example], word: Str, index: Int) {
+  spec letter = utf8_chars(word)[index]
+  spec is_familiar = any example in examples { utf8_chars(example.word).has(letter) }
+
+  require 0 <= index < letter_count(word)
+
+  claim if Pronouncer.train(examples) returns voice {
+    match voice.pronounce(word)[index] {
+      :known(_) => is_familiar
+      :unfamiliar(flagged) => not is_familiar and Int(flagged) == letter
+    }
+  }
+
+  if Pronouncer.train(examples) returns voice {
+    reads_as_unpruned(samples_of(examples), place_in(word, index), voice.pronounce(word)[index])
+    has_sound_if_seen(samples_of(examples), place_in(word, index))
+    letters_are_sampled(examples, letter)
+  }
+}
