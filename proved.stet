@@ -6,8 +6,8 @@ part proofs/promises
 import ./contexts
 import ./corpus { Example }
 import ./model {
-  Place, Sample, heard_in, letter_count, narrower_sound, overrules, place_in, samples_in,
-  samples_of, unpruned,
+  Place, Sample, are_distinct, heard_in, letter_count, narrower_sound, overrules, place_in,
+  samples_in, samples_of, unpruned,
 }
 import ./pronouncer { Evidence, Pronouncer, Reading }
 
@@ -114,5 +114,45 @@ pub proof fn just_unfamiliar_letters_are_flagged(examples: [Example], word: Str,
     reads_as_unpruned(samples_of(examples), place_in(word, index), voice.pronounce(word)[index])
     has_sound_if_seen(samples_of(examples), place_in(word, index))
     letters_are_sampled(examples, letter)
+  }
+}
+
+// Rule 5. A context is stored exactly when its sound differs from the next narrower one's, and then
+// only once.
+pub proof fn just_overruling_contexts_are_stored(examples: [Example], context: Place) {
+  spec samples = samples_of(examples)
+  spec differs = unpruned(samples, context) != narrower_sound(samples, context)
+
+  claim if Pronouncer.train(examples) returns voice {
+    differs == (any it in voice.stored() { it.context.place() == context })
+      and are_distinct(voice.stored().map(it => it.context))
+  }
+
+  unfold overrules(samples, context)
+}
+
+// Rule 6. An entry's counts are those of the training letters that its context fits. At least one
+// of them had its sound, so no sound is made up. Only a whole word's can have been outvoted.
+pub proof fn evidence_is_true(examples: [Example], evidence: Evidence, other: Text) {
+  spec context = evidence.context.place()
+  spec heard = samples_of(examples).filter(it => context.fits(it.place)).map(it => it.sound)
+
+  claim if Pronouncer.train(examples) returns voice and voice.stored().has(evidence) {
+    evidence.seen == heard.size
+      and evidence.agreeing == heard.count(sound => sound == evidence.sound)
+      and evidence.agreeing >= 1
+      and (context.is_whole_word() or heard.count_of(other) <= evidence.agreeing)
+  }
+
+  if Pronouncer.train(examples) returns voice and voice.stored().has(evidence) {
+    samples = samples_of(examples)
+    prove evidence.is_true_of(samples)
+    samples_are_in_words(examples)
+    prove every it in samples { context.fits(it.place) == context.is_context_of(it.place) } by {
+      fits_as_context(samples, context, it.place)
+    }
+
+    heard_where_it_fits(samples, context)
+    overruling_was_voted(samples, context, other)
   }
 }

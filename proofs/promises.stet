@@ -200,3 +200,27 @@ proof fn whole_word_is_as_taught(examples: [Example], taught: Int, index: Int) {
   prove examples[..examples.size] == examples
   unfold unpruned(samples_of(examples), place_in(word, index))
 }
+
+proof fn heard_where_it_fits(samples: [Sample], context: Place) {
+  require every it in samples { context.fits(it.place) == context.is_context_of(it.place) }
+  decreases samples.size
+  claim heard_in(samples, context)
+    == samples.filter(it => context.fits(it.place)).map(it => it.sound)
+
+  unfold heard_in(samples, context)
+  if samples.size > 0 { heard_where_it_fits(samples[..samples.size - 1], context) }
+}
+
+proof fn overruling_was_voted(samples: [Sample], context: Place, other: Text) {
+  spec heard = heard_in(samples, context)
+
+  require overrules(samples, context)
+
+  claim unpruned(samples, context) is some(sound)
+    and heard.count_of(sound) >= 1
+    and (context.is_whole_word() or heard.count_of(other) <= heard.count_of(sound))
+
+  unfold overrules(samples, context)
+  unfold unpruned(samples, context)
+  unfold model.vote(heard, narrower_sound(samples, context))
+}
