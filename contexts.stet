@@ -40,7 +40,7 @@ pub Context is Shown {
   // The letter is in brackets and an edge is a #, so the c of "chord" may show as "#[c]ho".
   fn text(self) -> Text {
     var after = @letters[@letter_at..]
-    letter = after.next_char() else panic("a context has a letter")
+    letter = after.next_char() else never
     start = if @starts_word { "#" } else { "" }
     end = if @ends_word { "#" } else { "" }
     "{start}{@letters[..@letter_at]}[{letter}]{after}{end}"

@@ -107,8 +107,8 @@ pub fn Corpus.new(examples: [Example], limit: u32 = max_symbols) -> Corpus fails
   if symbol_count > limit { fail :too_large }
 
   var layout = Layout {}
-  layout.symbols.reserve_exact(symbol_count - 1)
-  layout.occurrences.reserve_exact(letter_count)
+  layout.symbols.reserve_exact(Int(symbol_count) - 1)
+  layout.occurrences.reserve_exact(Int(letter_count))
   for done, example in examples {
     invariant layout.is_valid(layout.text) and layout.text.size == layout.symbols.size
     invariant layout.text[layout.text.size - 1] == word_edge
@@ -177,15 +177,17 @@ inline fn Layout.add(edit self, example: Example) {
   @text = proof_only(text)
 }
 
-fn count_letters(examples: [Example]) -> Int fails TrainingError {
+// The total is an i128, which no list of examples can overflow.
+fn count_letters(examples: [Example]) -> i128 fails TrainingError {
   claim succeeds == examples.all(example => example.word.char_count() == example.sounds.size)
   claim if succeeds { result == examples.sum(example => example.sounds.size) }
+  claim if succeeds { 0 <= result <= examples.size << 56 }
   claim never fails :too_large
   claim if fails :misaligned(i, letters, sounds) {
     is_first_misaligned(examples, i, letters, sounds)
   }
 
-  var total = 0
+  var total: i128 = 0
   for index, example in examples {
     letter_count = example.word.char_count()
     if letter_count != example.sounds.size {

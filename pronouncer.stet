@@ -9,6 +9,8 @@
 
 pub module
 
+must only panic explicitly
+
 part proofs/pronouncer
 
 import ./contexts { Spelling, hash_of }
@@ -77,6 +79,8 @@ internal spec fn Reading.is_right(self, samples: [Sample], place: Place) -> Bool
 pub fn Pronouncer.train(examples: [Example]) -> Pronouncer fails TrainingError {
   spec are_aligned = every example in examples { example.is_aligned() }
 
+  claim never panics
+  claim terminates
   claim if succeeds { are_aligned and result.taught() == samples_of(examples) }
   claim if succeeds { symbols_in(examples) < 1 << 32 }
   claim if fails :misaligned(i, letters, sounds) {
@@ -100,6 +104,8 @@ pub fn Pronouncer.train(examples: [Example]) -> Pronouncer fails TrainingError {
 
 // Returns a reading for each letter of the word, in order.
 pub fn Pronouncer.pronounce(self, word: Str) -> List<Reading> {
+  claim never panics
+  claim terminates
   claim result.size == word.char_count() and result.size == letter_count(word)
   claim every i, reading in result { reading.is_right(@taught(), place_in(word, i)) }
 
@@ -126,6 +132,8 @@ pub fn Pronouncer.pronounce(self, word: Str) -> List<Reading> {
 pub fn Pronouncer.sounds(self, word: Str) -> List<Str> fails UnfamiliarLetter {
   spec readings = @pronounce(word)
 
+  claim never panics
+  claim terminates
   claim succeeds == every reading in readings { reading is :known(_) }
   claim if succeeds {
     result.size == readings.size
@@ -176,6 +184,8 @@ inline fn Pronouncer.decide(self, spelling: Spelling, focus: Size) -> Evidence? 
 }
 
 fn Pronouncer.evidence(self, context: Context, verdict: Verdict) -> Evidence {
+  proved require verdict.sound < @sound_names.size
+
   Evidence {
     sound: @sound_names[verdict.sound],
     context,
@@ -186,6 +196,8 @@ fn Pronouncer.evidence(self, context: Context, verdict: Verdict) -> Evidence {
 
 // Lists all that's stored, in no particular order.
 pub fn Pronouncer.stored(self) -> List<Evidence> {
+  claim never panics
+  claim terminates
   claim every it in result { it.is_true_of(@taught()) }
   claim every context: Place {
     if overrules(@taught(), context) {
@@ -219,5 +231,6 @@ pub fn Pronouncer.entry_count(self) -> Size {
 
 // The bytes of the table and of the sounds' text, without the allocator's overhead.
 pub fn Pronouncer.byte_size(self) -> Int {
-  @entries.byte_size() + @sound_names.sum(name => name.size)
+  total = @sound_names.sum(name => i128(name.size)) + @entries.byte_size()
+  Int.of(total) else panic("all of these bytes are in memory")
 }

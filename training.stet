@@ -84,7 +84,7 @@ pub fn learn(corpus: Corpus, byte_limit: u32 = max_entry_bytes) -> Learned fails
   var builder = Builder(byte_limit), widest: Size = 0, letters = ""
   var votes = Tally { counts: List.filled(corpus.sounds.size, u32(0)) }
   var symbols = Tally { counts: List.filled(corpus.alphabet.size + 1, u32(0)) }
-  var current = Level {}, next = Level {}, width = 1
+  var current = Level {}, next = Level {}
   proof members_match(corpus.occurrences, corpus.occurrences.size, none)
   add_children(
     edit current,
@@ -100,8 +100,8 @@ pub fn learn(corpus: Corpus, byte_limit: u32 = max_entry_bytes) -> Learned fails
   spec var progress = first_progress(children_of(corpus, none, symbols.keys))
   proof starts_sound(samples, progress.current)
 
-  // This ends, since a group is never split once it covers a whole word.
-  while not current.groups.is_empty() {
+  // No context is wider than the corpus, so the groups have run out by then.
+  for width in 1..corpus.symbols.size + 1 {
     invariant votes.is_clearable() and votes.counts.size == corpus.sounds.size
     invariant symbols.is_clearable() and symbols.counts.size == corpus.alphabet.size + 1
     invariant builder.limit == byte_limit and are_needed(builder.added, samples, corpus.sounds)
@@ -111,9 +111,8 @@ pub fn learn(corpus: Corpus, byte_limit: u32 = max_entry_bytes) -> Learned fails
     invariant stands_for(corpus, current, progress.current)
     invariant current.occurrences.size <= corpus.occurrences.size
     invariant next.groups.is_empty() and next.occurrences.is_empty()
-    decreases corpus.symbols.size - width
 
-    proof group_has_window(corpus, current.occurrences, current.groups[0], progress.current[0])
+    if current.groups.is_empty() { break }
     for done, group in current.groups {
       invariant votes.is_clearable() and votes.counts.size == corpus.sounds.size
       invariant symbols.is_clearable() and symbols.counts.size == corpus.alphabet.size + 1
@@ -183,7 +182,10 @@ pub fn learn(corpus: Corpus, byte_limit: u32 = max_entry_bytes) -> Learned fails
     swap(edit current, edit next)
     next.occurrences.clear()
     next.groups.clear()
-    width += 1
+  }
+
+  proof if not current.groups.is_empty() {
+    group_has_window(corpus, current.occurrences, current.groups[0], progress.current[0])
   }
 
   proof ends_complete(samples, progress)
