@@ -58,16 +58,17 @@ pub spec fn is_table_for(items: [Item], samples: [Sample], sounds: [Text]) -> Bo
   }
 }
 
-// Some of the entries that have to be stored already take more than `limit` bytes.
+// Some of the entries that have to be stored already take more than `limit` bytes, for some way of
+// numbering the sounds.
 pub spec fn outgrows(samples: [Sample], limit: Int) -> Bool {
   any some_entries: Entries { some_entries.outgrow(samples, limit) }
 }
 
-pub spec data Entries { items: List<Item> }
+pub spec data Entries { items: List<Item>, sounds: List<Text> }
 
 pub spec fn Entries.outgrow(self, samples: [Sample], limit: Int) -> Bool {
   are_distinct(places_of(@items))
-    and (every it in @items { overrules(samples, it.context.place()) })
+    and are_needed(@items, samples, @sounds)
     and packed_size(@items) > limit
 }
 
@@ -143,6 +144,7 @@ pub fn learn(corpus: Corpus, byte_limit: u32 = max_entry_bytes) -> Learned fails
         prove context.place() == place by { unfold context.place() }
         spec entries = Entries {
           items: builder.added + [Item { context, hash: hash_of(place), verdict }],
+          sounds: corpus.sounds,
         }
 
         proof is_not_stored_yet(samples, progress)
