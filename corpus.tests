@@ -32,3 +32,6 @@ test "a misaligned example is reported, even past the limit" {
 
 expect Int(max_symbols) == (1 << 32) - 1
 expect "{TrainingError.misaligned(4, 2, 1)}" == "the example at index 4 has 2 letters but 1 sound"
+
+expect "{TrainingError.too_large}"
+  == "a table is limited to 2^32 training letters and word edges, and 4 GiB of entries"

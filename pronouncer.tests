@@ -82,6 +82,12 @@ test "the table can be listed and measured" {
   expect voice.entry_count() == 2 and voice.byte_size() == 12 + 24 + 3
 }
 
+test "a sound's text is measured once, in bytes" {
+  expect taught(["at éé éé", "ta éé éé"]).byte_size() == 12 + 24 + 4
+}
+
+expect "{UnfamiliarLetter { letter: 'é' }}" == "no example has the letter 'é'"
+
 // A long Thue-Morse string and its complement have the same polynomial hash modulo 2^64.
 fn thue_morse(even: Str, odd: Str) -> Text {
   List.filled_by(1024, i => if u32(i).count_ones() % 2 == 0 { even } else { odd }).join("")
