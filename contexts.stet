@@ -32,7 +32,6 @@ internal spec fn Context.place(self) -> Place {
 pub fn Context.width(self) -> Int {
   claim result == @place().width()
 
-  proof utf8_chars_size(@letters)
   @letters.char_count() + Int(@starts_word) + Int(@ends_word)
 }
 
@@ -106,11 +105,7 @@ internal fn Context.hash_code(self) -> u64 {
   spec focus = @place().focus
   spec before = letter_count(@letters[..@letter_at])
   spec var count = 0
-  proof {
-    unfold @place()
-    power_steps(0)
-    power_steps(-before)
-  }
+  proof power_steps(-before)
 
   var sum: u64 = 0, power: u64 = 1
   for _ in @letters[..@letter_at].chars {
@@ -130,7 +125,6 @@ internal fn Context.hash_code(self) -> u64 {
 
     proof power_steps(count - focus)
     prove count < symbols.size and symbols[count] == Int(letter)
-    proof unfold sum_of(symbols, count + 1, focus)
     sum = sum +% term(symbol_of(letter), power)
     power = power *% base
     spec count += 1
@@ -138,7 +132,6 @@ internal fn Context.hash_code(self) -> u64 {
 
   proof unfold sum_of(symbols, count + 1, focus)
   if @ends_word { sum = sum +% term(edge, power) }
-  prove sum == sum_of(symbols, symbols.size, focus)
   mix(sum)
 }
 
@@ -159,11 +152,6 @@ pub fn Spelling.new(word: Str) -> Spelling {
   claim result.word == word
 
   spec row = row_of(word)
-  proof {
-    end_offsets(word)
-    power_steps(0)
-    unfold sum_of(row, 1, 0) 2
-  }
 
   var marks = List<Mark>()
   marks.reserve_exact(word.size + 3)
@@ -181,10 +169,7 @@ pub fn Spelling.new(word: Str) -> Spelling {
 
     proof {
       next_offset(word, offset, marks.size - 1)
-      power_steps(marks.size)
-      power_steps(-marks.size)
       prove row[marks.size] == Int(letter)
-      unfold sum_of(row, marks.size + 1, 0)
     }
 
     marks.push(Mark { offset, sum, inverse_power })
@@ -236,7 +221,6 @@ pub inline fn Spelling.hash_code(self, focus: Size, width: Size) -> u64 {
 
   start = window_start(focus, width, @symbol_count())
   proof {
-    unfold place_in(@word, focus - 1).narrowed(width)
     running_sums(row_of(@word), row_of(@word)[start..start + width], start, width, focus)
   }
 

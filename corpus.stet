@@ -151,15 +151,11 @@ inline fn Layout.add(edit self, example: Example) {
   spec start = @symbols.size
   proof appends_word(@text, example.word)
   spec text = @text + letters + [word_edge]
-  prove every it in @occurrences { is_at(text, it.sample.place, it.at) } by {
-    stays_at(@text, letters + [word_edge], it.sample.place, it.at)
-  }
 
   var index = 0
   for letter in example.word.chars {
     invariant 0 <= index <= letters.size and utf8_chars(_rest) == letters[index..]
     invariant @is_valid(text) and @symbols.size == start + index
-    invariant samples_at(@occurrences) == samples_at(old @occurrences) + samples[..index]
 
     prove index < letters.size and text[@symbols.size] == Int(letter)
     sound = @sound_ids.get_or_insert(example.sounds[index], u32(@sound_ids.size))

@@ -79,7 +79,6 @@ pub fn FlatTable.get(self, context: Context, hash: u64) -> Verdict? {
   spec items = in_bucket(@added, 0, @buckets.size - 1, index)
   spec var done = 0
   proof bucket_members(@added, 0, @buckets.size - 1, index)
-  prove items[done..] == items
   shape = shape_of(context)
   var at = Int(@buckets[index].start)
   while at < @buckets[index + 1].start {
@@ -88,7 +87,6 @@ pub fn FlatTable.get(self, context: Context, hash: u64) -> Verdict? {
     invariant every i in 0..done { items[i].context != context }
     decreases items.size - done
 
-    proof next_lies_at(@entries, items, done, at)
     entry = read_entry(@entries, edit at, proof_only(items[done]))
     if entry.shape == shape and entry.letters == context.letters.bytes { return entry.verdict }
     spec done += 1
@@ -115,7 +113,6 @@ pub fn FlatTable.list(self) -> List<(Context, Verdict)> {
 
   var all = List<(Context, Verdict)>(), at = 0
   proof buckets_lie_in_order(@buckets, @entries, @added, @buckets.size - 1)
-  prove items[0..] == items
   for done in 0..@size {
     invariant all.size == done and lies_at(@entries, all_packed(items[done..]), at)
     invariant every i in 0..done {
@@ -159,7 +156,6 @@ inline fn read_entry(bytes: [u8], edit at: Int, item: ProofOnly<Item>) -> Packed
   claim result.verdict == item.verdict
   claim at == old at + packed(item.context, item.verdict).size
 
-  proof fields_lie_at(bytes, item.context, item.verdict, at)
   shape = Int(read_number(bytes, edit at, proof_only(shape_of(item.context))))
   size = Int(read_number(bytes, edit at, proof_only(item.context.letters.size)))
   letters = bytes[at..at + size]
@@ -174,13 +170,8 @@ inline fn read_number(bytes: [u8], edit at: Int, written: ProofOnly<Int>) -> u64
   proved require written >= 0 and lies_at(bytes, number(written), at)
   claim result == written and at == old at + number(written).size
 
-  proof {
-    unfold lies_at(bytes, number(written), at)
-    unfold number(written)
-    unfold leb128.encoding(written)
-    leb128.reads_back(bytes[at..], u64(written))
-  }
-
+  // The varint reader undoes the writer.
+  proof leb128.reads_back(bytes[at..], u64(written))
   first = bytes[at]
   if first < 0x80 {
     at += 1
@@ -226,16 +217,10 @@ pub fn Builder.add(edit self, context: Context, hash: u64, verdict: Verdict) fai
   claim @added == if succeeds { extended } else { old @added }
 
   start = @entries.size
-  spec before = @entries
   write_entry(edit @entries, context, verdict)
   if @entries.size > @limit {
     @entries.truncate(start)
-    prove @entries == before
     fail Full {}
-  }
-
-  prove every i, entry in @pending { is_pending(@entries, entry, @added[i]) } by {
-    stays_pending(before, packed(context, verdict), entry, @added[i])
   }
 
   @pending.push(Pending { hash, start: u32(start), end: u32(@entries.size) })
@@ -266,7 +251,6 @@ fn Builder.measure_buckets(self) -> List<Bucket> {
   var buckets = List.filled(bucket_count + 1, Bucket { start: 0, filter: 0 })
   proof buckets_fit(@added, bucket_count)
   for done, entry in @pending {
-    invariant buckets.size == bucket_count + 1
     invariant every b, each in buckets {
       each.start + contents(@added, done, bucket_count, b).size
         == contents(@added, 0, bucket_count, b).size
@@ -284,10 +268,7 @@ fn Builder.measure_buckets(self) -> List<Bucket> {
     bucket.filter |= filter_bits(entry.hash)
   }
 
-  spec sized = buckets
   for index in 1..buckets.size {
-    invariant buckets.size == sized.size
-    invariant every b, bucket in buckets { bucket.filter == sized[b].filter }
     invariant every b in 0..index {
       buckets[b].start == bytes_below(@added, 0, bucket_count, b + 1)
     }
@@ -315,8 +296,7 @@ fn Builder.fill_buckets(self, edit buckets: List<Bucket>) -> List<u8> {
   var entries = List.filled(@entries.size, u8(0))
   proof starts_unfilled(buckets, entries, @added)
   for left, entry in reverse @pending {
-    invariant buckets.size == bucket_count + 1 and entries.size == @entries.size
-    invariant every b, each in buckets { each.filter == (old buckets)[b].filter }
+    // Each bucket has its entries from `left` on, up against its end.
     invariant is_filled(buckets, entries, @added, left)
 
     spec old_buckets = buckets

@@ -89,13 +89,12 @@ pub fn Level.add_split(
   spec cast = members.map(it => symbols[it.at + distance])
   tally.clear()
   for done, member in members {
-    invariant tally.has_counted(cast[..done]) and tally.counts.size == old tally.counts.size
+    // The tally has the next symbols of the members so far.
+    invariant tally.has_counted(cast[..done])
 
-    prove cast[..done + 1] == cast[..done] + [cast[done]]
     tally.add(symbols[member.at + distance], proof_only(cast[..done]))
   }
 
-  prove cast[..cast.size] == cast
   prove every key in tally.keys {
     tally.counts[key] == having(members, members.size, symbols, distance, key).size
   } by {
@@ -104,7 +103,6 @@ pub fn Level.add_split(
 
   @open_groups(before, inherited, edit tally, proof_only(cast))
   @fill_groups(symbols, members, distance, edit tally)
-  proof unfold @has_split(old self, members, symbols, distance, tally.keys)
 }
 
 // Adds an empty group of the right size for each key. Its count becomes its group's start.
@@ -134,24 +132,12 @@ inline fn Level.open_groups(
 
   var start = u32(@occurrences.size)
   for done, symbol in tally.keys {
-    invariant tally.is_clearable() and tally.counts.size == counts.size
-    invariant @groups.size == first + done and @groups[..first] == old @groups
     invariant start == @occurrences.size + count_among(cast, tally.keys, done)
     invariant are_in_order(@groups, first, @occurrences.size, start)
     invariant every j in done..tally.keys.size {
       tally.counts[tally.keys[j]] == counts[tally.keys[j]]
     }
 
-    invariant every j in 0..done {
-      @groups[first + j].start == tally.counts[tally.keys[j]]
-        and @groups[first + j].end == @groups[first + j].start + counts[tally.keys[j]]
-    }
-
-    invariant every i in first..@groups.size {
-      @groups[i].before == before and @groups[i].inherited == inherited
-    }
-
-    proof one_more_key(cast, tally.keys, done)
     end = start + replace(edit tally.counts[symbol], start)
     @groups.push(Group { start, end, before, inherited })
     start = end
@@ -194,7 +180,6 @@ inline fn Level.fill_groups(
   @occurrences.grow_by(members.size, Occurrence { at: 0, sound: 0, sample: proof_only(blank()) })
   for done, member in members {
     invariant tally.is_clearable() and tally.counts.size == old tally.counts.size
-    invariant @occurrences.size == base + members.size and @occurrences[..base] == old @occurrences
     invariant every j, key in keys {
       is_filled_to(
         @occurrences,
@@ -206,35 +191,10 @@ inline fn Level.fill_groups(
 
     spec symbol = symbols[member.at + distance]
     spec home = keys.find(symbol) else 0
-    spec was = @occurrences
-    spec places = tally.counts
     prove 0 <= home < keys.size and keys[home] == symbol
-    proof {
-      having_grows(members, done + 1, symbols, distance, symbol)
-      unfold having(members, done + 1, symbols, distance, symbol)
-    }
 
-    prove @groups[first + home].start <= places[symbol] < @groups[first + home].end
     edit place = tally.counts[symbols[member.at + distance]]
     @occurrences[place] = member
     place += 1
-    prove every j, key in keys {
-      is_filled_to(
-        @occurrences,
-        @groups[first + j],
-        tally.counts[key],
-        having(members, done + 1, symbols, distance, key),
-      )
-    } by {
-      unfold having(members, done + 1, symbols, distance, key)
-      fills_one(
-        was,
-        @groups[first + j],
-        places[key],
-        having(members, done, symbols, distance, key),
-        places[symbol],
-        member,
-      )
-    }
   }
 }

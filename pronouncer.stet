@@ -109,16 +109,13 @@ pub fn Pronouncer.pronounce(self, word: Str) -> List<Reading> {
   claim result.size == word.char_count() and result.size == letter_count(word)
   claim every i, reading in result { reading.is_right(@taught(), place_in(word, i)) }
 
-  proof utf8_chars_size(word)
   spelling = Spelling(word)
   var readings = List<Reading>()
   readings.reserve_exact(spelling.symbol_count() - 2)
   for letter in word.chars {
     invariant readings.size <= letter_count(word)
       and utf8_chars(_rest) == utf8_chars(word)[readings.size..]
-    invariant every i, reading in readings { reading.is_right(@samples, place_in(word, i)) }
 
-    prove readings.size < letter_count(word) and utf8_chars(word)[readings.size] == Int(letter)
     readings.push(match @decide(spelling, readings.size + 1) {
       some(evidence) => :known(evidence)
       none => :unfamiliar(letter)
@@ -172,7 +169,6 @@ inline fn Pronouncer.decide(self, spelling: Spelling, focus: Size) -> Evidence? 
   for width in reverse 1..min(@widest, spelling.symbol_count()) + 1 {
     invariant place.is_quiet_above(@samples, width - 1)
 
-    proof is_stored(self, place.narrowed(width))
     hash = spelling.hash_code(focus, width)
     if not @entries.may_have(hash) { continue }
     context = spelling.context(focus, width)

@@ -27,7 +27,6 @@ pub proof fn taught_words_come_back(examples: [Example], index: Int) {
   }
 
   if Pronouncer.train(examples) returns voice {
-    utf8_chars_size(taught.word)
     prove every i, reading in voice.pronounce(taught.word) {
       reading is :known(it) and it.sound == taught.sounds[i]
     } by {
@@ -59,7 +58,6 @@ pub proof fn widest_match_decides(examples: [Example], word: Str, index: Int) {
 
   if Pronouncer.train(examples) returns voice {
     samples_are_in_words(examples)
-    model.places_are_in_words(word, index)
     reading = voice.pronounce(word)[index]
     prove every other in voice.stored() {
       other.context.place().fits(place) == other.context.place().is_context_of(place)
@@ -127,8 +125,6 @@ pub proof fn just_overruling_contexts_are_stored(examples: [Example], context: P
     differs == (any it in voice.stored() { it.context.place() == context })
       and are_distinct(voice.stored().map(it => it.context))
   }
-
-  unfold overrules(samples, context)
 }
 
 // Rule 6. An entry's counts are those of the training letters that its context fits. At least one
@@ -146,7 +142,6 @@ pub proof fn evidence_is_true(examples: [Example], evidence: Evidence, other: Te
 
   if Pronouncer.train(examples) returns voice and voice.stored().has(evidence) {
     samples = samples_of(examples)
-    prove evidence.is_true_of(samples)
     samples_are_in_words(examples)
     prove every it in samples { context.fits(it.place) == context.is_context_of(it.place) } by {
       fits_as_context(samples, context, it.place)

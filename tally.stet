@@ -61,7 +61,6 @@ pub fn winner(votes: Tally, inherited: u32?, sounds: [Text], cast: ProofOnly<Lis
     names_count_alike(cast, sounds, id)
   }
 
-  prove votes.keys.has(cast[0])
   var best = votes.keys[0], most = votes.counts[best]
   for done, sound in votes.keys {
     invariant best < votes.counts.size and most == votes.counts[best] and most > 0
@@ -78,8 +77,6 @@ pub fn winner(votes: Tally, inherited: u32?, sounds: [Text], cast: ProofOnly<Lis
     prove votes.keys.has(cast[i])
   }
 
-  prove heard.has(sounds[best])
-  prove favorite(heard, heard.size) == sounds[best]
   if inherited is some(sound) and votes.counts[sound] == most { sound } else { best }
 }
 

@@ -98,24 +98,21 @@ pub fn learn(corpus: Corpus, byte_limit: u32 = max_entry_bytes) -> Learned fails
     proof_only(none),
     proof_only([]),
   )
+
+  // Every context that overrules is either stored, or under a group that's still to come. So once
+  // the groups run out, all of them are stored.
   spec var progress = first_progress(children_of(corpus, none, symbols.keys))
-  proof starts_sound(samples, progress.current)
 
   // No context is wider than the corpus, so the groups have run out by then.
   for width in 1..corpus.symbols.size + 1 {
     invariant votes.is_clearable() and votes.counts.size == corpus.sounds.size
-    invariant symbols.is_clearable() and symbols.counts.size == corpus.alphabet.size + 1
-    invariant builder.limit == byte_limit and are_needed(builder.added, samples, corpus.sounds)
-    invariant widest <= width and every it in progress.stored { it.width() <= widest }
     invariant progress.is_sound(samples) and progress.stored == places_of(builder.added)
     invariant progress.width == width and progress.done == 0 and progress.next.is_empty()
     invariant stands_for(corpus, current, progress.current)
     invariant current.occurrences.size <= corpus.occurrences.size
-    invariant next.groups.is_empty() and next.occurrences.is_empty()
 
     if current.groups.is_empty() { break }
     for done, group in current.groups {
-      invariant votes.is_clearable() and votes.counts.size == corpus.sounds.size
       invariant symbols.is_clearable() and symbols.counts.size == corpus.alphabet.size + 1
       invariant builder.limit == byte_limit and are_needed(builder.added, samples, corpus.sounds)
       invariant widest <= width and every it in progress.stored { it.width() <= widest }
@@ -141,7 +138,9 @@ pub fn learn(corpus: Corpus, byte_limit: u32 = max_entry_bytes) -> Learned fails
       if group.inherited != verdict.sound {
         letter_at = spell(window, group.before, corpus.alphabet, edit letters, proof_only(place))
         context = Context { letters, letter_at, starts_word, ends_word }
-        prove context.place() == place by { unfold context.place() }
+        prove context.place() == place
+
+        // If the entry doesn't fit, these are the entries that outgrow the limit.
         spec entries = Entries {
           items: builder.added + [Item { context, hash: hash_of(place), verdict }],
           sounds: corpus.sounds,
@@ -179,18 +178,17 @@ pub fn learn(corpus: Corpus, byte_limit: u32 = max_entry_bytes) -> Learned fails
       spec progress = progress.decided(samples, children)
     }
 
-    proof widening_is_sound(samples, progress)
     spec progress = progress.widened()
     swap(edit current, edit next)
     next.occurrences.clear()
     next.groups.clear()
   }
 
+  // A group that was left would be wider than the corpus.
   proof if not current.groups.is_empty() {
     group_has_window(corpus, current.occurrences, current.groups[0], progress.current[0])
   }
 
-  proof ends_complete(samples, progress)
   Learned { entries: builder.finish(), widest }
 }
 
@@ -223,11 +221,8 @@ inline fn hold_vote(
   for done, member in members {
     invariant votes.has_counted(cast[..done]) and votes.counts.size == corpus.sounds.size
 
-    prove cast[..done + 1] == cast[..done] + [cast[done]]
     votes.add(member.sound, proof_only(cast[..done]))
   }
-
-  prove cast[..cast.size] == cast
 
   // A whole word's members are its pronunciations, and the first is kept so as not to mix them.
   sound = if is_whole_word {
@@ -236,12 +231,7 @@ inline fn hold_vote(
     winner(votes, inherited, corpus.sounds, proof_only(cast))
   }
 
-  proof {
-    unfold unpruned(samples, context)
-    unfold overrules(samples, context)
-    tally.names_count_alike(cast, corpus.sounds, sound)
-  }
-
+  proof tally.names_count_alike(cast, corpus.sounds, sound)
   prove votes.keys.size != 1 or every each in cast { each == votes.keys[0] }
   Verdict { sound, agreeing: votes.counts[sound], seen: u32(members.size) }
 }

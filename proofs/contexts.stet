@@ -17,24 +17,9 @@ proof fn next_offset(word: [u8], offset: Int, count: Int) {
   claim 0 <= count < letter_count(word) and utf8_whole(word[offset..], 0)
   claim utf8_chars(word)[count] == utf8_point(word[offset..], 0)
 
-  unfold is_offset(word, offset, count)
   end = offset + utf8_width(word[offset])
   utf8_chars_cut(word, offset)
-  utf8_rest(word[offset..])
-  prove word[offset..][utf8_width(word[offset])..] == word[end..]
-  prove word.is_boundary(end)
   utf8_chars_cut(word, end)
-  unfold utf8_chars(word[offset..])
-  unfold is_offset(word, end, count + 1)
-}
-
-proof fn end_offsets(word: [u8]) {
-  claim is_offset(word, word.size, letter_count(word))
-  claim every count: Int {
-    if is_offset(word, word.size, count) { count == letter_count(word) }
-  }
-
-  claim if is_utf8(word) { is_offset(word, 0, 0) }
 }
 
 // The bytes between two offsets hold the letters between their counts.
@@ -43,12 +28,8 @@ proof fn letters_between(word: [u8], start: Int, first: Int, end: Int, last: Int
   claim 0 <= first <= last <= letter_count(word), (first == last) == (start == end)
   claim utf8_chars(word[start..end]) == utf8_chars(word)[first..last]
 
-  unfold is_offset(word, start, first)
-  unfold is_offset(word, end, last)
   utf8_chars_cut(word, end)
   utf8_chars_cut(word[..end], start)
-  prove word[..end][..start] == word[..start] and word[..end][start..] == word[start..end]
-  if start < end { utf8_rest(word[start..end]) }
 }
 
 proof fn offsets_rise(word: [u8], start: Int, first: Int, end: Int, last: Int) {
@@ -95,10 +76,6 @@ proof fn power_steps(exponent: Int) {
   claim power_of(exponent + 1) == power_of(exponent) *% base
   claim power_of(exponent - 1) == power_of(exponent) *% inverse_base
 
-  unfold power_of(0)
-  unfold power_of(exponent)
-  unfold power_of(exponent + 1)
-  unfold power_of(exponent - 1)
   regroups(power_of(exponent + 1), inverse_base, base)
   regroups(power_of(exponent - 1), base, inverse_base)
 }
@@ -107,11 +84,9 @@ proof fn powers_add(a: Int, b: Int) {
   decreases b.abs()
   claim power_of(a) *% power_of(b) == power_of(a + b)
 
-  power_steps(0)
   if b != 0 {
     nearer = if b > 0 { b - 1 } else { b + 1 }
     powers_add(a, nearer)
-    power_steps(nearer)
     power_steps(a + nearer)
     regroups(power_of(a), power_of(nearer), base)
     regroups(power_of(a), power_of(nearer), inverse_base)
@@ -134,13 +109,10 @@ proof fn running_sums(row: [Int], part: [Int], start: Int, count: Int, focus: In
   claim (sum_of(row, start + count, 0) -% sum_of(row, start, 0)) *% power_of(-focus)
     == sum_of(part, count, focus - start)
 
-  unfold sum_of(part, count, focus - start)
   if count > 0 {
     last = start + count - 1
     before = sum_of(row, last, 0) -% sum_of(row, start, 0)
     added = term_of(row[last], power_of(last))
-    unfold sum_of(row, start + count, 0)
-    prove sum_of(row, start + count, 0) -% sum_of(row, start, 0) == before +% added
     running_sums(row, part, start, count - 1, focus)
     distributes(before, added, power_of(-focus))
     term_moves(row[last], last, -focus)
@@ -152,16 +124,10 @@ pub proof fn place_is_exact(a: Context, b: Context) {
   require a.place() == b.place()
   claim a == b
 
-  unfold a.place()
-  unfold b.place()
   has_letters(a)
   has_letters(b)
-  prove a.starts_word == b.starts_word and a.ends_word == b.ends_word
-  prove utf8_chars(a.letters) == utf8_chars(b.letters)
   utf8_back(a.letters, b.letters)
   count = letter_count(a.letters[..a.letter_at])
-  unfold is_offset(a.letters, a.letter_at, count)
-  unfold is_offset(a.letters, b.letter_at, count)
   offsets_rise(a.letters, a.letter_at, count, b.letter_at, count)
 }
 
@@ -173,7 +139,5 @@ proof fn has_letters(context: Context) {
   claim utf8_chars(context.letters)
     == symbols[Int(context.starts_word)..symbols.size - Int(context.ends_word)]
 
-  unfold context.place()
-  utf8_rest(context.letters)
   model.letters_are_not_edges(context.letters)
 }

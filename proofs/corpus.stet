@@ -28,14 +28,6 @@ proof fn one_more_example(examples: [Example], done: Int) {
   claim symbols_in(examples[..done + 1]) <= symbols_in(examples)
   claim samples_of(examples[..done + 1])
     == samples_of(examples[..done]) + samples_in(examples[done])
-
-  unfold samples_of(examples[..done + 1])
-  prove examples[..done + 1][..done] == examples[..done]
-}
-
-proof fn stays_at(text: [Int], more: [Int], place: Place, at: Int) {
-  require is_at(text, place, at)
-  claim is_at(text + more, place, at)
 }
 
 // A word shares its first edge with the one before it.
@@ -45,10 +37,5 @@ proof fn appends_word(text: [Int], word: Str) {
   require text.size > 0, text[text.size - 1] == word_edge
 
   claim utf8_chars(word).size == word.char_count()
-  claim every i in 0..utf8_chars(word).size { is_at(longer, place_in(word, i), text.size + i) } by {
-    model.places_are_in_words(word, i)
-    unfold is_at(longer, place_in(word, i), text.size + i)
-  }
-
-  utf8_chars_size(word)
+  claim every i in 0..utf8_chars(word).size { is_at(longer, place_in(word, i), text.size + i) }
 }

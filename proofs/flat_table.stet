@@ -32,36 +32,6 @@ spec fn lies_at(bytes: [u8], part: [u8], at: Int) -> Bool {
   0 <= at and at + part.size <= bytes.size and bytes[at..at + part.size] == part
 }
 
-proof fn both_lie_at(bytes: [u8], first: [u8], second: [u8], at: Int) {
-  claim lies_at(bytes, first + second, at)
-    == (lies_at(bytes, first, at) and lies_at(bytes, second, at + first.size))
-}
-
-proof fn fields_lie_at(bytes: [u8], context: Context, verdict: Verdict, at: Int) {
-  spec shape = number(shape_of(context))
-  spec size = number(context.letters.size)
-  spec letters = context.letters.bytes
-  spec sound = number(verdict.sound)
-  spec agreeing = number(verdict.agreeing)
-  spec others = number(verdict.seen - verdict.agreeing)
-  spec letters_end = at + shape.size + size.size + letters.size
-
-  require lies_at(bytes, packed(context, verdict), at)
-
-  claim lies_at(bytes, shape, at) and lies_at(bytes, size, at + shape.size)
-  claim lies_at(bytes, letters, at + shape.size + size.size)
-  claim lies_at(bytes, sound, letters_end) and lies_at(bytes, agreeing, letters_end + sound.size)
-  claim lies_at(bytes, others, letters_end + sound.size + agreeing.size)
-  claim at + packed(context, verdict).size == letters_end + sound.size + agreeing.size + others.size
-
-  unfold packed(context, verdict)
-  both_lie_at(bytes, shape + size + letters + sound + agreeing, others, at)
-  both_lie_at(bytes, shape + size + letters + sound, agreeing, at)
-  both_lie_at(bytes, shape + size + letters, sound, at)
-  both_lie_at(bytes, shape + size, letters, at)
-  both_lie_at(bytes, shape, size, at)
-}
-
 spec fn all_packed(items: [Item]) -> [u8] {
   opaque
 
@@ -78,34 +48,18 @@ proof fn next_lies_at(bytes: [u8], items: [Item], done: Int, at: Int) {
 
   claim lies_at(bytes, next, at) and lies_at(bytes, all_packed(items[done + 1..]), at + next.size)
   claim all_packed(items[done..]).size == next.size + all_packed(items[done + 1..]).size
-
-  unfold all_packed(items[done..])
-  prove items[done..][1..] == items[done + 1..]
-  both_lie_at(bytes, next, all_packed(items[done + 1..]), at)
 }
 
 proof fn packing_joins(a: [Item], b: [Item]) {
   claim all_packed(a + b) == all_packed(a) + all_packed(b)
 
-  if a.size > 0 {
-    packing_joins(a[1..], b)
-    prove (a + b)[1..] == a[1..] + b
-    unfold all_packed(a + b)
-    unfold all_packed(a)
-  } else {
-    prove a + b == b
-  }
+  if a.size > 0 { packing_joins(a[1..], b) }
 }
 
 spec fn is_pending(bytes: [u8], entry: Pending, item: Item) -> Bool {
   entry.hash == item.hash
     and entry.end == entry.start + packed(item.context, item.verdict).size
     and lies_at(bytes, packed(item.context, item.verdict), entry.start)
-}
-
-proof fn stays_pending(bytes: [u8], more: [u8], entry: Pending, item: Item) {
-  require is_pending(bytes, entry, item)
-  claim is_pending(bytes + more, entry, item)
 }
 
 spec fn has_bits(filter: u32, bits: u32) -> Bool {
@@ -154,7 +108,6 @@ proof fn bucket_members(items: [Item], from: Int, count: Int, bucket: Int) {
     if bucket_of(items[i].hash, count) == bucket { members.has(items[i]) }
   }
 
-  unfold in_bucket(items, from, count, bucket)
   if from < items.size { bucket_members(items, from + 1, count, bucket) }
 }
 
@@ -173,11 +126,6 @@ proof fn contents_step_of(items: [Item], from: Int, count: Int, bucket: Int) {
     } else {
       later
     }
-
-  unfold in_bucket(items, from, count, bucket)
-  unfold all_packed(in_bucket(items, from, count, bucket))
-  rest = in_bucket(items, from + 1, count, bucket)
-  prove ([items[from]] + rest)[1..] == rest
 }
 
 proof fn contents_step(items: [Item], from: Int, count: Int) {
@@ -189,8 +137,6 @@ proof fn contents_step(items: [Item], from: Int, count: Int) {
     contents(items, from, count, b).size
       == contents(items, from + 1, count, b).size
         + if bucket_of(items[from].hash, count) == b { size } else { 0 }
-  } by {
-    contents_step_of(items, from, count, b)
   }
 }
 
@@ -199,10 +145,7 @@ proof fn contents_shrink(items: [Item], from: Int, count: Int, bucket: Int) {
   decreases from
   claim contents(items, from, count, bucket).size <= contents(items, 0, count, bucket).size
 
-  if from > 0 {
-    contents_shrink(items, from - 1, count, bucket)
-    contents_step_of(items, from - 1, count, bucket)
-  }
+  if from > 0 { contents_shrink(items, from - 1, count, bucket) }
 }
 
 spec fn bytes_below(items: [Item], from: Int, count: Int, bucket: Int) -> Int {
@@ -220,7 +163,6 @@ proof fn bytes_rise(items: [Item], count: Int, low: Int, high: Int) {
   decreases high
   claim bytes_below(items, 0, count, low) <= bytes_below(items, 0, count, high)
 
-  unfold bytes_below(items, 0, count, high)
   if low < high { bytes_rise(items, count, low, high - 1) }
 }
 
@@ -237,13 +179,7 @@ proof fn bytes_step(items: [Item], from: Int, count: Int, bucket: Int) {
       bytes_below(items, from + 1, count, bucket)
     }
 
-  unfold bytes_below(items, from, count, bucket)
-  unfold bytes_below(items, from + 1, count, bucket)
-  if bucket > 0 {
-    bytes_step(items, from, count, bucket - 1)
-    unfold in_bucket(items, items.size, count, bucket - 1)
-    if from < items.size { contents_step_of(items, from, count, bucket - 1) }
-  }
+  if bucket > 0 { bytes_step(items, from, count, bucket - 1) }
 }
 
 proof fn bytes_total(items: [Item], from: Int, count: Int, bucket: Int) {
@@ -263,11 +199,7 @@ proof fn buckets_fit(items: [Item], count: Int) {
       and contents(items, 0, count, b).size <= bytes_below(items, 0, count, b + 1)
       and bytes_below(items, 0, count, b + 1) <= packed_size(items)
   } by {
-    unfold in_bucket(items, items.size, count, b)
-    unfold bytes_below(items, 0, count, b + 1)
-    bytes_rise(items, count, b + 1, count + 1)
     bytes_total(items, 0, count, count + 1)
-    prove items[0..] == items
   }
 }
 
@@ -301,9 +233,6 @@ proof fn starts_unfilled(buckets: [Bucket], bytes: [u8], items: [Item]) {
   claim is_filled(buckets, bytes, items, items.size)
 
   buckets_fit(items, buckets.size - 1)
-  prove every b in 0..buckets.size {
-    is_bucket_filled(buckets[b].start, bytes, items, items.size, buckets.size - 1, b)
-  }
 }
 
 proof fn has_room(buckets: [Bucket], bytes: [u8], items: [Item], at: Int) {
@@ -316,11 +245,7 @@ proof fn has_room(buckets: [Bucket], bytes: [u8], items: [Item], at: Int) {
     <= buckets[b].start
   claim buckets[b].start <= bytes.size
 
-  unfold is_filled(buckets, bytes, items, at + 1)
-  prove is_bucket_filled(buckets[b].start, bytes, items, at + 1, count, b)
-  contents_step_of(items, at, count, b)
   contents_shrink(items, at, count, b)
-  unfold bytes_below(items, 0, count, b + 1)
 }
 
 // `after` has `part` at `at`, and is `before` everywhere else.
@@ -328,12 +253,6 @@ spec fn is_overwritten(before: [u8], after: [u8], part: [u8], at: Int) -> Bool {
   after.size == before.size
     and lies_at(after, part, at)
     and every i in 0..after.size { at <= i < at + part.size or after[i] == before[i] }
-}
-
-proof fn stays_put(before: [u8], after: [u8], part: [u8], at: Int, other: [u8], other_at: Int) {
-  require is_overwritten(before, after, part, at), lies_at(before, other, other_at)
-  require other_at + other.size <= at or at + part.size <= other_at
-  claim lies_at(after, other, other_at)
 }
 
 // Writing an entry just before its bucket's contents leaves the other buckets alone.
@@ -359,21 +278,13 @@ proof fn fills_one(
   claim is_filled(now, after, items, at)
 
   has_room(was, before, items, at)
-  unfold is_filled(was, before, items, at + 1)
   prove is_bucket_filled(was[home].start, before, items, at + 1, count, home)
   prove every b in 0..now.size { is_bucket_filled(now[b].start, after, items, at, count, b) } by {
-    later = contents(items, at + 1, count, b)
     prove is_bucket_filled(was[b].start, before, items, at + 1, count, b)
     contents_step_of(items, at, count, b)
     contents_shrink(items, at + 1, count, b)
-    unfold bytes_below(items, 0, count, b + 1)
     if b < home { bytes_rise(items, count, b + 1, home) }
-    if b > home { bytes_rise(items, count, home + 1, b) }
-    stays_put(before, after, part, now[home].start, later, was[b].start)
-    both_lie_at(after, part, later, now[b].start)
   }
-
-  unfold is_filled(now, after, items, at)
 }
 
 // From its start to the next one's, each bucket has just the entries whose hashes choose it.
@@ -387,13 +298,6 @@ spec fn is_laid_out(buckets: [Bucket], bytes: [u8], items: [Item]) -> Bool {
 proof fn ends_laid_out(buckets: [Bucket], bytes: [u8], items: [Item]) {
   require is_filled(buckets, bytes, items, 0)
   claim is_laid_out(buckets, bytes, items)
-
-  count = buckets.size - 1
-  unfold is_filled(buckets, bytes, items, 0)
-  unfold bytes_below(items, 0, count, 0)
-  prove every b in 0..buckets.size { buckets[b].start == bytes_below(items, 0, count, b) } by {
-    unfold bytes_below(items, 0, count, b + 1)
-  }
 }
 
 spec fn in_buckets_below(items: [Item], from: Int, count: Int, bucket: Int) -> [Item] {
@@ -414,12 +318,10 @@ proof fn buckets_lie_in_order(buckets: [Bucket], bytes: [u8], items: [Item], buc
 
   claim lies_at(bytes, below, 0) and below.size == buckets[bucket].start
 
-  unfold in_buckets_below(items, 0, count, bucket)
   if bucket > 0 {
     earlier = in_buckets_below(items, 0, count, bucket - 1)
     buckets_lie_in_order(buckets, bytes, items, bucket - 1)
     packing_joins(earlier, in_bucket(items, 0, count, bucket - 1))
-    both_lie_at(bytes, all_packed(earlier), contents(items, 0, count, bucket - 1), 0)
   }
 }
 
@@ -434,12 +336,7 @@ proof fn sorting_step(items: [Item], from: Int, count: Int, bucket: Int, item: I
         + Int(identical(items[from], item) and bucket_of(item.hash, count) < bucket)
     }
 
-  unfold in_buckets_below(items, from, count, bucket)
-  unfold in_buckets_below(items, from + 1, count, bucket)
-  if bucket > 0 {
-    sorting_step(items, from, count, bucket - 1, item)
-    unfold in_bucket(items, from, count, bucket - 1)
-  }
+  if bucket > 0 { sorting_step(items, from, count, bucket - 1, item) }
 }
 
 proof fn sorting_keeps_each(items: [Item], from: Int, count: Int, item: Item) {
@@ -448,10 +345,7 @@ proof fn sorting_keeps_each(items: [Item], from: Int, count: Int, item: Item) {
   claim in_buckets_below(items, from, count, count).count_of(item) == items[from..].count_of(item)
 
   sorting_step(items, from, count, count, item)
-  if from < items.size {
-    sorting_keeps_each(items, from + 1, count, item)
-    prove items[from..] == [items[from]] + items[from + 1..]
-  }
+  if from < items.size { sorting_keeps_each(items, from + 1, count, item) }
 }
 
 proof fn sorting_keeps_all(items: [Item], from: Int, count: Int) {

@@ -52,20 +52,6 @@ proof fn widens(text: [Int], place: Place, at: Int, parent: Place?) {
 
   claim width_of(parent) < place.width() and 0 <= next < text.size
   claim place.narrowed(width_of(parent) + 1) == child_of(parent, text[next])
-
-  unfold is_at(text, place, at)
-  if parent is some(it) {
-    model.whole_word_is_widest(place, it.width())
-    unfold place.narrowed(it.width())
-    start = place.focus - it.focus
-    prove it.symbols[0] == place.symbols[start]
-    prove it.symbols[it.width() - 1] == place.symbols[start + it.width() - 1]
-  }
-
-  prove place.reach_left(width_of(parent) + 1) == next_focus(parent)
-  prove text[next] == place.symbols[place.focus + next_distance(parent)]
-  unfold place.narrowed(width_of(parent) + 1)
-  unfold child_of(parent, text[next])
 }
 
 // Of the first `count` occurrences, those that have this context.
@@ -97,7 +83,6 @@ proof fn members_match(occurrences: [Occurrence], count: Int, context: Place?) {
 
   claim if context is none { members == occurrences[..count] }
 
-  unfold members_of(occurrences, count, context)
   if count > 0 { members_match(occurrences, count - 1, context) }
 }
 
@@ -110,12 +95,7 @@ proof fn members_are_heard(occurrences: [Occurrence], count: Int, context: Place
 
   claim heard.size == members.size and every i, it in members { heard[i] == it.sample.sound }
 
-  unfold members_of(occurrences, count, context)
-  unfold heard_in(samples_at(occurrences)[..count], context)
-  if count > 0 {
-    members_are_heard(occurrences, count - 1, context)
-    prove samples_at(occurrences)[..count][..count - 1] == samples_at(occurrences)[..count - 1]
-  }
+  if count > 0 { members_are_heard(occurrences, count - 1, context) }
 }
 
 // A letter has a child's context exactly when it has the parent's, and then the child's symbol.
@@ -128,20 +108,6 @@ proof fn has_child(corpus: Corpus, it: Occurrence, parent: Place?, key: u32) {
   claim child.is_context_of(it.sample.place)
     == (is_under(parent, it.sample.place)
       and corpus.symbols.get(it.at + next_distance(parent)) == key)
-
-  if child.is_context_of(it.sample.place) and parent is some(narrower) {
-    model.narrows_twice(it.sample.place, child.width(), narrower.width())
-  }
-
-  if is_under(parent, it.sample.place) {
-    widens(corpus.text, it.sample.place, it.at, parent)
-    meanings_differ(corpus.alphabet, key, corpus.symbols[it.at + next_distance(parent)])
-  }
-}
-
-proof fn meanings_differ(alphabet: [Char], a: u32, b: u32) {
-  require are_distinct(alphabet), a <= alphabet.size, b <= alphabet.size
-  claim (meaning(a, alphabet) == meaning(b, alphabet)) == (a == b)
 }
 
 proof fn split_gives_child(corpus: Corpus, count: Int, parent: Place?, key: u32) {
@@ -155,9 +121,6 @@ proof fn split_gives_child(corpus: Corpus, count: Int, parent: Place?, key: u32)
   claim having(members, members.size, corpus.symbols, next_distance(parent), key)
     == members_of(corpus.occurrences, count, child)
 
-  unfold members_of(corpus.occurrences, count, parent)
-  unfold members_of(corpus.occurrences, count, child)
-  unfold having(members, members.size, corpus.symbols, next_distance(parent), key)
   if count > 0 {
     earlier = members_of(corpus.occurrences, count - 1, parent)
     split_gives_child(corpus, count - 1, parent, key)
@@ -179,21 +142,9 @@ proof fn having_ignores_later(
   claim having(members, count, symbols, distance, key)
     == having(more, count, symbols, distance, key)
 
-  unfold having(members, count, symbols, distance, key)
-  unfold having(more, count, symbols, distance, key)
   if count > 0 {
     having_ignores_later(members, more, count - 1, symbols, distance, key)
   }
-}
-
-proof fn having_has(members: [Occurrence], count: Int, symbols: [u32], distance: Int, key: u32) {
-  decreases count
-  claim every it in having(members, count, symbols, distance, key) {
-    members.has(it) and symbols.get(it.at + distance) == key
-  }
-
-  unfold having(members, count, symbols, distance, key)
-  if count > 0 { having_has(members, count - 1, symbols, distance, key) }
 }
 
 spec fn is_group(corpus: Corpus, occurrences: [Occurrence], group: Group, context: Place) -> Bool {
@@ -241,9 +192,6 @@ proof fn can_split(corpus: Corpus, parent: Place?) {
   require can_widen(parent)
   claim every it in members_in(corpus, parent) {
     0 <= it.at + next_distance(parent) < corpus.symbols.size
-  } by {
-    members_match(corpus.occurrences, corpus.occurrences.size, parent)
-    widens(corpus.text, it.sample.place, it.at, parent)
   }
 }
 
@@ -257,14 +205,7 @@ proof fn key_gives_child(corpus: Corpus, parent: Place?, key: u32) {
 
   claim is_under(parent, child) and chosen == members_in(corpus, child)
 
-  first = chosen[0]
-  having_has(members, members.size, corpus.symbols, next_distance(parent), key)
   members_match(corpus.occurrences, corpus.occurrences.size, parent)
-  prove corpus.occurrences.has(first) and is_under(parent, first.sample.place)
-  widens(corpus.text, first.sample.place, first.at, parent)
-  if parent is some(it) {
-    model.narrows_twice(first.sample.place, it.width() + 1, it.width())
-  }
 
   split_gives_child(corpus, corpus.occurrences.size, parent, key)
 }
@@ -284,15 +225,10 @@ proof fn overruling_has_key(corpus: Corpus, parent: Place?, keys: [u32], wider: 
   claim children_of(corpus, parent, keys).has(wider.narrowed(width_of(parent) + 1))
 
   it = corpus.occurrences[witness(corpus, wider)]
-  if parent is some(narrower) {
-    model.narrows_twice(it.sample.place, wider.width(), narrower.width())
-  }
 
   model.narrows_twice(it.sample.place, wider.width(), width_of(parent) + 1)
   members_match(corpus.occurrences, corpus.occurrences.size, parent)
-  prove members_in(corpus, parent).has(it)
   widens(corpus.text, it.sample.place, it.at, parent)
-  prove keys.has(corpus.symbols[it.at + distance])
 }
 
 // The index of a training letter that has this context.
@@ -339,24 +275,10 @@ proof fn split_adds_children(
   claim now.occurrences.size == was.occurrences.size + members.size
 
   first = was.groups.size
-  unfold now.has_split(was, members, corpus.symbols, next_distance(parent), keys)
   prove every j, child in children {
     is_under(parent, child) and is_group(corpus, now.occurrences, now.groups[first + j], child)
   } by {
     key_gives_child(corpus, parent, keys[j])
-    unfold is_group(corpus, now.occurrences, now.groups[first + j], child)
-  }
-
-  prove every i, context in contexts {
-    is_group(corpus, now.occurrences, now.groups[i], context)
-  } by {
-    prove now.groups[i] == was.groups[i]
-    unfold is_group(corpus, was.occurrences, was.groups[i], context)
-    unfold is_group(corpus, now.occurrences, now.groups[i], context)
-  }
-
-  prove every j in 0..keys.size {
-    every i in 0..j { children[i] != children[j] }
   }
 
   prove every wider: Place {
@@ -368,6 +290,4 @@ proof fn split_adds_children(
   } by {
     overruling_has_key(corpus, parent, keys, wider)
   }
-
-  unfold are_children(corpus.samples(), parent, children)
 }

@@ -21,21 +21,8 @@ proof fn having_counts(
   claim having(members, count, symbols, distance, key).size
     == cast[..count].count(each => each == key)
 
-  unfold having(members, count, symbols, distance, key)
   if count > 0 {
     having_counts(members, count - 1, symbols, distance, key, cast)
-  }
-}
-
-proof fn having_grows(members: [Occurrence], count: Int, symbols: [u32], distance: Int, key: u32) {
-  require 0 <= count <= members.size
-  decreases members.size - count
-  claim having(members, count, symbols, distance, key).size
-    <= having(members, members.size, symbols, distance, key).size
-
-  if count < members.size {
-    having_grows(members, count + 1, symbols, distance, key)
-    unfold having(members, count + 1, symbols, distance, key)
   }
 }
 
@@ -48,17 +35,6 @@ spec fn count_among(cast: [u32], keys: [u32], done: Int) -> Int {
 
   last = cast.last() else return 0
   count_among(cast[..cast.size - 1], keys, done) + Int(any j in 0..done { keys[j] == last })
-}
-
-proof fn one_more_key(cast: [u32], keys: [u32], done: Int) {
-  require 0 <= done < keys.size, are_distinct(keys)
-  decreases cast.size
-  claim count_among(cast, keys, done + 1)
-    == count_among(cast, keys, done) + cast.count(each => each == keys[done])
-
-  unfold count_among(cast, keys, done + 1)
-  unfold count_among(cast, keys, done)
-  if cast.size > 0 { one_more_key(cast[..cast.size - 1], keys, done) }
 }
 
 spec fn is_filled_to(
@@ -75,21 +51,4 @@ spec fn is_filled_to(
 
   group.start <= place <= group.end <= occurrences.size
     and occurrences[group.start..place] == members
-}
-
-// A member that's written at `at` extends its own group, and leaves any other alone.
-proof fn fills_one(
-  was: [Occurrence],
-  group: Group,
-  place: Int,
-  members: [Occurrence],
-  at: Int,
-  member: Occurrence,
-) {
-  spec now = was.with_item_at(at, member)
-
-  require is_filled_to(was, group, place, members), 0 <= at < was.size
-
-  claim if at < group.start or at >= group.end { is_filled_to(now, group, place, members) }
-  claim if at == place < group.end { is_filled_to(now, group, place + 1, members + [member]) }
 }

@@ -6,7 +6,6 @@ pub proof fn letters_are_not_edges(word: [u8]) {
   decreases word.size
   claim every symbol in utf8_chars(word) { 0 <= symbol < word_edge }
 
-  unfold utf8_chars(word)
   if word.size > 0 and utf8_whole(word, 0) { letters_are_not_edges(word[utf8_width(word[0])..]) }
 }
 
@@ -20,17 +19,9 @@ pub proof fn places_are_in_words(word: [u8], index: Int) {
 pub proof fn narrows_twice(place: Place, wide: Int, narrow: Int) {
   require 1 <= narrow <= wide <= place.width()
   claim place.narrowed(wide).narrowed(narrow) == place.narrowed(narrow)
-
-  unfold place.narrowed(wide)
-  unfold place.narrowed(narrow)
-  unfold place.narrowed(wide).narrowed(narrow)
 }
 
-pub proof fn is_own_context(place: Place) {
-  claim place.narrowed(place.width()) == place
-
-  unfold place.narrowed(place.width())
-}
+pub proof fn is_own_context(place: Place) { claim place.narrowed(place.width()) == place }
 
 pub proof fn heard_is_of_samples(samples: [Sample], context: Place) {
   spec heard = heard_in(samples, context)
@@ -45,7 +36,6 @@ pub proof fn heard_is_of_samples(samples: [Sample], context: Place) {
     any it in samples { context.is_context_of(it.place) and it.sound == sound }
   }
 
-  unfold heard_in(samples, context)
   if samples.size > 0 { heard_is_of_samples(samples[..samples.size - 1], context) }
 }
 
@@ -54,12 +44,6 @@ pub proof fn overruling_is_heard(samples: [Sample], context: Place) {
   claim any it in samples { context.is_context_of(it.place) }
 
   unfold overrules(samples, context)
-  unfold unpruned(samples, context)
-  heard_is_of_samples(samples, context)
-  prove heard_in(samples, context).size > 0
-  prove any it in samples {
-    context.is_context_of(it.place) and it.sound == heard_in(samples, context)[0]
-  }
 }
 
 // Once all of a context's letters have its sound, so does every wider context.
@@ -70,21 +54,13 @@ pub proof fn unanimous_stays(samples: [Sample], context: Place, sound: Text, wid
   claim unpruned(samples, wider) == sound
   claim wider.width() == context.width() or not overrules(samples, wider)
 
-  is_own_context(wider)
   if wider.width() > context.width() {
-    narrows_twice(wider, wider.width() - 1, context.width())
     unanimous_stays(samples, context, sound, wider.narrowed(wider.width() - 1))
     heard_is_of_samples(samples, context)
     heard_is_of_samples(samples, wider)
     prove every it in samples {
       if wider.is_context_of(it.place) { it.sound == sound }
-    } by {
-      narrows_twice(it.place, wider.width(), context.width())
     }
-
-    prove every each in heard_in(samples, wider) { each == sound }
-    unfold unpruned(samples, wider)
-    unfold overrules(samples, wider)
   }
 }
 
@@ -92,6 +68,4 @@ pub proof fn unanimous_stays(samples: [Sample], context: Place, sound: Text, wid
 pub proof fn whole_word_is_widest(place: Place, width: Int) {
   require place.is_in_word(), 1 <= width <= place.width()
   claim place.narrowed(width).is_whole_word() == (width == place.width())
-
-  unfold place.narrowed(width)
 }

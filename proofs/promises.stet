@@ -10,11 +10,7 @@ proof fn quiet_keeps_sound(samples: [Sample], place: Place, narrow: Int, wide: I
     == if narrow == 0 { none } else { unpruned(samples, place.narrowed(narrow)) }
 
   if wide > narrow {
-    unfold overrules(samples, place.narrowed(wide))
-    if wide > 1 {
-      model.narrows_twice(place, wide, wide - 1)
-      quiet_keeps_sound(samples, place, narrow, wide - 1)
-    }
+    if wide > 1 { quiet_keeps_sound(samples, place, narrow, wide - 1) }
   }
 }
 
@@ -25,7 +21,6 @@ proof fn reads_as_unpruned(samples: [Sample], place: Place, reading: Reading) {
     :unfamiliar(_) => unpruned(samples, place) is none
   }
 
-  model.is_own_context(place)
   decided_at = if reading is :known(evidence) { evidence.context.place().width() } else { 0 }
   quiet_keeps_sound(samples, place, decided_at, place.width())
 }
@@ -34,7 +29,6 @@ proof fn samples_are_in_words(examples: [Example]) {
   decreases examples.size
   claim every it in samples_of(examples) { it.place.is_in_word() }
 
-  unfold samples_of(examples)
   if examples.last() is some(last) {
     samples_are_in_words(examples[..examples.size - 1])
     prove every i, it in samples_in(last) { it.place.is_in_word() } by {
@@ -51,19 +45,6 @@ proof fn fits_as_context(samples: [Sample], context: Place, place: Place) {
   claim context.fits(place) == context.is_context_of(place)
 
   model.overruling_is_heard(samples, context)
-  if samples.first_where(it => context.is_context_of(it.place)) is some(source)
-      and context.width() <= place.width() {
-    unfold source.place.narrowed(context.width())
-    unfold place.narrowed(context.width())
-    last = context.width() - 1
-    prove context.symbols[0] == source.place.symbols[source.place.focus - context.focus]
-    prove context.symbols[last] == source.place.symbols[source.place.focus - context.focus + last]
-    if context.fits(place) {
-      prove context.symbols[0] == place.symbols[place.focus - context.focus]
-      prove context.symbols[last] == place.symbols[place.focus - context.focus + last]
-      prove place.reach_left(context.width()) == context.focus
-    }
-  }
 }
 
 // A context has a sound exactly when some training letter is the same letter.
@@ -72,27 +53,10 @@ proof fn has_sound_if_seen(samples: [Sample], context: Place) {
   claim (unpruned(samples, context) is not none)
     == any it in samples { it.place.letter() == context.letter() }
 
-  unfold unpruned(samples, context)
   model.heard_is_of_samples(samples, context)
-  prove every it in samples {
-    if context.is_context_of(it.place) { it.place.letter() == context.letter() }
-  } by {
-    unfold it.place.narrowed(context.width())
-  }
 
-  heard = heard_in(samples, context)
-  prove heard.size == 0
-    or any it in samples { context.is_context_of(it.place) and it.sound == heard[0] }
   if context.width() > 1 {
     has_sound_if_seen(samples, context.narrowed(context.width() - 1))
-    unfold context.narrowed(context.width() - 1)
-    prove context.narrowed(context.width() - 1).letter() == context.letter()
-  } else {
-    prove every it in samples {
-      if it.place.letter() == context.letter() { context.is_context_of(it.place) }
-    } by {
-      unfold it.place.narrowed(1)
-    }
   }
 }
 
@@ -106,9 +70,6 @@ proof fn letters_are_sampled(examples: [Example], letter: Int) {
   if examples.last() is some(last) {
     letters_are_sampled(examples[..examples.size - 1], letter)
     utf8_chars_size(last.word)
-    prove every i, each in utf8_chars(last.word) { samples_in(last)[i].place.letter() == each }
-    prove (any it in samples_in(last) { it.place.letter() == letter })
-      == utf8_chars(last.word).has(letter)
   }
 }
 
@@ -116,14 +77,7 @@ proof fn heard_joins(a: [Sample], b: [Sample], context: Place) {
   decreases b.size
   claim heard_in(a + b, context) == heard_in(a, context) + heard_in(b, context)
 
-  unfold heard_in(b, context)
-  if b.size == 0 {
-    prove a + b == a
-  } else {
-    heard_joins(a, b[..b.size - 1], context)
-    unfold heard_in(a + b, context)
-    prove (a + b)[..a.size + b.size - 1] == a + b[..b.size - 1]
-  }
+  if b.size == 0 {} else { heard_joins(a, b[..b.size - 1], context) }
 }
 
 // A whole word is only heard in the examples of that word.
@@ -139,7 +93,6 @@ proof fn whole_word_in_example(example: Example, word: Str, index: Int) {
   }
 
   place = place_in(word, index)
-  utf8_chars_size(example.word)
   model.heard_is_of_samples(samples_in(example), place)
   model.is_own_context(place)
   prove every i, it in samples_in(example) {
@@ -147,15 +100,8 @@ proof fn whole_word_in_example(example: Example, word: Str, index: Int) {
   } by {
     model.places_are_in_words(example.word, i)
     model.whole_word_is_widest(it.place, place.width())
-    model.is_own_context(it.place)
-    prove it.place == place
-    prove utf8_chars(example.word) == it.place.symbols[1..place.width() - 1]
     utf8_back(example.word, word)
   }
-
-  if example.word == word { prove place.is_context_of(samples_in(example)[index].place) }
-  prove heard.size == 0
-    or any it in samples_in(example) { place.is_context_of(it.place) and it.sound == heard[0] }
 }
 
 proof fn first_heard(examples: [Example], count: Int, taught: Int, index: Int) {
@@ -171,12 +117,8 @@ proof fn first_heard(examples: [Example], count: Int, taught: Int, index: Int) {
 
   claim if heard.size > 0 { heard[0] == sounds[index] } else { count <= taught }
 
-  unfold samples_of(examples[..count])
-  if count == 0 {
-    unfold heard_in(samples_of(examples[..count]), place_in(word, index))
-  } else {
+  if count == 0 {} else {
     first_heard(examples, count - 1, taught, index)
-    prove examples[..count][..count - 1] == examples[..count - 1]
     heard_joins(
       samples_of(examples[..count - 1]),
       samples_in(examples[count - 1]),
@@ -197,8 +139,6 @@ proof fn whole_word_is_as_taught(examples: [Example], taught: Int, index: Int) {
   claim unpruned(samples_of(examples), place_in(word, index)) == sounds[index]
 
   first_heard(examples, examples.size, taught, index)
-  prove examples[..examples.size] == examples
-  unfold unpruned(samples_of(examples), place_in(word, index))
 }
 
 proof fn heard_where_it_fits(samples: [Sample], context: Place) {
@@ -207,7 +147,6 @@ proof fn heard_where_it_fits(samples: [Sample], context: Place) {
   claim heard_in(samples, context)
     == samples.filter(it => context.fits(it.place)).map(it => it.sound)
 
-  unfold heard_in(samples, context)
   if samples.size > 0 { heard_where_it_fits(samples[..samples.size - 1], context) }
 }
 
@@ -219,8 +158,4 @@ proof fn overruling_was_voted(samples: [Sample], context: Place, other: Text) {
   claim unpruned(samples, context) is some(sound)
     and heard.count_of(sound) >= 1
     and (context.is_whole_word() or heard.count_of(other) <= heard.count_of(sound))
-
-  unfold overrules(samples, context)
-  unfold unpruned(samples, context)
-  unfold model.vote(heard, narrower_sound(samples, context))
 }

@@ -9,8 +9,6 @@ proof fn is_stored(voice: Pronouncer, place: Place) {
       it.context.place() == place and it.hash == hash_of(place)
     }
   }
-
-  if overrules(voice.samples, place) { prove places_of(voice.entries.added).has(place) }
 }
 
 proof fn is_stored_as(voice: Pronouncer, context: Context) {
@@ -20,7 +18,6 @@ proof fn is_stored_as(voice: Pronouncer, context: Context) {
     }
   }
 
-  is_stored(voice, context.place())
   prove every it in voice.entries.added {
     if it.context.place() == context.place() { it.context == context }
   } by {

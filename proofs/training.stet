@@ -24,17 +24,7 @@ proof fn group_has_window(corpus: Corpus, occurrences: [Occurrence], group: Grou
   claim if group.inherited is some(sound) { sound < corpus.sounds.size }
   claim name_of(group.inherited, corpus.sounds) == narrower_sound(corpus.samples(), context)
 
-  unfold is_group(corpus, occurrences, group, context)
-  first = occurrences[group.start]
   members_match(corpus.occurrences, corpus.occurrences.size, context)
-  prove first == members_in(corpus, context)[0]
-  prove corpus.occurrences.has(first) and context.is_context_of(first.sample.place)
-  unfold is_at(corpus.text, first.sample.place, first.at)
-  unfold first.sample.place.narrowed(context.width())
-  skipped = first.sample.place.focus - context.focus
-  prove every i, symbol in context.symbols {
-    symbol == first.sample.place.symbols[skipped + i] and symbol == corpus.text[start + i]
-  }
 }
 
 proof fn members_cast_votes(corpus: Corpus, context: Place) {
@@ -45,8 +35,6 @@ proof fn members_cast_votes(corpus: Corpus, context: Place) {
 
   members_match(corpus.occurrences, corpus.occurrences.size, context)
   members_are_heard(corpus.occurrences, corpus.occurrences.size, context)
-  prove corpus.samples()[..corpus.occurrences.size] == corpus.samples()
-  prove every it in members_in(corpus, context) { corpus.sounds.get(it.sound) == it.sample.sound }
 }
 
 // A group that's unanimous, or is a whole word, has no wider context that overrules.
@@ -68,12 +56,8 @@ proof fn has_no_children(corpus: Corpus, context: Place, sound: Text) {
     } else if overrules(samples, wider) {
       it = corpus.occurrences[witness(corpus, wider)]
       unfold is_at(corpus.text, it.sample.place, it.at)
-      model.narrows_twice(it.sample.place, wider.width(), context.width())
-      model.whole_word_is_widest(it.sample.place, context.width())
     }
   }
-
-  unfold are_children(samples, context, [])
 }
 
 // Where training has got to. The first `done` of the `current` contexts have been decided, and
@@ -128,14 +112,6 @@ spec fn first_progress(letters: [Place]) -> Progress {
   Progress { width: 1, stored: [], current: letters, done: 0, next: [] }
 }
 
-proof fn starts_sound(samples: [Sample], letters: [Place]) {
-  require are_children(samples, none, letters)
-  claim first_progress(letters).is_sound(samples)
-
-  unfold are_children(samples, none, letters)
-  unfold first_progress(letters).is_sound(samples)
-}
-
 spec fn Progress.decided(self, samples: [Sample], children: [Place]) -> Progress {
   require 0 <= @done < @current.size
 
@@ -147,8 +123,6 @@ spec fn Progress.decided(self, samples: [Sample], children: [Place]) -> Progress
 proof fn is_not_stored_yet(samples: [Sample], was: Progress) {
   require was.is_sound(samples), was.done < was.current.size
   claim are_distinct(was.stored + [was.current[was.done]])
-
-  unfold was.is_sound(samples)
 }
 
 proof fn deciding_is_sound(samples: [Sample], was: Progress, children: [Place]) {
@@ -158,39 +132,8 @@ proof fn deciding_is_sound(samples: [Sample], was: Progress, children: [Place]) 
   require are_children(samples, was.current[was.done], children)
 
   claim now.is_sound(samples)
-
-  unfold was.is_sound(samples)
-  unfold are_children(samples, was.current[was.done], children)
-  is_not_stored_yet(samples, was)
-  prove every it in was.next { not children.has(it) }
-  prove are_distinct(now.next)
-  prove every it: Place {
-    if overrules(samples, it) { now.covers(it) }
-  } by {
-    model.is_own_context(it)
-    prove was.covers(it)
-  }
-
-  unfold now.is_sound(samples)
 }
 
 spec fn Progress.widened(self) -> Progress {
   Progress { width: @width + 1, stored: @stored, current: @next, done: 0, next: [] }
-}
-
-proof fn widening_is_sound(samples: [Sample], was: Progress) {
-  require was.is_sound(samples), was.done == was.current.size
-  claim was.widened().is_sound(samples)
-
-  unfold was.is_sound(samples)
-  unfold was.widened().is_sound(samples)
-}
-
-proof fn ends_complete(samples: [Sample], last: Progress) {
-  require last.is_sound(samples), last.current.size == 0, last.next.size == 0
-  claim every it: Place {
-    if overrules(samples, it) { last.stored.has(it) }
-  }
-
-  unfold last.is_sound(samples)
 }
