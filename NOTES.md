@@ -27,3 +27,4 @@
 - An empty word, or no examples at all, is accepted and teaches nothing.
 - An unfamiliar letter keeps its place in the word. Its neighbors are decided by contexts that stop
   short of it.
+- If the examples are both misaligned and too large, the error is the first misaligned one.

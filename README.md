@@ -35,7 +35,7 @@ An example has one sound for each letter. A sound is any text, such as `""` for 
 
 | Call | What it does |
 |-|-|
-| `Pronouncer.train(examples)` | Builds the table. It fails with `:misaligned` if an example has the wrong number of sounds, and with `:too_large` past 2^32 letters and word edges, or 4 GiB of entries. |
+| `Pronouncer.train(examples)` | Builds the table. It fails with `:misaligned` if an example has the wrong number of sounds, and with `:too_large` at 2^32 letters and word edges, or 4 GiB of entries. Neighboring words share an edge. |
 | `pronounce(word)` | Returns a reading for each letter: `:known(evidence)` or `:unfamiliar(letter)`. |
 | `sounds(word)` | Returns just the sounds, and fails with `UnfamiliarLetter` at the first letter that it can't read. |
 | `stored()` | Lists every entry of the table, as evidence. |
@@ -75,17 +75,29 @@ bench/main.stet measures it on invented words that resemble English. It hasn't b
 A word can have any length, but each entry holds its own letters. So if letters can only be told apart from far away, time and space grow with the square of that distance: a "word" of 10,000 a's with random sounds takes 0.2 s and 49 MB.
 
 ## What's proved, and what's tested
-Proved, for calls that return:
-- `pronounce` returns as many readings as the word has letters.
-- The check on the examples refuses them exactly when one has the wrong number of sounds.
-- The formula that places a context covers the letter, stays within the word's edges, and widens by one letter or edge on the same side as training's does. Applying them to a word is only tested.
-- No sound in a tally has more votes than the one that's picked from it. Counting the votes is only tested.
-
-The main rules are only tested, on generated dictionaries, and against a plain version in tests/ that keeps every context:
-- A word with one pronunciation comes back exactly.
-- The widest stored context that matches decides, even when hashes collide.
-- Pruning changes no sound, for a training word or a new one.
+These are proved for any examples that `train` accepts and any word, of the real packed table, whatever its hashes do. proved.stet states them.
+- A word comes back as it was first taught, so one with a single pronunciation comes back exactly.
+- A letter's evidence is a stored entry whose context is there in the word, and every other stored context that fits there is narrower.
+- Pruning changes no sound, for a training word or a new one. Each letter gets what a table of every context would give it.
 - A letter is flagged exactly when no example has it.
-- A wider context is stored exactly when it overrules, and the counts in the evidence are true.
+- A context is stored exactly when its sound differs from the next narrower one's, and then only once.
+- An entry's counts are those of the training letters that its context fits. At least one of them had its sound, and no other sound has more votes, unless the context is a whole word.
 
-Indexes and arithmetic that the compiler can't prove safe are checked at run time. The limit of 2^32 training letters has no test.
+"A table of every context" is the one that model.stet describes, with the order of widening and the rule for ties. It calls none of the package's code, and has to be read to be trusted, along with `Context.place` in contexts.stet.
+
+The claims in pronouncer.stet prove that:
+- `train`, `pronounce`, `sounds` and `stored` always end, and never panic. Running out of memory isn't covered.
+- `pronounce` returns a reading for each letter. `sounds` returns their sounds, or fails with the first flagged letter.
+- `train` refuses a misaligned example, and names the first. It refuses 2^32 letters and word edges. Its only other refusal is when the entries that it has to store take 4 GiB, where that claim allows each entry's sound the longest number, of 5 bytes.
+
+No index or sum in the package can fail. One `panic` is left, in `byte_size`, for a total of over 2^63 bytes. A `Context` that you build yourself is checked at run time to have its letter at `letter_at`.
+
+These are only tested:
+- That the table is small. On 10,000 invented words, it keeps under a thirtieth of the contexts, at under 18 bytes each.
+- That the filters stop most lookups of what isn't there. Speed is only measured, by the benchmark.
+- That the order of different words doesn't matter.
+- `byte_size`, how a context or a failure is shown as text, and the demo.
+
+The tests also try the proved rules against a second plain pronouncer, in tests/, and on a real hash collision. They try both of the size limits with small numbers in their place.
+
+The lemmas are in proofs/. To read a file without its proof, run `stet doc FILE --code`.
