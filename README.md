@@ -88,7 +88,7 @@ These are proved for any examples that `train` accepts and any word, of the real
 The claims in pronouncer.stet prove that:
 - `train`, `pronounce`, `sounds` and `stored` always end, and never panic. Running out of memory isn't covered.
 - `pronounce` returns a reading for each letter. `sounds` returns their sounds, or fails with the first flagged letter.
-- `train` refuses a misaligned example, and names the first. It refuses 2^32 letters and word edges. Its only other refusal is when the entries that it has to store take 4 GiB, where that claim allows each entry's sound the longest number, of 5 bytes.
+- `train` refuses a misaligned example, and names the first. It refuses 2^32 letters and word edges. Its only other refusal is when the entries that it has to store take 4 GiB. That claim doesn't fix how the sounds are numbered, so it's loose by up to 4 bytes an entry.
 
 No index or sum in the package can fail. One `panic` is left, in `byte_size`, for a total of over 2^63 bytes. A `Context` that you build yourself is checked at run time to have its letter at `letter_at`.
 
