@@ -62,6 +62,12 @@ test "a # in a word isn't taken for its edge" {
   expect voice.sounds("a") == ["X"] and voice.sounds("#a#") == ["H", "Y", "H"]
 }
 
+test "the evidence doesn't show a # in a word as its edge" {
+  voice = taught(["cat K AE T", "cot K AA T", "tac T AE S", "c# SEE SHARP"])
+  expect explained(voice, "toc").ends_with(" [c]#=S:1/1")
+  expect explained(voice, "c#") == `[c]\#=SEE:1/1 [\#]=SHARP:1/1`
+}
+
 test "long words that differ only at their far ends are told apart" {
   middle = "m".repeat(300)
   hum = " M".repeat(300)
