@@ -3,12 +3,17 @@
 
 import pronouncer { Example }
 
-// A context is kept as it's shown, as in "#[c]ho", so test words mustn't have a # or a bracket.
+// A context is kept as it's shown, as in "#[c]ho".
 pub data Entry { context: Text, sound: Text, agreeing: Int, seen: Int }
 
 // Every context of a letter, from the narrowest to the whole word.
 pub fn contexts_of(word: Str, index: Int) -> List<Text> {
-  row = "#{word}#".char_list()
+  var row: List<Text> = ["#"]
+  for letter in word.chars {
+    row.push(if `#[]\`.contains("{letter}") { "\\{letter}" } else { "{letter}" })
+  }
+
+  row.push("#")
   var context = "[{row[index + 1]}]", left = index, right = index + 2
   var all: List<Text> = [context]
   while left >= 0 or right < row.size {
@@ -45,9 +50,11 @@ pub fn train(examples: [Example]) -> Plain {
   for example in examples {
     for index in 0..example.sounds.size {
       var narrower: Text? = none
-      for context in contexts_of(example.word, index) {
+      contexts = contexts_of(example.word, index)
+      for context in contexts {
         if not plain.entries.has(context) {
-          entry = vote(context, heard.get(context) else panic("it was filed above"), narrower)
+          sounds = heard.get(context) else panic("it was filed above")
+          entry = vote(context, context == contexts.last(), sounds, narrower)
           plain.entries[context] = entry
           if narrower != entry.sound { plain.overruling[context] = entry }
         }
@@ -60,11 +67,11 @@ pub fn train(examples: [Example]) -> Plain {
   plain
 }
 
-fn vote(context: Str, sounds: [Text], narrower: Text?) -> Entry {
+fn vote(context: Str, is_whole_word: Bool, sounds: [Text], narrower: Text?) -> Entry {
   choices = Set.of(sounds).keys().sorted()
   most = choices.map(choice => sounds.count(each => each == choice)).max() else 0
   leaders = choices.filter(choice => sounds.count(each => each == choice) == most)
-  sound = if context.starts_with("#") and context.ends_with("#") {
+  sound = if is_whole_word {
     sounds[0]
   } else if narrower is some(it) and leaders.has(it) {
     it

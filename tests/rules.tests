@@ -11,6 +11,8 @@ table Letter | spelled: Str {
   accented   | "é"
   nul        | "\u{0}"
   emoji      | "🙂"
+  sharp      | "#"
+  bracket    | "["
 }
 
 table Sound | said: Str {
