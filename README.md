@@ -43,6 +43,8 @@ An example has one sound for each letter. A sound is any text, such as `""` for 
 
 Evidence has the `sound`, the `context` that decided it, how many training letters were `seen` in that context, and how many of those were `agreeing`. It borrows from the pronouncer and the word.
 
+A context is shown with its letter in brackets, and a `#` for each edge of the word that it reaches. A `#`, `[`, `]` or `\` that's a letter of the word gets a backslash before it. So `[c]#` is a c that ends a word, and `[c]\#` is the c of "c#".
+
 ## The demo
 demo/main.stet learns from 124 English examples, and explains the words that you give it.
 

@@ -42,8 +42,19 @@ pub Context is Shown {
     letter = after.next_char() else never
     start = if @starts_word { "#" } else { "" }
     end = if @ends_word { "#" } else { "" }
-    "{start}{@letters[..@letter_at]}[{letter}]{after}{end}"
+    "{start}{escaped(@letters[..@letter_at])}[{escaped("{letter}")}]{escaped(after)}{end}"
   }
+}
+
+// Puts a backslash before each letter that could be taken for a mark, as the # of "c#" could.
+fn escaped(letters: Str) -> Text {
+  var text = ""
+  for letter in letters.chars {
+    if letter is '#' | '[' | ']' | '\\' { text.push('\\') }
+    text.push_char(letter)
+  }
+
+  text
 }
 
 // A letter's symbol is its code point. An edge's is the first number that isn't one.
