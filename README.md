@@ -96,7 +96,7 @@ No index or sum in the package can fail. One `panic` is left, in `byte_size`, fo
 
 These are only tested:
 - That the table is small. On 10,000 invented words, it keeps under a thirtieth of the contexts, at under 18 bytes each.
-- That the filters stop most lookups of what isn't there. Speed is only measured, by the benchmark.
+- That the filters stop most lookups of what isn't there, and that a word of 100,000 letters is quick if near letters decide its sounds. Any other speed is only measured, by the benchmark.
 - That the order of different words doesn't matter.
 - `byte_size`, how a context or a failure is shown as text, and the demo.
 

@@ -76,6 +76,13 @@ test "long words that differ only at their far ends are told apart" {
   expect voice.entry_count() == 5
 }
 
+// No claim is about time. If training or lookup widened each letter's context to the whole word,
+// this would take some 10^10 steps, and run over the test's time limit.
+test "a long word is quick to learn and to read, if near letters decide its sounds" {
+  voice = taught(["cace".repeat(25_000) + " K AE S EH".repeat(25_000)])
+  expect voice.sounds("ceca".repeat(25_000)).join("") == "SEHKAE".repeat(25_000)
+}
+
 test "a misaligned example is refused" {
   expect taught(["at AE T", "the DH AH"]) fails :misaligned(1, 3, 2)
 }
