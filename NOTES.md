@@ -3,9 +3,20 @@
 ## Open questions
 - **What should a word with several pronunciations get?** SPEC.md promises nothing for it. It gets
   the one that was listed first, whole. Voting letter by letter could blend the noun and the verb
-  "record" into something that nobody says. The others still count in the evidence.
+  "record" into something that nobody says. The others still count in the evidence. That
+  leaves three things to decide:
+  - Nothing says that a word had several. The "read" that was taught both ways can show just
+    `[e]`, 3 of 4, like any other word. The alternative is to flag it, or to return them all.
+  - The first wins even against 100 examples of another. The alternative is the most common one.
+  - A new word can still get a blend. With both "record"s taught, "records" can get R EH K AO R D Z.
 - **What is a letter?** Here it's one Unicode code point, compared exactly. "A" isn't "a", and an
   "é" that's one code point isn't an "e" and an accent. The caller folds case and normalizes.
+- **Should punctuation end a word?** Here it's a letter like any other. In "bake," the comma is
+  flagged, and the e is no longer last, so it may be sounded. The caller splits text into words.
+- **Should a failure give the letter's code point?** `UnfamiliarLetter`'s message has just the
+  letter, so for a soft hyphen it looks empty.
+- **Should a word's length be limited?** SPEC.md gives no limit, so there's none. One odd example
+  of 100,000 letters can cost a minute and gigabytes. README.md has the figures.
 - **Should a table be saved?** SPEC.md doesn't ask for it, so there's no file format. A program
   trains when it starts.
 

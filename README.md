@@ -41,7 +41,7 @@ An example has one sound for each letter. A sound is any text, such as `""` for 
 | `stored()` | Lists every entry of the table, as evidence. |
 | `entry_count()`, `byte_size()` | Say how large the table is. |
 
-Evidence has the `sound`, the `context` that decided it, how many training letters were `seen` in that context, and how many of those were `agreeing`. It borrows from the pronouncer and the word.
+Evidence has the `sound`, the `context` that decided it, how many training letters were `seen` in that context, and how many of those were `agreeing`. It borrows from the pronouncer and the word, and so does the result of `sounds`.
 
 A context is shown with its letter in brackets, and a `#` for each edge of the word that it reaches. A `#`, `[`, `]` or `\` that's a letter of the word gets a backslash before it. So `[c]#` is a c that ends a word, and `[c]\#` is the c of "c#".
 
@@ -74,7 +74,9 @@ bench/main.stet measures it on invented words that resemble English. It hasn't b
 | 130,000 | 8.8 million | 52,612 | 0.8 MB | 0.1 s | 90 ns a letter |
 | 1,000,000 | 64.7 million | 419,125 | 6.9 MB | 1.3 s | 130 ns a letter |
 
-A word can have any length, but each entry holds its own letters. So if letters can only be told apart from far away, time and space grow with the square of that distance: a "word" of 10,000 a's with random sounds takes 0.2 s and 49 MB.
+A word can have any length, but each entry holds its own letters. So if letters can only be told apart from far away, time and space grow with the square of that distance: a "word" of 10,000 a's with random sounds takes under a second and 49 MB. One of 100,000 is refused as `:too_large`, but only after 45 s and 4 GB.
+
+A lookup may try every width up to that of the widest entry, for each letter. So one very wide entry slows down every long word: if it's 40,000 wide, a word of 40,000 letters takes 4 s. Limit the length of examples that you don't trust.
 
 ## What's proved, and what's tested
 These are proved for any examples that `train` accepts and any word, of the real packed table, whatever its hashes do. proved.stet states them.
