@@ -1,24 +1,7 @@
 # Notes
 
 ## Open questions
-- **What should a word with several pronunciations get?** SPEC.md promises nothing for it. It gets
-  the one that was listed first, whole. Voting letter by letter could blend the noun and the verb
-  "record" into something that nobody says. The others still count in the evidence. That
-  leaves three things to decide:
-  - Nothing says that a word had several. The "read" that was taught both ways can show just
-    `[e]`, 3 of 4, like any other word. The alternative is to flag it, or to return them all.
-  - The first wins even against 100 examples of another. The alternative is the most common one.
-  - A new word can still get a blend. With both "record"s taught, "records" can get R EH K AO R D Z.
-- **What is a letter?** Here it's one Unicode code point, compared exactly. "A" isn't "a", and an
-  "é" that's one code point isn't an "e" and an accent. The caller folds case and normalizes.
-- **Should punctuation end a word?** Here it's a letter like any other. In "bake," the comma is
-  flagged, and the e is no longer last, so it may be sounded. The caller splits text into words.
-- **Should a failure give the letter's code point?** `UnfamiliarLetter`'s message has just the
-  letter, so for a soft hyphen it looks empty.
-- **Should a word's length be limited?** SPEC.md gives no limit, so there's none. One odd example
-  of 100,000 letters can cost a minute and gigabytes. README.md has the figures.
-- **Should a table be saved?** SPEC.md doesn't ask for it, so there's no file format. A program
-  trains when it starts.
+There are none.
 
 ## Rules that must always hold
 1. A word that I taught with one pronunciation comes back exactly as I taught it.
@@ -29,8 +12,20 @@
 5. A longer context is stored only where it overrules a shorter one, so the table is much smaller
    than one that keeps every context.
 6. The evidence is true: its context is in my word, and its counts are those of my training words.
+7. The first suggestion is always the answer that `pronounce` gives me, and asking for more only
+   adds to the end of the list.
+8. A word that I taught several ways gets those ways as its suggestions, and never a blend of them.
+9. A guess's evidence is true of my word and my examples, and no two suggestions sound alike.
 
 ## Other rules
+- A word with several pronunciations gets the one that was listed first, whole, even against 100
+  examples of another. A new word can still get a blend: with both "record"s taught, "records" can
+  get R EH K AO R D Z.
+- A letter is one Unicode code point, compared exactly. The caller folds case and normalizes.
+- Punctuation is a letter like any other. The caller splits text into words.
+- `UnfamiliarLetter`'s message has just the letter, even an invisible one, since the failure holds it.
+- A word's length has no limit.
+- No table is saved. A program trains when it starts.
 - If sounds tie for the most votes in a context, the narrower context's sound stays if it's one of
   them. Otherwise the first in byte order wins. So the order of the examples only matters among
   the pronunciations of one word.
@@ -39,3 +34,20 @@
 - An unfamiliar letter keeps its place in the word. Its neighbors are decided by contexts that stop
   short of it.
 - If the examples are both misaligned and too large, the error is the first misaligned one.
+
+### Suggestions
+- A caller gets at most the number that it asks for, best first. Zero or less gives none.
+- An unfamiliar letter doesn't fail the call. It's flagged in its place in every suggestion.
+- A letter whose sound is the empty text is silent, and a flagged one isn't. Two pronunciations
+  sound alike if they're the same once silent letters are dropped. Sounds are compared whole.
+- If a word's examples don't all sound alike, its suggestions are just those ways, in the order
+  first listed, each with its number of examples. Examples that sound alike are one way, lined up as
+  the first of them was.
+- Any other word gets `pronounce`'s answer, and then guesses. Each changes one letter to a rival,
+  which is another sound that training letters had in any stored context that matches the letter.
+- A rival takes its greatest share of a context's letters, and among equal shares the widest context.
+- Guesses go by share, compared exactly, then by the earlier letter, and then by the sound's bytes.
+  One that sounds like an earlier suggestion is left out, and doesn't use up a place.
+- The table doesn't keep the dictionary, or which words were taught a single way. What suggestions
+  need counts in its size and its limit, and may add at most a quarter on the benchmark's 130,000
+  words, which took 805,327 bytes without it.
