@@ -5,6 +5,10 @@
 //
 //     shape, size of the letters, the letters in UTF-8, sound, agreeing, disagreeing
 //
+// If any disagree, it goes on with their sounds. The size in bytes lets a lookup skip them:
+//
+//     size of the rest, sound, count, sound, count, ...
+//
 // The letters are there so that a lookup can compare them. Two contexts with one hash only cost
 // time, and are never mistaken for each other.
 
@@ -19,8 +23,15 @@ const entries_per_bucket = 2
 // this context, `agreeing` had this sound.
 pub data Verdict { sound: u32, agreeing: u32, seen: u32 } where agreeing <= seen
 
+// How many of a context's training letters had this sound.
+pub data Votes { sound: u32, count: u32 }
+
+// A context's verdict, and the votes for its other sounds.
+pub data Poll { verdict: Verdict, others: List<Votes> }
+
 // An entry as it was added. Only proofs keep these.
-pub spec data Item { context: Context, hash: u64, verdict: Verdict }
+pub spec data Item { context: Context, hash: u64, verdict: Verdict, others: List<Votes> }
+  where others.is_empty() or verdict.agreeing < verdict.seen
 
 // A bucket's entries run from its `start` to the next bucket's. Each sets three bits of `filter`.
 // Most lookups are for a context that isn't stored, and the filter ends nearly all of those.
@@ -75,6 +86,34 @@ pub fn FlatTable.get(self, context: Context, hash: u64) -> Verdict? {
     every item in @added { item.context != context or item.hash != hash }
   }
 
+  @find(context, hash)?.verdict
+}
+
+// The same as `get`, with the votes that the verdict went against.
+pub fn FlatTable.poll(self, context: Context, hash: u64) -> Poll? {
+  claim if result is some(poll) {
+    any item in @added {
+      item.context == context and item.verdict == poll.verdict and item.others == poll.others
+    }
+  }
+
+  claim if result is none {
+    every item in @added { item.context != context or item.hash != hash }
+  }
+
+  entry = try @find(context, hash)
+  Poll { verdict: entry.verdict, others: read_votes(entry.others, proof_only(entry.item.others)) }
+}
+
+inline fn FlatTable.find(self, context: Context, hash: u64) -> PackedEntry? {
+  claim if result is some(entry) {
+    @added.has(entry.item) and entry.item.context == context and entry.is_unpacked()
+  }
+
+  claim if result is none {
+    every item in @added { item.context != context or item.hash != hash }
+  }
+
   index = bucket_index(hash, @buckets.size - 1)
   spec items = in_bucket(@added, 0, @buckets.size - 1, index)
   spec var done = 0
@@ -88,7 +127,7 @@ pub fn FlatTable.get(self, context: Context, hash: u64) -> Verdict? {
     decreases items.size - done
 
     entry = read_entry(@entries, edit at, proof_only(items[done]))
-    if entry.shape == shape and entry.letters == context.letters.bytes { return entry.verdict }
+    if entry.shape == shape and entry.letters == context.letters.bytes { return entry }
     spec done += 1
   }
 
@@ -136,10 +175,23 @@ pub fn FlatTable.list(self) -> List<(Context, Verdict)> {
 
 pub fn FlatTable.byte_size(self) -> Int { @entries.size + @buckets.size * 8 }
 
-type PackedEntry { shape: Int, letters: [u8], verdict: Verdict }
+type PackedEntry {
+  shape: Int,
+  letters: [u8],
+  verdict: Verdict,
+  others: [u8],
+  item: ProofOnly<Item>,
+}
 
-fn write_entry(edit out: List<u8>, context: Context, verdict: Verdict) {
-  claim out == old out + packed(context, verdict)
+spec fn PackedEntry.is_unpacked(self) -> Bool {
+  @shape == shape_of(@item.context)
+    and @letters == @item.context.letters.bytes
+    and @verdict == @item.verdict
+    and @others == packed_votes(@item.others)
+}
+
+fn write_entry(edit out: List<u8>, context: Context, verdict: Verdict, others: [Votes]) {
+  claim out == old out + packed(context, verdict, others)
 
   leb128.put(edit out, u64(shape_of(context)))
   leb128.put(edit out, u64(context.letters.size))
@@ -147,14 +199,44 @@ fn write_entry(edit out: List<u8>, context: Context, verdict: Verdict) {
   leb128.put(edit out, verdict.sound)
   leb128.put(edit out, verdict.agreeing)
   leb128.put(edit out, verdict.seen - verdict.agreeing)
+  if verdict.agreeing == verdict.seen { return }
+
+  votes = write_votes(others)
+  leb128.put(edit out, u64(votes.size))
+  out.extend(votes)
+}
+
+fn write_votes(votes: [Votes]) -> List<u8> {
+  claim result == packed_votes(votes)
+
+  var out = List<u8>()
+  for it in votes {
+    leb128.put(edit out, it.sound)
+    leb128.put(edit out, it.count)
+  }
+
+  out
+}
+
+fn read_votes(bytes: [u8], written: ProofOnly<List<Votes>>) -> List<Votes> {
+  proved require bytes == packed_votes(written)
+  claim result == written
+
+  var votes = List<Votes>(), at = 0
+  while at < bytes.size {
+    sound = u32(read_number(bytes, edit at, proof_only(written[votes.size].sound)))
+    count = u32(read_number(bytes, edit at, proof_only(written[votes.size].count)))
+    votes.push(Votes { sound, count })
+  }
+
+  votes
 }
 
 // `item` is what was written at `at`. It's read back, and the read stops where the write did.
 inline fn read_entry(bytes: [u8], edit at: Int, item: ProofOnly<Item>) -> PackedEntry {
-  proved require lies_at(bytes, packed(item.context, item.verdict), at)
-  claim result.shape == shape_of(item.context) and result.letters == item.context.letters.bytes
-  claim result.verdict == item.verdict
-  claim at == old at + packed(item.context, item.verdict).size
+  proved require lies_at(bytes, item.bytes(), at)
+  claim result.item == item and result.is_unpacked()
+  claim at == old at + item.bytes().size
 
   shape = Int(read_number(bytes, edit at, proof_only(shape_of(item.context))))
   size = Int(read_number(bytes, edit at, proof_only(item.context.letters.size)))
@@ -162,8 +244,17 @@ inline fn read_entry(bytes: [u8], edit at: Int, item: ProofOnly<Item>) -> Packed
   at += size
   sound = u32(read_number(bytes, edit at, proof_only(item.verdict.sound)))
   agreeing = u32(read_number(bytes, edit at, proof_only(item.verdict.agreeing)))
-  others = u32(read_number(bytes, edit at, proof_only(item.verdict.seen - item.verdict.agreeing)))
-  PackedEntry { shape, letters, verdict: Verdict { sound, agreeing, seen: agreeing + others } }
+  against = u32(read_number(bytes, edit at, proof_only(item.verdict.seen - item.verdict.agreeing)))
+  verdict = Verdict { sound, agreeing, seen: agreeing + against }
+  others_size = if against == 0 {
+    0
+  } else {
+    Int(read_number(bytes, edit at, proof_only(packed_votes(item.others).size)))
+  }
+
+  others = bytes[at..at + others_size]
+  at += others_size
+  PackedEntry { shape, letters, verdict, others, item }
 }
 
 inline fn read_number(bytes: [u8], edit at: Int, written: ProofOnly<Int>) -> u64 {
@@ -199,9 +290,7 @@ pub type Builder {
   claim every i, entry in @pending { is_pending(@entries, entry, @added[i]) }
 
 // The bytes that these entries take.
-pub spec fn packed_size(items: [Item]) -> Int {
-  items.sum(item => packed(item.context, item.verdict).size)
-}
+pub spec fn packed_size(items: [Item]) -> Int { items.sum(item => item.bytes().size) }
 
 pub fn Builder.new(limit: u32 = max_entry_bytes) -> Builder {
   claim result.added.is_empty() and result.limit == limit
@@ -210,14 +299,16 @@ pub fn Builder.new(limit: u32 = max_entry_bytes) -> Builder {
 }
 
 // Each context may be added once. Within a bucket, those that were added first are found soonest.
-pub fn Builder.add(edit self, context: Context, hash: u64, verdict: Verdict) fails Full {
-  spec extended = old @added + [Item { context, hash, verdict }]
+pub fn Builder.add(edit self, context: Context, hash: u64, verdict: Verdict, others: [Votes] = [])
+    fails Full {
+  spec extended = old @added + [Item { context, hash, verdict, others }]
 
+  require others.is_empty() or verdict.agreeing < verdict.seen
   claim succeeds == (packed_size(extended) <= @limit) and @limit == old @limit
   claim @added == if succeeds { extended } else { old @added }
 
   start = @entries.size
-  write_entry(edit @entries, context, verdict)
+  write_entry(edit @entries, context, verdict, others)
   if @entries.size > @limit {
     @entries.truncate(start)
     fail Full {}

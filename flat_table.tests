@@ -68,3 +68,20 @@ test "an entry that would pass the limit is refused, and leaves no trace" {
   builder.add(bare("d"), 3, once)
   expect builder.finish().list() == [(bare("a"), once), (bare("d"), once)]
 }
+
+test "other votes come back, and a lookup skips those of the entries before its own" (
+  first: List<Votes>,
+  second: List<Votes>,
+) {
+  split = Verdict { sound: 0, agreeing: 1, seen: 2 }
+  var builder = Builder()
+  builder.add(bare("a"), 7, split, first)
+  builder.add(bare("b"), 7, split, second)
+  builder.add(bare("c"), 7, once)
+  flat = builder.finish()
+  expect flat.poll(bare("a"), 7) == Poll { verdict: split, others: first }
+  expect flat.poll(bare("b"), 7) == Poll { verdict: split, others: second }
+  expect flat.poll(bare("c"), 7) == Poll { verdict: once, others: [] }
+  expect flat.poll(bare("d"), 7) is none
+  expect flat.list() == [(bare("a"), split), (bare("b"), split), (bare("c"), once)]
+}

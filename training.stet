@@ -10,7 +10,7 @@ part proofs/groups, proofs/training
 
 import ./contexts { Context, hash_of, widens_rightward }
 import ./corpus { Corpus, Occurrence, TrainingError, edge, is_at, meaning, samples_at }
-import ./flat_table { Builder, FlatTable, Item, Verdict, max_entry_bytes, packed_size }
+import ./flat_table { Builder, FlatTable, Item, Verdict, Votes, max_entry_bytes, packed_size }
 import ./level { Group, Level, are_in_order, having }
 import ./model {
   Place, Sample, are_distinct, heard_in, letter_count, narrower_sound, overrules, unpruned,
@@ -34,6 +34,21 @@ pub spec fn is_verdict(
     and verdict.seen == heard_in(samples, context).size
 }
 
+// They're sounds that the context's letters had, besides the verdict's, each once and truly
+// counted.
+pub spec fn are_others(others: [Votes], verdict: Verdict, heard: [Text], sounds: [Text]) -> Bool {
+  opaque
+
+  (every j in 0..others.size {
+    every i in 0..j { others[i].sound != others[j].sound }
+  })
+    and every it in others {
+      it.sound != verdict.sound
+        and it.sound < sounds.size
+        and 0 < it.count == heard.count_of(sounds[it.sound])
+    }
+}
+
 pub spec fn places_of(items: [Item]) -> [Place] {
   opaque
 
@@ -42,12 +57,13 @@ pub spec fn places_of(items: [Item]) -> [Place] {
   items.map(it => it.context.place())
 }
 
-// Each entry overrules, and has the right hash and verdict.
+// Each entry overrules, and has the right hash, verdict and other votes.
 pub spec fn are_needed(items: [Item], samples: [Sample], sounds: [Text]) -> Bool {
   every it in items {
     overrules(samples, it.context.place())
       and it.hash == hash_of(it.context.place())
       and is_verdict(it.verdict, it.context.place(), samples, sounds)
+      and are_others(it.others, it.verdict, heard_in(samples, it.context.place()), sounds)
   }
 }
 
@@ -139,17 +155,18 @@ pub fn learn(corpus: Corpus, byte_limit: u32 = max_entry_bytes) -> Learned fails
         letter_at = spell(window, group.before, corpus.alphabet, edit letters, proof_only(place))
         context = Context { letters, letter_at, starts_word, ends_word }
         prove context.place() == place
+        others = other_votes(votes, verdict)
 
         // If the entry doesn't fit, these are the entries that outgrow the limit.
         spec entries = Entries {
-          items: builder.added + [Item { context, hash: hash_of(place), verdict }],
+          items: builder.added + [Item { context, hash: hash_of(place), verdict, others }],
           sounds: corpus.sounds,
         }
 
         proof is_not_stored_yet(samples, progress)
         prove places_of(entries.items) == progress.stored + [place]
         prove packed_size(entries.items) <= byte_limit or entries.outgrow(samples, byte_limit)
-        builder.add(context, context.hash_code(), verdict) catch _ { fail :too_large }
+        builder.add(context, context.hash_code(), verdict, others) catch _ { fail :too_large }
         widest = width
       }
 
@@ -234,6 +251,16 @@ inline fn hold_vote(
   proof tally.names_count_alike(cast, corpus.sounds, sound)
   prove votes.keys.size != 1 or every each in cast { each == votes.keys[0] }
   Verdict { sound, agreeing: votes.counts[sound], seen: u32(members.size) }
+}
+
+// The votes that the verdict went against. Suggestions draw their guesses from these.
+fn other_votes(votes: Tally, verdict: Verdict) -> List<Votes> {
+  var others = List<Votes>()
+  for sound in votes.keys {
+    if sound != verdict.sound { others.push(Votes { sound, count: votes.counts[sound] }) }
+  }
+
+  others
 }
 
 // Splits the members of `parent` by their next symbol. The groups in `into` stand for `contexts`.

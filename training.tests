@@ -56,3 +56,16 @@ test "training fails if the entries don't fit" {
   expect learn(corpus_of(["ab AB"]), 12).entries.size == 2
   expect learn(corpus_of(["ab AB"]), 11) fails :too_large
 }
+
+test "an entry keeps the votes for its other sounds" {
+  corpus = corpus_of(["a Z", "a A", "a A", "a E"])
+  letter = Context { letters: "a", letter_at: 0, starts_word: false, ends_word: false }
+  poll = try learn(corpus).entries.poll(letter, letter.hash_code())
+  expect poll.others.map(it => "{corpus.sounds[it.sound]}:{it.count}") == ["Z:1", "E:1"]
+}
+
+// The one entry takes six bytes, and three more for its other sound.
+test "the other votes count toward the limit" {
+  expect learn(corpus_of(["a A", "a B"]), 9).entries.size == 1
+  expect learn(corpus_of(["a A", "a B"]), 8) fails :too_large
+}

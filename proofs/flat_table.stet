@@ -2,8 +2,10 @@
 
 part of flat_table
 
+spec fn Item.bytes(self) -> [u8] { packed(@context, @verdict, @others) }
+
 // An entry's bytes.
-spec fn packed(context: Context, verdict: Verdict) -> [u8] {
+spec fn packed(context: Context, verdict: Verdict, others: [Votes]) -> [u8] {
   opaque
 
   claim result.size > 0
@@ -14,6 +16,13 @@ spec fn packed(context: Context, verdict: Verdict) -> [u8] {
     + number(verdict.sound)
     + number(verdict.agreeing)
     + number(verdict.seen - verdict.agreeing)
+    + if verdict.agreeing == verdict.seen { [] } else { with_size(packed_votes(others)) }
+}
+
+spec fn with_size(bytes: [u8]) -> [u8] { number(bytes.size) + bytes }
+
+spec fn packed_votes(votes: [Votes]) -> [u8] {
+  votes.flat_map(it => number(it.sound) + number(it.count))
 }
 
 spec fn number(n: Int) -> [u8] {
@@ -38,11 +47,11 @@ spec fn all_packed(items: [Item]) -> [u8] {
   claim (result.size == 0) == (items.size == 0)
 
   if items.size == 0 { return [] }
-  packed(items[0].context, items[0].verdict) + all_packed(items[1..])
+  items[0].bytes() + all_packed(items[1..])
 }
 
 proof fn next_lies_at(bytes: [u8], items: [Item], done: Int, at: Int) {
-  spec next = packed(items[done].context, items[done].verdict)
+  spec next = items[done].bytes()
 
   require 0 <= done < items.size, lies_at(bytes, all_packed(items[done..]), at)
 
@@ -58,8 +67,8 @@ proof fn packing_joins(a: [Item], b: [Item]) {
 
 spec fn is_pending(bytes: [u8], entry: Pending, item: Item) -> Bool {
   entry.hash == item.hash
-    and entry.end == entry.start + packed(item.context, item.verdict).size
-    and lies_at(bytes, packed(item.context, item.verdict), entry.start)
+    and entry.end == entry.start + item.bytes().size
+    and lies_at(bytes, item.bytes(), entry.start)
 }
 
 spec fn has_bits(filter: u32, bits: u32) -> Bool {
@@ -122,14 +131,14 @@ proof fn contents_step_of(items: [Item], from: Int, count: Int, bucket: Int) {
 
   claim contents(items, from, count, bucket)
     == if bucket_of(items[from].hash, count) == bucket {
-      packed(items[from].context, items[from].verdict) + later
+      items[from].bytes() + later
     } else {
       later
     }
 }
 
 proof fn contents_step(items: [Item], from: Int, count: Int) {
-  spec size = packed(items[from].context, items[from].verdict).size
+  spec size = items[from].bytes().size
 
   require 0 <= from < items.size
 
@@ -173,8 +182,7 @@ proof fn bytes_step(items: [Item], from: Int, count: Int, bucket: Int) {
     == if from == items.size {
       0
     } else if bucket_of(items[from].hash, count) < bucket {
-      bytes_below(items, from + 1, count, bucket)
-        + packed(items[from].context, items[from].verdict).size
+      bytes_below(items, from + 1, count, bucket) + items[from].bytes().size
     } else {
       bytes_below(items, from + 1, count, bucket)
     }
@@ -241,8 +249,7 @@ proof fn has_room(buckets: [Bucket], bytes: [u8], items: [Item], at: Int) {
 
   require 0 <= at < items.size, buckets.size >= 2, is_filled(buckets, bytes, items, at + 1)
 
-  claim bytes_below(items, 0, count, b) + packed(items[at].context, items[at].verdict).size
-    <= buckets[b].start
+  claim bytes_below(items, 0, count, b) + items[at].bytes().size <= buckets[b].start
   claim buckets[b].start <= bytes.size
 
   contents_shrink(items, at, count, b)
@@ -266,7 +273,7 @@ proof fn fills_one(
 ) {
   spec count = was.size - 1
   spec home = bucket_of(items[at].hash, count)
-  spec part = packed(items[at].context, items[at].verdict)
+  spec part = items[at].bytes()
 
   require 0 <= at < items.size, now.size == was.size >= 2, is_filled(was, before, items, at + 1)
   require every b in 0..was.size {
