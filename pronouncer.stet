@@ -6,13 +6,15 @@
 //     ])
 //     voice.sounds("bat")      // ["B", "AE", "T"]
 //     voice.pronounce("bat")   // The same, with the evidence for each sound.
+//     voice.suggest("bat", 5)  // That, and up to four other ways to say it.
 
 pub module
 
 must only panic explicitly
 
-part proofs/pronouncer
+part suggestions, proofs/pronouncer
 
+import ./alike { Effect, Runs }
 import ./contexts { Spelling, hash_of }
 import ./corpus { Corpus, is_first_misaligned, symbols_in }
 import ./flat_table { FlatTable, Item, Verdict }

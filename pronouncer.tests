@@ -117,3 +117,96 @@ test "a context that only has a stored one's hash doesn't decide" {
   expect voice.pronounce("x{real}q")[0] is :known(it) and it.context.width() == 1027
   expect voice.sounds("x{impostor}q")[0] == "A"
 }
+
+// As in the ticket, - is a silent letter, ? is a flagged one, and letters are counted from 1.
+fn suggested(voice: Pronouncer, word: Str, limit: Int = 10) -> List<Text> {
+  voice.suggest(word, limit).map(suggestion => {
+    sounds = suggestion.sounds.map(sound => match sound {
+      :known(name) => if name == "" { "-" } else { name }
+      :unfamiliar(_) => "?"
+    })
+
+    kind = match suggestion.kind {
+      :best => "best"
+      :guess(Guess { index, evidence }) =>
+        "letter {index + 1}, {evidence.context} {evidence.agreeing} of {evidence.seen}"
+    }
+
+    "{sounds.join(" ")}: {kind}"
+  })
+}
+
+fn three_cs() -> Pronouncer { taught(["cat K AE T", "cot K AA T", "cell S EH L -"]) }
+
+test "the best answer is followed by guesses, greatest share first" {
+  all: List<Text> = [
+    "S EH - T: best",
+    "K EH - T: letter 1, [c] 2 of 3",
+    "S EH L T: letter 3, [l] 1 of 2",
+  ]
+  expect suggested(three_cs(), "celt") == all
+  expect suggested(three_cs(), "celt", Int.max_value()) == all
+  expect suggested(three_cs(), "celt", 2) == all[..2]
+  expect suggested(three_cs(), "celt", each(0, -1, Int.min_value())).is_empty()
+}
+
+test "an unfamiliar letter is flagged in every suggestion" {
+  expect suggested(three_cs(), "ce!l")
+    == ["S EH ? -: best", "K EH ? -: letter 1, [c] 2 of 3", "S EH ? L: letter 4, [l] 1 of 2"]
+  expect three_cs().suggest("ce!l", 10).all(it => it.sounds[2] == :unfamiliar('!'))
+}
+
+test "a word that was taught one way gets guesses too, if its letters have rivals" {
+  expect suggested(three_cs(), "cat") == ["K AE T: best", "S AE T: letter 1, [c] 1 of 3"]
+  expect suggested(three_cs(), "to") == ["T AA: best"]
+  expect three_cs().suggest("", 10) == [Suggestion { sounds: [], kind: :best }]
+}
+
+fn read_and_red() -> Pronouncer {
+  taught([
+    "read R IY - D",
+    "read R EH - D",
+    "read R EH - D",
+    "read R - IY D",
+    "read R EH - D",
+    "red R EH D",
+  ])
+}
+
+test "equal shares at one letter go by their sounds' bytes" {
+  expect suggested(read_and_red(), "dread") == [
+    "D R EH - D: best",
+    "D R EH IY D: letter 4, [a] 1 of 5",
+    "D R - - D: letter 3, [e] 1 of 6",
+    "D R IY - D: letter 3, [e] 1 of 6",
+  ]
+}
+
+test "a guess that sounds like an earlier one is left out" {
+  voice = taught(["cat K AE T", "tack T AE - K", "kit K IH T", "knit - N IH T", "cot K AA T"])
+  expect suggested(voice, "kc") == ["K K: best", "- K: letter 1, [k] 1 of 3"]
+  expect suggested(voice, "k!c").size == 3
+}
+
+test "shares are compared exactly, even where floats would round them alike" {
+  context = Context { letters: "a", letter_at: 0, starts_word: false, ends_word: false }
+  less = Evidence { sound: "A", context, agreeing: 0xffff_fffd, seen: 0xffff_fffe }
+  more = Evidence { sound: "B", context, agreeing: 0xffff_fffe, seen: 0xffff_ffff }
+  expect has_greater_share(more, less) and not has_greater_share(less, more)
+}
+
+test "a long word's first suggestions are quick" {
+  voice = taught(["cace".repeat(25_000) + " K AE S EH".repeat(25_000)])
+  rest = " S EH K AE".repeat(24_999)
+  expect suggested(voice, "ceca".repeat(25_000), 3) == [
+    "S EH K AE{rest}: best",
+    "K EH K AE{rest}: letter 1, [c] 25000 of 50000",
+    "S EH S AE{rest}: letter 3, [c] 25000 of 50000",
+  ]
+}
+
+// Writing out each guess to compare it would take some 10^10 steps.
+test "a long word is quick even if nearly all its guesses sound alike" {
+  voice = taught(["ak AE K", "ka K AE", "kn - N"])
+  expect voice.suggest("k".repeat(100_000), 3).size == 2
+}
