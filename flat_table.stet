@@ -16,6 +16,7 @@ part proofs/flat_table
 
 import leb128
 import ./contexts { Context }
+import ./varints { lies_at, number, read_number }
 
 const entries_per_bucket = 2
 
@@ -255,21 +256,6 @@ inline fn read_entry(bytes: [u8], edit at: Int, item: ProofOnly<Item>) -> Packed
   others = bytes[at..at + others_size]
   at += others_size
   PackedEntry { shape, letters, verdict, others, item }
-}
-
-inline fn read_number(bytes: [u8], edit at: Int, written: ProofOnly<Int>) -> u64 {
-  proved require written >= 0 and lies_at(bytes, number(written), at)
-  claim result == written and at == old at + number(written).size
-
-  // The varint reader undoes the writer.
-  proof leb128.reads_back(bytes[at..], u64(written))
-  first = bytes[at]
-  if first < 0x80 {
-    at += 1
-    return first
-  }
-
-  leb128.read(bytes, edit at) else never
 }
 
 // A bucket's start is a u32, so that's all the bytes of entries that a table can have.

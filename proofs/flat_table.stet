@@ -25,22 +25,6 @@ spec fn packed_votes(votes: [Votes]) -> [u8] {
   votes.flat_map(it => number(it.sound) + number(it.count))
 }
 
-spec fn number(n: Int) -> [u8] {
-  opaque
-
-  claim result.size > 0
-
-  leb128.encoding(max(n, 0))
-}
-
-spec fn lies_at(bytes: [u8], part: [u8], at: Int) -> Bool {
-  opaque
-
-  claim if result { 0 <= at and at + part.size <= bytes.size }
-
-  0 <= at and at + part.size <= bytes.size and bytes[at..at + part.size] == part
-}
-
 spec fn all_packed(items: [Item]) -> [u8] {
   opaque
 
