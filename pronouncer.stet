@@ -17,11 +17,13 @@ part suggestions, proofs/pronouncer
 import ./alike { Effect, Runs }
 import ./contexts { Spelling, hash_of }
 import ./corpus { Corpus, is_first_misaligned, symbols_in }
-import ./flat_table { FlatTable, Item, Verdict }
+import ./flat_table { FlatTable, Item, Verdict, max_entry_bytes }
 import ./model {
   Place, Sample, are_distinct, heard_in, letter_count, overrules, place_in, samples_of, unpruned,
 }
 import ./training { is_table_for, outgrows, places_of }
+import ./way_table { Way, WayTable }
+import ./ways
 
 pub type Context = contexts.Context
 pub type Example = corpus.Example
@@ -44,6 +46,7 @@ pub UnfamiliarLetter is Shown {
 pub type Pronouncer {
   entries: FlatTable,
   widest: Size,
+  ways: WayTable,
   sound_names: List<Text>,
   samples: ProofOnly<List<Sample>>,
 }
@@ -94,11 +97,18 @@ pub fn Pronouncer.train(examples: [Example]) -> Pronouncer fails TrainingError {
       and (symbols_in(examples) >= 1 << 32 or outgrows(samples_of(examples), (1 << 32) - 1))
   }
 
+  train_within(examples, max_entry_bytes)
+}
+
+// The entries and the words' ways share one limit.
+fn train_within(examples: [Example], byte_limit: u32) -> Pronouncer fails TrainingError {
   words = Corpus(examples)
-  learned = training.learn(words)
+  taught_ways = ways.learn(examples, words.sounds, byte_limit)
+  learned = training.learn(words, byte_limit - u32(taught_ways.byte_size()))
   Pronouncer {
     entries: learned.entries,
     widest: learned.widest,
+    ways: taught_ways,
     sound_names: words.sounds,
     samples: proof_only(words.samples()),
   }
@@ -227,8 +237,8 @@ pub fn Pronouncer.entry_count(self) -> Size {
   @entries.size
 }
 
-// The bytes of the table and of the sounds' text, without the allocator's overhead.
+// The bytes of the table, the words' ways and the sounds' text, without the allocator's overhead.
 pub fn Pronouncer.byte_size(self) -> Int {
-  total = @sound_names.sum(name => i128(name.size)) + @entries.byte_size()
+  total = @sound_names.sum(name => i128(name.size)) + @entries.byte_size() + @ways.byte_size()
   Int.of(total) else panic("all of these bytes are in memory")
 }

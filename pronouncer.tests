@@ -127,6 +127,7 @@ fn suggested(voice: Pronouncer, word: Str, limit: Int = 10) -> List<Text> {
     })
 
     kind = match suggestion.kind {
+      :taught(count) => "taught, {count}"
       :best => "best"
       :guess(Guess { index, evidence }) =>
         "letter {index + 1}, {evidence.context} {evidence.agreeing} of {evidence.seen}"
@@ -209,4 +210,42 @@ test "a long word's first suggestions are quick" {
 test "a long word is quick even if nearly all its guesses sound alike" {
   voice = taught(["ak AE K", "ka K AE", "kn - N"])
   expect voice.suggest("k".repeat(100_000), 3).size == 2
+}
+
+test "a word that was taught several ways gets just those, in the order first listed" {
+  expect suggested(read_and_red(), "read") == ["R IY - D: taught, 2", "R EH - D: taught, 3"]
+  expect suggested(read_and_red(), "read", 1) == ["R IY - D: taught, 2"]
+  expect suggested(read_and_red(), "read", each(0, -1)).is_empty()
+}
+
+test "examples that only differ in their silent letters are a single way" {
+  expect suggested(taught(["ck K -", "ck - K"]), "ck")
+    == ["K -: best", "- -: letter 1, #[c]k# 1 of 2", "K K: letter 2, [k] 1 of 2"]
+}
+
+test "sounds are compared whole" {
+  voice = Pronouncer.train([
+    Example { word: "xs", sounds: ["K S", ""] },
+    Example { word: "xs", sounds: ["K", "S"] },
+  ])
+
+  expect voice.suggest("xs", 10).map(it => it.kind) == [:taught(1), :taught(1)]
+}
+
+test "a word that was taught a single way isn't remembered" {
+  expect taught(["at AE T", "at AE T", "ck K -", "ck - K"]).ways.byte_size() == 0
+}
+
+test "a word's ways count in the table's size, and toward its limit" {
+  examples = [Example { word: "a", sounds: ["A"] }, Example { word: "a", sounds: ["B"] }]
+
+  // The entry takes nine bytes, and the word and its ways take 16. Then come buckets and sounds.
+  expect train_within(examples, 25).byte_size() == 25 + 16 + 2
+  expect train_within(examples, u32(each(0..25))) fails :too_large
+}
+
+// Comparing each example with every earlier way would take some 10^9 steps.
+test "a word with very many ways is quick to learn" {
+  voice = Pronouncer.train(List.filled_by(50_000, n => Example { word: "a", sounds: ["{n}"] }))
+  expect suggested(voice, "a", 2) == ["0: taught, 1", "1: taught, 1"]
 }

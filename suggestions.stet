@@ -7,15 +7,30 @@ pub type LetterSound = alike.LetterSound
 // A sound for each letter of a word, and why it's suggested.
 pub data Suggestion { sounds: List<LetterSound>, kind: SuggestionKind }
 
-// The best is what `pronounce` gives.
-pub type SuggestionKind = best | guess(Guess)
+// A taught way was given by that many examples. The best is what `pronounce` gives.
+pub type SuggestionKind = taught(example_count: Int) | best | guess(Guess)
 
 // The best pronunciation, but with the evidence's sound for the letter at `index`, counted from 0.
 pub data Guess { index: Size, evidence: Evidence }
 
-// Returns at most `limit` pronunciations, best first. No two sound alike.
+// Returns at most `limit` pronunciations, best first. No two sound alike. A word that was taught
+// several ways gets just those. Any other gets what `pronounce` gives, and then guesses.
 pub fn Pronouncer.suggest(self, word: Str, limit: Int) -> List<Suggestion> {
   if limit <= 0 { return [] }
+
+  taught = @ways.get(word)
+  if taught.is_empty() { return @best_and_guesses(word, limit) }
+  taught.first_items(limit).map(way => @as_taught(way))
+}
+
+fn Pronouncer.as_taught(self, way: Way) -> Suggestion {
+  from self
+
+  Suggestion { sounds: way.sounds.map(id => :known(@sound_names[id])), kind: :taught(way.count) }
+}
+
+fn Pronouncer.best_and_guesses(self, word: Str, limit: Int) -> List<Suggestion> {
+  require limit > 0
 
   best = @pronounce(word).map(reading => reading.sound())
   guesses = @guesses(word, best)
