@@ -33,8 +33,14 @@ pub fn contexts_of(word: Str, index: Int) -> List<Text> {
   all
 }
 
-// `overruling` has the entries that don't just repeat the next narrower context.
-pub data Plain { entries: Map<Text, Entry>, overruling: Map<Text, Entry> }
+// `overruling` has the entries that don't just repeat the next narrower context. `heard` has the
+// sounds of each context's training letters.
+pub data Plain {
+  entries: Map<Text, Entry>,
+  overruling: Map<Text, Entry>,
+  heard: Map<Text, List<Text>>,
+  examples: List<Example>,
+}
 
 pub fn train(examples: [Example]) -> Plain {
   var heard = Map<Text, List<Text>>()
@@ -46,7 +52,7 @@ pub fn train(examples: [Example]) -> Plain {
     }
   }
 
-  var plain = Plain { entries: Map(), overruling: Map() }
+  var plain = Plain { entries: Map(), overruling: Map(), heard, examples }
   for example in examples {
     for index in 0..example.sounds.size {
       var narrower: Text? = none
@@ -87,4 +93,61 @@ pub fn Plain.sounds(self, word: Str) -> List<Text?> {
   List.filled_by(word.char_count(), index => {
     contexts_of(word, index).filter_map(context => @entries.get(context)?.sound).last()
   })
+}
+
+// A flagged letter's sound is none.
+pub data Offer { sounds: List<Text?>, reason: Reason }
+pub type Reason = taught(Int) | best | guess(Int, Entry)
+
+pub fn spoken(sounds: [Text?]) -> List<Text?> { sounds.filter(sound => sound != some("")) }
+
+// Every suggestion for the word, best first.
+pub fn Plain.offers(self, word: Str) -> List<Offer> {
+  said = @examples.filter(it => it.word == word).map(it => it.sounds.map(sound => some(sound)))
+  ways = unlike_earlier(said.map(sounds => {
+    Offer { sounds, reason: :taught(said.count(other => spoken(other) == spoken(sounds))) }
+  }))
+
+  if ways.size > 1 { return ways }
+  best = @sounds(word)
+  var rivals = List<(Int, Entry)>()
+  for index, sound in best {
+    for rival in @rivals(word, index, sound) { rivals.push((index, rival)) }
+  }
+
+  var offers: List<Offer> = [Offer { sounds: best, reason: :best }]
+  for (index, rival) in rivals.sorted_by(((index, it)) => (-share(it), index, it.sound[..])) {
+    var sounds = copy best
+    sounds[index] = rival.sound
+    offers.push(Offer { sounds, reason: :guess(index, rival) })
+  }
+
+  unlike_earlier(offers)
+}
+
+fn Plain.rivals(self, word: Str, index: Int, best: Text?) -> List<Entry> {
+  var all = List<Entry>()
+  for context in contexts_of(word, index).filter(context => @overruling.has(context)) {
+    sounds = @heard.get(context) else panic("it's stored")
+    for sound in Set.of(sounds) {
+      if best == sound { continue }
+      agreeing = sounds.count(each => each == sound)
+      all.push(Entry { context, sound, agreeing, seen: sounds.size })
+    }
+  }
+
+  // The contexts came narrowest first, and the sort is stable.
+  all.group_by(it => it.sound).values().filter_map(entries => entries.sorted_by(share).last())
+}
+
+// A float tells apart any two shares whose counts are as small as the tests' are.
+fn share(entry: Entry) -> F64 { F64(entry.agreeing) / F64(entry.seen) }
+
+fn unlike_earlier(offers: [Offer]) -> List<Offer> {
+  var kept = List<Offer>(), heard = Set<List<Text?>>()
+  for offer in offers {
+    if heard.add(spoken(offer.sounds)) { kept.push(offer) }
+  }
+
+  kept
 }

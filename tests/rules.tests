@@ -2,7 +2,7 @@
 
 import pronouncer { Context, Evidence, Example, Pronouncer }
 import random
-import ./plain { Entry }
+import ./plain { Entry, Offer, Plain }
 
 // With so few letters and sounds, contexts overlap, votes tie and words repeat.
 table Letter | spelled: Str {
@@ -40,6 +40,28 @@ fn sounds_of(voice: Pronouncer, word: Str) -> List<Text?> {
   })
 }
 
+fn offers_of(voice: Pronouncer, word: Str, limit: Int) -> List<Offer> {
+  voice.suggest(word, limit).map(suggestion => Offer {
+    sounds: suggestion.sounds.map(it => if it is :known(name) { some("{name}") } else { none }),
+    reason: match suggestion.kind {
+      :taught(count) => :taught(count)
+      :best => :best
+      :guess(guess) => :guess(guess.index, entry_of(guess.evidence))
+    },
+  })
+}
+
+fn expect_suggestions(voice: Pronouncer, unpruned: Plain, word: Str) {
+  offers = offers_of(voice, word, Int.max_value())
+  expect offers == unpruned.offers(word)
+
+  // The first is the usual answer, and asking for more only adds to the end.
+  expect offers[0].sounds == sounds_of(voice, word)
+  for limit in [1, 2, offers.size - 1] {
+    expect offers_of(voice, word, limit) == offers.first_items(limit)
+  }
+}
+
 // Whether a context fits around the letter at this byte. It knows nothing of how contexts widen.
 fn fits(context: Context, word: Str, offset: Int) -> Bool {
   start = offset - context.letter_at
@@ -67,6 +89,7 @@ fn expect_rules(examples: [Example], new_words: [Text]) {
   for word in first.keys() + new_words {
     // Pruning changes no sound, even of a new word.
     expect sounds_of(voice, word) == unpruned.sounds(word)
+    expect_suggestions(voice, unpruned, word)
 
     readings = voice.pronounce(word)
     var offset = 0
@@ -127,6 +150,17 @@ test "the rules hold for a crowded dictionary, with counts and sound numbers ove
   }
 
   expect_rules(examples, words_up_to(5))
+}
+
+// Generated words seldom repeat, so here a few words are each taught many times.
+test "the rules hold where most words are taught several ways" (
+  lessons: List<(Letter, Sound, Sound, Sound)>,
+  new_words: List<List<Letter>>,
+) {
+  expect_rules(
+    lessons.first_items(30).map(((letter, x, y, z)) => example_of([(:a, x), (letter, y), (:a, z)])),
+    new_words.first_items(6).map(letters => word_of(letters)),
+  )
 }
 
 test "any text can be taught, and comes back" (words: List<List<(Char, Text)>>) {
