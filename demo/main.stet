@@ -1,6 +1,6 @@
 // Learns from a small dictionary, and suggests how to say each word on the command line.
 
-import pronouncer { Example, Pronouncer }
+import pronouncer { Example, Pronouncer, Suggestion }
 
 // A line has a word and then a sound for each letter. A - is silent, and a + joins two sounds.
 const dictionary: [u8] = embed "dictionary.txt"
@@ -30,6 +30,28 @@ fn explain(voice: Pronouncer, word: Str) {
   }
 
   Console.print("{word}: {spoken.join(" ")}{reasons}")
+  for index, suggestion in voice.suggest(word, 5) {
+    Console.print("  {index + 1}. {described(suggestion)}")
+  }
+}
+
+// The sounds are written as in the dictionary, one for each letter. Letters are counted from 1.
+fn described(suggestion: Suggestion) -> Text {
+  sounds = suggestion.sounds.map(sound => match sound {
+    :known(name) => if name == "" { "-" } else { name.replace(" ", "+") }
+    :unfamiliar(_) => "?"
+  })
+
+  reason = match suggestion.kind {
+    :taught(count) => "taught, {count.with_noun("example", "examples")}"
+    :best => "best"
+    :guess(guess) => {
+      it = guess.evidence
+      "guess at letter {guess.index + 1}, {it.context} {it.agreeing} of {it.seen}"
+    }
+  }
+
+  "{sounds.join(" ")} ({reason})"
 }
 
 fn main() -> u8 {

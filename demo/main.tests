@@ -1,3 +1,4 @@
+import pronouncer { LetterSound }
 import system { FakeStdout }
 
 test "every word of the dictionary comes back, and read as it's first listed" {
@@ -18,6 +19,43 @@ test "it shows each sound with its evidence" {
       [a]        AE     24 of 35
       ï is unfamiliar
       [f]        F      9 of 9
+      1. - N AE ? F (best)
+      2. K N AE ? F (guess at letter 1, [k] 15 of 24)
+      3. - N EY ? F (guess at letter 3, [a] 7 of 35)
+      4. - N - ? F (guess at letter 3, [a] 4 of 35)
+      5. - NG AE ? F (guess at letter 2, [n] 4 of 38)
 
     """
+}
+
+fn first_five(word: Str) -> List<Text> {
+  Pronouncer.train(examples()).suggest(word, 5).map(suggestion => described(suggestion))
+}
+
+test "a new word gets guesses, and one that was taught two ways gets both" {
+  expect first_five("hook") == [
+    "HH UH - K (best)",
+    "- UH - K (guess at letter 1, [h] 21 of 26)",
+    "HH UW - K (guess at letter 2, [o]o 3 of 6)",
+    "HH AA - K (guess at letter 2, [o] 11 of 28)",
+    "HH UH AA K (guess at letter 3, [o] 11 of 28)",
+  ]
+
+  expect first_five("read") == ["R IY - D (taught, 1 example)", "R EH - D (taught, 1 example)"]
+  expect first_five("x") == ["K+S (best)"]
+}
+
+test "a word that's left out is usually among the first five suggestions" {
+  all = examples()
+  ranks = all.filter_map(example => {
+    voice = Pronouncer.train(all.filter(other => other.word != example.word))
+    spoken = example.sounds.filter(sound => sound != "")
+    voice.suggest(example.word, 5).find_where(suggestion => {
+      heard = suggestion.sounds.filter(sound => sound != :known(""))
+      heard == spoken.map(sound => LetterSound.known(sound))
+    })
+  })
+
+  expect all.size == 124
+  expect [1, 3, 5].map(places => ranks.count(rank => rank < places)) == [78, 95, 114]
 }
