@@ -39,7 +39,7 @@ pub type Corpus {
   pub readonly text: ProofOnly<List<Int>>,
 }
   claim @occurrences.size < @symbols.size <= max_symbols and @text.size == @symbols.size
-  claim are_distinct(@alphabet) and are_distinct(@sounds)
+  claim are_distinct(@alphabet) and are_distinct(@sounds) and @sounds.size <= @occurrences.size
   claim every i, symbol in @symbols {
     symbol <= @alphabet.size and @text[i] == meaning(symbol, @alphabet)
   }

@@ -211,7 +211,10 @@ fn write_votes(votes: [Votes]) -> List<u8> {
   claim result == packed_votes(votes)
 
   var out = List<u8>()
-  for it in votes {
+  for done, it in votes {
+    invariant out == packed_votes(votes[..done])
+
+    prove votes[..done + 1] == votes[..done] + [it]
     leb128.put(edit out, it.sound)
     leb128.put(edit out, it.count)
   }
@@ -225,11 +228,18 @@ fn read_votes(bytes: [u8], written: ProofOnly<List<Votes>>) -> List<Votes> {
 
   var votes = List<Votes>(), at = 0
   while at < bytes.size {
+    invariant votes.size <= written.size and votes == written[..votes.size]
+    invariant lies_at(bytes, packed_votes(written[votes.size..]), at)
+    invariant at + packed_votes(written[votes.size..]).size == bytes.size
+    decreases bytes.size - at
+
+    proof next_votes_lie_at(bytes, written, votes.size, at)
     sound = u32(read_number(bytes, edit at, proof_only(written[votes.size].sound)))
     count = u32(read_number(bytes, edit at, proof_only(written[votes.size].count)))
     votes.push(Votes { sound, count })
   }
 
+  proof if votes.size < written.size { next_votes_lie_at(bytes, written, votes.size, at) }
   votes
 }
 

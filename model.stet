@@ -162,6 +162,32 @@ pub spec fn favorite(heard: [Text], count: Int) -> Text {
   if beats(heard, heard[count - 1], best) { heard[count - 1] } else { best }
 }
 
+// What's left of an example once its silent letters are dropped.
+pub spec fn spoken(example: Example) -> [Text] {
+  opaque
+
+  example.sounds.filter(sound => sound != "")
+}
+
+pub spec fn examples_of(examples: [Example], word: [u8]) -> [Example] {
+  examples.filter(example => example.word.bytes == word)
+}
+
+// The first example of each way that they sound, in the order listed.
+pub spec fn ways_in(examples: [Example]) -> [Example] {
+  opaque
+
+  claim result.size <= examples.size
+
+  last = examples.last() else return []
+  earlier = ways_in(examples[..examples.size - 1])
+  if any way in earlier { spoken(way) == spoken(last) } { earlier } else { earlier + [last] }
+}
+
+pub spec fn count_alike(examples: [Example], way: Example) -> Int {
+  examples.count(example => spoken(example) == spoken(way))
+}
+
 pub spec fn are_distinct<T: Exact>(items: [T]) -> Bool {
   every j in 0..items.size {
     every i in 0..j { not identical(items[i], items[j]) }

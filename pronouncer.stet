@@ -12,18 +12,19 @@ pub module
 
 must only panic explicitly
 
-part suggestions, proofs/pronouncer
+part suggestions, proofs/pronouncer, proofs/suggestions
 
-import ./alike { Effect, Runs }
+import ./alike { Effect, Runs, effect_of, sound_alike }
 import ./contexts { Spelling, hash_of }
 import ./corpus { Corpus, is_first_misaligned, symbols_in }
-import ./flat_table { FlatTable, Item, Verdict, max_entry_bytes }
+import ./flat_table { FlatTable, Item, Poll, Verdict, max_entry_bytes }
 import ./model {
-  Place, Sample, are_distinct, heard_in, letter_count, overrules, place_in, samples_of, unpruned,
+  Place, Sample, are_distinct, count_alike, examples_of, heard_in, letter_count, overrules,
+  place_in, samples_of, unpruned, ways_in,
 }
 import ./training { is_table_for, outgrows, places_of }
-import ./way_table { Way, WayTable }
-import ./ways
+import ./way_table { Way, WayTable, size_of }
+import ./ways { Listings, are_ways }
 
 pub type Context = contexts.Context
 pub type Example = corpus.Example
@@ -42,18 +43,31 @@ pub UnfamiliarLetter is Shown {
   fn text(self) -> Text { "no example has the letter '{@letter}'" }
 }
 
-// `samples` are the training letters. Only proofs keep them.
+// `samples` are the training letters. Only proofs keep them, or the examples.
 pub type Pronouncer {
   entries: FlatTable,
   widest: Size,
   ways: WayTable,
   sound_names: List<Text>,
   samples: ProofOnly<List<Sample>>,
+  examples: ProofOnly<List<Example>>,
 }
+  claim Listings { items: @ways.added, sounds: @sound_names }.are_all(@examples)
   claim is_table_for(@entries.added, @samples, @sound_names)
   claim every it in @entries.added { it.context.place().width() <= @widest }
 
 internal spec fn Pronouncer.taught(self) -> [Sample] { @samples }
+
+internal spec fn Pronouncer.lessons(self) -> [Example] { @examples }
+
+// What has to be stored takes more than `limit` bytes: some words' ways, and then some entries.
+internal spec fn is_too_large(examples: [Example], limit: Int) -> Bool {
+  any words: Listings {
+    words.are_needed(examples)
+      and (size_of(words.items) > limit
+        or outgrows(samples_of(examples), limit - size_of(words.items)))
+  }
+}
 
 // Its context overrules a narrower one, and it has that context's sound and true counts.
 internal spec fn Evidence.is_true_of(self, samples: [Sample]) -> Bool {
@@ -87,14 +101,16 @@ pub fn Pronouncer.train(examples: [Example]) -> Pronouncer fails TrainingError {
   claim never panics
   claim terminates
   claim if succeeds { are_aligned and result.taught() == samples_of(examples) }
-  claim if succeeds { symbols_in(examples) < 1 << 32 }
+  claim if succeeds {
+    result.lessons() == examples and symbols_in(examples) < 1 << 32
+  }
+
   claim if fails :misaligned(i, letters, sounds) {
     is_first_misaligned(examples, i, letters, sounds)
   }
 
   claim if fails :too_large {
-    are_aligned
-      and (symbols_in(examples) >= 1 << 32 or outgrows(samples_of(examples), (1 << 32) - 1))
+    are_aligned and (symbols_in(examples) >= 1 << 32 or is_too_large(examples, (1 << 32) - 1))
   }
 
   train_within(examples, max_entry_bytes)
@@ -102,8 +118,15 @@ pub fn Pronouncer.train(examples: [Example]) -> Pronouncer fails TrainingError {
 
 // The entries and the words' ways share one limit.
 fn train_within(examples: [Example], byte_limit: u32) -> Pronouncer fails TrainingError {
+  claim if fails :too_large {
+    symbols_in(examples) >= 1 << 32 or is_too_large(examples, byte_limit)
+  }
+
   words = Corpus(examples)
+  proof corpus_has_sounds(words, examples)
   taught_ways = ways.learn(examples, words.sounds, byte_limit)
+  spec listed = Listings { items: taught_ways.added, sounds: words.sounds }
+  prove listed.are_needed(examples)
   learned = training.learn(words, byte_limit - u32(taught_ways.byte_size()))
   Pronouncer {
     entries: learned.entries,
@@ -111,6 +134,7 @@ fn train_within(examples: [Example], byte_limit: u32) -> Pronouncer fails Traini
     ways: taught_ways,
     sound_names: words.sounds,
     samples: proof_only(words.samples()),
+    examples: proof_only(examples),
   }
 }
 

@@ -148,6 +148,6 @@ pub proof fn evidence_is_true(examples: [Example], evidence: Evidence, other: Te
     }
 
     heard_where_it_fits(samples, context)
-    overruling_was_voted(samples, context, other)
+    model.overruling_was_voted(samples, context, other)
   }
 }

@@ -13,29 +13,132 @@ pub type SuggestionKind = taught(example_count: Int) | best | guess(Guess)
 // The best pronunciation, but with the evidence's sound for the letter at `index`, counted from 0.
 pub data Guess { index: Size, evidence: Evidence }
 
+// It has this example's sounds, and counts the examples that sound like it.
+internal spec fn Suggestion.is_way(self, way: Example, said: [Example]) -> Bool {
+  @kind is :taught(count)
+    and count == count_alike(said, way)
+    and @sounds.size == way.sounds.size
+    and every i, sound in @sounds { sound is :known(name) and name == way.sounds[i] }
+}
+
+// They're the sounds of these readings, with the same letters flagged.
+internal spec fn are_read_as(sounds: [LetterSound], readings: [Reading]) -> Bool {
+  sounds.size == readings.size and every i, reading in readings {
+    match reading {
+      :known(evidence) => sounds[i] == :known(evidence.sound)
+      :unfamiliar(letter) => sounds[i] == :unfamiliar(letter)
+    }
+  }
+}
+
+// Its context is a stored one of the letter's, where `agreeing` of `seen` letters had its sound.
+internal spec fn Evidence.is_heard_at(self, samples: [Sample], place: Place) -> Bool {
+  opaque
+
+  heard = heard_in(samples, @context.place())
+  overrules(samples, @context.place())
+    and @context.place().is_context_of(place)
+    and @agreeing == heard.count_of(@sound)
+    and @agreeing > 0
+    and @seen == heard.size
+}
+
+internal spec fn Guess.is_rival(self, best: [LetterSound], samples: [Sample], word: Str) -> Bool {
+  @index < best.size
+    and @index < letter_count(word)
+    and best[@index] != :known(@evidence.sound)
+    and @evidence.is_heard_at(samples, place_in(word, @index))
+}
+
+internal spec fn Guess.applied_to(self, best: [LetterSound]) -> [LetterSound] {
+  if @index < best.size { best.with_item_at(@index, :known(@evidence.sound)) } else { best }
+}
+
+// After the first, each is the first with one letter changed to a rival. No two sound alike.
+internal spec fn are_guesses(all: [Suggestion], samples: [Sample], word: Str) -> Bool {
+  (every i in 1..all.size {
+    all[i].kind is :guess(guess)
+      and guess.is_rival(all[0].sounds, samples, word)
+      and all[i].sounds == guess.applied_to(all[0].sounds)
+  })
+    and every j in 0..all.size {
+      every i in 0..j { not sound_alike(all[i].sounds, all[j].sounds) }
+    }
+}
+
 // Returns at most `limit` pronunciations, best first. No two sound alike. A word that was taught
 // several ways gets just those. Any other gets what `pronounce` gives, and then guesses.
 pub fn Pronouncer.suggest(self, word: Str, limit: Int) -> List<Suggestion> {
+  spec said = examples_of(@lessons(), word)
+  spec taught_ways = ways_in(said)
+
+  claim never panics
+  claim terminates
+  claim result.size <= max(limit, 0) and (result.size == 0) == (limit <= 0)
+  claim if taught_ways.size > 1 and limit > 0 {
+    result.size == min(limit, taught_ways.size)
+      and every i, it in result { it.is_way(taught_ways[i], said) }
+  }
+
+  claim if taught_ways.size <= 1 and limit > 0 {
+    result[0].kind is :best
+      and are_read_as(result[0].sounds, @pronounce(word))
+      and are_guesses(result, @taught(), word)
+  }
+
   if limit <= 0 { return [] }
 
-  taught = @ways.get(word)
+  taught = @ways_of(word)
   if taught.is_empty() { return @best_and_guesses(word, limit) }
   taught.first_items(limit).map(way => @as_taught(way))
 }
 
+// It's empty unless the word was taught several ways.
+fn Pronouncer.ways_of(self, word: Str) -> List<Way> {
+  spec said = examples_of(@examples, word)
+
+  claim result.is_empty() == (ways_in(said).size <= 1)
+  claim result.is_empty() or are_ways(result, said, @sound_names)
+  claim every way in result {
+    every id in way.sounds { id < @sound_names.size }
+  }
+
+  @ways.get(word)
+}
+
 fn Pronouncer.as_taught(self, way: Way) -> Suggestion {
   from self
+  proved require every id in way.sounds { id < @sound_names.size }
 
   Suggestion { sounds: way.sounds.map(id => :known(@sound_names[id])), kind: :taught(way.count) }
 }
 
 fn Pronouncer.best_and_guesses(self, word: Str, limit: Int) -> List<Suggestion> {
-  require limit > 0
+  spec first = @best_sounds(word)
+  spec all = @guesses(word, first)
 
-  best = @pronounce(word).map(reading => reading.sound())
+  require limit > 0
+  claim result.size == min(limit, all.size + 1)
+    and result[0].kind is :best
+    and result[0].sounds == first
+  claim every i in 1..result.size {
+    result[i].kind == :guess(all[i - 1]) and result[i].sounds == all[i - 1].applied_to(first)
+  }
+
+  claim are_read_as(result[0].sounds, @pronounce(word)) and are_guesses(result, @samples, word)
+
+  best = @best_sounds(word)
   guesses = @guesses(word, best)
   var suggestions: List<Suggestion> = [Suggestion { sounds: best, kind: :best }]
-  for guess in guesses.first_items(limit - 1) {
+  for done, guess in guesses.first_items(limit - 1) {
+    invariant suggestions.size == done + 1
+      and suggestions[0].kind is :best
+      and suggestions[0].sounds == best
+    invariant every i in 1..suggestions.size {
+      suggestions[i].kind == :guess(guesses[i - 1])
+        and suggestions[i].sounds == guesses[i - 1].applied_to(best)
+    }
+
     var sounds = copy best
     sounds[guess.index] = :known(guess.evidence.sound)
     suggestions.push(Suggestion { sounds, kind: :guess(guess) })
@@ -44,21 +147,30 @@ fn Pronouncer.best_and_guesses(self, word: Str, limit: Int) -> List<Suggestion> 
   suggestions
 }
 
-fn Reading.sound(self) -> LetterSound {
-  match self {
+fn Pronouncer.best_sounds(self, word: Str) -> List<LetterSound> {
+  claim are_read_as(result, @pronounce(word)) and result.size == letter_count(word)
+
+  @pronounce(word).map(reading => match reading {
     :known(evidence) => :known(evidence.sound)
     :unfamiliar(letter) => :unfamiliar(letter)
-  }
+  })
 }
 
 // Every guess in order, but for those that sound like an earlier one.
 fn Pronouncer.guesses(self, word: Str, best: [LetterSound]) -> List<Guess> {
   from self, word
+  proved require best.size == letter_count(word)
+  claim every it in result { it.is_rival(best, @samples, word) }
+  claim are_unlike(result, best)
 
   spelling = Spelling(word)
   var guesses = List<Guess>()
   for index, sound in best {
+    invariant every it in guesses { it.is_rival(best, @samples, word) }
+
     for _, evidence in @heard_at(spelling, index + 1) {
+      invariant every it in guesses { it.is_rival(best, @samples, word) }
+
       if sound != :known(evidence.sound) { guesses.push(Guess { index, evidence }) }
     }
   }
@@ -69,28 +181,50 @@ fn Pronouncer.guesses(self, word: Str, best: [LetterSound]) -> List<Guess> {
 
 fn without_repeats(take guesses: List<Guess>, best: [LetterSound]) -> List<Guess> {
   from guesses
+  proved require every it in guesses { it.is_change_to(best) }
+  claim every it in result { (old guesses).has(it) }
+  claim are_unlike(result, best)
 
   runs = Runs(best)
   var kept = List<Guess>(), effects = Set<Effect>()
   for guess in take guesses {
+    invariant every it in kept { (old guesses).has(it) and it.is_change_to(best) }
+    invariant every it in kept { effects.has(it.effect_on(best)) }
+    invariant every j in 0..kept.size {
+      every i in 0..j { kept[i].effect_on(best) != kept[j].effect_on(best) }
+    }
+
     if effects.add(runs.effect(guess.index, :known(guess.evidence.sound))) { kept.push(guess) }
   }
 
+  proof effects_tell_apart(kept, best)
   kept
 }
 
 // Each sound that a letter's stored contexts had, by its number, and the context where its share is
 // greatest. The widest comes first, and so keeps its place against an equal share.
 fn Pronouncer.heard_at(self, spelling: Spelling, focus: Size) -> Map<u32, Evidence> {
+  spec place = place_in(spelling.word, focus - 1)
+
+  proved require 1 <= focus <= letter_count(spelling.word)
+  claim every _, it in result { it.is_heard_at(@samples, place) }
+
   var heard = Map<u32, Evidence>()
   for width in reverse 1..min(@widest, spelling.symbol_count()) + 1 {
+    invariant every _, it in heard { it.is_heard_at(@samples, place) }
+
     hash = spelling.hash_code(focus, width)
     if not @entries.may_have(hash) { continue }
     context = spelling.context(focus, width)
     poll = @entries.poll(context, hash) else continue
+    proof poll_is_true(self, context, poll)
+    prove @evidence(context, poll.verdict).is_heard_at(@samples, place)
     keep_greater(edit heard, poll.verdict.sound, @evidence(context, poll.verdict))
     for votes in poll.others {
+      invariant every _, it in heard { it.is_heard_at(@samples, place) }
+
       verdict = Verdict { sound: votes.sound, agreeing: votes.count, seen: poll.verdict.seen }
+      prove @evidence(context, verdict).is_heard_at(@samples, place)
       keep_greater(edit heard, votes.sound, @evidence(context, verdict))
     }
   }

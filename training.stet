@@ -45,7 +45,8 @@ pub spec fn are_others(others: [Votes], verdict: Verdict, heard: [Text], sounds:
     and every it in others {
       it.sound != verdict.sound
         and it.sound < sounds.size
-        and 0 < it.count == heard.count_of(sounds[it.sound])
+        and 0 < it.count
+        and it.count == heard.count_of(sounds[it.sound])
     }
 }
 
@@ -155,7 +156,7 @@ pub fn learn(corpus: Corpus, byte_limit: u32 = max_entry_bytes) -> Learned fails
         letter_at = spell(window, group.before, corpus.alphabet, edit letters, proof_only(place))
         context = Context { letters, letter_at, starts_word, ends_word }
         prove context.place() == place
-        others = other_votes(votes, verdict)
+        others = other_votes(corpus, votes, verdict, proof_only(place))
 
         // If the entry doesn't fit, these are the entries that outgrow the limit.
         spec entries = Entries {
@@ -226,6 +227,7 @@ inline fn hold_vote(
   proved require if inherited is some(sound) { sound < corpus.sounds.size }
   proved require name_of(inherited, corpus.sounds) == narrower_sound(samples, context)
   claim votes.is_clearable() and votes.counts.size == corpus.sounds.size
+  claim has_votes_of(votes, heard_in(samples, context), corpus.sounds)
   claim is_verdict(result, context, samples, corpus.sounds)
   claim overrules(samples, context) == (inherited != result.sound)
   claim if votes.keys.size == 1 {
@@ -249,14 +251,43 @@ inline fn hold_vote(
   }
 
   proof tally.names_count_alike(cast, corpus.sounds, sound)
+  prove every id in votes.keys {
+    votes.counts[id] == heard_in(samples, context).count_of(corpus.sounds[id])
+  } by {
+    tally.names_count_alike(cast, corpus.sounds, id)
+  }
+
   prove votes.keys.size != 1 or every each in cast { each == votes.keys[0] }
   Verdict { sound, agreeing: votes.counts[sound], seen: u32(members.size) }
 }
 
 // The votes that the verdict went against. Suggestions draw their guesses from these.
-fn other_votes(votes: Tally, verdict: Verdict) -> List<Votes> {
+fn other_votes(
+  corpus: Corpus,
+  votes: Tally,
+  verdict: Verdict,
+  context: ProofOnly<Place>,
+) -> List<Votes> {
+  spec heard = heard_in(corpus.samples(), context)
+
+  proved require has_votes_of(votes, heard, corpus.sounds)
+  proved require is_verdict(verdict, context, corpus.samples(), corpus.sounds)
+  claim are_others(result, verdict, heard, corpus.sounds)
+  claim result.is_empty() or verdict.agreeing < verdict.seen
+
   var others = List<Votes>()
-  for sound in votes.keys {
+  for done, sound in votes.keys {
+    invariant are_others(others, verdict, heard, corpus.sounds)
+    invariant every it in others {
+      any i in 0..done { votes.keys[i] == it.sound }
+    }
+
+    invariant others.is_empty() or verdict.agreeing < verdict.seen
+
+    proof if sound != verdict.sound {
+      counts_are_apart(heard, corpus.sounds[sound], corpus.sounds[verdict.sound])
+    }
+
     if sound != verdict.sound { others.push(Votes { sound, count: votes.counts[sound] }) }
   }
 

@@ -1,18 +1,84 @@
 // Finds the words that were taught several ways, and keeps just those.
 
+part proofs/ways
+
 import ./corpus { Example, TrainingError }
-import ./way_table { Way, WayTable }
+import ./model { count_alike, examples_of, spoken, ways_in }
+import ./way_table { Listing, Way, WayTable, are_sorted, size_of }
 
-// `sounds` has every sound of the examples. The table takes at most `limit` bytes.
+pub spec fn are_numbers_of(ids: [u32], names: [Text], sounds: [Text]) -> Bool {
+  ids.size == names.size and every i, id in ids { id < sounds.size and sounds[id] == names[i] }
+}
+
+// They're the model's ways for these examples of one word.
+pub spec fn are_ways(ways: [Way], said: [Example], sounds: [Text]) -> Bool {
+  opaque
+
+  claim if result { ways.size == ways_in(said).size }
+
+  ways.size == ways_in(said).size and every i, first in ways_in(said) {
+    are_numbers_of(ways[i].sounds, first.sounds, sounds)
+      and ways[i].count == count_alike(said, first)
+  }
+}
+
+// Some words with their ways, for some way of numbering the sounds.
+pub spec data Listings { items: List<Listing>, sounds: List<Text> }
+
+// Each word was taught several ways, and is there once, with those ways.
+pub spec fn Listings.are_needed(self, examples: [Example]) -> Bool {
+  are_sorted(@items) and every it in @items {
+    it.ways.size > 1 and are_ways(it.ways, examples_of(examples, it.word), @sounds)
+  }
+}
+
+pub spec fn Listings.are_all(self, examples: [Example]) -> Bool {
+  @are_needed(examples) and every word: Text {
+    if ways_in(examples_of(examples, word)).size > 1 {
+      any it in @items { it.word == word }
+    }
+  }
+}
+
+// The table takes at most `limit` bytes.
 pub fn learn(examples: [Example], sounds: [Text], limit: u32) -> WayTable fails TrainingError {
-  var ids = Map<Str, u32>()
-  for id, sound in sounds { ids[sound] = u32(id) }
+  proved require examples.size <= 0xffff_ffff and sounds.size <= 0xffff_ffff
+  proved require every example in examples {
+    every sound in example.sounds { sounds.has(sound) }
+  }
 
+  claim if succeeds { Listings { items: result.added, sounds }.are_all(examples) }
+  claim if succeeds { size_of(result.added) <= limit }
+  claim if fails {
+    fails :too_large and any some_words: Listings {
+      some_words.are_needed(examples) and size_of(some_words.items) > limit
+    }
+  }
+
+  ids = numbered(sounds)
   repeated = repeated_words(examples)
+  words = repeated.keys().sorted()
+  prove every j in 0..words.size {
+    every i in 0..j { words[i] < words[j] }
+  }
+
+  prove every word in words { repeated.has(word) }
+  prove every word, _ in repeated { words.has(word) }
   var kept = WayTable()
-  for word in repeated.keys().sorted() {
-    ways = ways_among(repeated.get(word) else never, ids)
+  for done, word in words {
+    invariant Listings { items: kept.added, sounds }.are_needed(examples)
+    invariant size_of(kept.added) <= limit
+    invariant every it in kept.added { done > 0 and it.word <= words[done - 1] }
+    invariant every i in 0..done {
+      ways_in(examples_of(examples, words[i])).size <= 1
+        or any it in kept.added { it.word == words[i] }
+    }
+
+    ways = ways_among(repeated.get(word) else never, ids, proof_only(sounds))
     if ways.size > 1 {
+      // If the word doesn't fit, these are the words that outgrow the limit.
+      spec extended = Listings { items: kept.added + [Listing { word, ways }], sounds }
+      prove extended.are_needed(examples)
       kept.add(word, ways, limit) catch _ { fail :too_large }
     }
   }
@@ -20,11 +86,31 @@ pub fn learn(examples: [Example], sounds: [Text], limit: u32) -> WayTable fails 
   kept
 }
 
+fn numbered(sounds: [Text]) -> Map<Str, u32> {
+  proved require sounds.size <= 0xffff_ffff
+  claim every sound in sounds { result.has(sound) }
+  claim every sound, id in result { id < sounds.size and sounds[id] == sound }
+
+  var ids = Map<Str, u32>()
+  for id, sound in sounds { ids[sound] = u32(id) }
+  ids
+}
+
 // The examples of each word that has more than one. Most have just one, and never get a list.
 fn repeated_words(examples: [Example]) -> Map<Str, List<read Example>> {
+  claim every word, said in result { said == examples_of(examples, word) }
+  claim every word: Text { examples_of(examples, word).size <= 1 or result.has(word) }
+
   var firsts = Map<Str, Size>(), repeated = Map<Str, List<read Example>>()
   firsts.reserve(examples.size)
   for index, example in examples {
+    invariant every word: Text {
+      is_filed(examples, examples_of(examples[..index], word), firsts.get(word), repeated.get(word))
+    }
+
+    invariant every _, first in firsts { first < index }
+
+    proof one_more_example(examples, index)
     first = firsts.get_or_insert(example.word, index)
     if first != index {
       repeated.get_or_insert(example.word, [examples[first]]).push(example)
@@ -35,12 +121,30 @@ fn repeated_words(examples: [Example]) -> Map<Str, List<read Example>> {
 }
 
 // Examples that sound alike are one way, which is lined up as the first of them was.
-fn ways_among(examples: [read Example], ids: Map<Str, u32>) -> List<Way> {
+fn ways_among(said: [read Example], ids: Map<Str, u32>, names: ProofOnly<List<Text>>) -> List<Way> {
+  proved require said.size <= 0xffff_ffff
+  proved require every sound, id in ids { id < names.size and names[id] == sound }
+  proved require every example in said {
+    every sound in example.sounds { ids.has(sound) }
+  }
+
+  claim are_ways(result, said, names)
+
   var ways = Map<List<Text>, Way>()
-  for example in examples {
+  for done, example in said {
+    invariant ways.size == ways_in(said[..done]).size
+    invariant every i, entry in ways.entry_list() {
+      first = ways_in(said[..done])[i]
+      entry.key == spoken(first)
+        and are_numbers_of(entry.value.sounds, first.sounds, names)
+        and entry.value.count == count_alike(said[..done], first)
+    }
+
+    proof one_more_way(said, done)
     sounds = example.sounds.map(sound => ids.get(sound) else never)
-    spoken = example.sounds.filter(sound => sound != "")
-    ways.get_or_insert(spoken, Way { sounds, count: 0 }).count += 1
+    heard = example.sounds.filter(sound => sound != "")
+    prove heard == spoken(example)
+    ways.get_or_insert(heard, Way { sounds, count: 0 }).count += 1
   }
 
   ways.values()

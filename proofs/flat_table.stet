@@ -25,6 +25,21 @@ spec fn packed_votes(votes: [Votes]) -> [u8] {
   votes.flat_map(it => number(it.sound) + number(it.count))
 }
 
+proof fn next_votes_lie_at(bytes: [u8], votes: [Votes], done: Int, at: Int) {
+  spec sound = number(votes[done].sound)
+  spec count = number(votes[done].count)
+  spec rest = packed_votes(votes[done + 1..])
+
+  require 0 <= done < votes.size, lies_at(bytes, packed_votes(votes[done..]), at)
+
+  claim lies_at(bytes, sound, at) and lies_at(bytes, count, at + sound.size)
+  claim lies_at(bytes, rest, at + sound.size + count.size)
+  claim packed_votes(votes[done..]).size == sound.size + count.size + rest.size
+
+  prove votes[done..] == [votes[done]] + votes[done + 1..]
+  prove packed_votes(votes[done..]) == sound + count + rest
+}
+
 spec fn all_packed(items: [Item]) -> [u8] {
   opaque
 

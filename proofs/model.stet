@@ -64,8 +64,53 @@ pub proof fn unanimous_stays(samples: [Sample], context: Place, sound: Text, wid
   }
 }
 
+// Each way is an example, no two sound alike, and each example sounds like one of them.
+pub proof fn ways_cover(examples: [Example]) {
+  spec ways = ways_in(examples)
+
+  decreases examples.size
+
+  claim every way in ways { examples.has(way) }
+  claim every j in 0..ways.size {
+    every i in 0..j { spoken(ways[i]) != spoken(ways[j]) }
+  }
+
+  claim every example in examples {
+    any way in ways { spoken(way) == spoken(example) }
+  }
+
+  if examples.size > 0 { ways_cover(examples[..examples.size - 1]) }
+}
+
+pub proof fn sounds_are_sampled(examples: [Example]) {
+  require every example in examples { example.is_aligned() }
+  decreases examples.size
+  claim every example in examples {
+    every sound in example.sounds {
+      any it in samples_of(examples) { it.sound == sound }
+    }
+  }
+
+  unfold samples_of(examples)
+  if examples.last() is some(last) {
+    sounds_are_sampled(examples[..examples.size - 1])
+    utf8_chars_size(last.word)
+    prove every i, sound in last.sounds { samples_in(last)[i].sound == sound }
+  }
+}
+
 // Only a word's widest context has both of its edges.
 pub proof fn whole_word_is_widest(place: Place, width: Int) {
   require place.is_in_word(), 1 <= width <= place.width()
   claim place.narrowed(width).is_whole_word() == (width == place.width())
+}
+
+pub proof fn overruling_was_voted(samples: [Sample], context: Place, other: Text) {
+  spec heard = heard_in(samples, context)
+
+  require overrules(samples, context)
+
+  claim unpruned(samples, context) is some(sound)
+    and heard.count_of(sound) >= 1
+    and (context.is_whole_word() or heard.count_of(other) <= heard.count_of(sound))
 }

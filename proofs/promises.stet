@@ -149,13 +149,3 @@ proof fn heard_where_it_fits(samples: [Sample], context: Place) {
 
   if samples.size > 0 { heard_where_it_fits(samples[..samples.size - 1], context) }
 }
-
-proof fn overruling_was_voted(samples: [Sample], context: Place, other: Text) {
-  spec heard = heard_in(samples, context)
-
-  require overrules(samples, context)
-
-  claim unpruned(samples, context) is some(sound)
-    and heard.count_of(sound) >= 1
-    and (context.is_whole_word() or heard.count_of(other) <= heard.count_of(sound))
-}

@@ -25,6 +25,17 @@ proof fn is_stored_as(voice: Pronouncer, context: Context) {
   }
 }
 
+proof fn corpus_has_sounds(words: Corpus, examples: [Example]) {
+  require words.samples() == samples_of(examples),
+    every example in examples { example.is_aligned() }
+  claim every example in examples {
+    every sound in example.sounds { words.sounds.has(sound) }
+  }
+
+  model.sounds_are_sampled(examples)
+  prove every it in words.samples() { words.sounds.has(it.sound) }
+}
+
 // An order of the entries in which none has the same context as another.
 proof fn listed_are_distinct(added: [Item], listed: [Item]) {
   require is_permutation(listed, added), are_distinct(places_of(added))

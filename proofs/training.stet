@@ -37,6 +37,20 @@ proof fn members_cast_votes(corpus: Corpus, context: Place) {
   members_are_heard(corpus.occurrences, corpus.occurrences.size, context)
 }
 
+// The tally lists sounds that were heard, each once and with its count.
+spec fn has_votes_of(votes: Tally, heard: [Text], sounds: [Text]) -> Bool {
+  opaque
+
+  votes.counts.size == sounds.size and are_distinct(votes.keys) and every id in votes.keys {
+    id < sounds.size and votes.counts[id] > 0 and votes.counts[id] == heard.count_of(sounds[id])
+  }
+}
+
+proof fn counts_are_apart(heard: [Text], a: Text, b: Text) {
+  require a != b
+  claim heard.count_of(a) + heard.count_of(b) <= heard.size
+}
+
 // A group that's unanimous, or is a whole word, has no wider context that overrules.
 proof fn has_no_children(corpus: Corpus, context: Place, sound: Text) {
   spec samples = corpus.samples()

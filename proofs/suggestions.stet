@@ -1,0 +1,79 @@
+// Lemmas for suggestions.stet.
+
+part of pronouncer
+
+spec fn Guess.is_change_to(self, best: [LetterSound]) -> Bool {
+  @index < best.size and best[@index] != :known(@evidence.sound)
+}
+
+spec fn Guess.effect_on(self, best: [LetterSound]) -> Effect {
+  require @index < best.size
+
+  effect_of(best, @index, :known(@evidence.sound))
+}
+
+// None sounds like the best, or like another.
+spec fn are_unlike(guesses: [Guess], best: [LetterSound]) -> Bool {
+  (every it in guesses { not sound_alike(best, it.applied_to(best)) })
+    and every j in 0..guesses.size {
+      every i in 0..j {
+        not sound_alike(guesses[i].applied_to(best), guesses[j].applied_to(best))
+      }
+    }
+}
+
+proof fn effects_tell_apart(guesses: [Guess], best: [LetterSound]) {
+  require every it in guesses { it.is_change_to(best) }
+  require every j in 0..guesses.size {
+    every i in 0..j { guesses[i].effect_on(best) != guesses[j].effect_on(best) }
+  }
+
+  claim are_unlike(guesses, best)
+
+  prove every it in guesses { not sound_alike(best, it.applied_to(best)) } by {
+    alike.change_is_heard(best, it.index, :known(it.evidence.sound))
+  }
+
+  prove every a in guesses {
+    every b in guesses {
+      if sound_alike(a.applied_to(best), b.applied_to(best)) {
+        a.effect_on(best) == b.effect_on(best)
+      }
+    }
+  } by {
+    alike.alike_have_one_effect(
+      best,
+      a.index,
+      :known(a.evidence.sound),
+      b.index,
+      :known(b.evidence.sound),
+    )
+  }
+}
+
+proof fn poll_is_true(voice: Pronouncer, context: Context, poll: Poll) {
+  spec heard = heard_in(voice.samples, context.place())
+  spec names = voice.sound_names
+
+  require any item in voice.entries.added {
+    item.context == context and item.verdict == poll.verdict and item.others == poll.others
+  }
+
+  claim overrules(voice.samples, context.place()) and poll.verdict.seen == heard.size
+  claim poll.verdict.sound < names.size and poll.verdict.agreeing > 0
+  claim poll.verdict.agreeing == heard.count_of(names[poll.verdict.sound])
+  claim every it in poll.others {
+    it.sound < names.size
+      and 0 < it.count <= heard.size
+      and it.count == heard.count_of(names[it.sound])
+  }
+
+  model.overruling_was_voted(voice.samples, context.place(), "")
+}
+
+internal proof fn longer_list_extends(voice: Pronouncer, word: Str, fewer: Int, more: Int) {
+  require fewer <= more
+  claim if voice.suggest(word, fewer) returns short and voice.suggest(word, more) returns long {
+    short.size == min(max(fewer, 0), long.size) and every i, it in short { it == long[i] }
+  }
+}

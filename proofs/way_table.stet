@@ -1,0 +1,31 @@
+// Lemmas for way_table.stet.
+
+part of way_table
+
+spec fn packed_ways(ways: [Way]) -> [u8] {
+  opaque
+
+  number(ways.size) + all_ways(ways)
+}
+
+spec fn all_ways(ways: [Way]) -> [u8] { ways.flat_map(way => packed_way(way)) }
+
+spec fn packed_way(way: Way) -> [u8] {
+  opaque
+
+  number(way.count) + number(way.sounds.size) + all_sounds(way.sounds)
+}
+
+spec fn all_sounds(sounds: [u32]) -> [u8] { sounds.flat_map(sound => number(sound)) }
+
+spec fn is_span_of(bytes: [u8], span: Span, listing: Listing) -> Bool {
+  span.start <= span.end <= bytes.size
+    and bytes[span.start..span.end] == listing.word.bytes
+    and listing.ways.size <= 1 << 56
+    and lies_at(bytes, packed_ways(listing.ways), span.end)
+}
+
+proof fn spans_are_kept(before: [u8], after: [u8], span: Span, listing: Listing) {
+  require is_span_of(before, span, listing), before.is_prefix_of(after)
+  claim is_span_of(after, span, listing)
+}
