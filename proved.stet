@@ -3,13 +3,14 @@
 
 part proofs/promises
 
+import ./alike { LetterSound, audible, sound_alike }
 import ./contexts
 import ./corpus { Example }
 import ./model {
-  Place, Sample, are_distinct, heard_in, letter_count, narrower_sound, overrules, place_in,
-  samples_in, samples_of, unpruned,
+  Place, Sample, are_distinct, examples_of, heard_in, letter_count, narrower_sound, overrules,
+  place_in, samples_in, samples_of, spoken, unpruned, ways_in,
 }
-import ./pronouncer { Evidence, Pronouncer, Reading }
+import ./pronouncer { Evidence, Pronouncer, Reading, Suggestion, are_read_as }
 
 // Rule 1. A word comes back as it was first taught. So one that has a single pronunciation comes
 // back exactly, however often it was supplied.
@@ -149,5 +150,120 @@ pub proof fn evidence_is_true(examples: [Example], evidence: Evidence, other: Te
 
     heard_where_it_fits(samples, context)
     model.overruling_was_voted(samples, context, other)
+  }
+}
+
+// Rule 7. The first suggestion has the sounds and the flags that `pronounce` gives.
+pub proof fn first_suggestion_is_the_answer(examples: [Example], word: Str, limit: Int) {
+  require limit > 0
+
+  claim if Pronouncer.train(examples) returns voice {
+    voice.suggest(word, limit).size > 0
+      and are_read_as(voice.suggest(word, limit)[0].sounds, voice.pronounce(word))
+  }
+
+  if Pronouncer.train(examples) returns voice and ways_in(examples_of(examples, word)).size > 1 {
+    first = first_example(examples, word)
+    first_way_is_first_listed(examples_of(examples, word))
+    taught_words_come_back(examples, first)
+    prove voice.suggest(word, limit)[0].is_way(examples[first], examples_of(examples, word))
+  }
+}
+
+// Rule 7. Asking for fewer gives the start of the longer list, and as much of it as was asked for.
+pub proof fn asking_for_more_only_adds(voice: Pronouncer, word: Str, fewer: Int, more: Int) {
+  require fewer <= more
+
+  claim if voice.suggest(word, fewer) returns short and voice.suggest(word, more) returns long {
+    short.size == min(max(fewer, 0), long.size) and every i, it in short { it == long[i] }
+  }
+
+  pronouncer.longer_list_extends(voice, word, fewer, more)
+}
+
+// Rule 8. If two of a word's examples don't sound alike, each suggestion is one of its examples,
+// whole and truly counted. Unless the list is full, each of its examples sounds like one of those.
+pub proof fn taught_ways_are_never_blended(examples: [Example], word: Str, limit: Int) {
+  spec said = examples_of(examples, word)
+
+  require any a in said {
+    any b in said { spoken(a) != spoken(b) }
+  }
+
+  claim if Pronouncer.train(examples) returns voice {
+    every it in voice.suggest(word, limit) {
+      any way in said { it.is_way(way, said) }
+    }
+  }
+
+  claim if Pronouncer.train(examples) returns voice and voice.suggest(word, limit).size < limit {
+    every example in said {
+      any way in said {
+        spoken(way) == spoken(example)
+          and any it in voice.suggest(word, limit) { it.is_way(way, said) }
+      }
+    }
+  }
+
+  model.ways_cover(said)
+  prove ways_in(said).size > 1
+  if Pronouncer.train(examples) returns voice {
+    prove every i, it in voice.suggest(word, limit) {
+      it.is_way(ways_in(said)[i], said) and said.has(ways_in(said)[i])
+    }
+  }
+}
+
+// Rule 9. A guess changes one letter of the first suggestion, to the sound of its evidence. That
+// context is stored and is there in the word, and its counts are those of the letters that it fits.
+pub proof fn guesses_are_true(examples: [Example], word: Str, limit: Int, rank: Int) {
+  claim if Pronouncer.train(examples) returns voice
+      and voice.suggest(word, limit).get(rank) is some(it)
+      and it.kind is :guess(guess) {
+    best = voice.suggest(word, limit)[0].sounds
+    context = guess.evidence.context.place()
+    heard = samples_of(examples).filter(each => context.fits(each.place)).map(each => each.sound)
+    guess.index < best.size
+      and best.size == letter_count(word)
+      and it.sounds == best.with_item_at(guess.index, :known(guess.evidence.sound))
+      and it.sounds != best
+      and context.fits(place_in(word, guess.index))
+      and (any stored in voice.stored() { stored.context.place() == context })
+      and guess.evidence.seen == heard.size
+      and guess.evidence.agreeing == heard.count_of(guess.evidence.sound)
+      and guess.evidence.agreeing >= 1
+  }
+
+  if Pronouncer.train(examples) returns voice
+      and voice.suggest(word, limit).get(rank) is some(it)
+      and it.kind is :guess(guess) {
+    samples = samples_of(examples)
+    context = guess.evidence.context.place()
+    prove guess.is_rival(voice.suggest(word, limit)[0].sounds, samples, word)
+    unfold guess.evidence.is_heard_at(samples, place_in(word, guess.index))
+    samples_are_in_words(examples)
+    prove every each in samples {
+      context.fits(each.place) == context.is_context_of(each.place)
+    } by {
+      fits_as_context(samples, context, each.place)
+    }
+
+    heard_where_it_fits(samples, context)
+    model.places_are_in_words(word, guess.index)
+    fits_as_context(samples, context, place_in(word, guess.index))
+  }
+}
+
+// Rule 9. No two suggestions sound alike, of whatever kind.
+pub proof fn no_two_sound_alike(voice: Pronouncer, word: Str, limit: Int, i: Int, j: Int) {
+  spec said = examples_of(voice.lessons(), word)
+
+  claim if voice.suggest(word, limit) returns all and 0 <= i < j < all.size {
+    not sound_alike(all[i].sounds, all[j].sounds)
+  }
+
+  if voice.suggest(word, limit) returns all and 0 <= i < j < all.size and ways_in(said).size > 1 {
+    model.ways_cover(said)
+    ways_sound_as_taught(all[i], ways_in(said)[i], all[j], ways_in(said)[j], said)
   }
 }

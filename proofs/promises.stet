@@ -149,3 +149,58 @@ proof fn heard_where_it_fits(samples: [Sample], context: Place) {
 
   if samples.size > 0 { heard_where_it_fits(samples[..samples.size - 1], context) }
 }
+
+// The index of a word's first example.
+spec fn first_example(examples: [Example], word: Str) -> Int {
+  opaque
+
+  require examples_of(examples, word).size > 0
+  decreases examples.size
+  claim 0 <= result < examples.size and examples[result] == examples_of(examples, word)[0]
+  claim examples[result].word == word and every i in 0..result { examples[i].word != word }
+
+  prove examples == [examples[0]] + examples[1..]
+
+  if examples[0].word == word { 0 } else { 1 + first_example(examples[1..], word) }
+}
+
+proof fn first_way_is_first_listed(said: [Example]) {
+  require said.size > 0
+  decreases said.size
+  claim ways_in(said).size > 0 and ways_in(said)[0] == said[0]
+
+  unfold ways_in(said)
+  if said.size > 1 { first_way_is_first_listed(said[..said.size - 1]) }
+}
+
+spec fn are_named(sounds: [LetterSound], names: [Text]) -> Bool {
+  sounds.size == names.size
+    and every i, sound in sounds { sound is :known(name) and name == names[i] }
+}
+
+proof fn audible_are_spoken(sounds: [LetterSound], names: [Text]) {
+  require are_named(sounds, names)
+  decreases sounds.size
+  claim are_named(audible(sounds), names.filter(name => name != ""))
+
+  if sounds.size > 0 {
+    last = sounds.size - 1
+    prove sounds == sounds[..last] + [sounds[last]] and names == names[..last] + [names[last]]
+    audible_are_spoken(sounds[..last], names[..last])
+  }
+}
+
+proof fn ways_sound_as_taught(
+  a: Suggestion,
+  a_way: Example,
+  b: Suggestion,
+  b_way: Example,
+  said: [Example],
+) {
+  require a.is_way(a_way, said), b.is_way(b_way, said)
+  claim if sound_alike(a.sounds, b.sounds) { spoken(a_way) == spoken(b_way) }
+
+  audible_are_spoken(a.sounds, a_way.sounds)
+  audible_are_spoken(b.sounds, b_way.sounds)
+  prove are_named(audible(a.sounds), spoken(a_way)) and are_named(audible(b.sounds), spoken(b_way))
+}
