@@ -55,7 +55,6 @@ pub fn Runs.effect(self, index: Size, added: LetterSound) -> Effect {
   require index < @sounds.size
   claim if added != @sounds[index] { result == effect_of(@sounds, index, added) }
 
-  proof runs_take_in_silence(@sounds, index, added)
   dropped = @sounds[index]
   at = if added.is_silent() {
     @starts[index]

@@ -229,17 +229,14 @@ fn read_votes(bytes: [u8], written: ProofOnly<List<Votes>>) -> List<Votes> {
   var votes = List<Votes>(), at = 0
   while at < bytes.size {
     invariant votes.size <= written.size and votes == written[..votes.size]
-    invariant lies_at(bytes, packed_votes(written[votes.size..]), at)
     invariant at + packed_votes(written[votes.size..]).size == bytes.size
     decreases bytes.size - at
 
-    proof next_votes_lie_at(bytes, written, votes.size, at)
     sound = u32(read_number(bytes, edit at, proof_only(written[votes.size].sound)))
     count = u32(read_number(bytes, edit at, proof_only(written[votes.size].count)))
     votes.push(Votes { sound, count })
   }
 
-  proof if votes.size < written.size { next_votes_lie_at(bytes, written, votes.size, at) }
   votes
 }
 
@@ -348,7 +345,6 @@ fn Builder.measure_buckets(self) -> List<Bucket> {
     }
 
     proof contents_step(@added, done, bucket_count)
-    prove is_pending(@entries, entry, @added[done])
     edit bucket = buckets[bucket_index(entry.hash, bucket_count)]
     proof bits_are_kept(bucket.filter, filter_bits(entry.hash))
     bucket.start += entry.end - entry.start

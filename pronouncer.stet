@@ -125,8 +125,6 @@ fn train_within(examples: [Example], byte_limit: u32) -> Pronouncer fails Traini
   words = Corpus(examples)
   proof corpus_has_sounds(words, examples)
   taught_ways = ways.learn(examples, words.sounds, byte_limit)
-  spec listed = Listings { items: taught_ways.added, sounds: words.sounds }
-  prove listed.are_needed(examples)
   learned = training.learn(words, byte_limit - u32(taught_ways.byte_size()))
   Pronouncer {
     entries: learned.entries,

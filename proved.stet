@@ -177,8 +177,6 @@ pub proof fn asking_for_more_only_adds(voice: Pronouncer, word: Str, fewer: Int,
   claim if voice.suggest(word, fewer) returns short and voice.suggest(word, more) returns long {
     short.size == min(max(fewer, 0), long.size) and every i, it in short { it == long[i] }
   }
-
-  pronouncer.longer_list_extends(voice, word, fewer, more)
 }
 
 // Rule 8. If two of a word's examples don't sound alike, each suggestion is one of its examples,

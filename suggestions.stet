@@ -134,10 +134,6 @@ fn Pronouncer.best_and_guesses(self, word: Str, limit: Int) -> List<Suggestion> 
     invariant suggestions.size == done + 1
       and suggestions[0].kind is :best
       and suggestions[0].sounds == best
-    invariant every i in 1..suggestions.size {
-      suggestions[i].kind == :guess(guesses[i - 1])
-        and suggestions[i].sounds == guesses[i - 1].applied_to(best)
-    }
 
     var sounds = copy best
     sounds[guess.index] = :known(guess.evidence.sound)
@@ -169,8 +165,6 @@ fn Pronouncer.guesses(self, word: Str, best: [LetterSound]) -> List<Guess> {
     invariant every it in guesses { it.is_rival(best, @samples, word) }
 
     for _, evidence in @heard_at(spelling, index + 1) {
-      invariant every it in guesses { it.is_rival(best, @samples, word) }
-
       if sound != :known(evidence.sound) { guesses.push(Guess { index, evidence }) }
     }
   }
@@ -190,9 +184,6 @@ fn without_repeats(take guesses: List<Guess>, best: [LetterSound]) -> List<Guess
   for guess in take guesses {
     invariant every it in kept { (old guesses).has(it) and it.is_change_to(best) }
     invariant every it in kept { effects.has(it.effect_on(best)) }
-    invariant every j in 0..kept.size {
-      every i in 0..j { kept[i].effect_on(best) != kept[j].effect_on(best) }
-    }
 
     if effects.add(runs.effect(guess.index, :known(guess.evidence.sound))) { kept.push(guess) }
   }
@@ -218,11 +209,8 @@ fn Pronouncer.heard_at(self, spelling: Spelling, focus: Size) -> Map<u32, Eviden
     context = spelling.context(focus, width)
     poll = @entries.poll(context, hash) else continue
     proof poll_is_true(self, context, poll)
-    prove @evidence(context, poll.verdict).is_heard_at(@samples, place)
     keep_greater(edit heard, poll.verdict.sound, @evidence(context, poll.verdict))
     for votes in poll.others {
-      invariant every _, it in heard { it.is_heard_at(@samples, place) }
-
       verdict = Verdict { sound: votes.sound, agreeing: votes.count, seen: poll.verdict.seen }
       prove @evidence(context, verdict).is_heard_at(@samples, place)
       keep_greater(edit heard, votes.sound, @evidence(context, verdict))

@@ -277,12 +277,9 @@ fn other_votes(
 
   var others = List<Votes>()
   for done, sound in votes.keys {
-    invariant are_others(others, verdict, heard, corpus.sounds)
     invariant every it in others {
       any i in 0..done { votes.keys[i] == it.sound }
     }
-
-    invariant others.is_empty() or verdict.agreeing < verdict.seen
 
     proof if sound != verdict.sound {
       counts_are_apart(heard, corpus.sounds[sound], corpus.sounds[verdict.sound])

@@ -33,8 +33,3 @@ pub spec fn lies_at(bytes: [u8], part: [u8], at: Int) -> Bool {
 
   0 <= at and at + part.size <= bytes.size and bytes[at..at + part.size] == part
 }
-
-pub proof fn parts_lie_at(bytes: [u8], first: [u8], rest: [u8], at: Int) {
-  require lies_at(bytes, first + rest, at)
-  claim lies_at(bytes, first, at) and lies_at(bytes, rest, at + first.size)
-}

@@ -8,7 +8,7 @@ part proofs/way_table
 
 import leb128
 import ./flat_table { Full }
-import ./varints { lies_at, number, parts_lie_at, read_number }
+import ./varints { lies_at, number, read_number }
 
 // A way to say a word, which `count` examples gave. Its sounds are indexes into a list of sounds.
 pub data Way { sounds: List<u32>, count: u32 }
@@ -53,7 +53,6 @@ pub fn WayTable.add(edit self, word: Str, ways: [Way], limit: u32) fails Full {
   claim succeeds == (size_of(extended) <= limit)
   claim @added == if succeeds { extended } else { old @added }
 
-  spec before = @bytes
   packed = write_ways(ways)
   if @byte_size() + 8 + word.size + packed.size > limit { fail Full {} }
 
@@ -61,9 +60,6 @@ pub fn WayTable.add(edit self, word: Str, ways: [Way], limit: u32) fails Full {
   @bytes.extend(word)
   @bytes.extend(packed)
   @added = proof_only(extended)
-  prove every i in 0..@spans.size - 1 { is_span_of(@bytes, @spans[i], @added[i]) } by {
-    spans_are_kept(before, @bytes, @spans[i], @added[i])
-  }
 }
 
 // It's empty if the word wasn't added.
@@ -91,7 +87,6 @@ fn write_ways(ways: [Way]) -> List<u8> {
   for done, way in ways {
     invariant out == number(ways.size) + all_ways(ways[..done])
 
-    prove ways[..done + 1] == ways[..done] + [way]
     write_way(edit out, way)
   }
 
@@ -117,12 +112,9 @@ fn read_ways(bytes: [u8], start: Int, written: ProofOnly<List<Way>>) -> List<Way
   claim result == written
 
   var ways = List<Way>(), at = start
-  proof parts_lie_at(bytes, number(written.size), all_ways(written), at)
   for done in 0..Int(read_number(bytes, edit at, proof_only(written.size))) {
     invariant ways == written[..done] and lies_at(bytes, all_ways(written[done..]), at)
 
-    prove written[done..] == [written[done]] + written[done + 1..]
-    proof parts_lie_at(bytes, packed_way(written[done]), all_ways(written[done + 1..]), at)
     ways.push(read_way(bytes, edit at, proof_only(written[done])))
   }
 
@@ -140,13 +132,6 @@ fn read_way(bytes: [u8], edit at: Int, written: ProofOnly<Way>) -> Way {
     invariant lies_at(bytes, all_sounds(written.sounds[done..]), at)
     invariant at + all_sounds(written.sounds[done..]).size == old at + packed_way(written).size
 
-    prove written.sounds[done..] == [written.sounds[done]] + written.sounds[done + 1..]
-    proof parts_lie_at(
-      bytes,
-      number(written.sounds[done]),
-      all_sounds(written.sounds[done + 1..]),
-      at,
-    )
     sounds.push(u32(read_number(bytes, edit at, proof_only(written.sounds[done]))))
   }
 

@@ -60,36 +60,6 @@ proof fn audible_around(sounds: [LetterSound], index: Int) {
   require 0 <= index < sounds.size
   claim audible(sounds)
     == audible(sounds[..index]) + heard_of(sounds[index]) + audible(sounds[index + 1..])
-
-  prove sounds == sounds[..index] + [sounds[index]] + sounds[index + 1..]
-}
-
-proof fn cancels(before: [LetterSound], a: [LetterSound], b: [LetterSound], after: [LetterSound]) {
-  require before + a + after == before + b + after
-  claim a == b
-
-  prove a == (before + a + after)[before.size..before.size + a.size]
-}
-
-// Changing a letter's sound is always heard.
-pub proof fn change_is_heard(sounds: [LetterSound], index: Int, added: LetterSound) {
-  spec changed = sounds.with_item_at(index, added)
-
-  require 0 <= index < sounds.size, added != sounds[index]
-
-  claim not sound_alike(sounds, changed)
-
-  audible_around(sounds, index)
-  audible_around(changed, index)
-  prove changed[..index] == sounds[..index] and changed[index + 1..] == sounds[index + 1..]
-  if sound_alike(sounds, changed) {
-    cancels(
-      audible(sounds[..index]),
-      heard_of(sounds[index]),
-      heard_of(added),
-      audible(sounds[index + 1..]),
-    )
-  }
 }
 
 // If a sound can be moved from one end of a row to the other unheard, the row is a run of it.
@@ -98,13 +68,7 @@ proof fn is_a_run(row: [LetterSound], first: LetterSound, last: LetterSound) {
   decreases row.size
   claim first == last and every sound in row { sound == first }
 
-  if row.size > 0 {
-    prove ([first] + row)[0] == row[0]
-    prove [first] + row[1..] == ([first] + row)[1..]
-    is_a_run(row[1..], first, last)
-  } else {
-    prove ([first] + row)[0] == last
-  }
+  if row.size > 0 { is_a_run(row[1..], first, last) }
 }
 
 proof fn run_has_one_start(sounds: [LetterSound], from: Int, to: Int, sound: LetterSound) {
@@ -124,7 +88,6 @@ proof fn audible_around_both(sounds: [LetterSound], i: Int, j: Int) {
       + audible(sounds[j + 1..])
 
   audible_around(sounds, j)
-  audible_around(sounds[..j], i)
 }
 
 proof fn ends_trade_a_sound(
@@ -142,10 +105,8 @@ proof fn ends_trade_a_sound(
   claim every it in row { it == sound }
 
   if a == :known("") {
-    prove b == :known("") and y != :known("")
     is_a_run(row, x, y)
   } else if x == :known("") {
-    prove y == :known("") and b != :known("")
     is_a_run(row, a, b)
   } else {
     prove (heard_of(a) + row + heard_of(y))[0] == a
@@ -170,20 +131,7 @@ proof fn apart_have_one_effect(
   sound = if a == :known("") { sounds[i] } else { a }
   audible_around_both(first, i, j)
   audible_around_both(second, i, j)
-  prove first[..i] == sounds[..i]
-    and first[i + 1..j] == sounds[i + 1..j]
-    and first[j + 1..] == sounds[j + 1..]
-  prove second[..i] == sounds[..i]
-    and second[i + 1..j] == sounds[i + 1..j]
-    and second[j + 1..] == sounds[j + 1..]
-  cancels(
-    audible(sounds[..i]),
-    heard_of(a) + row + heard_of(sounds[j]),
-    heard_of(sounds[i]) + row + heard_of(b),
-    audible(sounds[j + 1..]),
-  )
   ends_trade_a_sound(row, a, sounds[i], sounds[j], b)
-  prove every it in sounds[i + 1..j] { it == :known("") or row.has(it) }
   run_has_one_start(sounds, i, j, sound)
 }
 
@@ -207,9 +155,6 @@ pub proof fn alike_have_one_effect(
       apart_have_one_effect(sounds, i, a, j, b)
     } else if j < i {
       apart_have_one_effect(sounds, j, b, i, a)
-    } else if a != b {
-      prove first.with_item_at(i, b) == second
-      change_is_heard(first, i, b)
     }
   }
 }

@@ -25,21 +25,6 @@ spec fn packed_votes(votes: [Votes]) -> [u8] {
   votes.flat_map(it => number(it.sound) + number(it.count))
 }
 
-proof fn next_votes_lie_at(bytes: [u8], votes: [Votes], done: Int, at: Int) {
-  spec sound = number(votes[done].sound)
-  spec count = number(votes[done].count)
-  spec rest = packed_votes(votes[done + 1..])
-
-  require 0 <= done < votes.size, lies_at(bytes, packed_votes(votes[done..]), at)
-
-  claim lies_at(bytes, sound, at) and lies_at(bytes, count, at + sound.size)
-  claim lies_at(bytes, rest, at + sound.size + count.size)
-  claim packed_votes(votes[done..]).size == sound.size + count.size + rest.size
-
-  prove votes[done..] == [votes[done]] + votes[done + 1..]
-  prove packed_votes(votes[done..]) == sound + count + rest
-}
-
 spec fn all_packed(items: [Item]) -> [u8] {
   opaque
 
@@ -283,10 +268,8 @@ proof fn fills_one(
 
   claim is_filled(now, after, items, at)
 
-  has_room(was, before, items, at)
   prove is_bucket_filled(was[home].start, before, items, at + 1, count, home)
   prove every b in 0..now.size { is_bucket_filled(now[b].start, after, items, at, count, b) } by {
-    prove is_bucket_filled(was[b].start, before, items, at + 1, count, b)
     contents_step_of(items, at, count, b)
     contents_shrink(items, at + 1, count, b)
     if b < home { bytes_rise(items, count, b + 1, home) }

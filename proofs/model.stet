@@ -91,12 +91,7 @@ pub proof fn sounds_are_sampled(examples: [Example]) {
     }
   }
 
-  unfold samples_of(examples)
-  if examples.last() is some(last) {
-    sounds_are_sampled(examples[..examples.size - 1])
-    utf8_chars_size(last.word)
-    prove every i, sound in last.sounds { samples_in(last)[i].sound == sound }
-  }
+  if examples.last() is some(last) { sounds_are_sampled(examples[..examples.size - 1]) }
 }
 
 // Only a word's widest context has both of its edges.

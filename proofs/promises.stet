@@ -94,7 +94,6 @@ proof fn whole_word_in_example(example: Example, word: Str, index: Int) {
 
   place = place_in(word, index)
   model.heard_is_of_samples(samples_in(example), place)
-  model.is_own_context(place)
   prove every i, it in samples_in(example) {
     if place.is_context_of(it.place) { example.word == word and i == index }
   } by {
@@ -169,7 +168,6 @@ proof fn first_way_is_first_listed(said: [Example]) {
   decreases said.size
   claim ways_in(said).size > 0 and ways_in(said)[0] == said[0]
 
-  unfold ways_in(said)
   if said.size > 1 { first_way_is_first_listed(said[..said.size - 1]) }
 }
 
@@ -185,7 +183,6 @@ proof fn audible_are_spoken(sounds: [LetterSound], names: [Text]) {
 
   if sounds.size > 0 {
     last = sounds.size - 1
-    prove sounds == sounds[..last] + [sounds[last]] and names == names[..last] + [names[last]]
     audible_are_spoken(sounds[..last], names[..last])
   }
 }
@@ -202,5 +199,4 @@ proof fn ways_sound_as_taught(
 
   audible_are_spoken(a.sounds, a_way.sounds)
   audible_are_spoken(b.sounds, b_way.sounds)
-  prove are_named(audible(a.sounds), spoken(a_way)) and are_named(audible(b.sounds), spoken(b_way))
 }

@@ -33,7 +33,6 @@ proof fn corpus_has_sounds(words: Corpus, examples: [Example]) {
   }
 
   model.sounds_are_sampled(examples)
-  prove every it in words.samples() { words.sounds.has(it.sound) }
 }
 
 // An order of the entries in which none has the same context as another.

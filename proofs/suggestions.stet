@@ -30,9 +30,7 @@ proof fn effects_tell_apart(guesses: [Guess], best: [LetterSound]) {
 
   claim are_unlike(guesses, best)
 
-  prove every it in guesses { not sound_alike(best, it.applied_to(best)) } by {
-    alike.change_is_heard(best, it.index, :known(it.evidence.sound))
-  }
+  prove every it in guesses { not sound_alike(best, it.applied_to(best)) }
 
   prove every a in guesses {
     every b in guesses {
@@ -69,11 +67,4 @@ proof fn poll_is_true(voice: Pronouncer, context: Context, poll: Poll) {
   }
 
   model.overruling_was_voted(voice.samples, context.place(), "")
-}
-
-internal proof fn longer_list_extends(voice: Pronouncer, word: Str, fewer: Int, more: Int) {
-  require fewer <= more
-  claim if voice.suggest(word, fewer) returns short and voice.suggest(word, more) returns long {
-    short.size == min(max(fewer, 0), long.size) and every i, it in short { it == long[i] }
-  }
 }

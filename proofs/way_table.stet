@@ -24,8 +24,3 @@ spec fn is_span_of(bytes: [u8], span: Span, listing: Listing) -> Bool {
     and listing.ways.size <= 1 << 56
     and lies_at(bytes, packed_ways(listing.ways), span.end)
 }
-
-proof fn spans_are_kept(before: [u8], after: [u8], span: Span, listing: Listing) {
-  require is_span_of(before, span, listing), before.is_prefix_of(after)
-  claim is_span_of(after, span, listing)
-}

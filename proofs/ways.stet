@@ -22,8 +22,6 @@ proof fn one_more_example(examples: [Example], done: Int) {
       == examples_of(examples[..done], word)
         + if examples[done].word == word { [examples[done]] } else { [] }
   }
-
-  prove examples[..done + 1] == examples[..done] + [examples[done]]
 }
 
 proof fn one_more_way(said: [Example], done: Int) {
@@ -41,6 +39,4 @@ proof fn one_more_way(said: [Example], done: Int) {
   }
 
   model.ways_cover(said[..done])
-  prove said[..done + 1] == said[..done] + [said[done]]
-  unfold ways_in(said[..done + 1])
 }
