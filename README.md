@@ -21,6 +21,14 @@ fn main() {
       :unfamiliar(letter) => Console.print("{letter} is unfamiliar")
     }
   }
+
+  for suggestion in voice.suggest("celt", 3) {
+    Console.print(match suggestion.kind {
+      :taught(count) => "taught by {count} examples"
+      :best => "the best answer"
+      :guess(it) => "or {it.evidence.sound} at index {it.index}, by {it.evidence.context}"
+    })
+  }
 }
 ```
 ```text
@@ -29,21 +37,36 @@ S EH  T
 [e] is EH in 1 of 1
 [o] is AA in 1 of 1
 ! is unfamiliar
+the best answer
+or K at index 0, by [c]
+or L at index 2, by [l]
 ```
 
-An example has one sound for each letter. A sound is any text, such as `""` for a silent letter or `"K S"` for an x. A letter is a Unicode code point, compared exactly, so fold case and normalize accents first. If a word is given several pronunciations, it gets the first.
+An example has one sound for each letter. A sound is any text, such as `""` for a silent letter or `"K S"` for an x. A letter is a Unicode code point, compared exactly, so fold case and normalize accents first. If a word is given several pronunciations, it gets the first, and `suggest` lists them all.
 
 | Call | What it does |
 |-|-|
-| `Pronouncer.train(examples)` | Builds the table. It fails with `:misaligned` if an example has the wrong number of sounds, and with `:too_large` at 2^32 letters and word edges, or 4 GiB of entries. Neighboring words share an edge. |
+| `Pronouncer.train(examples)` | Builds the table. It fails with `:misaligned` if an example has the wrong number of sounds, and with `:too_large` at 2^32 letters and word edges, or 4 GiB of entries and taught ways. Neighboring words share an edge. |
 | `pronounce(word)` | Returns a reading for each letter: `:known(evidence)` or `:unfamiliar(letter)`. |
 | `sounds(word)` | Returns just the sounds, and fails with `UnfamiliarLetter` at the first letter that it can't read. |
+| `suggest(word, limit)` | Returns at most `limit` pronunciations, best first. Zero or less gives none. |
 | `stored()` | Lists every entry of the table, as evidence. |
 | `entry_count()`, `byte_size()` | Say how large the table is. |
 
-Evidence has the `sound`, the `context` that decided it, how many training letters were `seen` in that context, and how many of those were `agreeing`. It borrows from the pronouncer and the word, and so does the result of `sounds`.
+Evidence has the `sound`, the `context` that decided it, how many training letters were `seen` in that context, and how many of those were `agreeing`. It borrows from the pronouncer and the word, and so do the results of `sounds` and `suggest`.
 
 A context is shown with its letter in brackets, and a `#` for each edge of the word that it reaches. A `#`, `[`, `]` or `\` that's a letter of the word gets a backslash before it. So `[c]#` is a c that ends a word, and `[c]\#` is the c of "c#".
+
+## Suggestions
+A `Suggestion` has `sounds`, which has `:known(sound)` or `:unfamiliar(letter)` for each letter, and a `kind`. No two sound alike, which means being the same once silent letters are dropped.
+
+| Kind | What it is |
+|-|-|
+| `:taught(example_count)` | One way of a word whose examples don't all sound alike. Such a word gets just its ways, in the order first listed. |
+| `:best` | What `pronounce` gives. Any other word gets this first. |
+| `:guess(guess)` | The best, with another sound for the letter at `guess.index`, counted from 0. `guess.evidence` has that sound, and the stored context of the letter where its share of the votes is greatest. |
+
+Guesses go by that share. NOTES.md has the rules for ties.
 
 ## The demo
 demo/main.stet learns from 124 English examples, and explains the words that you give it.
@@ -58,7 +81,14 @@ knight: N AY T
   [g]h       silent 3 of 3
   [h]        silent 21 of 26
   [t]        T      33 of 36
+  1. - N AY - - T (best)
+  2. - N IH - - T (guess at letter 3, [i] 25 of 34)
+  3. K N AY - - T (guess at letter 1, [k] 15 of 24)
+  4. - N AY G - T (guess at letter 4, [g] 8 of 14)
+  5. - N AY - HH T (guess at letter 5, [h] 5 of 26)
 ```
+
+With each example's word left out in turn, the first suggestion is right for 78 of the 124, and one of the five is for 114.
 
 ## How it works
 A letter's contexts widen by one letter or word edge (`#`) at a time, to the right and the left in turn, until they cover the word:
@@ -66,6 +96,8 @@ A letter's contexts widen by one letter or word edge (`#`) at a time, to the rig
     [o]   [o]r   h[o]r   h[o]rd   ch[o]rd   ch[o]rd#   #ch[o]rd#
 
 Each context takes the sound that most of its training letters have. A bare letter is always stored, and a wider context only if its sound differs from the next narrower one's. The entries are packed into one flat hash table. A lookup tries the widest context first, and compares the letters of any entry that it finds, so a hash collision can't give a wrong sound.
+
+For guesses, an entry also keeps the votes for its other sounds, which adds 1% to the benchmark's table. The words that were taught several ways are packed beside it, with their ways. No other word is kept.
 
 bench/main.stet measures it on invented words that resemble English. It hasn't been measured on a real dictionary. On one core:
 
@@ -78,6 +110,8 @@ A word can have any length, but each entry holds its own letters. So if letters 
 
 A lookup may try every width up to that of the widest entry, for each letter. So one very wide entry slows down every long word: if it's 40,000 wide, a word of 40,000 letters takes 4 s. Limit the length of examples that you don't trust.
 
+`suggest` ranks every rival sound of every letter, however few suggestions you ask for. With the benchmark's table, a word takes about 12 µs, and one of a million letters takes 4 s and 700 MB. If 100,000 letters each have 200 rivals, it takes 16 s and 4 GB. Each suggestion that's returned is as long as the word.
+
 ## What's proved, and what's tested
 These are proved for any examples that `train` accepts and any word, of the real packed table, whatever its hashes do. proved.stet states them.
 - A word comes back as it was first taught, so one with a single pronunciation comes back exactly.
@@ -86,22 +120,28 @@ These are proved for any examples that `train` accepts and any word, of the real
 - A letter is flagged exactly when no example has it.
 - A context is stored exactly when its sound differs from the next narrower one's, and then only once.
 - An entry's counts are those of the training letters that its context fits. At least one of them had its sound, and no other sound has more votes, unless the context is a whole word.
+- The first suggestion is what `pronounce` gives, and asking for more only adds to the end of the list.
+- A word that was taught several ways gets those ways, each with its true count, and never a blend.
+- A guess changes one letter of the first suggestion. Its context is stored and is there in the word, and its counts are true. Finding all the guesses, and ranking them, is only tested.
+- No two suggestions sound alike.
 
-"A table of every context" is the one that model.stet describes, with the order of widening and the rule for ties. It calls none of the package's code, and has to be read to be trusted, along with `Context.place` in contexts.stet.
+"A table of every context" is the one that model.stet describes, with the order of widening and the rule for ties. It calls none of the package's code, and has to be read to be trusted, along with `Context.place` in contexts.stet. So does its list of a word's ways, along with `sound_alike` in alike.stet and the spec functions at the top of suggestions.stet.
 
-The claims in pronouncer.stet prove that:
-- `train`, `pronounce`, `sounds` and `stored` always end, and never panic. Running out of memory isn't covered.
+The claims in pronouncer.stet and suggestions.stet prove that:
+- `train`, `pronounce`, `sounds`, `suggest` and `stored` always end, and never panic. Running out of memory isn't covered.
 - `pronounce` returns a reading for each letter. `sounds` returns their sounds, or fails with the first flagged letter.
-- `train` refuses a misaligned example, and names the first. It refuses 2^32 letters and word edges. Its only other refusal is when the entries that it has to store take 4 GiB. That claim doesn't fix how the sounds are numbered, so it's loose by up to 4 bytes an entry.
+- `suggest` returns at most the number asked for. Taught ways come in the order first listed, and any other word gets the best answer and then only guesses.
+- `train` refuses a misaligned example, and names the first. It refuses 2^32 letters and word edges. Its only other refusal is when the entries and ways that it has to store take 4 GiB. That claim doesn't fix how the sounds are numbered, so it's loose by up to 4 bytes for each sound in an entry or a way.
 
 No index or sum in the package can fail. One `panic` is left, in `byte_size`, for a total of over 2^63 bytes. A `Context` that you build yourself is checked at run time to have its letter at `letter_at`.
 
 These are only tested:
-- That the table is small. On 10,000 invented words, it keeps under a thirtieth of the contexts, at under 18 bytes each.
-- That the filters stop most lookups of what isn't there, and that a word of 100,000 letters is quick if near letters decide its sounds. Any other speed is only measured, by the benchmark.
+- That every rival becomes a guess unless it sounds like an earlier suggestion, that it takes its greatest share and widest context, and the order of the guesses.
+- That the table is small. On 10,000 invented words, it keeps under a thirtieth of the contexts, at under 18 bytes each. On 130,000, suggestions add under a quarter.
+- That the filters stop most lookups of what isn't there, and that a word of 100,000 letters is quick to read and to make suggestions for, if near letters decide its sounds. Any other speed is only measured, by the benchmark.
 - That the order of different words doesn't matter.
 - `byte_size`, how a context or a failure is shown as text, and the demo.
 
-The tests also try the proved rules against a second plain pronouncer, in tests/, and on a real hash collision. They try both of the size limits with small numbers in their place.
+The tests also try the proved rules, and the whole list of suggestions, against a second plain pronouncer, in tests/, and on a real hash collision. They try both of the size limits with small numbers in their place.
 
 The lemmas are in proofs/. To read a file without its proof, run `stet doc FILE --code`.
