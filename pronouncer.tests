@@ -118,7 +118,7 @@ test "a context that only has a stored one's hash doesn't decide" {
   expect voice.sounds("x{impostor}q")[0] == "A"
 }
 
-// As in the ticket, - is a silent letter, ? is a flagged one, and letters are counted from 1.
+// A - is a silent letter, a ? is a flagged one, and letters are counted from 1.
 fn suggested(voice: Pronouncer, word: Str, limit: Int = 10) -> List<Text> {
   voice.suggest(word, limit).map(suggestion => {
     sounds = suggestion.sounds.map(sound => match sound {
