@@ -1,7 +1,12 @@
 # Notes
 
 ## Open questions
-There are none.
+- **Should "Polish" and "polish" be told apart?** Reading capitals as small letters makes them one
+  word, so one of them wouldn't come back as it was taught. That would break rule 1 and SPEC.md, so
+  just there, capitals still count. See Capitonyms, below.
+- **Should a spelling that was itself taught several ways be told apart too?** Rule 1 doesn't cover
+  it, so it isn't. If "Read" is listed first, and then two other ways for "read", both spellings get
+  the pronunciation of "Read", and all three ways as their suggestions.
 
 ## Rules that must always hold
 1. A word that I taught with one pronunciation comes back exactly as I taught it.
@@ -16,12 +21,20 @@ There are none.
    adds to the end of the list.
 8. A word that I taught several ways gets those ways as its suggestions, and never a blend of them.
 9. A guess's evidence is true of my word and my examples, and no two suggestions sound alike.
+10. A new word gets the same sounds, however I capitalize it.
+11. If neither my examples nor my word has a capital, every answer is what comparing letters exactly
+    would give.
 
 ## Other rules
 - A word with several pronunciations gets the one that was listed first, whole, even against 100
   examples of another. A new word can still get a blend: with both "record"s taught, "records" can
   get R EH K AO R D Z.
-- A letter is one Unicode code point, compared exactly. The caller folds case and normalizes.
+- A letter is one Unicode code point. A capital from A to Z is read as its small letter, in examples
+  and in words that are asked about, so spellings that differ only in those are one word. Any other
+  letter is compared exactly, and the caller normalizes.
+- Evidence and stored entries count both forms of a letter together, and show small letters.
+- A letter is familiar if an example has it in either form. One that isn't is flagged as it was
+  written.
 - Punctuation is a letter like any other. The caller splits text into words.
 - `UnfamiliarLetter`'s message has just the letter, even an invisible one, since the failure holds it.
 - A word's length has no limit.
@@ -34,6 +47,17 @@ There are none.
 - An unfamiliar letter keeps its place in the word. Its neighbors are decided by contexts that stop
   short of it.
 - If the examples are both misaligned and too large, the error is the first misaligned one.
+
+### Capitonyms
+- A capitonym is a spelling whose examples all have exactly the same sounds, where its word was first
+  listed in other capitals, with other sounds. After "Polish", "polish" is one. It gets its own
+  sounds. Every other spelling, such as "POLISH", gets those that were listed first.
+- It has an entry for each letter where the two differ. That entry matches just that spelling, and
+  counts as wider than the whole word. Its evidence has the whole word in small letters, the counts
+  of all the word's examples, and the spelling.
+- Its own way comes first in its suggestions, lined up as it was taught, and the word's other ways
+  follow. If the word has no other way, its guesses come from the entries that any spelling matches.
+- Capitonyms count in the table's size, but not toward its limit.
 
 ### Suggestions
 - A caller gets at most the number that it asks for, best first. Zero or less gives none.
@@ -48,6 +72,6 @@ There are none.
 - A rival takes its greatest share of a context's letters, and among equal shares the widest context.
 - Guesses go by share, compared exactly, then by the earlier letter, and then by the sound's bytes.
   One that sounds like an earlier suggestion is left out, and doesn't use up a place.
-- The table doesn't keep the dictionary, or which words were taught a single way. What suggestions
-  need counts in its size and its limit, and may add at most a quarter on the benchmark's 130,000
-  words, which took 805,327 bytes without it.
+- The table doesn't keep the dictionary, or which words were taught a single way, apart from
+  capitonyms. What suggestions need counts in its size and its limit, and may add at most a quarter
+  on the benchmark's 130,000 words, which took 805,327 bytes without it.
