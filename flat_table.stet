@@ -28,7 +28,7 @@ pub data Verdict { sound: u32, agreeing: u32, seen: u32 } where agreeing <= seen
 pub data Votes { sound: u32, count: u32 }
 
 // A context's verdict, and the votes for its other sounds.
-pub data Poll { verdict: Verdict, others: List<Votes> }
+pub data Poll { context: Context, verdict: Verdict, others: List<Votes> }
 
 // An entry as it was added. Only proofs keep these.
 pub spec data Item { context: Context, hash: u64, verdict: Verdict, others: List<Votes> }
@@ -77,23 +77,27 @@ pub inline fn FlatTable.may_have(self, hash: u64) -> Bool {
   (@buckets[bucket_index(hash, @buckets.size - 1)].filter & bits) == bits
 }
 
-// `hash` is the one that the context was added with.
-pub fn FlatTable.get(self, context: Context, hash: u64) -> Verdict? {
-  claim if result is some(verdict) {
-    any item in @added { item.context == context and item.verdict == verdict }
+// `hash` is the one that the context was added with. The context that comes back is the table's
+// own, so it can outlive the one that was asked for.
+pub fn FlatTable.get(self, context: Context, hash: u64) -> (Context, Verdict)? {
+  from self
+  claim if result is some((stored, verdict)) {
+    stored == context and any item in @added { item.context == context and item.verdict == verdict }
   }
 
   claim if result is none {
     every item in @added { item.context != context or item.hash != hash }
   }
 
-  @find(context, hash)?.verdict
+  entry = try @find(context, hash)
+  (entry.context(), entry.verdict)
 }
 
 // The same as `get`, with the votes that the verdict went against.
 pub fn FlatTable.poll(self, context: Context, hash: u64) -> Poll? {
+  from self
   claim if result is some(poll) {
-    any item in @added {
+    poll.context == context and any item in @added {
       item.context == context and item.verdict == poll.verdict and item.others == poll.others
     }
   }
@@ -103,10 +107,12 @@ pub fn FlatTable.poll(self, context: Context, hash: u64) -> Poll? {
   }
 
   entry = try @find(context, hash)
-  Poll { verdict: entry.verdict, others: read_votes(entry.others, proof_only(entry.item.others)) }
+  others = read_votes(entry.others, proof_only(entry.item.others))
+  Poll { context: entry.context(), verdict: entry.verdict, others }
 }
 
 inline fn FlatTable.find(self, context: Context, hash: u64) -> PackedEntry? {
+  from self
   claim if result is some(entry) {
     @added.has(entry.item) and entry.item.context == context and entry.is_unpacked()
   }
@@ -161,14 +167,7 @@ pub fn FlatTable.list(self) -> List<(Context, Verdict)> {
 
     proof next_lies_at(@entries, items, done, at)
     entry = read_entry(@entries, edit at, proof_only(items[done]))
-    context = Context {
-      letters: entry.letters.utf8() else never,
-      letter_at: entry.shape / 4,
-      starts_word: (entry.shape & 2) != 0,
-      ends_word: (entry.shape & 1) != 0,
-    }
-
-    all.push((context, entry.verdict))
+    all.push((entry.context(), entry.verdict))
   }
 
   all
@@ -189,6 +188,18 @@ spec fn PackedEntry.is_unpacked(self) -> Bool {
     and @letters == @item.context.letters.bytes
     and @verdict == @item.verdict
     and @others == packed_votes(@item.others)
+}
+
+inline fn PackedEntry.context(self) -> Context {
+  proved require @is_unpacked()
+  claim result == @item.context
+
+  Context {
+    letters: @letters.utf8() else never,
+    letter_at: @shape / 4,
+    starts_word: (@shape & 2) != 0,
+    ends_word: (@shape & 1) != 0,
+  }
 }
 
 fn write_entry(edit out: List<u8>, context: Context, verdict: Verdict, others: [Votes]) {

@@ -187,6 +187,7 @@ pub fn Pronouncer.sounds(self, word: Str) -> List<Str> fails UnfamiliarLetter {
 inline fn Pronouncer.decide(self, spelling: Spelling, focus: Size) -> Evidence? {
   spec place = place_in(spelling.word, focus - 1)
 
+  from self
   proved require 1 <= focus <= letter_count(spelling.word)
   claim if result is some(evidence) {
     evidence.decides(@samples, place)
@@ -207,7 +208,7 @@ inline fn Pronouncer.decide(self, spelling: Spelling, focus: Size) -> Evidence? 
     if not @entries.may_have(hash) { continue }
     context = spelling.context(focus, width)
     proof is_stored_as(self, context)
-    if @entries.get(context, hash) is some(verdict) { return @evidence(context, verdict) }
+    if @entries.get(context, hash) is some((stored, verdict)) { return @evidence(stored, verdict) }
   }
 
   none

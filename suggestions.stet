@@ -154,7 +154,7 @@ fn Pronouncer.best_sounds(self, word: Str) -> List<LetterSound> {
 
 // Every guess in order, but for those that sound like an earlier one.
 fn Pronouncer.guesses(self, word: Str, best: [LetterSound]) -> List<Guess> {
-  from self, word
+  from self
   proved require best.size == letter_count(word)
   claim every it in result { it.is_rival(best, @samples, word) }
   claim are_unlike(result, best)
@@ -197,6 +197,7 @@ fn without_repeats(take guesses: List<Guess>, best: [LetterSound]) -> List<Guess
 fn Pronouncer.heard_at(self, spelling: Spelling, focus: Size) -> Map<u32, Evidence> {
   spec place = place_in(spelling.word, focus - 1)
 
+  from self
   proved require 1 <= focus <= letter_count(spelling.word)
   claim every _, it in result { it.is_heard_at(@samples, place) }
 
@@ -209,11 +210,11 @@ fn Pronouncer.heard_at(self, spelling: Spelling, focus: Size) -> Map<u32, Eviden
     context = spelling.context(focus, width)
     poll = @entries.poll(context, hash) else continue
     proof poll_is_true(self, context, poll)
-    keep_greater(edit heard, poll.verdict.sound, @evidence(context, poll.verdict))
+    keep_greater(edit heard, poll.verdict.sound, @evidence(poll.context, poll.verdict))
     for votes in poll.others {
       verdict = Verdict { sound: votes.sound, agreeing: votes.count, seen: poll.verdict.seen }
-      prove @evidence(context, verdict).is_heard_at(@samples, place)
-      keep_greater(edit heard, votes.sound, @evidence(context, verdict))
+      prove @evidence(poll.context, verdict).is_heard_at(@samples, place)
+      keep_greater(edit heard, votes.sound, @evidence(poll.context, verdict))
     }
   }
 
