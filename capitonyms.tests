@@ -1,0 +1,28 @@
+// Each line is a spelling of "us" and then its sounds, one digit for each letter.
+fn found_in(lines: [Str]) -> Map<Text, Capitonym> {
+  examples = lines.map(line => {
+    Example { word: line[..2], sounds: line[3..].char_list().map(sound => "{sound}") }
+  })
+
+  var repeated = Map<Text, List<read Example>>()
+  for example in examples { repeated.get_or_insert("us", []).push(example) }
+  learn(repeated, Map.of_pairs([("0", 0), ("1", 1), ("2", 2)]))
+}
+
+test "a later spelling keeps its sounds, with a verdict just where they differ" {
+  found = found_in(["US 01", "us 21", "Us 01", "us 21", "US 20"])
+  verdict = Verdict { sound: 2, agreeing: 3, seen: 5 }
+  expect found.keys() == ["us"]
+  expect found.get("us") == Capitonym { word: "us", sounds: [2, 1], verdicts: [verdict, none] }
+}
+
+test "each spelling that differs from the first is kept" {
+  expect found_in(["us 00", "Us 01", "US 01", "uS 22"]).keys() == ["Us", "US", "uS"]
+}
+
+test "a spelling isn't kept if it agrees with the first, or has several pronunciations" {
+  expect found_in(["us 01", "US 01"]).is_empty()
+  expect found_in(["us 01", "us 21"]).is_empty()
+  expect found_in(["US 01", "us 21", "us 22"]).is_empty()
+  expect found_in(["US 01", "us 21", "us 01"]).is_empty()
+}
