@@ -11,6 +11,8 @@ import ./flat_table { Verdict }
 // and it counts the examples of all the word's spellings.
 pub data Capitonym { word: Text, sounds: List<u32>, verdicts: List<Verdict?> }
 
+pub fn Capitonym.byte_size(self) -> Int { @word.size + @sounds.size * 4 + @verdicts.size * 16 }
+
 // `repeated` has the examples of each word that has more than one. The result is by spelling.
 pub fn learn(repeated: Map<Text, List<read Example>>, ids: Map<Str, u32>) -> Map<Text, Capitonym> {
   var found = Map<Text, Capitonym>()

@@ -29,8 +29,8 @@ pub const edge: u32 = 0
 // One letter of one example. It's at `symbols[at]`, and has the sound `sounds[sound]`.
 pub data Occurrence { at: u32, sound: u32, sample: ProofOnly<Sample> }
 
-// `symbols` has the words in order, with an edge before the first and after each. `text` is the
-// same in the model's symbols.
+// `symbols` has the words in order and in small letters, with an edge before the first and after
+// each. `text` is the same in the model's symbols.
 pub type Corpus {
   pub readonly symbols: List<u32>,
   pub readonly occurrences: List<Occurrence>,
@@ -165,7 +165,7 @@ inline fn Layout.add(edit self, example: Example) {
       sample: proof_only(samples[index]),
     })
 
-    @symbols.push(@letter_ids.get_or_insert(letter, u32(@letter_ids.size + 1)))
+    @symbols.push(@letter_ids.get_or_insert(letter.lower_ascii(), u32(@letter_ids.size + 1)))
     index += 1
   }
 

@@ -15,6 +15,7 @@ must only panic explicitly
 part suggestions, proofs/pronouncer, proofs/suggestions
 
 import ./alike { Effect, Runs, effect_of, sound_alike }
+import ./capitonyms { Capitonym }
 import ./contexts { Spelling, hash_of }
 import ./corpus { Corpus, is_first_misaligned, symbols_in }
 import ./flat_table { FlatTable, Item, Poll, Verdict, max_entry_bytes }
@@ -30,11 +31,13 @@ pub type Context = contexts.Context
 pub type Example = corpus.Example
 pub type TrainingError = corpus.TrainingError
 
-// A stored context and its sound. Of the `seen` letters in the examples that had this context,
-// `agreeing` had this sound.
-pub data Evidence { sound: Str, context: Context, agreeing: Int, seen: Int }
+// A stored context, in small letters, and its sound. Of the `seen` letters in the examples that had
+// this context, `agreeing` had this sound. An entry that has a `spelling` matches only that one, as
+// where "polish" was taught other sounds than "Polish".
+pub data Evidence { sound: Str, context: Context, agreeing: Int, seen: Int, spelling: Str? = none }
 
-// What's suggested for one letter. It's unfamiliar if it was in none of the examples.
+// What's suggested for one letter. It's unfamiliar if no example had it, as a capital or a small
+// letter, and is then given as it was written.
 pub type Reading = known(Evidence) | unfamiliar(Char)
 
 pub data UnfamiliarLetter { letter: Char }
@@ -48,6 +51,7 @@ pub type Pronouncer {
   entries: FlatTable,
   widest: Size,
   ways: WayTable,
+  capitonyms: Map<Text, Capitonym>,
   sound_names: List<Text>,
   samples: ProofOnly<List<Sample>>,
   examples: ProofOnly<List<Example>>,
@@ -93,8 +97,9 @@ internal spec fn Reading.is_right(self, samples: [Sample], place: Place) -> Bool
   }
 }
 
-// Learns from the examples, and keeps no reference to them. A word that's given several
-// pronunciations gets the first.
+// Learns from the examples, and keeps no reference to them. A capital from A to Z is read as its
+// small letter. A word that's given several pronunciations gets the first, except in a spelling
+// that was given just one.
 pub fn Pronouncer.train(examples: [Example]) -> Pronouncer fails TrainingError {
   spec are_aligned = every example in examples { example.is_aligned() }
 
@@ -124,12 +129,14 @@ fn train_within(examples: [Example], byte_limit: u32) -> Pronouncer fails Traini
 
   words = Corpus(examples)
   proof corpus_has_sounds(words, examples)
-  taught_ways = ways.learn(examples, words.sounds, byte_limit)
+  repeated = ways.repeated_words(examples)
+  taught_ways = ways.learn(repeated, words.sounds, byte_limit, proof_only(examples))
   learned = training.learn(words, byte_limit - u32(taught_ways.byte_size()))
   Pronouncer {
     entries: learned.entries,
     widest: learned.widest,
     ways: taught_ways,
+    capitonyms: capitonyms.learn(repeated, ways.numbered(words.sounds)),
     sound_names: words.sounds,
     samples: proof_only(words.samples()),
     examples: proof_only(examples),
@@ -143,7 +150,8 @@ pub fn Pronouncer.pronounce(self, word: Str) -> List<Reading> {
   claim result.size == word.char_count() and result.size == letter_count(word)
   claim every i, reading in result { reading.is_right(@taught(), place_in(word, i)) }
 
-  spelling = Spelling(word)
+  small = word.lower_ascii()
+  spelling = Spelling(small)
   var readings = List<Reading>()
   readings.reserve_exact(spelling.symbol_count() - 2)
   for letter in word.chars {
@@ -154,6 +162,13 @@ pub fn Pronouncer.pronounce(self, word: Str) -> List<Reading> {
       some(evidence) => :known(evidence)
       none => :unfamiliar(letter)
     })
+  }
+
+  // A capitonym's own entries are wider than any other.
+  if @capitonyms.get(word) is some(capitonym) {
+    for index, entry in @own_entries(word, capitonym) {
+      if entry is some(evidence) { readings[index] = :known(evidence) }
+    }
   }
 
   readings
@@ -214,6 +229,15 @@ inline fn Pronouncer.decide(self, spelling: Spelling, focus: Size) -> Evidence? 
   none
 }
 
+// The entry that the capitonym has for each of its letters, if any.
+fn Pronouncer.own_entries(self, spelling: Str, capitonym: Capitonym) -> List<Evidence?> {
+  word = Spelling(capitonym.word)
+  List.filled_by(capitonym.verdicts.size, index => {
+    verdict = try capitonym.verdicts[index]
+    Evidence { ..@evidence(word.context(index + 1, word.symbol_count()), verdict), spelling }
+  })
+}
+
 fn Pronouncer.evidence(self, context: Context, verdict: Verdict) -> Evidence {
   proved require verdict.sound < @sound_names.size
 
@@ -251,17 +275,28 @@ pub fn Pronouncer.stored(self) -> List<Evidence> {
     is_stored(self, context)
   }
 
-  @entries.list().map(((context, verdict)) => @evidence(context, verdict))
+  var all = @entries.list().map(((context, verdict)) => @evidence(context, verdict))
+  for spelling, capitonym in @capitonyms {
+    for entry in @own_entries(spelling, capitonym) {
+      if entry is some(evidence) { all.push(evidence) }
+    }
+  }
+
+  all
 }
 
 pub fn Pronouncer.entry_count(self) -> Size {
   claim result == @stored().size
 
-  @entries.size
+  var count = @entries.size
+  for _, capitonym in @capitonyms { count += capitonym.verdicts.count(it => it is not none) }
+  count
 }
 
-// The bytes of the table, the words' ways and the sounds' text, without the allocator's overhead.
+// The bytes of the table, the words' ways, the capitonyms and the sounds' text, without the
+// allocator's overhead.
 pub fn Pronouncer.byte_size(self) -> Int {
-  total = @sound_names.sum(name => i128(name.size)) + @entries.byte_size() + @ways.byte_size()
+  var total = @sound_names.sum(name => i128(name.size)) + @entries.byte_size() + @ways.byte_size()
+  for spelling, capitonym in @capitonyms { total += spelling.size + capitonym.byte_size() }
   Int.of(total) else panic("all of these bytes are in memory")
 }

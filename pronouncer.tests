@@ -42,7 +42,7 @@ test "an exception doesn't spread past its context" {
 
 test "an unfamiliar letter is flagged, and its neighbors are still read" {
   voice = english()
-  expect explained(voice, "cé#Cat") == "[c]=K:3/6 é? #? C? [a]=AE:2/2 [t]=T:4/4"
+  expect explained(voice, "cé#Zat") == "[c]=K:3/6 é? #? Z? [a]=AE:2/2 [t]=T:4/4"
   expect voice.sounds("caxy") fails UnfamiliarLetter { letter: 'x' }
 }
 
@@ -248,4 +248,108 @@ test "a word's ways count in the table's size, and toward its limit" {
 test "a word with very many ways is quick to learn" {
   voice = Pronouncer.train(List.filled_by(50_000, n => Example { word: "a", sounds: ["{n}"] }))
   expect suggested(voice, "a", 2) == ["0: taught, 1", "1: taught, 1"]
+}
+
+fn listed(voice: Pronouncer) -> List<Text> {
+  voice.stored()
+    .map(it => {
+      only = if it.spelling is some(spelling) { " in {spelling}" } else { "" }
+      "{it.context}={it.sound}:{it.agreeing}/{it.seen}{only}"
+    })
+    .sorted()
+}
+
+fn expect_celt(voice: Pronouncer, word: Str) {
+  expect voice.sounds(word) == ["S", "EH", "", "T"]
+  expect explained(voice, word) == "[c]e=S:1/1 [e]=EH:1/1 [l]=:1/2 [t]=T:2/2"
+  expect suggested(voice, word)
+    == ["S EH - T: best", "K EH - T: letter 1, [c] 2 of 3", "S EH L T: letter 3, [l] 1 of 2"]
+}
+
+test "a capital in a word is read as its small letter" {
+  expect_celt(three_cs(), each("Celt", "CELT"))
+}
+
+test "a capital in an example is read as its small letter" {
+  voice = taught(["Cat K AE T", "COT K AA T", "cell S EH L -"])
+  expect_celt(voice, "celt")
+  expect listed(voice) == listed(three_cs()) and voice.entry_count() == 8
+}
+
+test "a capital and its small letter vote together" {
+  voice = taught(["Kent K EH N T", "knit - N IH T", "Knot - N AA T"])
+  expect suggested(voice, "Knet") == ["- N EH T: best", "K N EH T: letter 1, [k] 1 of 3"]
+  expect explained(voice, "Knet").starts_with("[k]=:2/3 ")
+  expect suggested(voice, "ken")[0] == "K EH N: best"
+  expect explained(voice, "ken").starts_with("[k]e=K:1/1 ")
+}
+
+test "an unfamiliar capital is flagged as it was written" {
+  expect suggested(three_cs(), "Zoe") == ["? AA EH: best"]
+  expect three_cs().pronounce("Zoe")[0] == :unfamiliar('Z')
+  expect three_cs().suggest("Zoe", 10)[0].sounds[0] == :unfamiliar('Z')
+  expect three_cs().sounds("Zoe") fails UnfamiliarLetter { letter: 'Z' }
+  expect "{UnfamiliarLetter { letter: 'Z' }}" == "no example has the letter 'Z'"
+}
+
+test "a word gets its ways however it's capitalized" {
+  voice = taught(["read R IY - D", "read R EH - D", "read R EH - D", "red R EH D"])
+  expect suggested(voice, "Read") == ["R IY - D: taught, 1", "R EH - D: taught, 2"]
+}
+
+test "only the capitals from A to Z are read as small letters" {
+  voice = taught(["café K AE F EY"])
+  expect suggested(voice, "CAFé") == ["K AE F EY: best"]
+  expect suggested(voice, "CAFÉ") == ["K AE F ?: best"]
+  expect voice.pronounce("CAFÉ")[3] == :unfamiliar('É')
+
+  // These are the neighbors of A and Z, and the Kelvin sign, whose small letter is k.
+  expect explained(taught(["`az\{k 1 2 3 4 5"]), "@AZ[\u{212a}")
+    == "@? [a]=2:1/1 [z]=3:1/1 [? \u{212a}?"
+}
+
+test "spellings that were taught different sounds each come back, in either order" {
+  name: Str = "Polish P OW L IH SH -"
+  verb: Str = "polish P AA L IH SH -"
+  voice = taught(each([name, verb], [verb, name]))
+  expect voice.sounds("Polish").join(" ") == "P OW L IH SH "
+  expect voice.sounds("polish").join(" ") == "P AA L IH SH "
+  expect suggested(voice, "Polish") == ["P OW L IH SH -: taught, 1", "P AA L IH SH -: taught, 1"]
+  expect suggested(voice, "polish") == ["P AA L IH SH -: taught, 1", "P OW L IH SH -: taught, 1"]
+  expect suggested(voice, "polish", 1) == ["P AA L IH SH -: taught, 1"]
+}
+
+test "a capitonym's entry counts every spelling, and matches just its own" {
+  voice = taught(["us AH S", "US Y S", "US Y S"])
+  expect listed(voice) == ["#[u]s#=AH:1/3", "#[u]s#=Y:2/3 in US", "[s]=S:3/3", "[u]=Y:2/3"]
+  expect voice.entry_count() == 4
+  expect explained(voice, "US") == "#[u]s#=Y:2/3 [s]=S:3/3"
+  expect explained(voice, each("us", "Us", "uS")) == "#[u]s#=AH:1/3 [s]=S:3/3"
+  expect suggested(voice, "Us") == ["AH S: taught, 1", "Y S: taught, 2"]
+
+  // It takes two bytes for its spelling, two for its word and 20 for each letter.
+  expect voice.byte_size() == taught(["us AH S", "us Y S", "us Y S"]).byte_size() + 44
+}
+
+test "a capitonym comes back lined up as it was taught" {
+  expect suggested(taught(["ck K -", "Ck - K"]), "Ck")
+    == ["- K: best", "K K: letter 1, #[c]k# 1 of 2", "- -: letter 2, [k] 1 of 2"]
+  expect suggested(taught(["ck S S", "ck K -", "ck S K", "Ck - K"]), "Ck")
+    == ["- K: taught, 2", "S S: taught, 1", "S K: taught, 1"]
+}
+
+test "a spelling that was taught several ways gets its word's first" {
+  voice = taught(["A X", "a Y", "a Z"])
+  expect voice.sounds("a") == ["X"]
+  expect suggested(voice, "a") == ["X: taught, 1", "Y: taught, 1", "Z: taught, 1"]
+}
+
+// Comparing each spelling with every other would take some 10^9 steps.
+test "a word with very many capitonyms is quick to learn" {
+  examples = List.filled_by(32_768, n => Example {
+    word: n.to_radix(2, 15).replace("0", "a").replace("1", "A"),
+    sounds: List.filled_by(15, index => if index == 0 { "{n}" } else { "" }),
+  })
+
+  expect Pronouncer.train(examples).sounds("A".repeat(15))[0] == "32767"
 }

@@ -103,7 +103,20 @@ fn Pronouncer.ways_of(self, word: Str) -> List<Way> {
     every id in way.sounds { id < @sound_names.size }
   }
 
-  @ways.get(word)
+  var all = @ways.get(word.lower_ascii())
+  if all.is_empty() { return all }
+
+  // A capitonym's own way goes first, lined up as `pronounce` gives it.
+  capitonym = @capitonyms.get(word) else return all
+  own = @sounded(capitonym.sounds)
+  way = all.remove(all.find_where(it => @sounded(it.sounds) == own) else never)
+  all.insert(0, Way { sounds: capitonym.sounds, count: way.count })
+  all
+}
+
+// The sounds that aren't silent.
+fn Pronouncer.sounded(self, ids: [u32]) -> List<Text> {
+  ids.map(id => @sound_names[id]).filter(sound => sound != "")
 }
 
 fn Pronouncer.as_taught(self, way: Way) -> Suggestion {
@@ -159,7 +172,8 @@ fn Pronouncer.guesses(self, word: Str, best: [LetterSound]) -> List<Guess> {
   claim every it in result { it.is_rival(best, @samples, word) }
   claim are_unlike(result, best)
 
-  spelling = Spelling(word)
+  small = word.lower_ascii()
+  spelling = Spelling(small)
   var guesses = List<Guess>()
   for index, sound in best {
     invariant every it in guesses { it.is_rival(best, @samples, word) }

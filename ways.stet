@@ -40,8 +40,13 @@ pub spec fn Listings.are_all(self, examples: [Example]) -> Bool {
   }
 }
 
-// The table takes at most `limit` bytes.
-pub fn learn(examples: [Example], sounds: [Text], limit: u32) -> WayTable fails TrainingError {
+// `repeated` is from `repeated_words`. The table takes at most `limit` bytes.
+pub fn learn(
+  repeated: Map<Text, List<read Example>>,
+  sounds: [Text],
+  limit: u32,
+  examples: ProofOnly<List<Example>>,
+) -> WayTable fails TrainingError {
   proved require examples.size <= 0xffff_ffff and sounds.size <= 0xffff_ffff
   proved require every example in examples {
     every sound in example.sounds { sounds.has(sound) }
@@ -56,7 +61,6 @@ pub fn learn(examples: [Example], sounds: [Text], limit: u32) -> WayTable fails 
   }
 
   ids = numbered(sounds)
-  repeated = repeated_words(examples)
   words = repeated.keys().sorted()
   prove every j in 0..words.size {
     every i in 0..j { words[i] < words[j] }
@@ -86,7 +90,7 @@ pub fn learn(examples: [Example], sounds: [Text], limit: u32) -> WayTable fails 
   kept
 }
 
-fn numbered(sounds: [Text]) -> Map<Str, u32> {
+pub fn numbered(sounds: [Text]) -> Map<Str, u32> {
   proved require sounds.size <= 0xffff_ffff
   claim every sound in sounds { result.has(sound) }
   claim every sound, id in result { id < sounds.size and sounds[id] == sound }
@@ -96,12 +100,13 @@ fn numbered(sounds: [Text]) -> Map<Str, u32> {
   ids
 }
 
-// The examples of each word that has more than one. Most have just one, and never get a list.
-fn repeated_words(examples: [Example]) -> Map<Str, List<read Example>> {
+// The examples of each word that has more than one, by its small letters. Most have just one, and
+// never get a list.
+pub fn repeated_words(examples: [Example]) -> Map<Text, List<read Example>> {
   claim every word, said in result { said == examples_of(examples, word) }
   claim every word: Text { examples_of(examples, word).size <= 1 or result.has(word) }
 
-  var firsts = Map<Str, Size>(), repeated = Map<Str, List<read Example>>()
+  var firsts = Map<Text, Size>(), repeated = Map<Text, List<read Example>>()
   firsts.reserve(examples.size)
   for index, example in examples {
     invariant every word: Text {
@@ -111,9 +116,9 @@ fn repeated_words(examples: [Example]) -> Map<Str, List<read Example>> {
     invariant every _, first in firsts { first < index }
 
     proof one_more_example(examples, index)
-    first = firsts.get_or_insert(example.word, index)
+    first = firsts.get_or_insert(example.word.lower_ascii(), index)
     if first != index {
-      repeated.get_or_insert(example.word, [examples[first]]).push(example)
+      repeated.get_or_insert(example.word.lower_ascii(), [examples[first]]).push(example)
     }
   }
 
