@@ -3,13 +3,20 @@
 
 import pronouncer { Example }
 
-// A context is kept as it's shown, as in "#[c]ho".
-pub data Entry { context: Text, sound: Text, agreeing: Int, seen: Int }
+// A context is kept as it's shown, as in "#[c]ho". A capitonym's entry has its spelling.
+pub data Entry { context: Text, sound: Text, agreeing: Int, seen: Int, spelling: Text? = none }
+
+pub fn small(word: Str) -> Text {
+  Text.from_chars(word.char_list().map(letter => {
+    at = "ABCDEFGHIJKLMNOPQRSTUVWXYZ".char_list().find(letter) else return letter
+    "abcdefghijklmnopqrstuvwxyz".char_list()[at]
+  }))
+}
 
 // Every context of a letter, from the narrowest to the whole word.
 pub fn contexts_of(word: Str, index: Int) -> List<Text> {
   var row: List<Text> = ["#"]
-  for letter in word.chars {
+  for letter in small(word).chars {
     row.push(if `#[]\`.contains("{letter}") { "\\{letter}" } else { "{letter}" })
   }
 
@@ -88,8 +95,31 @@ fn vote(context: Str, is_whole_word: Bool, sounds: [Text], narrower: Text?) -> E
   Entry { context, sound, agreeing: sounds.count(each => each == sound), seen: sounds.size }
 }
 
+// The sounds of this very spelling, if it was taught just one pronunciation.
+fn Plain.only_sounds(self, word: Str) -> List<Text>? {
+  all = Set.of(@examples.filter(it => it.word == word).map(it => it.sounds)).keys()
+  if all.size == 1 { all[0] } else { none }
+}
+
+// The entries that it takes for each such spelling to come back.
+pub fn Plain.own_entries(self) -> List<Entry> {
+  var all = List<Entry>()
+  for spelling in Set.of(@examples.map(it => it.word)) {
+    for index, sound in @only_sounds(spelling) else continue {
+      context = contexts_of(spelling, index).last() else panic("a letter has a context")
+      if @entries.get(context)?.sound == sound { continue }
+      sounds = @heard.get(context) else panic("it was taught")
+      agreeing = sounds.count(each => each == sound)
+      all.push(Entry { context, sound, agreeing, seen: sounds.size, spelling })
+    }
+  }
+
+  all
+}
+
 // Each letter's sound by its widest context, or none for a letter that has no context here.
 pub fn Plain.sounds(self, word: Str) -> List<Text?> {
+  if @only_sounds(word) is some(sounds) { return sounds.map(sound => some(sound)) }
   List.filled_by(word.char_count(), index => {
     contexts_of(word, index).filter_map(context => @entries.get(context)?.sound).last()
   })
@@ -103,13 +133,16 @@ pub fn spoken(sounds: [Text?]) -> List<Text?> { sounds.filter(sound => sound != 
 
 // Every suggestion for the word, best first.
 pub fn Plain.offers(self, word: Str) -> List<Offer> {
-  said = @examples.filter(it => it.word == word).map(it => it.sounds.map(sound => some(sound)))
-  ways = unlike_earlier(said.map(sounds => {
+  best = @sounds(word)
+  said = @examples
+    .filter(it => small(it.word) == small(word))
+    .map(it => it.sounds.map(sound => some(sound)))
+
+  ways = unlike_earlier(([best] + said).map(sounds => {
     Offer { sounds, reason: :taught(said.count(other => spoken(other) == spoken(sounds))) }
   }))
 
   if ways.size > 1 { return ways }
-  best = @sounds(word)
   var rivals = List<(Int, Entry)>()
   for index, sound in best {
     for rival in @rivals(word, index, sound) { rivals.push((index, rival)) }

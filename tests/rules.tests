@@ -2,7 +2,7 @@
 
 import pronouncer { Context, Evidence, Example, Pronouncer }
 import random
-import ./plain { Entry, Offer, Plain }
+import ./plain { Entry, Offer, Plain, small }
 
 // With so few letters and sounds, contexts overlap, votes tie and words repeat.
 table Letter | spelled: Str {
@@ -13,6 +13,9 @@ table Letter | spelled: Str {
   emoji      | "🙂"
   sharp      | "#"
   bracket    | "["
+  capital_a  | "A"
+  capital_b  | "B"
+  foreign    | "É"
 }
 
 table Sound | said: Str {
@@ -31,7 +34,13 @@ fn example_of(pairs: [(Letter, Sound)]) -> Example {
 }
 
 fn entry_of(it: Evidence) -> Entry {
-  Entry { context: "{it.context}", sound: it.sound, agreeing: it.agreeing, seen: it.seen }
+  Entry {
+    context: "{it.context}",
+    sound: it.sound,
+    agreeing: it.agreeing,
+    seen: it.seen,
+    spelling: it.spelling.map(spelling => "{spelling}"),
+  }
 }
 
 fn sounds_of(voice: Pronouncer, word: Str) -> List<Text?> {
@@ -66,9 +75,20 @@ fn expect_suggestions(voice: Pronouncer, unpruned: Plain, word: Str) {
 fn fits(context: Context, word: Str, offset: Int) -> Bool {
   start = offset - context.letter_at
   end = start + context.letters.size
-  word.slice(start, end) == context.letters
+  small(word).slice(start, end) == context.letters
     and (start == 0 or not context.starts_word)
     and (end == word.size or not context.ends_word)
+}
+
+// A spelling comes back as it was taught, or if that was several ways, as its word was first
+// taught.
+fn expect_words_come_back(voice: Pronouncer, examples: [Example]) {
+  for example in examples {
+    is_single = examples.all(it => it.word != example.word or it.sounds == example.sounds)
+    first = examples.filter(it => small(it.word) == small(example.word))[0]
+    expect voice.sounds(example.word).map(sound => "{sound}")
+      == if is_single { example.sounds } else { first.sounds }
+  }
 }
 
 fn expect_rules(examples: [Example], new_words: [Text]) {
@@ -76,17 +96,15 @@ fn expect_rules(examples: [Example], new_words: [Text]) {
   unpruned = plain.train(examples)
   stored = voice.stored()
 
-  // A word comes back as it was taught, or as it was first taught.
-  var first = Map<Text, List<Text>>()
-  for example in examples { _ = first.get_or_insert(example.word, example.sounds) }
-  for word, sounds in first { expect voice.sounds(word).map(sound => "{sound}") == sounds }
+  expect_words_come_back(voice, examples)
 
   // Just the contexts that overrule are stored, each once and with its true counts.
-  expect Map.of(stored, it => ("{it.context}", entry_of(it))) == unpruned.overruling
-  expect stored.size == unpruned.overruling.size and voice.entry_count() == stored.size
+  needed = unpruned.overruling.values() + unpruned.own_entries()
+  expect Set.of(stored.map(it => entry_of(it))) == Set.of(needed)
+  expect stored.size == needed.size and voice.entry_count() == stored.size
 
-  familiar = Set.of(examples.flat_map(example => example.word.char_list()))
-  for word in first.keys() + new_words {
+  familiar = Set.of(examples.flat_map(example => small(example.word).char_list()))
+  for word in Set.of(examples.map(example => example.word) + new_words) {
     // Pruning changes no sound, even of a new word.
     expect sounds_of(voice, word) == unpruned.sounds(word)
     expect_suggestions(voice, unpruned, word)
@@ -94,10 +112,12 @@ fn expect_rules(examples: [Example], new_words: [Text]) {
     readings = voice.pronounce(word)
     var offset = 0
     for index, letter in word.char_list() {
-      if familiar.has(letter) {
+      if familiar.has(small(word).char_list()[index]) {
         // The widest stored context that fits is the one that decides.
-        fitting = stored.filter(it => fits(it.context, word, offset))
-        expect readings[index] == :known(try fitting.max_by(it => it.context.width()))
+        fitting =
+          stored.filter(it => fits(it.context, word, offset) and (it.spelling else word) == word)
+        widest = fitting.max_by(it => it.context.width() + Int(it.spelling is not none))
+        expect readings[index] == :known(try widest)
       } else {
         expect readings[index] == :unfamiliar(letter)
       }
@@ -163,22 +183,49 @@ test "the rules hold where most words are taught several ways" (
   )
 }
 
+const spellings: List<Text> = ["aa", "Aa", "aA", "AA"]
+
+test "the rules hold where one word is taught in several spellings" (
+  lessons: List<(Bool, Bool, Sound, Sound)>,
+) {
+  examples = lessons.first_items(8).map(((p, q, x, y)) => {
+    example_of([(if p { :capital_a } else { :a }, x), (if q { :capital_a } else { :a }, y)])
+  })
+
+  expect_rules(examples, spellings + ["A", "aAa"])
+}
+
+test "the rules hold for every three examples of two spellings and two sounds" {
+  set_time_limit(120s)
+  sounds: List<List<Text>> = [["", ""], ["", "K"], ["K", ""], ["K", "K"]]
+  examples = spellings[..2].flat_map(word => sounds.map(it => Example { word, sounds: it }))
+  expect_rules([each(examples), each(examples), each(examples)], spellings)
+}
+
+test "a new word gets the same sounds, however it's capitalized" (
+  words: List<List<(Letter, Sound)>>,
+  letters: List<Letter>,
+) {
+  word = word_of(letters)
+  examples = words.map(pairs => example_of(pairs)).filter(it => small(it.word) != small(word))
+  voice = Pronouncer.train(examples)
+  for other in [small(word), word.upper_ascii()] {
+    expect offers_of(voice, other, 10) == offers_of(voice, word, 10)
+  }
+}
+
 test "any text can be taught, and comes back" (words: List<List<(Char, Text)>>) {
   examples = words.map(pairs => {
     Example { word: Text.from_chars(pairs.map(pair => pair.0)), sounds: pairs.map(pair => pair.1) }
   })
 
-  voice = Pronouncer.train(examples)
-  for example in examples {
-    first = try examples.first_where(other => other.word == example.word)
-    expect voice.sounds(example.word).map(sound => "{sound}") == first.sounds
-  }
+  expect_words_come_back(Pronouncer.train(examples), examples)
 }
 
 test "the order of different words doesn't matter" (words: List<List<(Letter, Sound)>>) {
   examples = words.map(pairs => example_of(pairs))
   as_given = Pronouncer.train(examples)
-  sorted = Pronouncer.train(examples.sorted_by(example => example.word))
+  sorted = Pronouncer.train(examples.sorted_by(example => small(example.word)))
   expect Set.of(as_given.stored().map(it => entry_of(it)))
     == Set.of(sorted.stored().map(it => entry_of(it)))
 }
