@@ -62,6 +62,6 @@ fn main() -> u8 {
   }
 
   voice = Pronouncer.train(examples())
-  for word in words { explain(voice, word.lower_ascii()) }
+  for word in words { explain(voice, word) }
   0
 }

@@ -1,5 +1,5 @@
 import pronouncer { LetterSound }
-import system { FakeStdout }
+import system { FakeEnv, FakeStdout }
 
 test "every word of the dictionary comes back, and read as it's first listed" {
   voice = Pronouncer.train(examples())
@@ -45,9 +45,9 @@ test "a new word gets guesses, and one that was taught two ways gets both" {
   expect first_five("x") == ["K+S (best)"]
 }
 
-test "a word that's left out is usually among the first five suggestions" {
-  all = examples()
-  ranks = all.filter_map(example => {
+// Where each example is among the first five suggestions, when its word is left out.
+fn ranks_of(all: [Example]) -> List<Int> {
+  all.filter_map(example => {
     voice = Pronouncer.train(all.filter(other => other.word != example.word))
     spoken = example.sounds.filter(sound => sound != "")
     voice.suggest(example.word, 5).find_where(suggestion => {
@@ -55,7 +55,33 @@ test "a word that's left out is usually among the first five suggestions" {
       heard == spoken.map(sound => LetterSound.known(sound))
     })
   })
+}
 
-  expect all.size == 124
+test "a word that's left out is usually among the first five suggestions" {
+  ranks = ranks_of(examples())
+  expect examples().size == 124
   expect [1, 3, 5].map(places => ranks.count(rank => rank < places)) == [78, 95, 114]
+}
+
+test "capitals in the examples cost nothing" {
+  all = examples().map(it => {
+    word = if it.word.size == 4 { it.word[..1].upper_ascii() + it.word[1..] } else { it.word }
+    Example { ..it, word }
+  })
+
+  expect all.count(it => it.word != it.word.lower_ascii()) == 71
+  expect Pronouncer.train(all).entry_count() == 85
+  expect ranks_of(all).count(rank => rank == 0) == 78
+}
+
+fn printed_for(word: Str) -> Text {
+  var stdout = FakeStdout.new()
+  with Console = edit stdout, Env = FakeEnv { arguments: [word] } { expect main() == 0 }
+  stdout.out.utf8_lossy()
+}
+
+test "a word is headed as it was typed" {
+  lines = printed_for("Knight").lines().map(line => "{line}")
+  expect lines[0] == "Knight: N AY T"
+  expect lines[1..] == printed_for("knight").lines().map(line => "{line}")[1..]
 }
