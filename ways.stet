@@ -106,7 +106,8 @@ pub fn repeated_words(examples: [Example]) -> Map<Text, List<read Example>> {
   claim every word, said in result { said == examples_of(examples, word) }
   claim every word: Text { examples_of(examples, word).size <= 1 or result.has(word) }
 
-  var firsts = Map<Text, Size>(), repeated = Map<Text, List<read Example>>()
+  words = examples.map(example => example.word.lower_ascii())
+  var firsts = Map<Str, Size>(), repeated = Map<Text, List<read Example>>()
   firsts.reserve(examples.size)
   for index, example in examples {
     invariant every word: Text {
@@ -116,9 +117,9 @@ pub fn repeated_words(examples: [Example]) -> Map<Text, List<read Example>> {
     invariant every _, first in firsts { first < index }
 
     proof one_more_example(examples, index)
-    first = firsts.get_or_insert(example.word.lower_ascii(), index)
+    first = firsts.get_or_insert(words[index], index)
     if first != index {
-      repeated.get_or_insert(example.word.lower_ascii(), [examples[first]]).push(example)
+      repeated.get_or_insert(words[index], [examples[first]]).push(example)
     }
   }
 
