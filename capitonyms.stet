@@ -6,6 +6,8 @@
 
 import ./corpus { Example }
 import ./flat_table { Verdict }
+import ./model { capitonym_in, examples_of, is_capitonym, letter_count, small, votes_for }
+import ./ways { are_numbers_of, are_repeated }
 
 // `word` is in small letters. There's a verdict for each letter whose sound isn't the word's first,
 // and it counts the examples of all the word's spellings.
@@ -13,15 +15,93 @@ pub data Capitonym { word: Text, sounds: List<u32>, verdicts: List<Verdict?> }
 
 pub fn Capitonym.byte_size(self) -> Int { @word.size + @sounds.size * 4 + @verdicts.size * 16 }
 
+// It has this example's sounds, and true verdicts just where they differ from the first.
+pub spec fn Capitonym.is_for(self, own: Example, said: [Example], names: [Text]) -> Bool {
+  @word == small(own.word)
+    and are_numbers_of(@sounds, own.sounds, names)
+    and @verdicts.size == own.sounds.size
+    and @verdicts.size == letter_count(own.word)
+    and said.size > 0
+    and said[0].sounds.size == own.sounds.size
+    and every i, verdict in @verdicts {
+      (verdict is none) == (own.sounds[i] == said[0].sounds[i])
+        and if verdict is some(it) {
+          it.sound == @sounds[i]
+            and it.agreeing == votes_for(said, i, own.sounds[i])
+            and it.seen == said.size
+        }
+    }
+}
+
+// The spelling is a capitonym, and this is what's kept for it.
+pub spec fn is_kept(kept: Capitonym, spelling: Str, examples: [Example], names: [Text]) -> Bool {
+  opaque
+
+  capitonym_in(examples, spelling) is some(own)
+    and kept.is_for(own, examples_of(examples, small(spelling)), names)
+}
+
+pub spec fn are_all(found: Map<Text, Capitonym>, examples: [Example], names: [Text]) -> Bool {
+  (every spelling, it in found { is_kept(it, spelling, examples, names) })
+    and every spelling: Text {
+      capitonym_in(examples, spelling) is none or found.has(spelling)
+    }
+}
+
+spec fn are_numbered(ids: Map<Str, u32>, names: [Text], examples: [Example]) -> Bool {
+  (every sound, id in ids { id < names.size and names[id] == sound }) and every it in examples {
+    letter_count(it.word) == it.sounds.size and every sound in it.sounds { ids.has(sound) }
+  }
+}
+
 // `repeated` has the examples of each word that has more than one. The result is by spelling.
-pub fn learn(repeated: Map<Text, List<read Example>>, ids: Map<Str, u32>) -> Map<Text, Capitonym> {
+pub fn learn(
+  repeated: Map<Text, List<read Example>>,
+  sounds: [Text],
+  examples: ProofOnly<List<Example>>,
+) -> Map<Text, Capitonym> {
+  proved require are_repeated(repeated, examples)
+  proved require examples.size <= 0xffff_ffff and sounds.size <= 0xffff_ffff
+  proved require every example in examples {
+    letter_count(example.word) == example.sounds.size
+      and every sound in example.sounds { sounds.has(sound) }
+  }
+
+  claim are_all(result, examples, sounds)
+
+  ids = ways.numbered(sounds)
   var found = Map<Text, Capitonym>()
   for word, said in repeated {
+    invariant every spelling, it in found { is_kept(it, spelling, examples, sounds) }
+    invariant every spelling: Text {
+      capitonym_in(examples, spelling) is none or _rest.has(small(spelling)) or found.has(spelling)
+    }
+
     apart = set_apart(said)
+    prove every spelling: Text {
+      if capitonym_in(examples, spelling) is not none and small(spelling) == word {
+        any it in apart { it.word == spelling }
+      }
+    } by {
+      if capitonym_in(examples, spelling) is some(own) and small(spelling) == word {
+        prove is_capitonym(said, own) and apart.has(own)
+      }
+    }
+
     if apart.is_empty() { continue }
     votes = count_votes(said)
-    for example in apart {
-      found[example.word] = capitonym(word, example, said, votes, ids)
+    spec before = found
+    for done, example in apart {
+      invariant every spelling, it in found { is_kept(it, spelling, examples, sounds) }
+      invariant every spelling: Text {
+        if before.has(spelling) { found.has(spelling) }
+      }
+
+      invariant every i in 0..done { found.has(apart[i].word) }
+
+      kept = capitonym(word, example, said, votes, ids, proof_only(sounds))
+      prove is_kept(kept, example.word, examples, sounds)
+      found[example.word] = kept
     }
   }
 
@@ -30,10 +110,21 @@ pub fn learn(repeated: Map<Text, List<read Example>>, ids: Map<Str, u32>) -> Map
 
 // An example of each spelling that has just one pronunciation, which isn't the word's first.
 fn set_apart(said: [read Example]) -> List<read Example> {
+  claim every it in result { is_capitonym(said, it) }
+  claim every it in said {
+    if is_capitonym(said, it) { result.has(it) }
+  }
+
   if said.all(it => it.word == said[0].word) { return [] }
 
+  by_spelling = said.group_by(it => it.word[..])
   var apart = List<read Example>()
-  for _, same in said.group_by(it => it.word[..]) {
+  for _, same in by_spelling {
+    invariant every it in apart { is_capitonym(said, it) }
+    invariant every it in said {
+      if is_capitonym(said, it) { _rest.has(it.word) or apart.has(it) }
+    }
+
     own = same[0]
     if own.sounds != said[0].sounds and same.all(it => it.sounds == own.sounds) { apart.push(own) }
   }
@@ -41,11 +132,31 @@ fn set_apart(said: [read Example]) -> List<read Example> {
   apart
 }
 
+spec fn are_votes(votes: Map<(Size, Str), u32>, said: [Example]) -> Bool {
+  every key: (Size, Text) {
+    (votes.get((key.0, key.1)) else 0) == votes_for(said, key.0, key.1)
+  }
+}
+
 // How many of the examples have each sound at each index.
 fn count_votes(said: [read Example]) -> Map<(Size, Str), u32> {
+  proved require said.size <= 0xffff_ffff
+  claim are_votes(result, said)
+
   var votes = Map<(Size, Str), u32>()
-  for example in said {
-    for index, sound in example.sounds { votes.get_or_insert((index, sound), 0) += 1 }
+  for done, example in said {
+    invariant are_votes(votes, said[..done])
+
+    prove said[..done + 1] == said[..done] + [example]
+    for index, sound in example.sounds {
+      invariant every key: (Size, Text) {
+        (votes.get((key.0, key.1)) else 0)
+          == votes_for(said[..done], key.0, key.1)
+            + Int(key.0 < index and example.sounds[key.0] == key.1)
+      }
+
+      votes.get_or_insert((index, sound), 0) += 1
+    }
   }
 
   votes
@@ -57,7 +168,13 @@ fn capitonym(
   said: [read Example],
   votes: Map<(Size, Str), u32>,
   ids: Map<Str, u32>,
+  names: ProofOnly<List<Text>>,
 ) -> Capitonym {
+  proved require said.has(own) and said.size <= 0xffff_ffff
+  proved require every it in said { small(it.word) == word }
+  proved require are_votes(votes, said) and are_numbered(ids, names, said)
+  claim result.is_for(own, said, names)
+
   sounds = own.sounds.map(sound => ids.get(sound) else never)
   var verdicts = List<Verdict?>()
   for index, sound in own.sounds {

@@ -6,7 +6,7 @@ fn found_in(lines: [Str]) -> Map<Text, Capitonym> {
 
   var repeated = Map<Text, List<read Example>>()
   for example in examples { repeated.get_or_insert("us", []).push(example) }
-  learn(repeated, Map.of_pairs([("0", 0), ("1", 1), ("2", 2)]))
+  learn(repeated, ["0", "1", "2"], proof_only(examples))
 }
 
 test "a later spelling keeps its sounds, with a verdict just where they differ" {

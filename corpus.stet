@@ -2,7 +2,9 @@
 
 part proofs/corpus
 
-import ./model { Place, Sample, are_distinct, place_in, row_of, samples_in, samples_of, word_edge }
+import ./model {
+  Place, Sample, are_distinct, place_in, row_of, samples_in, samples_of, small, word_edge,
+}
 
 // A word, with one sound for each of its letters. A letter is a Unicode code point, and a sound is
 // any text. By convention a silent letter has "", and one like the x of "box" has "K S".
@@ -146,18 +148,20 @@ inline fn Layout.add(edit self, example: Example) {
   claim @symbols.size == old @symbols.size + example.sounds.size + 1
   claim samples_at(@occurrences) == samples_at(old @occurrences) + samples_in(example)
 
-  spec letters = utf8_chars(example.word)
+  spec written = utf8_chars(example.word)
+  spec letters = utf8_chars(small(example.word))
   spec samples = samples_in(example)
   spec start = @symbols.size
-  proof appends_word(@text, example.word)
+  proof appends_word(@text, small(example.word))
+  proof utf8_chars_size(example.word)
   spec text = @text + letters + [word_edge]
 
   var index = 0
   for letter in example.word.chars {
-    invariant 0 <= index <= letters.size and utf8_chars(_rest) == letters[index..]
+    invariant 0 <= index <= letters.size and utf8_chars(_rest) == written[index..]
     invariant @is_valid(text) and @symbols.size == start + index
 
-    prove index < letters.size and text[@symbols.size] == Int(letter)
+    prove index < letters.size and text[@symbols.size] == Int(letter.lower_ascii())
     sound = @sound_ids.get_or_insert(example.sounds[index], u32(@sound_ids.size))
     @occurrences.push(Occurrence {
       at: u32(@symbols.size),

@@ -19,6 +19,22 @@ pub spec fn row_of(word: [u8]) -> [Int] { [word_edge] + utf8_chars(word) + [word
 
 pub spec fn letter_count(word: [u8]) -> Int { utf8_chars(word).size }
 
+// A capital from A to Z is read as its small letter, and any other letter as itself.
+pub spec fn small_letter(letter: Int) -> Int {
+  if Int('A') <= letter <= Int('Z') { letter - Int('A') + Int('a') } else { letter }
+}
+
+// The word as it's read. Spellings that are the same in small letters are one word.
+pub spec fn small(word: Str) -> Text {
+  opaque
+
+  claim result == word.lower_ascii() and letter_count(result) == letter_count(word)
+  claim every i, letter in utf8_chars(word) { utf8_chars(result)[i] == small_letter(letter) }
+
+  lowers_each_letter(word, word.lower_ascii())
+  word.lower_ascii()
+}
+
 // The letter at this index, in its whole word.
 pub spec fn place_in(word: [u8], index: Int) -> Place {
   require 0 <= index < letter_count(word)
@@ -76,11 +92,11 @@ pub spec fn samples_in(example: Example) -> [Sample] {
 
   claim result.size == min(letter_count(example.word), example.sounds.size)
   claim every i, sample in result {
-    sample.place == place_in(example.word, i) and sample.sound == example.sounds[i]
+    sample.place == place_in(small(example.word), i) and sample.sound == example.sounds[i]
   }
 
   range_list(0, min(letter_count(example.word), example.sounds.size))
-    .map(i => Sample { place: place_in(example.word, i), sound: example.sounds[i] })
+    .map(i => Sample { place: place_in(small(example.word), i), sound: example.sounds[i] })
 }
 
 // Every training letter, in the order that they were supplied.
@@ -169,8 +185,51 @@ pub spec fn spoken(example: Example) -> [Text] {
   example.sounds.filter(sound => sound != "")
 }
 
+// The examples of a word that's given in small letters, however they're spelled.
 pub spec fn examples_of(examples: [Example], word: [u8]) -> [Example] {
-  examples.filter(example => example.word.bytes == word)
+  examples.filter(example => small(example.word).bytes == word)
+}
+
+// Among a word's examples, this one's spelling has a single pronunciation, which isn't the first.
+pub spec fn is_capitonym(said: [Example], own: Example) -> Bool {
+  said.has(own)
+    and own.sounds != said[0].sounds
+    and every it in said { it.word != own.word or it.sounds == own.sounds }
+}
+
+// The spelling's example, if it's a capitonym.
+pub spec fn capitonym_in(examples: [Example], word: Str) -> Example? {
+  opaque
+
+  spec said = examples_of(examples, small(word))
+
+  claim if result is some(own) { own.word == word and is_capitonym(said, own) }
+  claim every it in said {
+    if it.word == word and is_capitonym(said, it) { result == it }
+  }
+
+  all = examples_of(examples, small(word))
+  all.first_where(it => it.word == word and is_capitonym(all, it))
+}
+
+// A capitonym's sound for this letter, if it differs from the word's first. These have to be
+// stored.
+pub spec fn own_sound(examples: [Example], word: Str, index: Int) -> Text? {
+  own = try capitonym_in(examples, word)
+  sound = own.sounds.get(index)
+  if sound == examples_of(examples, small(word))[0].sounds.get(index) { none } else { sound }
+}
+
+// The sound that a table of every context would give this letter of this spelling.
+pub spec fn sound_for(examples: [Example], word: Str, index: Int) -> Text? {
+  require 0 <= index < letter_count(word)
+
+  own_sound(examples, word, index) else unpruned(samples_of(examples), place_in(small(word), index))
+}
+
+// How many of a word's examples have this sound for this letter.
+pub spec fn votes_for(said: [Example], index: Int, sound: Str) -> Int {
+  said.count(it => it.sounds.get(index) == sound)
 }
 
 // The first example of each way that they sound, in the order listed.
@@ -182,6 +241,18 @@ pub spec fn ways_in(examples: [Example]) -> [Example] {
   last = examples.last() else return []
   earlier = ways_in(examples[..examples.size - 1])
   if any way in earlier { spoken(way) == spoken(last) } { earlier } else { earlier + [last] }
+}
+
+// A word's ways as they're suggested for this spelling. A capitonym takes its way to the front.
+pub spec fn ways_for(examples: [Example], word: Str) -> [Example] {
+  opaque
+
+  claim result.size == ways_in(examples_of(examples, small(word))).size
+
+  ways = ways_in(examples_of(examples, small(word)))
+  own = capitonym_in(examples, word) else return ways
+  at = ways.find_where(way => spoken(way) == spoken(own)) else return ways
+  [own] + ways[..at] + ways[at + 1..]
 }
 
 pub spec fn count_alike(examples: [Example], way: Example) -> Int {

@@ -15,17 +15,18 @@ must only panic explicitly
 part suggestions, proofs/pronouncer, proofs/suggestions
 
 import ./alike { Effect, Runs, effect_of, sound_alike }
-import ./capitonyms { Capitonym }
+import ./capitonyms { Capitonym, is_kept }
 import ./contexts { Spelling, hash_of }
 import ./corpus { Corpus, is_first_misaligned, symbols_in }
 import ./flat_table { FlatTable, Item, Poll, Verdict, max_entry_bytes }
 import ./model {
   Place, Sample, are_distinct, count_alike, examples_of, heard_in, letter_count, overrules,
-  place_in, samples_of, unpruned, ways_in,
+  place_in, samples_of, unpruned, ways_in, capitonym_in, own_sound, small, spoken, votes_for,
+  ways_for,
 }
 import ./training { is_table_for, outgrows, places_of }
 import ./way_table { Way, WayTable, size_of }
-import ./ways { Listings, are_ways }
+import ./ways { Listings, are_numbers_of, are_ways }
 
 pub type Context = contexts.Context
 pub type Example = corpus.Example
@@ -57,6 +58,7 @@ pub type Pronouncer {
   examples: ProofOnly<List<Example>>,
 }
   claim Listings { items: @ways.added, sounds: @sound_names }.are_all(@examples)
+  claim capitonyms.are_all(@capitonyms, @examples, @sound_names)
   claim is_table_for(@entries.added, @samples, @sound_names)
   claim every it in @entries.added { it.context.place().width() <= @widest }
 
@@ -76,7 +78,8 @@ internal spec fn is_too_large(examples: [Example], limit: Int) -> Bool {
 // Its context overrules a narrower one, and it has that context's sound and true counts.
 internal spec fn Evidence.is_true_of(self, samples: [Sample]) -> Bool {
   heard = heard_in(samples, @context.place())
-  overrules(samples, @context.place())
+  @spelling is none
+    and overrules(samples, @context.place())
     and unpruned(samples, @context.place()) is some(sound)
     and @sound == sound
     and @agreeing == heard.count_of(sound)
@@ -93,7 +96,27 @@ internal spec fn Evidence.decides(self, samples: [Sample], place: Place) -> Bool
 internal spec fn Reading.is_right(self, samples: [Sample], place: Place) -> Bool {
   match self {
     :known(evidence) => evidence.decides(samples, place)
-    :unfamiliar(letter) => Int(letter) == place.letter() and place.is_quiet_above(samples, 0)
+    :unfamiliar(_) => place.is_quiet_above(samples, 0)
+  }
+}
+
+// It's this spelling's own entry for this letter. It has the whole word, and true counts.
+internal spec fn Evidence.is_own(self, examples: [Example], word: Str, index: Int) -> Bool {
+  said = examples_of(examples, small(word))
+  0 <= index < letter_count(word)
+    and @spelling == word
+    and own_sound(examples, word, index) == @sound
+    and @context.place() == place_in(small(word), index)
+    and @agreeing == votes_for(said, index, @sound)
+    and @seen == said.size
+}
+
+// No entry is there twice.
+internal spec fn are_apart(all: [Evidence]) -> Bool {
+  every j in 0..all.size {
+    every i in 0..j {
+      all[i].context != all[j].context or all[i].spelling != all[j].spelling
+    }
   }
 }
 
@@ -136,7 +159,7 @@ fn train_within(examples: [Example], byte_limit: u32) -> Pronouncer fails Traini
     entries: learned.entries,
     widest: learned.widest,
     ways: taught_ways,
-    capitonyms: capitonyms.learn(repeated, ways.numbered(words.sounds)),
+    capitonyms: capitonyms.learn(repeated, words.sounds, proof_only(examples)),
     sound_names: words.sounds,
     samples: proof_only(words.samples()),
     examples: proof_only(examples),
@@ -148,15 +171,30 @@ pub fn Pronouncer.pronounce(self, word: Str) -> List<Reading> {
   claim never panics
   claim terminates
   claim result.size == word.char_count() and result.size == letter_count(word)
-  claim every i, reading in result { reading.is_right(@taught(), place_in(word, i)) }
+  claim every i, reading in result {
+    if own_sound(@lessons(), word, i) is none {
+      reading.is_right(@taught(), place_in(small(word), i))
+    } else {
+      reading is :known(it) and it.is_own(@lessons(), word, i)
+    }
+  }
 
-  small = word.lower_ascii()
-  spelling = Spelling(small)
+  claim every i, reading in result {
+    if reading is :unfamiliar(letter) { Int(letter) == utf8_chars(word)[i] }
+  }
+
+  lowered = word.lower_ascii()
+  prove lowered == small(word)
+  spelling = Spelling(lowered)
   var readings = List<Reading>()
   readings.reserve_exact(spelling.symbol_count() - 2)
   for letter in word.chars {
     invariant readings.size <= letter_count(word)
       and utf8_chars(_rest) == utf8_chars(word)[readings.size..]
+    invariant every i, reading in readings { reading.is_right(@samples, place_in(small(word), i)) }
+    invariant every i, reading in readings {
+      if reading is :unfamiliar(flagged) { Int(flagged) == utf8_chars(word)[i] }
+    }
 
     readings.push(match @decide(spelling, readings.size + 1) {
       some(evidence) => :known(evidence)
@@ -166,7 +204,17 @@ pub fn Pronouncer.pronounce(self, word: Str) -> List<Reading> {
 
   // A capitonym's own entries are wider than any other.
   if @capitonyms.get(word) is some(capitonym) {
-    for index, entry in @own_entries(word, capitonym) {
+    spec shared = readings
+    entries = @own_entries(word, capitonym)
+    for index, entry in entries {
+      invariant readings.size == shared.size and every i, reading in readings {
+        if i < index and entries[i] is some(it) {
+          reading == :known(it)
+        } else {
+          reading == shared[i]
+        }
+      }
+
       if entry is some(evidence) { readings[index] = :known(evidence) }
     }
   }
@@ -231,6 +279,17 @@ inline fn Pronouncer.decide(self, spelling: Spelling, focus: Size) -> Evidence? 
 
 // The entry that the capitonym has for each of its letters, if any.
 fn Pronouncer.own_entries(self, spelling: Str, capitonym: Capitonym) -> List<Evidence?> {
+  proved require is_kept(capitonym, spelling, @examples, @sound_names)
+  claim result.size == letter_count(spelling) and result.size == capitonym.verdicts.size
+  claim every i, entry in result {
+    (entry is none) == (capitonym.verdicts[i] is none)
+      and if entry is some(it) {
+        it.is_own(@examples, spelling, i)
+      } else {
+        own_sound(@examples, spelling, i) is none
+      }
+  }
+
   word = Spelling(capitonym.word)
   List.filled_by(capitonym.verdicts.size, index => {
     verdict = try capitonym.verdicts[index]
@@ -253,15 +312,44 @@ fn Pronouncer.evidence(self, context: Context, verdict: Verdict) -> Evidence {
 pub fn Pronouncer.stored(self) -> List<Evidence> {
   claim never panics
   claim terminates
-  claim every it in result { it.is_true_of(@taught()) }
-  claim every context: Place {
-    if overrules(@taught(), context) {
-      any it in result { it.context.place() == context }
+  claim every it in result {
+    if it.spelling is some(word) {
+      it.is_own(@lessons(), word, it.context.place().focus - 1)
+    } else {
+      it.is_true_of(@taught())
     }
   }
 
+  claim every context: Place {
+    if overrules(@taught(), context) {
+      any it in result { it.context.place() == context and it.spelling is none }
+    }
+  }
+
+  claim every word: Text {
+    every index in 0..letter_count(word) {
+      own_sound(@lessons(), word, index) is none
+        or any it in result { it.is_own(@lessons(), word, index) }
+    }
+  }
+
+  claim are_apart(result) and result.size == @entry_count()
+
+  @shared_entries() + @all_own_entries()
+}
+
+// The entries that match any spelling.
+fn Pronouncer.shared_entries(self) -> List<Evidence> {
+  claim result.size == @entries.size
   claim every j in 0..result.size {
     every i in 0..j { result[i].context != result[j].context }
+  }
+
+  claim every it in result { it.is_true_of(@samples) }
+  claim every context: Place {
+    if overrules(@samples, context) {
+      any it in result { it.context.place() == context }
+    }
   }
 
   spec listed = @entries.listed()
@@ -275,9 +363,52 @@ pub fn Pronouncer.stored(self) -> List<Evidence> {
     is_stored(self, context)
   }
 
-  var all = @entries.list().map(((context, verdict)) => @evidence(context, verdict))
+  @entries.list().map(((context, verdict)) => @evidence(context, verdict))
+}
+
+fn Pronouncer.all_own_entries(self) -> List<Evidence> {
+  claim are_apart(result)
+  claim every it in result {
+    it.spelling is some(word) and it.is_own(@examples, word, it.context.place().focus - 1)
+  }
+
+  claim every word: Text {
+    every index in 0..letter_count(word) {
+      own_sound(@examples, word, index) is none
+        or any it in result { it.is_own(@examples, word, index) }
+    }
+  }
+
+  var all = List<Evidence>()
   for spelling, capitonym in @capitonyms {
-    for entry in @own_entries(spelling, capitonym) {
+    invariant are_apart(all)
+    invariant every it in all {
+      it.spelling is some(word)
+        and not _rest.has(word)
+        and it.is_own(@examples, word, it.context.place().focus - 1)
+    }
+
+    invariant every word: Text {
+      every index in 0..letter_count(word) {
+        _rest.has(word)
+          or own_sound(@examples, word, index) is none
+          or any it in all { it.is_own(@examples, word, index) }
+      }
+    }
+
+    entries = @own_entries(spelling, capitonym)
+    spec before = all
+    for done, entry in entries {
+      invariant are_apart(all) and before.size <= all.size and all[..before.size] == before
+      invariant every j in before.size..all.size {
+        all[j].is_own(@examples, spelling, all[j].context.place().focus - 1)
+          and all[j].context.place().focus <= done
+      }
+
+      invariant every i in 0..done {
+        entries[i] is none or any it in all { it.is_own(@examples, spelling, i) }
+      }
+
       if entry is some(evidence) { all.push(evidence) }
     }
   }
@@ -286,11 +417,7 @@ pub fn Pronouncer.stored(self) -> List<Evidence> {
 }
 
 pub fn Pronouncer.entry_count(self) -> Size {
-  claim result == @stored().size
-
-  var count = @entries.size
-  for _, capitonym in @capitonyms { count += capitonym.verdicts.count(it => it is not none) }
-  count
+  Size.of(@entries.size + @all_own_entries().size) else panic("all of these entries are in memory")
 }
 
 // The bytes of the table, the words' ways, the capitonyms and the sounds' text, without the

@@ -7,70 +7,122 @@ import ./alike { LetterSound, audible, sound_alike }
 import ./contexts
 import ./corpus { Example }
 import ./model {
-  Place, Sample, are_distinct, examples_of, heard_in, letter_count, narrower_sound, overrules,
-  place_in, samples_in, samples_of, spoken, unpruned, ways_in,
+  Place, Sample, examples_of, heard_in, letter_count, narrower_sound, overrules, place_in,
+  samples_in, samples_of, spoken, unpruned, ways_in, capitonym_in, own_sound, small, small_letter,
+  sound_for, votes_for, ways_for,
 }
-import ./pronouncer { Evidence, Pronouncer, Reading, Suggestion, are_read_as }
+import ./pronouncer { Evidence, Pronouncer, Reading, Suggestion, are_apart, are_read_as }
 
-// Rule 1. A word comes back as it was first taught. So one that has a single pronunciation comes
-// back exactly, however often it was supplied.
+// Rule 1. A spelling that has a single pronunciation comes back exactly, however often it was
+// supplied, and whatever other spellings were taught. Any word comes back as it was first taught.
 pub proof fn taught_words_come_back(examples: [Example], index: Int) {
   spec taught = examples[index]
+  spec is_single = every it in examples { it.word != taught.word or it.sounds == taught.sounds }
+  spec is_first = every earlier in examples[..index] {
+    small(earlier.word) != small(taught.word) or earlier.sounds == taught.sounds
+  }
 
   require 0 <= index < examples.size
-  require every earlier in examples[..index] {
-    earlier.word != taught.word or earlier.sounds == taught.sounds
-  }
+  require is_single or is_first
 
   claim if Pronouncer.train(examples) returns voice {
     voice.sounds(taught.word).size == taught.sounds.size
       and every i, sound in voice.sounds(taught.word) { sound == taught.sounds[i] }
   }
 
+  first_is_earliest(examples, index)
+  said = examples_of(examples, small(taught.word))
+  prove (capitonym_in(examples, taught.word) else said[0]).sounds == taught.sounds
+  just_capitonyms_are_told_apart(examples, taught.word)
+}
+
+// A word that was taught gets the sounds that were listed first, in any spelling but a capitonym.
+pub proof fn just_capitonyms_are_told_apart(examples: [Example], word: Str) {
+  spec said = examples_of(examples, small(word))
+  spec taught = capitonym_in(examples, word) else said[0]
+
+  require said.size > 0
+
+  claim if Pronouncer.train(examples) returns voice {
+    voice.pronounce(word).size == taught.sounds.size and every i, reading in voice.pronounce(word) {
+      reading is :known(it) and it.sound == taught.sounds[i]
+    }
+  }
+
   if Pronouncer.train(examples) returns voice {
-    prove every i, reading in voice.pronounce(taught.word) {
+    prove examples.has(taught) and small(taught.word) == small(word)
+    utf8_chars_size(taught.word)
+    prove every i, reading in voice.pronounce(word) {
       reading is :known(it) and it.sound == taught.sounds[i]
     } by {
-      whole_word_is_as_taught(examples, index, i)
-      reads_as_unpruned(samples_of(examples), place_in(taught.word, i), reading)
+      whole_word_is_as_first_taught(examples, small(word), i)
+      pruning_changes_no_sound(examples, word, i)
     }
   }
 }
 
-// Rule 2. A letter's evidence is one of the stored entries, its context is in the word, and every
-// other entry that fits there is narrower. If the letter is flagged, no entry fits.
-pub proof fn widest_match_decides(examples: [Example], word: Str, index: Int) {
-  spec place = place_in(word, index)
+// The entry's context is there around this letter, and it isn't for some other spelling.
+spec fn matches(entry: Evidence, word: Str, index: Int) -> Bool {
+  require 0 <= index < letter_count(word)
 
+  entry.context.place().fits(place_in(small(word), index))
+    and (entry.spelling is none or entry.spelling == word)
+}
+
+// An entry for one spelling is a step wider than its context.
+spec fn width_of(entry: Evidence) -> Int {
+  entry.context.place().width() + Int(entry.spelling is not none)
+}
+
+// Rule 2. A letter's evidence is one of the stored entries, its context is in the word, and every
+// other entry that matches there is narrower. If the letter is flagged, no entry matches.
+pub proof fn widest_match_decides(examples: [Example], word: Str, index: Int) {
   require 0 <= index < letter_count(word)
 
   claim if Pronouncer.train(examples) returns voice {
     match voice.pronounce(word)[index] {
       :known(evidence) => voice.stored().has(evidence)
-        and evidence.context.place().fits(place)
+        and matches(evidence, word, index)
         and every other in voice.stored() {
-          if other.context.place().fits(place) {
-            other == evidence or other.context.width() < evidence.context.width()
+          if matches(other, word, index) {
+            other == evidence or width_of(other) < width_of(evidence)
           }
         }
-      :unfamiliar(_) => every other in voice.stored() { not other.context.place().fits(place) }
+      :unfamiliar(_) => every other in voice.stored() { not matches(other, word, index) }
     }
   }
 
   if Pronouncer.train(examples) returns voice {
+    place = place_in(small(word), index)
     samples_are_in_words(examples)
+    model.places_are_in_words(small(word), index)
     reading = voice.pronounce(word)[index]
     prove every other in voice.stored() {
-      other.context.place().fits(place) == other.context.place().is_context_of(place)
+      if other.spelling is none {
+        other.context.place().fits(place) == other.context.place().is_context_of(place)
+      }
     } by {
-      fits_as_context(samples_of(examples), other.context.place(), place)
+      if other.spelling is none {
+        fits_as_context(samples_of(examples), other.context.place(), place)
+      }
+    }
+
+    prove every other in voice.stored() {
+      if other.spelling is not none and matches(other, word, index) {
+        other.is_own(examples, word, index)
+      }
     }
 
     if reading is :known(evidence) {
       prove every other in voice.stored() {
-        if other.context.place() == evidence.context.place() { other == evidence }
+        if other.context.place() == evidence.context.place()
+            and other.spelling == evidence.spelling {
+          other == evidence
+        }
       } by {
-        contexts.place_is_exact(other.context, evidence.context)
+        if other.context.place() == evidence.context.place() {
+          contexts.place_is_exact(other.context, evidence.context)
+        }
       }
     }
   }
@@ -79,7 +131,7 @@ pub proof fn widest_match_decides(examples: [Example], word: Str, index: Int) {
 // Rule 3. Each letter of any word, taught or new, gets the sound that a table of every context
 // would give it.
 pub proof fn pruning_changes_no_sound(examples: [Example], word: Str, index: Int) {
-  spec expected = unpruned(samples_of(examples), place_in(word, index))
+  spec expected = sound_for(examples, word, index)
 
   require 0 <= index < letter_count(word)
 
@@ -90,15 +142,21 @@ pub proof fn pruning_changes_no_sound(examples: [Example], word: Str, index: Int
     }
   }
 
-  if Pronouncer.train(examples) returns voice {
-    reads_as_unpruned(samples_of(examples), place_in(word, index), voice.pronounce(word)[index])
+  if Pronouncer.train(examples) returns voice and own_sound(examples, word, index) is none {
+    reads_as_unpruned(
+      samples_of(examples),
+      place_in(small(word), index),
+      voice.pronounce(word)[index],
+    )
   }
 }
 
-// Rule 4. A letter is flagged, as itself, exactly when it's in none of the examples.
+// Rule 4. A letter is flagged, as it was written, exactly when no example has it in either form.
 pub proof fn just_unfamiliar_letters_are_flagged(examples: [Example], word: Str, index: Int) {
   spec letter = utf8_chars(word)[index]
-  spec is_familiar = any example in examples { utf8_chars(example.word).has(letter) }
+  spec is_familiar = any example in examples {
+    any other in utf8_chars(example.word) { small_letter(other) == small_letter(letter) }
+  }
 
   require 0 <= index < letter_count(word)
 
@@ -109,10 +167,20 @@ pub proof fn just_unfamiliar_letters_are_flagged(examples: [Example], word: Str,
     }
   }
 
-  if Pronouncer.train(examples) returns voice {
-    reads_as_unpruned(samples_of(examples), place_in(word, index), voice.pronounce(word)[index])
-    has_sound_if_seen(samples_of(examples), place_in(word, index))
-    letters_are_sampled(examples, letter)
+  if Pronouncer.train(examples) returns _ {
+    pruning_changes_no_sound(examples, word, index)
+    if own_sound(examples, word, index) is not none {
+      whole_word_is_as_first_taught(examples, small(word), index)
+    }
+
+    has_sound_if_seen(samples_of(examples), place_in(small(word), index))
+    letters_are_sampled(examples, small_letter(utf8_chars(word)[index]))
+    prove every example in examples {
+      utf8_chars(small(example.word)).has(small_letter(utf8_chars(word)[index]))
+        == any other in utf8_chars(example.word) {
+          small_letter(other) == small_letter(utf8_chars(word)[index])
+        }
+    }
   }
 }
 
@@ -123,8 +191,41 @@ pub proof fn just_overruling_contexts_are_stored(examples: [Example], context: P
   spec differs = unpruned(samples, context) != narrower_sound(samples, context)
 
   claim if Pronouncer.train(examples) returns voice {
-    differs == (any it in voice.stored() { it.context.place() == context })
-      and are_distinct(voice.stored().map(it => it.context))
+    differs == (any it in voice.stored() { it.context.place() == context and it.spelling is none })
+      and are_apart(voice.stored())
+  }
+}
+
+// The spelling has a single pronunciation, and its whole word in small letters would give this
+// letter another sound.
+spec fn needs_own_entry(examples: [Example], word: Str, index: Int) -> Bool {
+  opaque
+
+  require 0 <= index < letter_count(word)
+
+  any own in examples {
+    own.word == word
+      and (every it in examples { it.word != word or it.sounds == own.sounds })
+      and own.sounds.get(index) != unpruned(samples_of(examples), place_in(small(word), index))
+  }
+}
+
+// Rule 5. A spelling has an entry for a letter exactly when it needs one to come back as taught.
+pub proof fn just_overruling_spellings_are_stored(examples: [Example], word: Str, index: Int) {
+  spec place = place_in(small(word), index)
+
+  require 0 <= index < letter_count(word)
+
+  claim if Pronouncer.train(examples) returns voice {
+    needs_own_entry(examples, word, index)
+      == any it in voice.stored() { it.context.place() == place and it.spelling == word }
+  }
+
+  if Pronouncer.train(examples) returns voice {
+    own_sound_overrules(examples, word, index)
+    prove (own_sound(examples, word, index) is not none) == any it in voice.stored() {
+      it.context.place() == place_in(small(word), index) and it.spelling == word
+    }
   }
 }
 
@@ -144,12 +245,17 @@ pub proof fn evidence_is_true(examples: [Example], evidence: Evidence, other: Te
   if Pronouncer.train(examples) returns voice and voice.stored().has(evidence) {
     samples = samples_of(examples)
     samples_are_in_words(examples)
+    if evidence.spelling is some(word) {
+      own_entry_is_heard(examples, evidence, word, context.focus - 1)
+    } else {
+      model.overruling_was_voted(samples, context, other)
+    }
+
     prove every it in samples { context.fits(it.place) == context.is_context_of(it.place) } by {
       fits_as_context(samples, context, it.place)
     }
 
     heard_where_it_fits(samples, context)
-    model.overruling_was_voted(samples, context, other)
   }
 }
 
@@ -162,11 +268,11 @@ pub proof fn first_suggestion_is_the_answer(examples: [Example], word: Str, limi
       and are_read_as(voice.suggest(word, limit)[0].sounds, voice.pronounce(word))
   }
 
-  if Pronouncer.train(examples) returns voice and ways_in(examples_of(examples, word)).size > 1 {
-    first = first_example(examples, word)
-    first_way_is_first_listed(examples_of(examples, word))
-    taught_words_come_back(examples, first)
-    prove voice.suggest(word, limit)[0].is_way(examples[first], examples_of(examples, word))
+  if Pronouncer.train(examples) returns voice and ways_for(examples, word).size > 1 {
+    ways_for_cover(examples, word)
+    just_capitonyms_are_told_apart(examples, word)
+    prove voice.suggest(word, limit)[0]
+      .is_way(ways_for(examples, word)[0], examples_of(examples, small(word)))
   }
 }
 
@@ -182,7 +288,7 @@ pub proof fn asking_for_more_only_adds(voice: Pronouncer, word: Str, fewer: Int,
 // Rule 8. If two of a word's examples don't sound alike, each suggestion is one of its examples,
 // whole and truly counted. Unless the list is full, each of its examples sounds like one of those.
 pub proof fn taught_ways_are_never_blended(examples: [Example], word: Str, limit: Int) {
-  spec said = examples_of(examples, word)
+  spec said = examples_of(examples, small(word))
 
   require any a in said {
     any b in said { spoken(a) != spoken(b) }
@@ -203,11 +309,12 @@ pub proof fn taught_ways_are_never_blended(examples: [Example], word: Str, limit
     }
   }
 
-  model.ways_cover(said)
-  prove ways_in(said).size > 1
+  ways = ways_for(examples, word)
+  ways_for_cover(examples, word)
+  prove ways.size > 1
   if Pronouncer.train(examples) returns voice {
     prove every i, it in voice.suggest(word, limit) {
-      it.is_way(ways_in(said)[i], said) and said.has(ways_in(said)[i])
+      it.is_way(ways[i], said) and said.has(ways[i])
     }
   }
 }
@@ -225,8 +332,10 @@ pub proof fn guesses_are_true(examples: [Example], word: Str, limit: Int, rank: 
       and best.size == letter_count(word)
       and it.sounds == best.with_item_at(guess.index, :known(guess.evidence.sound))
       and it.sounds != best
-      and context.fits(place_in(word, guess.index))
-      and (any stored in voice.stored() { stored.context.place() == context })
+      and context.fits(place_in(small(word), guess.index))
+      and (any stored in voice.stored() {
+        stored.context.place() == context and stored.spelling is none
+      })
       and guess.evidence.seen == heard.size
       and guess.evidence.agreeing == heard.count_of(guess.evidence.sound)
       and guess.evidence.agreeing >= 1
@@ -238,7 +347,7 @@ pub proof fn guesses_are_true(examples: [Example], word: Str, limit: Int, rank: 
     samples = samples_of(examples)
     context = guess.evidence.context.place()
     prove guess.is_rival(voice.suggest(word, limit)[0].sounds, samples, word)
-    unfold guess.evidence.is_heard_at(samples, place_in(word, guess.index))
+    unfold guess.evidence.is_heard_at(samples, place_in(small(word), guess.index))
     samples_are_in_words(examples)
     prove every each in samples {
       context.fits(each.place) == context.is_context_of(each.place)
@@ -247,21 +356,59 @@ pub proof fn guesses_are_true(examples: [Example], word: Str, limit: Int, rank: 
     }
 
     heard_where_it_fits(samples, context)
-    model.places_are_in_words(word, guess.index)
-    fits_as_context(samples, context, place_in(word, guess.index))
+    model.places_are_in_words(small(word), guess.index)
+    fits_as_context(samples, context, place_in(small(word), guess.index))
   }
 }
 
 // Rule 9. No two suggestions sound alike, of whatever kind.
 pub proof fn no_two_sound_alike(voice: Pronouncer, word: Str, limit: Int, i: Int, j: Int) {
-  spec said = examples_of(voice.lessons(), word)
+  spec said = examples_of(voice.lessons(), small(word))
+  spec ways = ways_for(voice.lessons(), word)
 
   claim if voice.suggest(word, limit) returns all and 0 <= i < j < all.size {
     not sound_alike(all[i].sounds, all[j].sounds)
   }
 
-  if voice.suggest(word, limit) returns all and 0 <= i < j < all.size and ways_in(said).size > 1 {
-    model.ways_cover(said)
-    ways_sound_as_taught(all[i], ways_in(said)[i], all[j], ways_in(said)[j], said)
+  if voice.suggest(word, limit) returns all and 0 <= i < j < all.size and ways.size > 1 {
+    ways_for_cover(voice.lessons(), word)
+    ways_sound_as_taught(all[i], ways[i], all[j], ways[j], said)
+  }
+}
+
+// Rule 10. Two spellings of a word, neither of which was taught, get the same sounds, by the same
+// evidence, and have the same letters flagged.
+pub proof fn capitals_change_no_new_word(examples: [Example], a: Str, b: Str, index: Int) {
+  require small(a) == small(b), 0 <= index < letter_count(a)
+  require every it in examples { it.word != a and it.word != b }
+
+  claim if Pronouncer.train(examples) returns voice {
+    match voice.pronounce(a)[index] {
+      :known(evidence) => voice.pronounce(b)[index] == :known(evidence)
+      :unfamiliar(_) => voice.pronounce(b)[index] is :unfamiliar(_)
+    }
+  }
+
+  if Pronouncer.train(examples) returns voice {
+    prove own_sound(examples, a, index) is none and own_sound(examples, b, index) is none
+    if voice.pronounce(a)[index] is :known(x) and voice.pronounce(b)[index] is :known(y) {
+      contexts.place_is_exact(x.context, y.context)
+    }
+  }
+}
+
+spec fn has_no_capital(word: Str) -> Bool {
+  every byte in word.bytes { not ('A' <= byte <= 'Z') }
+}
+
+// Rule 11. Without capitals, every word is read as it's written, and none is a capitonym. So the
+// claims above then say what they would if letters were compared exactly.
+pub proof fn small_letters_are_read_exactly(examples: [Example], word: Str) {
+  require has_no_capital(word), every it in examples { has_no_capital(it.word) }
+
+  claim small(word) == word and every it in examples { small(it.word) == it.word }
+  claim every spelling: Text { capitonym_in(examples, spelling) is none }
+  claim if Pronouncer.train(examples) returns voice {
+    every it in voice.stored() { it.spelling is none }
   }
 }

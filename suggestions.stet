@@ -36,7 +36,8 @@ internal spec fn Evidence.is_heard_at(self, samples: [Sample], place: Place) -> 
   opaque
 
   heard = heard_in(samples, @context.place())
-  overrules(samples, @context.place())
+  @spelling is none
+    and overrules(samples, @context.place())
     and @context.place().is_context_of(place)
     and @agreeing == heard.count_of(@sound)
     and @agreeing > 0
@@ -47,7 +48,7 @@ internal spec fn Guess.is_rival(self, best: [LetterSound], samples: [Sample], wo
   @index < best.size
     and @index < letter_count(word)
     and best[@index] != :known(@evidence.sound)
-    and @evidence.is_heard_at(samples, place_in(word, @index))
+    and @evidence.is_heard_at(samples, place_in(small(word), @index))
 }
 
 internal spec fn Guess.applied_to(self, best: [LetterSound]) -> [LetterSound] {
@@ -69,8 +70,8 @@ internal spec fn are_guesses(all: [Suggestion], samples: [Sample], word: Str) ->
 // Returns at most `limit` pronunciations, best first. No two sound alike. A word that was taught
 // several ways gets just those. Any other gets what `pronounce` gives, and then guesses.
 pub fn Pronouncer.suggest(self, word: Str, limit: Int) -> List<Suggestion> {
-  spec said = examples_of(@lessons(), word)
-  spec taught_ways = ways_in(said)
+  spec said = examples_of(@lessons(), small(word))
+  spec taught_ways = ways_for(@lessons(), word)
 
   claim never panics
   claim terminates
@@ -95,28 +96,64 @@ pub fn Pronouncer.suggest(self, word: Str, limit: Int) -> List<Suggestion> {
 
 // It's empty unless the word was taught several ways.
 fn Pronouncer.ways_of(self, word: Str) -> List<Way> {
-  spec said = examples_of(@examples, word)
+  spec said = examples_of(@examples, small(word))
 
   claim result.is_empty() == (ways_in(said).size <= 1)
-  claim result.is_empty() or are_ways(result, said, @sound_names)
+  claim result.is_empty() or are_ways(result, ways_for(@examples, word), said, @sound_names)
   claim every way in result {
     every id in way.sounds { id < @sound_names.size }
   }
 
   var all = @ways.get(word.lower_ascii())
   if all.is_empty() { return all }
+  prove are_ways(all, ways_in(said), said, @sound_names)
 
   // A capitonym's own way goes first, lined up as `pronounce` gives it.
   capitonym = @capitonyms.get(word) else return all
-  own = @sounded(capitonym.sounds)
-  way = all.remove(all.find_where(it => @sounded(it.sounds) == own) else never)
+  spec example = capitonym_in(@examples, word) else never
+  spec firsts = ways_in(said)
+  prove are_numbers_of(capitonym.sounds, example.sounds, @sound_names)
+  proof model.ways_cover(said)
+  at = @find_way(all, capitonym.sounds, proof_only(firsts), proof_only(example))
+  spec was = all
+  way = all.remove(at)
   all.insert(0, Way { sounds: capitonym.sounds, count: way.count })
+  proof own_way_leads(was, all, at, example, said, @sound_names)
+  prove ways_for(@examples, word) == [example] + firsts[..at] + firsts[at + 1..]
   all
 }
 
+// The index of the way that sounds like `own`.
+fn Pronouncer.find_way(
+  self,
+  all: [Way],
+  own: [u32],
+  firsts: ProofOnly<List<Example>>,
+  example: ProofOnly<Example>,
+) -> Size {
+  proved require are_numbers_of(own, example.sounds, @sound_names) and all.size == firsts.size
+  proved require every i, it in all { are_numbers_of(it.sounds, firsts[i].sounds, @sound_names) }
+  proved require any first in firsts { spoken(first) == spoken(example) }
+  claim firsts.find_where(first => spoken(first) == spoken(example)) == result
+
+  heard = @sounded(own, example)
+  for at, way in all {
+    invariant every i in 0..at { spoken(firsts[i]) != spoken(example) }
+
+    if @sounded(way.sounds, proof_only(firsts[at])) == heard { return at }
+  }
+
+  never
+}
+
 // The sounds that aren't silent.
-fn Pronouncer.sounded(self, ids: [u32]) -> List<Text> {
-  ids.map(id => @sound_names[id]).filter(sound => sound != "")
+fn Pronouncer.sounded(self, ids: [u32], example: ProofOnly<Example>) -> List<Text> {
+  proved require are_numbers_of(ids, example.sounds, @sound_names)
+  claim result == spoken(example)
+
+  names = ids.map(id => @sound_names[id])
+  prove names == example.sounds
+  names.filter(sound => sound != "")
 }
 
 fn Pronouncer.as_taught(self, way: Way) -> Suggestion {
@@ -172,8 +209,9 @@ fn Pronouncer.guesses(self, word: Str, best: [LetterSound]) -> List<Guess> {
   claim every it in result { it.is_rival(best, @samples, word) }
   claim are_unlike(result, best)
 
-  small = word.lower_ascii()
-  spelling = Spelling(small)
+  lowered = word.lower_ascii()
+  prove lowered == small(word)
+  spelling = Spelling(lowered)
   var guesses = List<Guess>()
   for index, sound in best {
     invariant every it in guesses { it.is_rival(best, @samples, word) }

@@ -3,20 +3,20 @@
 part proofs/ways
 
 import ./corpus { Example, TrainingError }
-import ./model { count_alike, examples_of, spoken, ways_in }
+import ./model { count_alike, examples_of, small, spoken, ways_in }
 import ./way_table { Listing, Way, WayTable, are_sorted, size_of }
 
 pub spec fn are_numbers_of(ids: [u32], names: [Text], sounds: [Text]) -> Bool {
   ids.size == names.size and every i, id in ids { id < sounds.size and sounds[id] == names[i] }
 }
 
-// They're the model's ways for these examples of one word.
-pub spec fn are_ways(ways: [Way], said: [Example], sounds: [Text]) -> Bool {
+// They're the ways of `firsts`, counted among these examples of one word.
+pub spec fn are_ways(ways: [Way], firsts: [Example], said: [Example], sounds: [Text]) -> Bool {
   opaque
 
-  claim if result { ways.size == ways_in(said).size }
+  claim if result { ways.size == firsts.size }
 
-  ways.size == ways_in(said).size and every i, first in ways_in(said) {
+  ways.size == firsts.size and every i, first in firsts {
     are_numbers_of(ways[i].sounds, first.sounds, sounds)
       and ways[i].count == count_alike(said, first)
   }
@@ -28,7 +28,8 @@ pub spec data Listings { items: List<Listing>, sounds: List<Text> }
 // Each word was taught several ways, and is there once, with those ways.
 pub spec fn Listings.are_needed(self, examples: [Example]) -> Bool {
   are_sorted(@items) and every it in @items {
-    it.ways.size > 1 and are_ways(it.ways, examples_of(examples, it.word), @sounds)
+    said = examples_of(examples, it.word)
+    it.ways.size > 1 and are_ways(it.ways, ways_in(said), said, @sounds)
   }
 }
 
@@ -40,13 +41,20 @@ pub spec fn Listings.are_all(self, examples: [Example]) -> Bool {
   }
 }
 
-// `repeated` is from `repeated_words`. The table takes at most `limit` bytes.
+// It has all the examples of each word that has more than one.
+pub spec fn are_repeated(repeated: Map<Text, List<read Example>>, examples: [Example]) -> Bool {
+  (every word, said in repeated { said == examples_of(examples, word) })
+    and every word: Text { examples_of(examples, word).size <= 1 or repeated.has(word) }
+}
+
+// The table takes at most `limit` bytes.
 pub fn learn(
   repeated: Map<Text, List<read Example>>,
   sounds: [Text],
   limit: u32,
   examples: ProofOnly<List<Example>>,
 ) -> WayTable fails TrainingError {
+  proved require are_repeated(repeated, examples)
   proved require examples.size <= 0xffff_ffff and sounds.size <= 0xffff_ffff
   proved require every example in examples {
     every sound in example.sounds { sounds.has(sound) }
@@ -103,8 +111,7 @@ pub fn numbered(sounds: [Text]) -> Map<Str, u32> {
 // The examples of each word that has more than one, by its small letters. Most have just one, and
 // never get a list.
 pub fn repeated_words(examples: [Example]) -> Map<Text, List<read Example>> {
-  claim every word, said in result { said == examples_of(examples, word) }
-  claim every word: Text { examples_of(examples, word).size <= 1 or result.has(word) }
+  claim are_repeated(result, examples)
 
   words = examples.map(example => example.word.lower_ascii())
   var firsts = Map<Str, Size>(), repeated = Map<Text, List<read Example>>()
@@ -116,6 +123,7 @@ pub fn repeated_words(examples: [Example]) -> Map<Text, List<read Example>> {
 
     invariant every _, first in firsts { first < index }
 
+    prove words[index] == small(example.word)
     proof one_more_example(examples, index)
     first = firsts.get_or_insert(words[index], index)
     if first != index {
@@ -134,7 +142,7 @@ fn ways_among(said: [read Example], ids: Map<Str, u32>, names: ProofOnly<List<Te
     every sound in example.sounds { ids.has(sound) }
   }
 
-  claim are_ways(result, said, names)
+  claim are_ways(result, ways_in(said), said, names)
 
   var ways = Map<List<Text>, Way>()
   for done, example in said {

@@ -9,6 +9,23 @@ pub proof fn letters_are_not_edges(word: [u8]) {
   if word.size > 0 and utf8_whole(word, 0) { letters_are_not_edges(word[utf8_width(word[0])..]) }
 }
 
+// Lowering a word's bytes lowers its letters, since a longer character has no ASCII byte.
+proof fn lowers_each_letter(word: [u8], lowered: [u8]) {
+  require is_utf8(word), is_utf8(lowered), lowered.size == word.size
+  require every i, byte in word { lowered[i] == byte.lower_ascii() }
+  decreases word.size
+  claim letter_count(lowered) == letter_count(word)
+  claim every i, letter in utf8_chars(word) { utf8_chars(lowered)[i] == small_letter(letter) }
+
+  if word.size > 0 {
+    width = utf8_width(word[0])
+    utf8_rest(word)
+    utf8_rest(lowered)
+    prove utf8_point(lowered, 0) == small_letter(utf8_point(word, 0))
+    lowers_each_letter(word[width..], lowered[width..])
+  }
+}
+
 pub proof fn places_are_in_words(word: [u8], index: Int) {
   require 0 <= index < letter_count(word)
   claim place_in(word, index).is_in_word()

@@ -32,19 +32,23 @@ proof fn samples_are_in_words(examples: [Example]) {
   if examples.last() is some(last) {
     samples_are_in_words(examples[..examples.size - 1])
     prove every i, it in samples_in(last) { it.place.is_in_word() } by {
-      model.places_are_in_words(last.word, i)
+      model.places_are_in_words(small(last.word), i)
     }
   }
 }
 
 // A context that some word has can only fit another as its context of that width.
 proof fn fits_as_context(samples: [Sample], context: Place, place: Place) {
-  require overrules(samples, context),
+  require overrules(samples, context) or heard_in(samples, context).size > 0,
     place.is_in_word(),
     every it in samples { it.place.is_in_word() }
   claim context.fits(place) == context.is_context_of(place)
 
-  model.overruling_is_heard(samples, context)
+  if overrules(samples, context) {
+    model.overruling_is_heard(samples, context)
+  } else {
+    model.heard_is_of_samples(samples, context)
+  }
 }
 
 // A context has a sound exactly when some training letter is the same letter.
@@ -64,7 +68,7 @@ proof fn letters_are_sampled(examples: [Example], letter: Int) {
   require every example in examples { example.is_aligned() }
   decreases examples.size
   claim (any it in samples_of(examples) { it.place.letter() == letter })
-    == any example in examples { utf8_chars(example.word).has(letter) }
+    == any example in examples { utf8_chars(small(example.word)).has(letter) }
 
   unfold samples_of(examples)
   if examples.last() is some(last) {
@@ -80,64 +84,102 @@ proof fn heard_joins(a: [Sample], b: [Sample], context: Place) {
   if b.size == 0 {} else { heard_joins(a, b[..b.size - 1], context) }
 }
 
+// The sample at `index`, if there is one, is the only one that has this context.
+proof fn heard_once(samples: [Sample], context: Place, index: Int) {
+  require every i, it in samples { context.is_context_of(it.place) == (i == index) }
+  decreases samples.size
+  claim heard_in(samples, context)
+    == if 0 <= index < samples.size { [samples[index].sound] } else { [] }
+
+  if samples.size > 0 { heard_once(samples[..samples.size - 1], context, index) }
+}
+
 // A whole word is only heard in the examples of that word.
 proof fn whole_word_in_example(example: Example, word: Str, index: Int) {
   spec heard = heard_in(samples_in(example), place_in(word, index))
 
   require 0 <= index < letter_count(word), example.is_aligned()
 
-  claim if example.word == word {
-    heard.size > 0 and index < example.sounds.size and heard[0] == example.sounds[index]
+  claim if small(example.word) == word {
+    index < example.sounds.size and heard == [example.sounds[index]]
   } else {
     heard.size == 0
   }
 
   place = place_in(word, index)
-  model.heard_is_of_samples(samples_in(example), place)
+  utf8_chars_size(example.word)
+  model.is_own_context(place)
   prove every i, it in samples_in(example) {
-    if place.is_context_of(it.place) { example.word == word and i == index }
+    if place.is_context_of(it.place) { small(example.word) == word and i == index }
   } by {
-    model.places_are_in_words(example.word, i)
+    model.places_are_in_words(small(example.word), i)
     model.whole_word_is_widest(it.place, place.width())
-    utf8_back(example.word, word)
+    utf8_back(small(example.word), word)
+  }
+
+  heard_once(samples_in(example), place, if small(example.word) == word { index } else { -1 })
+}
+
+// What's heard in a whole word is what its examples have for that letter, in order.
+proof fn whole_word_is_heard(examples: [Example], word: Str, index: Int, sound: Text) {
+  spec said = examples_of(examples, word)
+  spec heard = heard_in(samples_of(examples), place_in(word, index))
+
+  require 0 <= index < letter_count(word), every example in examples { example.is_aligned() }
+  decreases examples.size
+
+  claim heard.size == said.size and heard.count_of(sound) == votes_for(said, index, sound)
+  claim if said.size > 0 { said[0].sounds.get(index) == heard[0] }
+
+  unfold samples_of(examples)
+  if examples.last() is some(last) {
+    earlier = examples[..examples.size - 1]
+    prove examples == earlier + [last]
+    whole_word_is_heard(earlier, word, index, sound)
+    heard_joins(samples_of(earlier), samples_in(last), place_in(word, index))
+    whole_word_in_example(last, word, index)
   }
 }
 
-proof fn first_heard(examples: [Example], count: Int, taught: Int, index: Int) {
-  spec word = examples[taught].word
-  spec sounds = examples[taught].sounds
-  spec heard = heard_in(samples_of(examples[..count]), place_in(word, index))
+proof fn whole_word_is_as_first_taught(examples: [Example], word: Str, index: Int) {
+  spec said = examples_of(examples, word)
 
-  require 0 <= taught < examples.size, 0 <= count <= examples.size
-  require 0 <= index < letter_count(word), index < sounds.size
-  require every example in examples { example.is_aligned() }
-  require every i in 0..taught { examples[i].word != word or examples[i].sounds == sounds }
-  decreases count
+  require 0 <= index < letter_count(word), every example in examples { example.is_aligned() }
+  require said.size > 0
 
-  claim if heard.size > 0 { heard[0] == sounds[index] } else { count <= taught }
+  claim index < said[0].sounds.size
+    and unpruned(samples_of(examples), place_in(word, index)) == said[0].sounds[index]
 
-  if count == 0 {} else {
-    first_heard(examples, count - 1, taught, index)
-    heard_joins(
-      samples_of(examples[..count - 1]),
-      samples_in(examples[count - 1]),
-      place_in(word, index),
-    )
-    whole_word_in_example(examples[count - 1], word, index)
-  }
+  whole_word_is_heard(examples, word, index, "")
 }
 
-proof fn whole_word_is_as_taught(examples: [Example], taught: Int, index: Int) {
-  spec word = examples[taught].word
-  spec sounds = examples[taught].sounds
+proof fn own_sound_overrules(examples: [Example], word: Str, index: Int) {
+  require 0 <= index < letter_count(word), every example in examples { example.is_aligned() }
+  claim (own_sound(examples, word, index) is not none) == needs_own_entry(examples, word, index)
 
-  require 0 <= taught < examples.size, 0 <= index < letter_count(word), index < sounds.size
-  require every example in examples { example.is_aligned() }
-  require every i in 0..taught { examples[i].word != word or examples[i].sounds == sounds }
+  said = examples_of(examples, small(word))
+  utf8_chars_size(word)
+  unfold needs_own_entry(examples, word, index)
+  prove every it in examples {
+    if it.word == word { said.has(it) }
+  }
 
-  claim unpruned(samples_of(examples), place_in(word, index)) == sounds[index]
+  prove every it in said { examples.has(it) }
+  if said.size > 0 { whole_word_is_as_first_taught(examples, small(word), index) }
+  prove if needs_own_entry(examples, word, index) { own_sound(examples, word, index) is not none }
+  prove if own_sound(examples, word, index) is not none { needs_own_entry(examples, word, index) }
+}
 
-  first_heard(examples, examples.size, taught, index)
+// A capitonym's own entry is for a whole word that's heard, and has that context's counts.
+proof fn own_entry_is_heard(examples: [Example], entry: Evidence, word: Str, index: Int) {
+  spec heard = heard_in(samples_of(examples), entry.context.place())
+
+  require entry.is_own(examples, word, index), every example in examples { example.is_aligned() }
+
+  claim entry.seen == heard.size and entry.agreeing == heard.count_of(entry.sound)
+  claim entry.agreeing >= 1 and entry.context.place().is_whole_word()
+
+  whole_word_is_heard(examples, small(word), index, entry.sound)
 }
 
 proof fn heard_where_it_fits(samples: [Sample], context: Place) {
@@ -149,18 +191,38 @@ proof fn heard_where_it_fits(samples: [Sample], context: Place) {
   if samples.size > 0 { heard_where_it_fits(samples[..samples.size - 1], context) }
 }
 
-// The index of a word's first example.
-spec fn first_example(examples: [Example], word: Str) -> Int {
-  opaque
+// A word's first example is the first that has its small letters.
+proof fn first_is_earliest(examples: [Example], index: Int) {
+  spec said = examples_of(examples, small(examples[index].word))
 
-  require examples_of(examples, word).size > 0
-  decreases examples.size
-  claim 0 <= result < examples.size and examples[result] == examples_of(examples, word)[0]
-  claim examples[result].word == word and every i in 0..result { examples[i].word != word }
+  require 0 <= index < examples.size
 
-  prove examples == [examples[0]] + examples[1..]
+  claim said.has(examples[index]) and any i in 0..index + 1 { examples[i] == said[0] }
 
-  if examples[0].word == word { 0 } else { 1 + first_example(examples[1..], word) }
+  prove examples == examples[..index + 1] + examples[index + 1..]
+  prove examples_of(examples[..index + 1], small(examples[index].word)).has(examples[index])
+}
+
+// Whichever way leads, each is an example, no two sound alike, and each example sounds like one.
+proof fn ways_for_cover(examples: [Example], word: Str) {
+  spec said = examples_of(examples, small(word))
+  spec ways = ways_for(examples, word)
+
+  claim every way in ways { said.has(way) }
+  claim every j in 0..ways.size {
+    every i in 0..j { spoken(ways[i]) != spoken(ways[j]) }
+  }
+
+  claim every example in said {
+    any way in ways { spoken(way) == spoken(example) }
+  }
+
+  claim if said.size > 0 {
+    ways.size > 0 and ways[0] == (capitonym_in(examples, word) else said[0])
+  }
+
+  model.ways_cover(said)
+  if said.size > 0 { first_way_is_first_listed(said) }
 }
 
 proof fn first_way_is_first_listed(said: [Example]) {

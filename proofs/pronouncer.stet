@@ -32,6 +32,10 @@ proof fn corpus_has_sounds(words: Corpus, examples: [Example]) {
     every sound in example.sounds { words.sounds.has(sound) }
   }
 
+  claim every example in examples { letter_count(example.word) == example.sounds.size } by {
+    utf8_chars_size(example.word)
+  }
+
   model.sounds_are_sampled(examples)
 }
 

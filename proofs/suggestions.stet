@@ -68,3 +68,25 @@ proof fn poll_is_true(voice: Pronouncer, context: Context, poll: Poll) {
 
   model.overruling_was_voted(voice.samples, context.place(), "")
 }
+
+proof fn own_way_leads(
+  was: [Way],
+  now: [Way],
+  at: Int,
+  own: Example,
+  said: [Example],
+  names: [Text],
+) {
+  spec firsts = ways_in(said)
+
+  require are_ways(was, firsts, said, names), 0 <= at < was.size, now.size == was.size
+  require spoken(firsts[at]) == spoken(own), now[1..] == was[..at] + was[at + 1..]
+  require are_numbers_of(now[0].sounds, own.sounds, names), now[0].count == was[at].count
+
+  claim are_ways(now, [own] + firsts[..at] + firsts[at + 1..], said, names)
+
+  prove count_alike(said, own) == count_alike(said, ways_in(said)[at])
+  prove every i in 1..now.size {
+    now[i] == was[if i <= at { i - 1 } else { i }]
+  }
+}

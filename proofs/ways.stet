@@ -20,7 +20,7 @@ proof fn one_more_example(examples: [Example], done: Int) {
   claim every word: Text {
     examples_of(examples[..done + 1], word)
       == examples_of(examples[..done], word)
-        + if examples[done].word == word { [examples[done]] } else { [] }
+        + if small(examples[done].word) == word { [examples[done]] } else { [] }
   }
 }
 
