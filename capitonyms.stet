@@ -48,6 +48,7 @@ pub spec fn are_all(found: Map<Text, Capitonym>, examples: [Example], names: [Te
     }
 }
 
+// The examples are aligned, and `ids` has the number of each of their sounds.
 spec fn are_numbered(ids: Map<Str, u32>, names: [Text], examples: [Example]) -> Bool {
   (every sound, id in ids { id < names.size and names[id] == sound }) and every it in examples {
     letter_count(it.word) == it.sounds.size and every sound in it.sounds { ids.has(sound) }

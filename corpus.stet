@@ -153,7 +153,6 @@ inline fn Layout.add(edit self, example: Example) {
   spec samples = samples_in(example)
   spec start = @symbols.size
   proof appends_word(@text, small(example.word))
-  proof utf8_chars_size(example.word)
   spec text = @text + letters + [word_edge]
 
   var index = 0

@@ -184,7 +184,6 @@ pub fn Pronouncer.pronounce(self, word: Str) -> List<Reading> {
   }
 
   lowered = word.lower_ascii()
-  prove lowered == small(word)
   spelling = Spelling(lowered)
   var readings = List<Reading>()
   readings.reserve_exact(spelling.symbol_count() - 2)
@@ -192,9 +191,6 @@ pub fn Pronouncer.pronounce(self, word: Str) -> List<Reading> {
     invariant readings.size <= letter_count(word)
       and utf8_chars(_rest) == utf8_chars(word)[readings.size..]
     invariant every i, reading in readings { reading.is_right(@samples, place_in(small(word), i)) }
-    invariant every i, reading in readings {
-      if reading is :unfamiliar(flagged) { Int(flagged) == utf8_chars(word)[i] }
-    }
 
     readings.push(match @decide(spelling, readings.size + 1) {
       some(evidence) => :known(evidence)
@@ -353,19 +349,16 @@ fn Pronouncer.shared_entries(self) -> List<Evidence> {
   }
 
   spec listed = @entries.listed()
-  proof listed_are_distinct(@entries.added, listed)
-  prove every it in listed { @entries.added.has(it) }
   prove every context: Place {
     if overrules(@samples, context) {
       any it in listed { it.context.place() == context }
     }
-  } by {
-    is_stored(self, context)
   }
 
   @entries.list().map(((context, verdict)) => @evidence(context, verdict))
 }
 
+// The entries that match just one spelling.
 fn Pronouncer.all_own_entries(self) -> List<Evidence> {
   claim are_apart(result)
   claim every it in result {
@@ -381,7 +374,6 @@ fn Pronouncer.all_own_entries(self) -> List<Evidence> {
 
   var all = List<Evidence>()
   for spelling, capitonym in @capitonyms {
-    invariant are_apart(all)
     invariant every it in all {
       it.spelling is some(word)
         and not _rest.has(word)

@@ -14,7 +14,7 @@ import ./model {
 import ./pronouncer { Evidence, Pronouncer, Reading, Suggestion, are_apart, are_read_as }
 
 // Rule 1. A spelling that has a single pronunciation comes back exactly, however often it was
-// supplied, and whatever other spellings were taught. Any word comes back as it was first taught.
+// supplied, and whatever other spellings were taught. So does a word's first example.
 pub proof fn taught_words_come_back(examples: [Example], index: Int) {
   spec taught = examples[index]
   spec is_single = every it in examples { it.word != taught.word or it.sounds == taught.sounds }
@@ -51,7 +51,6 @@ pub proof fn just_capitonyms_are_told_apart(examples: [Example], word: Str) {
 
   if Pronouncer.train(examples) returns voice {
     prove examples.has(taught) and small(taught.word) == small(word)
-    utf8_chars_size(taught.word)
     prove every i, reading in voice.pronounce(word) {
       reading is :known(it) and it.sound == taught.sounds[i]
     } by {

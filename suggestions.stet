@@ -106,20 +106,17 @@ fn Pronouncer.ways_of(self, word: Str) -> List<Way> {
 
   var all = @ways.get(word.lower_ascii())
   if all.is_empty() { return all }
-  prove are_ways(all, ways_in(said), said, @sound_names)
 
   // A capitonym's own way goes first, lined up as `pronounce` gives it.
   capitonym = @capitonyms.get(word) else return all
   spec example = capitonym_in(@examples, word) else never
   spec firsts = ways_in(said)
-  prove are_numbers_of(capitonym.sounds, example.sounds, @sound_names)
   proof model.ways_cover(said)
   at = @find_way(all, capitonym.sounds, proof_only(firsts), proof_only(example))
   spec was = all
   way = all.remove(at)
   all.insert(0, Way { sounds: capitonym.sounds, count: way.count })
   proof own_way_leads(was, all, at, example, said, @sound_names)
-  prove ways_for(@examples, word) == [example] + firsts[..at] + firsts[at + 1..]
   all
 }
 
@@ -138,8 +135,6 @@ fn Pronouncer.find_way(
 
   heard = @sounded(own, example)
   for at, way in all {
-    invariant every i in 0..at { spoken(firsts[i]) != spoken(example) }
-
     if @sounded(way.sounds, proof_only(firsts[at])) == heard { return at }
   }
 
@@ -210,7 +205,6 @@ fn Pronouncer.guesses(self, word: Str, best: [LetterSound]) -> List<Guess> {
   claim are_unlike(result, best)
 
   lowered = word.lower_ascii()
-  prove lowered == small(word)
   spelling = Spelling(lowered)
   var guesses = List<Guess>()
   for index, sound in best {
@@ -265,7 +259,6 @@ fn Pronouncer.heard_at(self, spelling: Spelling, focus: Size) -> Map<u32, Eviden
     keep_greater(edit heard, poll.verdict.sound, @evidence(poll.context, poll.verdict))
     for votes in poll.others {
       verdict = Verdict { sound: votes.sound, agreeing: votes.count, seen: poll.verdict.seen }
-      prove @evidence(poll.context, verdict).is_heard_at(@samples, place)
       keep_greater(edit heard, votes.sound, @evidence(poll.context, verdict))
     }
   }

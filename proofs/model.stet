@@ -19,9 +19,6 @@ proof fn lowers_each_letter(word: [u8], lowered: [u8]) {
 
   if word.size > 0 {
     width = utf8_width(word[0])
-    utf8_rest(word)
-    utf8_rest(lowered)
-    prove utf8_point(lowered, 0) == small_letter(utf8_point(word, 0))
     lowers_each_letter(word[width..], lowered[width..])
   }
 }

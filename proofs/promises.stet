@@ -43,12 +43,6 @@ proof fn fits_as_context(samples: [Sample], context: Place, place: Place) {
     place.is_in_word(),
     every it in samples { it.place.is_in_word() }
   claim context.fits(place) == context.is_context_of(place)
-
-  if overrules(samples, context) {
-    model.overruling_is_heard(samples, context)
-  } else {
-    model.heard_is_of_samples(samples, context)
-  }
 }
 
 // A context has a sound exactly when some training letter is the same letter.
@@ -70,11 +64,7 @@ proof fn letters_are_sampled(examples: [Example], letter: Int) {
   claim (any it in samples_of(examples) { it.place.letter() == letter })
     == any example in examples { utf8_chars(small(example.word)).has(letter) }
 
-  unfold samples_of(examples)
-  if examples.last() is some(last) {
-    letters_are_sampled(examples[..examples.size - 1], letter)
-    utf8_chars_size(last.word)
-  }
+  if examples.last() is some(last) { letters_are_sampled(examples[..examples.size - 1], letter) }
 }
 
 proof fn heard_joins(a: [Sample], b: [Sample], context: Place) {
@@ -113,7 +103,6 @@ proof fn whole_word_in_example(example: Example, word: Str, index: Int) {
     if place.is_context_of(it.place) { small(example.word) == word and i == index }
   } by {
     model.places_are_in_words(small(example.word), i)
-    model.whole_word_is_widest(it.place, place.width())
     utf8_back(small(example.word), word)
   }
 
@@ -159,7 +148,6 @@ proof fn own_sound_overrules(examples: [Example], word: Str, index: Int) {
 
   said = examples_of(examples, small(word))
   utf8_chars_size(word)
-  unfold needs_own_entry(examples, word, index)
   prove every it in examples {
     if it.word == word { said.has(it) }
   }
@@ -198,9 +186,6 @@ proof fn first_is_earliest(examples: [Example], index: Int) {
   require 0 <= index < examples.size
 
   claim said.has(examples[index]) and any i in 0..index + 1 { examples[i] == said[0] }
-
-  prove examples == examples[..index + 1] + examples[index + 1..]
-  prove examples_of(examples[..index + 1], small(examples[index].word)).has(examples[index])
 }
 
 // Whichever way leads, each is an example, no two sound alike, and each example sounds like one.

@@ -32,15 +32,7 @@ proof fn corpus_has_sounds(words: Corpus, examples: [Example]) {
     every sound in example.sounds { words.sounds.has(sound) }
   }
 
-  claim every example in examples { letter_count(example.word) == example.sounds.size } by {
-    utf8_chars_size(example.word)
-  }
+  claim every example in examples { letter_count(example.word) == example.sounds.size }
 
   model.sounds_are_sampled(examples)
-}
-
-// An order of the entries in which none has the same context as another.
-proof fn listed_are_distinct(added: [Item], listed: [Item]) {
-  require is_permutation(listed, added), are_distinct(places_of(added))
-  claim are_distinct(places_of(listed))
 }

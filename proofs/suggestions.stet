@@ -30,8 +30,6 @@ proof fn effects_tell_apart(guesses: [Guess], best: [LetterSound]) {
 
   claim are_unlike(guesses, best)
 
-  prove every it in guesses { not sound_alike(best, it.applied_to(best)) }
-
   prove every a in guesses {
     every b in guesses {
       if sound_alike(a.applied_to(best), b.applied_to(best)) {
@@ -84,9 +82,4 @@ proof fn own_way_leads(
   require are_numbers_of(now[0].sounds, own.sounds, names), now[0].count == was[at].count
 
   claim are_ways(now, [own] + firsts[..at] + firsts[at + 1..], said, names)
-
-  prove count_alike(said, own) == count_alike(said, ways_in(said)[at])
-  prove every i in 1..now.size {
-    now[i] == was[if i <= at { i - 1 } else { i }]
-  }
 }
