@@ -42,7 +42,9 @@ or K at index 0, by [c]
 or L at index 2, by [l]
 ```
 
-An example has one sound for each letter. A sound is any text, such as `""` for a silent letter or `"K S"` for an x. A letter is a Unicode code point, compared exactly, so fold case and normalize accents first. If a word is given several pronunciations, it gets the first, and `suggest` lists them all.
+An example has one sound for each letter. A sound is any text, such as `""` for a silent letter or `"K S"` for an x. If a word is given several pronunciations, it gets the first, and `suggest` lists them all.
+
+A letter is a Unicode code point. A capital from A to Z is read as its small letter, both in the examples and in the words that you ask about, so you can pass words as they're printed. Any other letter is compared exactly, so É and é are different letters, and you should normalize accents first. An unfamiliar letter is flagged just as you wrote it.
 
 | Call | What it does |
 |-|-|
@@ -53,16 +55,21 @@ An example has one sound for each letter. A sound is any text, such as `""` for 
 | `stored()` | Lists every entry of the table, as evidence. |
 | `entry_count()`, `byte_size()` | Say how large the table is. |
 
-Evidence has the `sound`, the `context` that decided it, how many training letters were `seen` in that context, and how many of those were `agreeing`. It borrows from the pronouncer and the word, and so do the results of `sounds` and `suggest`.
+Evidence has the `sound`, the `context` that decided it, how many training letters were `seen` in that context, and how many of those were `agreeing`. It counts a capital and its small letter together, and its context is in small letters. It borrows from the pronouncer and the word, and so do the results of `sounds` and `suggest`.
 
 A context is shown with its letter in brackets, and a `#` for each edge of the word that it reaches. A `#`, `[`, `]` or `\` that's a letter of the word gets a backslash before it. So `[c]#` is a c that ends a word, and `[c]\#` is the c of "c#".
+
+## Capitonyms
+Capitals count in one case. A spelling that you taught a single pronunciation always comes back with it, so if you teach "Polish" and then "polish" with other sounds, each keeps its own. The later one is a *capitonym*. Any other spelling, such as "POLISH", gets the sounds that were listed first.
+
+A capitonym has an entry for each letter where its sound differs. That entry's evidence has the whole word as its context, and a `spelling`, which is the only one that it matches. For any other entry, `spelling` is none. Capitonyms count in `byte_size`, at about 22 bytes a letter, but not toward the 4 GiB limit.
 
 ## Suggestions
 A `Suggestion` has `sounds`, which has `:known(sound)` or `:unfamiliar(letter)` for each letter, and a `kind`. No two sound alike, which means being the same once silent letters are dropped.
 
 | Kind | What it is |
 |-|-|
-| `:taught(example_count)` | One way of a word whose examples don't all sound alike. Such a word gets just its ways, in the order first listed. |
+| `:taught(example_count)` | One way of a word whose examples don't all sound alike. Such a word gets just its ways, in the order first listed, except that a capitonym's own way leads. |
 | `:best` | What `pronounce` gives. Any other word gets this first. |
 | `:guess(guess)` | The best, with another sound for the letter at `guess.index`, counted from 0. `guess.evidence` has that sound, and the stored context of the letter where its share of the votes is greatest. |
 
@@ -73,8 +80,8 @@ demo/main.stet learns from 124 English examples, and explains the words that you
 
 ```text
 $ stet build demo/main.stet -o tmp/demo
-$ tmp/demo knight
-knight: N AY T
+$ tmp/demo Knight
+Knight: N AY T
   [k]n       silent 3 of 3
   [n]        N      34 of 38
   [i]g       AY     3 of 4
@@ -97,7 +104,7 @@ A letter's contexts widen by one letter or word edge (`#`) at a time, to the rig
 
 Each context takes the sound that most of its training letters have. A bare letter is always stored, and a wider context only if its sound differs from the next narrower one's. The entries are packed into one flat hash table. A lookup tries the widest context first, and compares the letters of any entry that it finds, so a hash collision can't give a wrong sound.
 
-For guesses, an entry also keeps the votes for its other sounds, which adds 1% to the benchmark's table. The words that were taught several ways are packed beside it, with their ways. No other word is kept.
+For guesses, an entry also keeps the votes for its other sounds, which adds 1% to the benchmark's table. The words that were taught several ways are packed beside it, with their ways. No other word is kept, apart from capitonyms, which are in a map by their spelling.
 
 bench/main.stet measures it on invented words that resemble English. It hasn't been measured on a real dictionary. On one core:
 
@@ -110,30 +117,32 @@ A word can have any length, but each entry holds its own letters. So if letters 
 
 A lookup may try every width up to that of the widest entry, for each letter. So one very wide entry slows down every long word: if it's 40,000 wide, a word of 40,000 letters takes 4 s. Limit the length of examples that you don't trust.
 
-`suggest` ranks every rival sound of every letter, however few suggestions you ask for. With the benchmark's table, a word takes about 12 µs, and one of a million letters takes 4 s and 700 MB. If 100,000 letters each have 200 rivals, it takes 16 s and 4 GB. Each suggestion that's returned is as long as the word.
+`suggest` ranks every rival sound of every letter, however few suggestions you ask for. With the benchmark's table, a word takes about 12 µs, and one of a million letters takes 4 s and 850 MB. If 100,000 letters each have 200 rivals, it takes 16 s and over 4 GB. Each suggestion that's returned is as long as the word.
 
 ## What's proved, and what's tested
-These are proved for any examples that `train` accepts and any word, of the real packed table, whatever its hashes do. proved.stet states them.
-- A word comes back as it was first taught, so one with a single pronunciation comes back exactly.
-- A letter's evidence is a stored entry whose context is there in the word, and every other stored context that fits there is narrower.
+These are proved for any examples that `train` accepts and any word, of the real packed table, whatever its hashes do. proved.stet states them. Words are read in small letters throughout.
+- A spelling with a single pronunciation comes back exactly. A word that was taught gets its first pronunciation, in any spelling but a capitonym.
+- Two spellings of a word, neither of which was taught, get the same sounds and evidence from `pronounce`. That they get the same guesses is only tested.
+- If the examples and the word have no capitals, each is read exactly as it's written, and there are no capitonyms.
+- A letter's evidence is a stored entry whose context is there in the word, and every other entry that matches there is narrower. A capitonym's entry counts as wider than the whole word.
 - Pruning changes no sound, for a training word or a new one. Each letter gets what a table of every context would give it.
-- A letter is flagged exactly when no example has it.
-- A context is stored exactly when its sound differs from the next narrower one's, and then only once.
+- A letter is flagged, as it was written, exactly when no example has it in either form.
+- A context is stored exactly when its sound differs from the next narrower one's, and then only once. A spelling has its own entry for a letter exactly when it needs one to come back as taught.
 - An entry's counts are those of the training letters that its context fits. At least one of them had its sound, and no other sound has more votes, unless the context is a whole word.
 - The first suggestion is what `pronounce` gives, and asking for more only adds to the end of the list.
 - A word that was taught several ways gets those ways, each with its true count, and never a blend.
 - A guess changes one letter of the first suggestion. Its context is stored and is there in the word, and its counts are true. Finding all the guesses, and ranking them, is only tested.
 - No two suggestions sound alike.
 
-"A table of every context" is the one that model.stet describes, with the order of widening and the rule for ties. It calls none of the package's code, and has to be read to be trusted, along with `Context.place` in contexts.stet. So does its list of a word's ways, along with `sound_alike` in alike.stet and the spec functions at the top of suggestions.stet.
+"A table of every context" is the one that model.stet describes, with the order of widening, the rule for ties, and which spellings are capitonyms. It calls none of the package's code, and has to be read to be trusted, along with `Context.place` in contexts.stet. So does its list of a word's ways, along with `sound_alike` in alike.stet and the spec functions at the top of suggestions.stet.
 
 The claims in pronouncer.stet and suggestions.stet prove that:
 - `train`, `pronounce`, `sounds`, `suggest` and `stored` always end, and never panic. Running out of memory isn't covered.
 - `pronounce` returns a reading for each letter. `sounds` returns their sounds, or fails with the first flagged letter.
-- `suggest` returns at most the number asked for. Taught ways come in the order first listed, and any other word gets the best answer and then only guesses.
+- `suggest` returns at most the number asked for. Taught ways come in the order first listed, after a capitonym's own, and any other word gets the best answer and then only guesses.
 - `train` refuses a misaligned example, and names the first. It refuses 2^32 letters and word edges. Its only other refusal is when the entries and ways that it has to store take 4 GiB. That claim doesn't fix how the sounds are numbered, so it's loose by up to 4 bytes for each sound in an entry or a way.
 
-No index or sum in the package can fail. One `panic` is left, in `byte_size`, for a total of over 2^63 bytes. A `Context` that you build yourself is checked at run time to have its letter at `letter_at`.
+No index or sum in the package can fail. Two `panic`s are left, in `byte_size` and `entry_count`, for totals that no memory could hold. A `Context` that you build yourself is checked at run time to have its letter at `letter_at`.
 
 These are only tested:
 - That every rival becomes a guess unless it sounds like an earlier suggestion, that it takes its greatest share and widest context, and the order of the guesses.
