@@ -120,8 +120,9 @@ A lookup may try every width up to that of the widest entry, for each letter. So
 `suggest` ranks every rival sound of every letter, however few suggestions you ask for. With the benchmark's table, a word takes about 12 µs, and one of a million letters takes 4 s and 850 MB. If 100,000 letters each have 200 rivals, it takes 16 s and over 4 GB. Each suggestion that's returned is as long as the word.
 
 ## What's proved, and what's tested
-These are proved for any examples that `train` accepts and any word, of the real packed table, whatever its hashes do. proved.stet states them. Words are read in small letters throughout.
-- A spelling with a single pronunciation comes back exactly. A word that was taught gets its first pronunciation, in any spelling but a capitonym.
+These rules are proved for any word, and any examples that `train` accepts. They hold for the real packed table, even if hashes collide. proved.stet states them. Capitals from A to Z are read as small letters throughout.
+- A spelling comes back exactly as taught, if all its examples have the same sounds on the same letters.
+- Any other spelling of a taught word gets the word's first example, whatever capitals that had. So if "Polish" is listed first, and "polish" is then lined up in two ways, "polish" gets the sounds of "Polish".
 - Two spellings of a word, neither of which was taught, get the same sounds and evidence from `pronounce`. That they get the same guesses is only tested.
 - If the examples and the word have no capitals, each is read exactly as it's written, and there are no capitonyms.
 - A letter's evidence is a stored entry whose context is there in the word, and every other entry that matches there is narrower. A capitonym's entry counts as wider than the whole word.
@@ -130,22 +131,23 @@ These are proved for any examples that `train` accepts and any word, of the real
 - A context is stored exactly when its sound differs from the next narrower one's, and then only once. A spelling has its own entry for a letter exactly when it needs one to come back as taught.
 - An entry's counts are those of the training letters that its context fits. At least one of them had its sound, and no other sound has more votes, unless the context is a whole word.
 - The first suggestion is what `pronounce` gives, and asking for more only adds to the end of the list.
-- A word that was taught several ways gets those ways, each with its true count, and never a blend.
-- A guess changes one letter of the first suggestion. Its context is stored and is there in the word, and its counts are true. Finding all the guesses, and ranking them, is only tested.
-- No two suggestions sound alike.
+- If a word's examples don't all sound alike, its suggestions are those ways, each with its true count, and never a blend.
+- A guess changes one letter of the first suggestion. Its context is stored and is there in the word, and its counts are true.
+- No two suggestions sound alike. Sounds are compared whole, so "K S" on one letter differs from "K" and "S" on two.
 
-"A table of every context" is the one that model.stet describes, with the order of widening, the rule for ties, and which spellings are capitonyms. It calls none of the package's code, and has to be read to be trusted, along with `Context.place` in contexts.stet. So does its list of a word's ways, along with `sound_alike` in alike.stet and the spec functions at the top of suggestions.stet.
+The proofs rest on some definitions, which have to be read to be trusted. model.stet defines "a table of every context", the order of widening, the rule for ties, capitonyms and a word's ways, and calls none of the package's code. The others are `Context.place` in contexts.stet, `sound_alike` in alike.stet, and the spec functions at the top of pronouncer.stet and suggestions.stet.
 
 The claims in pronouncer.stet and suggestions.stet prove that:
 - `train`, `pronounce`, `sounds`, `suggest` and `stored` always end, and never panic. Running out of memory isn't covered.
 - `pronounce` returns a reading for each letter. `sounds` returns their sounds, or fails with the first flagged letter.
 - `suggest` returns at most the number asked for. Taught ways come in the order first listed, after a capitonym's own, and any other word gets the best answer and then only guesses.
-- `train` refuses a misaligned example, and names the first. It refuses 2^32 letters and word edges. Its only other refusal is when the entries and ways that it has to store take 4 GiB. That claim doesn't fix how the sounds are numbered, so it's loose by up to 4 bytes for each sound in an entry or a way.
+- `train` refuses a misaligned example, and names the first. It also refuses 2^32 or more letters and word edges.
 
 No index or sum in the package can fail. Two `panic`s are left, in `byte_size` and `entry_count`, for totals that no memory could hold. A `Context` that you build yourself is checked at run time to have its letter at `letter_at`.
 
 These are only tested:
-- That every rival becomes a guess unless it sounds like an earlier suggestion, that it takes its greatest share and widest context, and the order of the guesses.
+- That `train` accepts any other dictionary whose entries and ways take under 4 GiB. Its claim about this is too loose: it allows `:too_large` whenever some letter has two sounds.
+- That no guess is missed, that each has the context where its share is greatest, and that they come in the right order.
 - That the table is small. On 10,000 invented words, it keeps under a thirtieth of the contexts, at under 18 bytes each. On 130,000, suggestions add under a quarter.
 - That the filters stop most lookups of what isn't there, and that a word of 100,000 letters is quick to read and to make suggestions for, if near letters decide its sounds. Any other speed is only measured, by the benchmark.
 - That the order of different words doesn't matter.
