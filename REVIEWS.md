@@ -44,3 +44,40 @@ cell. `Entries.outgrow` doesn't ask for the sounds' names to be distinct, so an 
 rival again and again under new numbers, until it passes 4 GiB. A lemma that adds one such repeat was
 proved, and isn't committed. So the claim allows a refusal whenever some letter has two sounds. I saw
 no wrong refusal. README.md called this proved to within 4 bytes a sound, and now calls it tested.
+
+## 2027-01-09, a second look
+**No bug found.** The review above used random dictionaries and very long words, so this one didn't.
+
+### What I tried
+- Five dictionaries made from real text, with invented sounds: 37,000 words as printed, 40,000 in
+  small letters, running prose with its punctuation, phrases, and words moved into other scripts.
+  The readings and first 40 suggestions for 31,198 words, and every stored entry, agreed with a
+  separate pronouncer in Python. I had no real pronouncing dictionary.
+- Each of those from an importing program, built four ways: for development, optimized, as
+  JavaScript, and as a release whose threads share one pronouncer. All gave the same output.
+- The code from before the capitals ticket. Without capitals its answers are the same. The
+  benchmark's table is 813,914 bytes in both, lookups are as fast, and training took 125 ms, against
+  95 to 125.
+- Five accents in one dictionary, every word in three cases, a million numbers as words, 36,000 sets
+  of sounds, a word taught 100,000 times at random, and 256 words built for their hashes to collide.
+  Each trained in under a second.
+- Training 1,200 times in one process, where memory stayed level. `stet release` of the package. The
+  demo on bytes that aren't UTF-8, control characters and an empty word.
+
+### For the owner to decide
+Each of these follows the tickets or NOTES.md, but could hurt a user.
+
+1. **An acronym now teaches ordinary words its letters' names.** Add US `Y+UW EH+S`, UK `Y+UW K+EY`,
+   IT `AY T+IY`, AM `EY EH+M` and BBC `B+IY B+IY S+IY` to the demo's dictionary. "bus" gets
+   `B Y+UW EH+S`, "its" gets `AY T S` and "ham" gets `HH EY M`. Before the capitals ticket, the same
+   examples gave `B AH S`, `IH T S` and `HH AE M`. Unlike gap 1 above, no order of the examples helps.
+   README.md says to pass words as they're printed, with no warning. Should it say to leave out
+   acronyms that are spelled out?
+2. **A word can get no sound at all, with nothing flagged.** In the demo, "he", "eh" and the initials
+   "H" and "E" are wholly silent, and that's ranked best. The heading is just `he: `. Should an
+   answer that can be heard come first?
+3. **Merging a dictionary in capitals with one in small letters can make most words capitonyms,**
+   even if they sound alike and only their silent letters are lined up differently. I taught 29,804
+   words twice, with 19,608 of them lined up differently. With both copies in small letters, the
+   pronouncer took 1.8 MB. With the first in capitals, `byte_size` said 6.2 MB, and it took 11.4 MB.
+   So README.md's 22 bytes a letter is about half of what a capitonym costs in memory.
