@@ -344,6 +344,40 @@ test "a spelling that was taught several ways gets its word's first" {
   expect suggested(voice, "a") == ["X: taught, 1", "Y: taught, 1", "Z: taught, 1"]
 }
 
+fn polish_twice() -> Pronouncer {
+  taught(["Polish P OW L IH SH -", "polish P AA L IH SH -", "polish P AA L IH - SH"])
+}
+
+test "a spelling that's lined up in two ways gets its own first, and not another spelling's" {
+  voice = polish_twice()
+  expect voice.sounds("polish") == ["P", "AA", "L", "IH", "SH", ""]
+  expect voice.sounds("Polish") == ["P", "OW", "L", "IH", "SH", ""]
+  expect suggested(voice, "polish") == ["P AA L IH SH -: taught, 2", "P OW L IH SH -: taught, 1"]
+  expect suggested(voice, "Polish") == ["P OW L IH SH -: taught, 1", "P AA L IH SH -: taught, 2"]
+}
+
+test "a spelling's own first way leads, and the rest follow as they were listed" {
+  voice =
+    taught(["Reading R EH - D IH NG -", "reading R IY - D IH NG -", "reading R IY - D IH N -"])
+  first: Text = "R EH - D IH NG -: taught, 1"
+  second: Text = "R IY - D IH NG -: taught, 1"
+  third: Text = "R IY - D IH N -: taught, 1"
+  expect voice.sounds("reading") == ["R", "IY", "", "D", "IH", "NG", ""]
+  expect suggested(voice, "reading") == [second, first, third]
+  expect voice.sounds("Reading") == ["R", "EH", "", "D", "IH", "NG", ""]
+  expect suggested(voice, "Reading") == [first, second, third]
+}
+
+test "a capitonym may have been taught several ways" {
+  voice = taught(["nice N AY S -", "Nice N IY S -", "Nice N IH S -"])
+  expect voice.sounds("Nice") == ["N", "IY", "S", ""]
+  expect explained(voice, "Nice").contains(" #n[i]ce#=IY:1/3 ")
+  expect voice.pronounce("Nice")[1] is :known(it) and it.spelling == "Nice"
+  expect suggested(voice, "Nice")
+    == ["N IY S -: taught, 1", "N AY S -: taught, 1", "N IH S -: taught, 1"]
+  expect voice.sounds(each("nice", "NICE")) == ["N", "AY", "S", ""]
+}
+
 // Comparing each spelling with every other would take some 10^9 steps.
 test "a word with very many capitonyms is quick to learn" {
   examples = List.filled_by(32_768, n => Example {
