@@ -13,17 +13,12 @@ import ./model {
 }
 import ./pronouncer { Evidence, Pronouncer, Reading, Suggestion, are_apart, are_read_as }
 
-// Rule 1. A spelling that has a single pronunciation comes back exactly, however often it was
-// supplied, and whatever other spellings were taught. So does a word's first example.
+// Rule 1. A spelling comes back exactly as it was first taught, whatever else was taught.
 pub proof fn taught_words_come_back(examples: [Example], index: Int) {
   spec taught = examples[index]
-  spec is_single = every it in examples { it.word != taught.word or it.sounds == taught.sounds }
-  spec is_first = every earlier in examples[..index] {
-    small(earlier.word) != small(taught.word) or earlier.sounds == taught.sounds
-  }
 
   require 0 <= index < examples.size
-  require is_single or is_first
+  require every earlier in examples[..index] { earlier.word != taught.word }
 
   claim if Pronouncer.train(examples) returns voice {
     voice.sounds(taught.word).size == taught.sounds.size

@@ -80,14 +80,11 @@ fn fits(context: Context, word: Str, offset: Int) -> Bool {
     and (end == word.size or not context.ends_word)
 }
 
-// A spelling comes back as it was taught, or if that was several ways, as its word was first
-// taught.
+// A spelling comes back as it was first taught.
 fn expect_words_come_back(voice: Pronouncer, examples: [Example]) {
   for example in examples {
-    is_single = examples.all(it => it.word != example.word or it.sounds == example.sounds)
-    first = examples.filter(it => small(it.word) == small(example.word))[0]
-    expect voice.sounds(example.word).map(sound => "{sound}")
-      == if is_single { example.sounds } else { first.sounds }
+    first = examples.filter(it => it.word == example.word)[0]
+    expect voice.sounds(example.word).map(sound => "{sound}") == first.sounds
   }
 }
 
