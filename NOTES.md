@@ -1,15 +1,10 @@
 # Notes
 
 ## Open questions
-- **Should "Polish" and "polish" be told apart?** Reading capitals as small letters makes them one
-  word, so one of them wouldn't come back as it was taught. That would break rule 1 and SPEC.md, so
-  just there, capitals still count. See Capitonyms, below.
-- **Should a spelling that was itself taught several ways be told apart too?** Rule 1 doesn't cover
-  it, so it isn't. If "Read" is listed first, and then two other ways for "read", both spellings get
-  the pronunciation of "Read", and all three ways as their suggestions.
+None.
 
 ## Rules that must always hold
-1. A word that I taught with one pronunciation comes back exactly as I taught it.
+1. A spelling that I taught comes back exactly as I first taught it, whatever else I teach.
 2. Of the stored contexts that match a letter, the widest decides its sound. One that doesn't match
    never does, whatever its hash.
 3. Pruning never changes the sounds of a word that I taught.
@@ -26,7 +21,7 @@
     would give.
 
 ## Other rules
-- A word with several pronunciations gets the one that was listed first, whole, even against 100
+- A spelling with several pronunciations gets the one that was listed first, whole, even against 100
   examples of another. A new word can still get a blend: with both "record"s taught, "records" can
   get R EH K AO R D Z.
 - A letter is one Unicode code point. A capital from A to Z is read as its small letter, in examples
@@ -49,9 +44,9 @@
 - If the examples are both misaligned and too large, the error is the first misaligned one.
 
 ### Capitonyms
-- A capitonym is a spelling whose examples all have exactly the same sounds, where its word was first
-  listed in other capitals, with other sounds. After "Polish", "polish" is one. It gets its own
-  sounds. Every other spelling, such as "POLISH", gets those that were listed first.
+- A capitonym is a taught spelling whose first example has other sounds than its word's first, or
+  has them on other letters. After "Polish", "polish" is one. It gets its own first example. Every
+  other spelling, such as "POLISH", gets the sounds that were listed first.
 - It has an entry for each letter where the two differ. That entry matches just that spelling, and
   counts as wider than the whole word. Its evidence has the whole word in small letters, the counts
   of all the word's examples, and the spelling.

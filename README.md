@@ -42,7 +42,7 @@ or K at index 0, by [c]
 or L at index 2, by [l]
 ```
 
-An example has one sound for each letter. A sound is any text, such as `""` for a silent letter or `"K S"` for an x. If a word is given several pronunciations, it gets the first, and `suggest` lists them all.
+An example has one sound for each letter. A sound is any text, such as `""` for a silent letter or `"K S"` for an x. If a spelling is given several pronunciations, it gets the first, and `suggest` lists them all.
 
 A letter is a Unicode code point. A capital from A to Z is read as its small letter, both in the examples and in the words that you ask about, so you can pass words as they're printed. Any other letter is compared exactly, so É and é are different letters, and you should normalize accents first. An unfamiliar letter is flagged just as you wrote it.
 
@@ -60,7 +60,7 @@ Evidence has the `sound`, the `context` that decided it, how many training lette
 A context is shown with its letter in brackets, and a `#` for each edge of the word that it reaches. A `#`, `[`, `]` or `\` that's a letter of the word gets a backslash before it. So `[c]#` is a c that ends a word, and `[c]\#` is the c of "c#".
 
 ## Capitonyms
-Capitals count in one case. A spelling that you taught a single pronunciation always comes back with it, so if you teach "Polish" and then "polish" with other sounds, each keeps its own. The later one is a *capitonym*. Any other spelling, such as "POLISH", gets the sounds that were listed first.
+Capitals count in one case. A spelling that you taught always comes back as you first taught it, so if you teach "Polish" and then "polish" with other sounds, each keeps its own. The later one is a *capitonym*. Any other spelling, such as "POLISH", gets the sounds that were listed first.
 
 A capitonym has an entry for each letter where its sound differs. That entry's evidence has the whole word as its context, and a `spelling`, which is the only one that it matches. For any other entry, `spelling` is none. Capitonyms count in `byte_size`, at about 22 bytes a letter, but not toward the 4 GiB limit.
 
@@ -121,8 +121,8 @@ A lookup may try every width up to that of the widest entry, for each letter. So
 
 ## What's proved, and what's tested
 These rules are proved for any word, and any examples that `train` accepts. They hold for the real packed table, even if hashes collide. proved.stet states them. Capitals from A to Z are read as small letters throughout.
-- A spelling comes back exactly as taught, if all its examples have the same sounds on the same letters.
-- Any other spelling of a taught word gets the word's first example, whatever capitals that had. So if "Polish" is listed first, and "polish" is then lined up in two ways, "polish" gets the sounds of "Polish".
+- A spelling comes back exactly as it was first taught, whatever else was taught.
+- Any other spelling of a taught word gets the word's first example, whatever capitals that had.
 - Two spellings of a word, neither of which was taught, get the same sounds and evidence from `pronounce`. That they get the same guesses is only tested.
 - If the examples and the word have no capitals, each is read exactly as it's written, and there are no capitonyms.
 - A letter's evidence is a stored entry whose context is there in the word, and every other entry that matches there is narrower. A capitonym's entry counts as wider than the whole word.

@@ -1,8 +1,8 @@
 // Finds the spellings that have to keep their own sounds.
 //
 // Capitals are read as small letters, so "Polish" and "polish" are one word, which gets the sounds
-// that were listed first. But a spelling that was taught one pronunciation has to come back as it
-// was taught. If that isn't the word's first, the spelling is a capitonym, and is kept here.
+// that were listed first. But each spelling has to come back as it was first taught. If that isn't
+// the word's first, the spelling is a capitonym, and is kept here.
 
 import ./corpus { Example }
 import ./flat_table { Verdict }
@@ -109,7 +109,7 @@ pub fn learn(
   found
 }
 
-// An example of each spelling that has just one pronunciation, which isn't the word's first.
+// The first example of each spelling, if its sounds aren't the word's first.
 fn set_apart(said: [read Example]) -> List<read Example> {
   claim every it in result { is_capitonym(said, it) }
   claim every it in said {
@@ -127,7 +127,7 @@ fn set_apart(said: [read Example]) -> List<read Example> {
     }
 
     own = same[0]
-    if own.sounds != said[0].sounds and same.all(it => it.sounds == own.sounds) { apart.push(own) }
+    if own.sounds != said[0].sounds { apart.push(own) }
   }
 
   apart

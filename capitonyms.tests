@@ -20,9 +20,10 @@ test "each spelling that differs from the first is kept" {
   expect found_in(["us 00", "Us 01", "US 01", "uS 22"]).keys() == ["Us", "US", "uS"]
 }
 
-test "a spelling isn't kept if it agrees with the first, or has several pronunciations" {
+test "a spelling is kept just if its own first example differs" {
   expect found_in(["us 01", "US 01"]).is_empty()
   expect found_in(["us 01", "us 21"]).is_empty()
-  expect found_in(["US 01", "us 21", "us 22"]).is_empty()
-  expect found_in(["US 01", "us 21", "us 01"]).is_empty()
+  expect found_in(["us 01", "US 01", "US 21"]).is_empty()
+  expect found_in(["us 01", "US 21", "US 22"]).keys() == ["US"]
+  expect found_in(["us 01", "US 21", "US 01"]).keys() == ["US"]
 }

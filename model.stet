@@ -190,14 +190,17 @@ pub spec fn examples_of(examples: [Example], word: [u8]) -> [Example] {
   examples.filter(example => small(example.word).bytes == word)
 }
 
-// Among a word's examples, this one's spelling has a single pronunciation, which isn't the first.
-pub spec fn is_capitonym(said: [Example], own: Example) -> Bool {
-  said.has(own)
-    and own.sounds != said[0].sounds
-    and every it in said { it.word != own.word or it.sounds == own.sounds }
+// The first of these examples that has exactly this spelling.
+pub spec fn first_spelled(examples: [Example], word: Str) -> Example? {
+  examples.first_where(it => it.word == word)
 }
 
-// The spelling's example, if it's a capitonym.
+// Among a word's examples, this is its spelling's first, and its sounds aren't the word's first.
+pub spec fn is_capitonym(said: [Example], own: Example) -> Bool {
+  first_spelled(said, own.word) == own and said.has(own) and own.sounds != said[0].sounds
+}
+
+// The spelling's first example, if it's a capitonym.
 pub spec fn capitonym_in(examples: [Example], word: Str) -> Example? {
   opaque
 
@@ -209,7 +212,8 @@ pub spec fn capitonym_in(examples: [Example], word: Str) -> Example? {
   }
 
   all = examples_of(examples, small(word))
-  all.first_where(it => it.word == word and is_capitonym(all, it))
+  own = try first_spelled(all, word)
+  if is_capitonym(all, own) { own } else { none }
 }
 
 // A capitonym's sound for this letter, if it differs from the word's first. These have to be

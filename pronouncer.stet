@@ -121,8 +121,7 @@ internal spec fn are_apart(all: [Evidence]) -> Bool {
 }
 
 // Learns from the examples, and keeps no reference to them. A capital from A to Z is read as its
-// small letter. A word that's given several pronunciations gets the first, except in a spelling
-// that was given just one.
+// small letter. A spelling that's given several pronunciations gets the first.
 pub fn Pronouncer.train(examples: [Example]) -> Pronouncer fails TrainingError {
   spec are_aligned = every example in examples { example.is_aligned() }
 

@@ -338,12 +338,6 @@ test "a capitonym comes back lined up as it was taught" {
     == ["- K: taught, 2", "S S: taught, 1", "S K: taught, 1"]
 }
 
-test "a spelling that was taught several ways gets its word's first" {
-  voice = taught(["A X", "a Y", "a Z"])
-  expect voice.sounds("a") == ["X"]
-  expect suggested(voice, "a") == ["X: taught, 1", "Y: taught, 1", "Z: taught, 1"]
-}
-
 fn polish_twice() -> Pronouncer {
   taught(["Polish P OW L IH SH -", "polish P AA L IH SH -", "polish P AA L IH - SH"])
 }

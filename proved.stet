@@ -9,7 +9,7 @@ import ./corpus { Example }
 import ./model {
   Place, Sample, examples_of, heard_in, letter_count, narrower_sound, overrules, place_in,
   samples_in, samples_of, spoken, unpruned, ways_in, capitonym_in, own_sound, small, small_letter,
-  sound_for, votes_for, ways_for,
+  first_spelled, sound_for, votes_for, ways_for,
 }
 import ./pronouncer { Evidence, Pronouncer, Reading, Suggestion, are_apart, are_read_as }
 
@@ -25,7 +25,8 @@ pub proof fn taught_words_come_back(examples: [Example], index: Int) {
       and every i, sound in voice.sounds(taught.word) { sound == taught.sounds[i] }
   }
 
-  first_is_earliest(examples, index)
+  prove first_spelled(examples, taught.word) == taught
+  spelling_is_among_word(examples, taught.word)
   said = examples_of(examples, small(taught.word))
   prove (capitonym_in(examples, taught.word) else said[0]).sounds == taught.sounds
   just_capitonyms_are_told_apart(examples, taught.word)
@@ -190,18 +191,15 @@ pub proof fn just_overruling_contexts_are_stored(examples: [Example], context: P
   }
 }
 
-// The spelling has a single pronunciation, and its whole word in small letters would give this
-// letter another sound.
+// The spelling was taught, and its whole word in small letters would give this letter another sound
+// than its first example has.
 spec fn needs_own_entry(examples: [Example], word: Str, index: Int) -> Bool {
   opaque
 
   require 0 <= index < letter_count(word)
 
-  any own in examples {
-    own.word == word
-      and (every it in examples { it.word != word or it.sounds == own.sounds })
-      and own.sounds.get(index) != unpruned(samples_of(examples), place_in(small(word), index))
-  }
+  first_spelled(examples, word) is some(own)
+    and own.sounds.get(index) != unpruned(samples_of(examples), place_in(small(word), index))
 }
 
 // Rule 5. A spelling has an entry for a letter exactly when it needs one to come back as taught.

@@ -148,10 +148,7 @@ proof fn own_sound_overrules(examples: [Example], word: Str, index: Int) {
 
   said = examples_of(examples, small(word))
   utf8_chars_size(word)
-  prove every it in examples {
-    if it.word == word { said.has(it) }
-  }
-
+  spelling_is_among_word(examples, word)
   prove every it in said { examples.has(it) }
   if said.size > 0 { whole_word_is_as_first_taught(examples, small(word), index) }
   prove if needs_own_entry(examples, word, index) { own_sound(examples, word, index) is not none }
@@ -179,13 +176,16 @@ proof fn heard_where_it_fits(samples: [Sample], context: Place) {
   if samples.size > 0 { heard_where_it_fits(samples[..samples.size - 1], context) }
 }
 
-// A word's first example is the first that has its small letters.
-proof fn first_is_earliest(examples: [Example], index: Int) {
-  spec said = examples_of(examples, small(examples[index].word))
+// A spelling's first example is also its first among its word's examples.
+proof fn spelling_is_among_word(examples: [Example], word: Str) {
+  decreases examples.size
+  claim first_spelled(examples_of(examples, small(word)), word) == first_spelled(examples, word)
 
-  require 0 <= index < examples.size
-
-  claim said.has(examples[index]) and any i in 0..index + 1 { examples[i] == said[0] }
+  if examples.last() is some(last) {
+    earlier = examples[..examples.size - 1]
+    prove examples == earlier + [last]
+    spelling_is_among_word(earlier, word)
+  }
 }
 
 // Whichever way leads, each is an example, no two sound alike, and each example sounds like one.

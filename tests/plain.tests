@@ -95,17 +95,16 @@ fn vote(context: Str, is_whole_word: Bool, sounds: [Text], narrower: Text?) -> E
   Entry { context, sound, agreeing: sounds.count(each => each == sound), seen: sounds.size }
 }
 
-// The sounds of this very spelling, if it was taught just one pronunciation.
-fn Plain.only_sounds(self, word: Str) -> List<Text>? {
-  all = Set.of(@examples.filter(it => it.word == word).map(it => it.sounds)).keys()
-  if all.size == 1 { all[0] } else { none }
+// The first sounds that this very spelling was taught, if any.
+fn Plain.own_sounds(self, word: Str) -> List<Text>? {
+  @examples.first_where(it => it.word == word)?.sounds
 }
 
-// The entries that it takes for each such spelling to come back.
+// The entries that it takes for each taught spelling to come back.
 pub fn Plain.own_entries(self) -> List<Entry> {
   var all = List<Entry>()
   for spelling in Set.of(@examples.map(it => it.word)) {
-    for index, sound in @only_sounds(spelling) else continue {
+    for index, sound in @own_sounds(spelling) else continue {
       context = contexts_of(spelling, index).last() else panic("a letter has a context")
       if @entries.get(context)?.sound == sound { continue }
       sounds = @heard.get(context) else panic("it was taught")
@@ -119,7 +118,7 @@ pub fn Plain.own_entries(self) -> List<Entry> {
 
 // Each letter's sound by its widest context, or none for a letter that has no context here.
 pub fn Plain.sounds(self, word: Str) -> List<Text?> {
-  if @only_sounds(word) is some(sounds) { return sounds.map(sound => some(sound)) }
+  if @own_sounds(word) is some(sounds) { return sounds.map(sound => some(sound)) }
   List.filled_by(word.char_count(), index => {
     contexts_of(word, index).filter_map(context => @entries.get(context)?.sound).last()
   })
