@@ -372,6 +372,60 @@ test "a capitonym may have been taught several ways" {
   expect voice.sounds(each("nice", "NICE")) == ["N", "AY", "S", ""]
 }
 
+test "an untaught spelling gets the example without capitals, though a name is listed first" {
+  voice = polish_twice()
+  word = each("polish", "POLISH")
+  expect voice.sounds(word) == ["P", "AA", "L", "IH", "SH", ""]
+  expect suggested(voice, word) == ["P AA L IH SH -: taught, 2", "P OW L IH SH -: taught, 1"]
+  expect explained(voice, "Polish").contains(" #p[o]lish#=OW:1/3 ")
+  expect voice.pronounce("Polish")[1] is :known(it) and it.spelling == "Polish"
+  expect voice.entry_count() == 7
+  expect listed(voice).filter(it => it.contains(" in ")) == ["#p[o]lish#=OW:1/3 in Polish"]
+}
+
+const acronym: Str = "US Y+UW EH+S"
+const pronoun: Str = "us AH S"
+
+test "an acronym doesn't take over the ordinary word, in either order" {
+  voice = taught(each([acronym, pronoun], [pronoun, acronym]))
+  word = each("us", "Us", "uS")
+  expect explained(voice, word) == "[u]=AH:1/2 #u[s]#=S:1/2"
+  expect voice.pronounce(word).all(reading => reading is :known(it) and it.spelling is none)
+  expect suggested(voice, word) == ["AH S: taught, 1", "Y+UW EH+S: taught, 1"]
+  expect voice.sounds("US") == ["Y+UW", "EH+S"]
+  expect voice.pronounce("US").all(reading => reading is :known(it) and it.spelling == "US")
+  expect voice.entry_count() == 5
+}
+
+test "the main example is the first of those that have no capital" {
+  voice = taught([acronym, pronoun, "us AX S"])
+  expect voice.sounds(each("us", "Us")) == ["AH", "S"]
+}
+
+test "if every example has a capital, the main one is the first listed" {
+  voice = taught(["LIMA L AY M AH", "Lima L IY M AH"])
+  expect voice.sounds(each("lima", "LIMA")) == ["L", "AY", "M", "AH"]
+  expect voice.sounds("Lima") == ["L", "IY", "M", "AH"]
+}
+
+test "only a capital from A to Z keeps an example from being the main one" {
+  expect taught(["ÉAB X X X", "Éab Y Y Y"]).sounds("ÉAb") == ["Y", "Y", "Y"]
+}
+
+test "spellings that sound alike each lead their guesses, lined up as they were taught" {
+  voice = taught(["BELL B EH - L", "bell B EH L -"])
+  expect suggested(voice, "Bell")
+    == ["B EH L -: best", "B EH - -: letter 3, #be[l]l# 1 of 2", "B EH L L: letter 4, [l] 2 of 4"]
+  expect suggested(voice, "BELL")
+    == ["B EH - L: best", "B EH L L: letter 3, #be[l]l# 1 of 2", "B EH - -: letter 4, [l] 2 of 4"]
+}
+
+test "the main example's way is lined up as the answer is, but only where it leads" {
+  voice = taught(["CK S S", "Ck K -", "ck - K"])
+  expect suggested(voice, each("ck", "cK")) == ["- K: taught, 2", "S S: taught, 1"]
+  expect suggested(voice, "CK") == ["S S: taught, 1", "K -: taught, 2"]
+}
+
 // Comparing each spelling with every other would take some 10^9 steps.
 test "a word with very many capitonyms is quick to learn" {
   examples = List.filled_by(32_768, n => Example {
