@@ -24,6 +24,10 @@ pub spec fn small_letter(letter: Int) -> Int {
   if Int('A') <= letter <= Int('Z') { letter - Int('A') + Int('a') } else { letter }
 }
 
+pub spec fn has_capital(word: Str) -> Bool {
+  any byte in word.bytes { 'A' <= byte <= 'Z' }
+}
+
 // The word as it's read. Spellings that are the same in small letters are one word.
 pub spec fn small(word: Str) -> Text {
   opaque
@@ -188,6 +192,13 @@ pub spec fn spoken(example: Example) -> [Text] {
 // The examples of a word that's given in small letters, however they're spelled.
 pub spec fn examples_of(examples: [Example], word: [u8]) -> [Example] {
   examples.filter(example => small(example.word).bytes == word)
+}
+
+// Of a word's examples, it's the first that has no capital. If they all have one, it's the first.
+pub spec fn main_example(said: [Example]) -> Example {
+  require said.size > 0
+
+  said.first_where(it => not has_capital(it.word)) else said[0]
 }
 
 // The first of these examples that has exactly this spelling.

@@ -9,7 +9,7 @@ import ./corpus { Example }
 import ./model {
   Place, Sample, examples_of, heard_in, letter_count, narrower_sound, overrules, place_in,
   samples_in, samples_of, spoken, unpruned, ways_in, capitonym_in, own_sound, small, small_letter,
-  first_spelled, sound_for, votes_for, ways_for,
+  first_spelled, has_capital, main_example, sound_for, votes_for, ways_for,
 }
 import ./pronouncer { Evidence, Pronouncer, Reading, Suggestion, are_apart, are_read_as }
 
@@ -30,6 +30,20 @@ pub proof fn taught_words_come_back(examples: [Example], index: Int) {
   said = examples_of(examples, small(taught.word))
   prove (capitonym_in(examples, taught.word) else said[0]).sounds == taught.sounds
   just_capitonyms_are_told_apart(examples, taught.word)
+}
+
+// A spelling that wasn't taught gets its word's main example, if the word has any.
+pub proof fn untaught_spellings_get_the_main_example(examples: [Example], word: Str) {
+  spec said = examples_of(examples, small(word))
+
+  require said.size > 0, every it in examples { it.word != word }
+
+  claim if Pronouncer.train(examples) returns voice {
+    voice.sounds(word).size == main_example(said).sounds.size
+      and every i, sound in voice.sounds(word) { sound == main_example(said).sounds[i] }
+  }
+
+  just_capitonyms_are_told_apart(examples, word)
 }
 
 // A word that was taught gets the sounds that were listed first, in any spelling but a capitonym.
@@ -389,14 +403,10 @@ pub proof fn capitals_change_no_new_word(examples: [Example], a: Str, b: Str, in
   }
 }
 
-spec fn has_no_capital(word: Str) -> Bool {
-  every byte in word.bytes { not ('A' <= byte <= 'Z') }
-}
-
 // Rule 11. Without capitals, every word is read as it's written, and none is a capitonym. So the
 // claims above then say what they would if letters were compared exactly.
 pub proof fn small_letters_are_read_exactly(examples: [Example], word: Str) {
-  require has_no_capital(word), every it in examples { has_no_capital(it.word) }
+  require not has_capital(word), every it in examples { not has_capital(it.word) }
 
   claim small(word) == word and every it in examples { small(it.word) == it.word }
   claim every spelling: Text { capitonym_in(examples, spelling) is none }

@@ -88,6 +88,14 @@ fn expect_words_come_back(voice: Pronouncer, examples: [Example]) {
   }
 }
 
+// Any other spelling gets its word's first example in small letters, or failing that its first.
+fn expect_main_example(voice: Pronouncer, examples: [Example], word: Str) {
+  said = examples.filter(it => small(it.word) == small(word))
+  if said.is_empty() or said.any(it => it.word == word) { return }
+  main = said.first_where(it => it.word == small(word)) else said[0]
+  expect voice.sounds(word).map(sound => "{sound}") == main.sounds
+}
+
 fn expect_rules(examples: [Example], new_words: [Text]) {
   voice = Pronouncer.train(examples)
   unpruned = plain.train(examples)
@@ -102,6 +110,8 @@ fn expect_rules(examples: [Example], new_words: [Text]) {
 
   familiar = Set.of(examples.flat_map(example => small(example.word).char_list()))
   for word in Set.of(examples.map(example => example.word) + new_words) {
+    expect_main_example(voice, examples, word)
+
     // Pruning changes no sound, even of a new word.
     expect sounds_of(voice, word) == unpruned.sounds(word)
     expect_suggestions(voice, unpruned, word)
@@ -208,6 +218,21 @@ test "a new word gets the same sounds, however it's capitalized" (
   voice = Pronouncer.train(examples)
   for other in [small(word), word.upper_ascii()] {
     expect offers_of(voice, other, 10) == offers_of(voice, word, 10)
+  }
+}
+
+test "capitals in the examples change nothing for a word that was taught in no spelling" (
+  lessons: List<(Bool, Bool, Sound, Sound)>,
+) {
+  examples = lessons.first_items(8).map(((p, q, x, y)) => {
+    example_of([(if p { :capital_a } else { :a }, x), (if q { :capital_b } else { :b }, y)])
+  })
+
+  voice = Pronouncer.train(examples)
+  lowered = Pronouncer.train(examples.map(it => Example { ..it, word: small(it.word) }))
+  for word in words_up_to(4).filter(word => word != "ab") {
+    expect voice.pronounce(word) == lowered.pronounce(word)
+    expect voice.suggest(word, 10) == lowered.suggest(word, 10)
   }
 }
 
