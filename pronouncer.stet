@@ -14,7 +14,7 @@ must only panic explicitly
 
 part suggestions, proofs/pronouncer, proofs/suggestions
 
-import ./alike { Effect, Runs, effect_of, sound_alike }
+import ./alike { Effect, Runs, audible, effect_of, sound_alike }
 import ./capitonyms { Capitonym, is_kept }
 import ./contexts { Spelling, hash_of }
 import ./corpus { Corpus, is_first_misaligned, symbols_in }

@@ -64,7 +64,7 @@ pub proof fn just_capitonyms_are_told_apart(examples: [Example], word: Str) {
     prove every i, reading in voice.pronounce(word) {
       reading is :known(it) and it.sound == taught.sounds[i]
     } by {
-      whole_word_is_as_first_taught(examples, small(word), i)
+      model.whole_word_is_as_first_taught(examples, small(word), i)
       pruning_changes_no_sound(examples, word, i)
     }
   }
@@ -152,7 +152,7 @@ pub proof fn pruning_changes_no_sound(examples: [Example], word: Str, index: Int
   }
 
   if Pronouncer.train(examples) returns voice and own_sound(examples, word, index) is none {
-    reads_as_unpruned(
+    pronouncer.reads_as_unpruned(
       samples_of(examples),
       place_in(small(word), index),
       voice.pronounce(word)[index],
@@ -179,7 +179,7 @@ pub proof fn just_unfamiliar_letters_are_flagged(examples: [Example], word: Str,
   if Pronouncer.train(examples) returns _ {
     pruning_changes_no_sound(examples, word, index)
     if own_sound(examples, word, index) is not none {
-      whole_word_is_as_first_taught(examples, small(word), index)
+      model.whole_word_is_as_first_taught(examples, small(word), index)
     }
 
     has_sound_if_seen(samples_of(examples), place_in(small(word), index))
@@ -378,7 +378,7 @@ pub proof fn no_two_sound_alike(voice: Pronouncer, word: Str, limit: Int, i: Int
 
   if voice.suggest(word, limit) returns all and 0 <= i < j < all.size and ways.size > 1 {
     ways_for_cover(voice.lessons(), word)
-    ways_sound_as_taught(all[i], ways[i], all[j], ways[j], said)
+    pronouncer.ways_sound_as_taught(all[i], ways[i], all[j], ways[j], said)
   }
 }
 

@@ -123,3 +123,90 @@ pub proof fn overruling_was_voted(samples: [Sample], context: Place, other: Text
     and heard.count_of(sound) >= 1
     and (context.is_whole_word() or heard.count_of(other) <= heard.count_of(sound))
 }
+
+// Past the last context that overrules, the sound stays the same.
+pub proof fn quiet_keeps_sound(samples: [Sample], place: Place, narrow: Int, wide: Int) {
+  require 0 <= narrow <= wide <= place.width(), wide >= 1, place.is_quiet_above(samples, narrow)
+  decreases wide
+  claim unpruned(samples, place.narrowed(wide))
+    == if narrow == 0 { none } else { unpruned(samples, place.narrowed(narrow)) }
+
+  if wide > narrow {
+    if wide > 1 { quiet_keeps_sound(samples, place, narrow, wide - 1) }
+  }
+}
+
+proof fn heard_joins(a: [Sample], b: [Sample], context: Place) {
+  decreases b.size
+  claim heard_in(a + b, context) == heard_in(a, context) + heard_in(b, context)
+
+  if b.size == 0 {} else { heard_joins(a, b[..b.size - 1], context) }
+}
+
+// The sample at `index`, if there is one, is the only one that has this context.
+proof fn heard_once(samples: [Sample], context: Place, index: Int) {
+  require every i, it in samples { context.is_context_of(it.place) == (i == index) }
+  decreases samples.size
+  claim heard_in(samples, context)
+    == if 0 <= index < samples.size { [samples[index].sound] } else { [] }
+
+  if samples.size > 0 { heard_once(samples[..samples.size - 1], context, index) }
+}
+
+// A whole word is only heard in the examples of that word.
+proof fn whole_word_in_example(example: Example, word: Str, index: Int) {
+  spec heard = heard_in(samples_in(example), place_in(word, index))
+
+  require 0 <= index < letter_count(word), example.is_aligned()
+
+  claim if small(example.word) == word {
+    index < example.sounds.size and heard == [example.sounds[index]]
+  } else {
+    heard.size == 0
+  }
+
+  place = place_in(word, index)
+  utf8_chars_size(example.word)
+  is_own_context(place)
+  prove every i, it in samples_in(example) {
+    if place.is_context_of(it.place) { small(example.word) == word and i == index }
+  } by {
+    places_are_in_words(small(example.word), i)
+    utf8_back(small(example.word), word)
+  }
+
+  heard_once(samples_in(example), place, if small(example.word) == word { index } else { -1 })
+}
+
+// What's heard in a whole word is what its examples have for that letter, in order.
+pub proof fn whole_word_is_heard(examples: [Example], word: Str, index: Int, sound: Text) {
+  spec said = examples_of(examples, word)
+  spec heard = heard_in(samples_of(examples), place_in(word, index))
+
+  require 0 <= index < letter_count(word), every example in examples { example.is_aligned() }
+  decreases examples.size
+
+  claim heard.size == said.size and heard.count_of(sound) == votes_for(said, index, sound)
+  claim if said.size > 0 { said[0].sounds.get(index) == heard[0] }
+
+  unfold samples_of(examples)
+  if examples.last() is some(last) {
+    earlier = examples[..examples.size - 1]
+    prove examples == earlier + [last]
+    whole_word_is_heard(earlier, word, index, sound)
+    heard_joins(samples_of(earlier), samples_in(last), place_in(word, index))
+    whole_word_in_example(last, word, index)
+  }
+}
+
+pub proof fn whole_word_is_as_first_taught(examples: [Example], word: Str, index: Int) {
+  spec said = examples_of(examples, word)
+
+  require 0 <= index < letter_count(word), every example in examples { example.is_aligned() }
+  require said.size > 0
+
+  claim index < said[0].sounds.size
+    and unpruned(samples_of(examples), place_in(word, index)) == said[0].sounds[index]
+
+  whole_word_is_heard(examples, word, index, "")
+}

@@ -36,3 +36,14 @@ proof fn corpus_has_sounds(words: Corpus, examples: [Example]) {
 
   model.sounds_are_sampled(examples)
 }
+
+internal proof fn reads_as_unpruned(samples: [Sample], place: Place, reading: Reading) {
+  require reading.is_right(samples, place)
+  claim match reading {
+    :known(evidence) => unpruned(samples, place) is some(sound) and evidence.sound == sound
+    :unfamiliar(_) => unpruned(samples, place) is none
+  }
+
+  decided_at = if reading is :known(evidence) { evidence.context.place().width() } else { 0 }
+  model.quiet_keeps_sound(samples, place, decided_at, place.width())
+}

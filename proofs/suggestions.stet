@@ -83,3 +83,33 @@ proof fn own_way_leads(
 
   claim are_ways(now, [own] + firsts[..at] + firsts[at + 1..], said, names)
 }
+
+spec fn are_named(sounds: [LetterSound], names: [Text]) -> Bool {
+  sounds.size == names.size
+    and every i, sound in sounds { sound is :known(name) and name == names[i] }
+}
+
+proof fn audible_are_spoken(sounds: [LetterSound], names: [Text]) {
+  require are_named(sounds, names)
+  decreases sounds.size
+  claim are_named(audible(sounds), names.filter(name => name != ""))
+
+  if sounds.size > 0 {
+    last = sounds.size - 1
+    audible_are_spoken(sounds[..last], names[..last])
+  }
+}
+
+internal proof fn ways_sound_as_taught(
+  a: Suggestion,
+  a_way: Example,
+  b: Suggestion,
+  b_way: Example,
+  said: [Example],
+) {
+  require a.is_way(a_way, said), b.is_way(b_way, said)
+  claim if sound_alike(a.sounds, b.sounds) { spoken(a_way) == spoken(b_way) }
+
+  audible_are_spoken(a.sounds, a_way.sounds)
+  audible_are_spoken(b.sounds, b_way.sounds)
+}
