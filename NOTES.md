@@ -19,6 +19,8 @@ None.
 10. A new word gets the same sounds, however I capitalize it.
 11. If neither my examples nor my word has a capital, every answer is what comparing letters exactly
     would give.
+12. A word that I taught in no spelling gets the same sounds, evidence and suggestions, whatever
+    capitals my examples have.
 
 ## Other rules
 - A spelling with several pronunciations gets the one that was listed first, whole, even against 100
@@ -44,14 +46,14 @@ None.
 - If the examples are both misaligned and too large, the error is the first misaligned one.
 
 ### Capitonyms
-- A capitonym is a taught spelling whose first example has other sounds than its word's first, or
-  has them on other letters. After "Polish", "polish" is one. It gets its own first example. Every
-  other spelling, such as "POLISH", gets the sounds that were listed first.
+- A word's main example is its first that has no capital from A to Z, or its first if they all have
+  one. The word's whole-word contexts take its sounds, and so does any spelling that wasn't taught.
+- A capitonym is a taught spelling whose first example has other sounds than the main one, or has
+  them on other letters. Beside "polish", "Polish" is one. It gets its own first example.
 - It has an entry for each letter where the two differ. That entry matches just that spelling, and
   counts as wider than the whole word. Its evidence has the whole word in small letters, the counts
   of all the word's examples, and the spelling.
-- Its own way comes first in its suggestions, lined up as it was taught, and the word's other ways
-  follow. If the word has no other way, its guesses come from the entries that any spelling matches.
+- If its word has no other way, its guesses come from the entries that any spelling matches.
 - Capitonyms count in the table's size, but not toward its limit.
 
 ### Suggestions
@@ -59,9 +61,10 @@ None.
 - An unfamiliar letter doesn't fail the call. It's flagged in its place in every suggestion.
 - A letter whose sound is the empty text is silent, and a flagged one isn't. Two pronunciations
   sound alike if they're the same once silent letters are dropped. Sounds are compared whole.
-- If a word's examples don't all sound alike, its suggestions are just those ways, in the order
-  first listed, each with its number of examples. Examples that sound alike are one way, lined up as
-  the first of them was.
+- If a word's examples don't all sound alike, its suggestions are just those ways, each with its
+  number of examples in all spellings. Examples that sound alike are one way. The way that the
+  spelling gets comes first, lined up as the answer is. The rest follow in the order first listed,
+  each lined up as its first example was.
 - Any other word gets `pronounce`'s answer, and then guesses. Each changes one letter to a rival,
   which is another sound that training letters had in any stored context that matches the letter.
 - A rival takes its greatest share of a context's letters, and among equal shares the widest context.

@@ -60,7 +60,9 @@ Evidence has the `sound`, the `context` that decided it, how many training lette
 A context is shown with its letter in brackets, and a `#` for each edge of the word that it reaches. A `#`, `[`, `]` or `\` that's a letter of the word gets a backslash before it. So `[c]#` is a c that ends a word, and `[c]\#` is the c of "c#".
 
 ## Capitonyms
-Capitals count in one case. A spelling that you taught always comes back as you first taught it, so if you teach "Polish" and then "polish" with other sounds, each keeps its own. The later one is a *capitonym*. Any other spelling, such as "POLISH", gets the sounds that were listed first.
+A spelling that you taught always comes back as you first taught it. Any other spelling of that word gets the word's *main example*, which is its first that has no capital from A to Z. If they all have one, it's the first listed. A taught spelling whose first example differs from the main one is a *capitonym*. So if you teach "US" and "us" with different sounds, in either order, "US" is a capitonym, and "Us" gets the sounds of "us".
+
+Capitals can't always tell which word is meant, and the pronouncer doesn't see the sentence. If you teach "Polish" and "polish", then "Polish" always gets the nationality's sounds, even in "Polish the silver". "POLISH" always gets the verb's, even in the headline "POLISH ELECTION". `suggest` lists both ways for either.
 
 A capitonym has an entry for each letter where its sound differs. That entry's evidence has the whole word as its context, and a `spelling`, which is the only one that it matches. For any other entry, `spelling` is none. Capitonyms count in `byte_size`, at about 22 bytes a letter, but not toward the 4 GiB limit.
 
@@ -69,7 +71,7 @@ A `Suggestion` has `sounds`, which has `:known(sound)` or `:unfamiliar(letter)` 
 
 | Kind | What it is |
 |-|-|
-| `:taught(example_count)` | One way of a word whose examples don't all sound alike. Such a word gets just its ways, in the order first listed, except that a capitonym's own way leads. |
+| `:taught(example_count)` | One way of a word whose examples don't all sound alike. Such a word gets just its ways, each counted over all its spellings. The one that this spelling gets leads, lined up as `pronounce` gives it, and the rest follow in the order first listed. |
 | `:best` | What `pronounce` gives. Any other word gets this first. |
 | `:guess(guess)` | The best, with another sound for the letter at `guess.index`, counted from 0. `guess.evidence` has that sound, and the stored context of the letter where its share of the votes is greatest. |
 
@@ -117,12 +119,12 @@ A word can have any length, but each entry holds its own letters. So if letters 
 
 A lookup may try every width up to that of the widest entry, for each letter. So one very wide entry slows down every long word: if it's 40,000 wide, a word of 40,000 letters takes 4 s. Limit the length of examples that you don't trust.
 
-`suggest` ranks every rival sound of every letter, however few suggestions you ask for. With the benchmark's table, a word takes about 12 µs, and one of a million letters takes 4 s and 850 MB. If 100,000 letters each have 200 rivals, it takes 16 s and over 4 GB. Each suggestion that's returned is as long as the word.
+`suggest` ranks every rival sound of every letter, however few suggestions you ask for. With the benchmark's table, a word takes about 12 µs, and one of a million letters takes 4 s and 850 MB. If 100,000 letters each have 200 rivals, it takes 16 s and over 4 GB. Each suggestion that's returned is as long as the word. A word that was taught several ways needs no ranking, but if the pronouncer has any capitonym, it's looked up as `pronounce` would, to find which way leads.
 
 ## What's proved, and what's tested
 These rules are proved for any word, and any examples that `train` accepts. They hold for the real packed table, even if hashes collide. proved.stet states them. Capitals from A to Z are read as small letters throughout.
 - A spelling comes back exactly as it was first taught, whatever else was taught.
-- Any other spelling of a taught word gets the word's first example, whatever capitals that had.
+- Any other spelling of a taught word gets the word's main example.
 - Two spellings of a word, neither of which was taught, get the same sounds and evidence from `pronounce`. That they get the same guesses is only tested.
 - If the examples and the word have no capitals, each is read exactly as it's written, and there are no capitonyms.
 - A letter's evidence is a stored entry whose context is there in the word, and every other entry that matches there is narrower. A capitonym's entry counts as wider than the whole word.
@@ -135,12 +137,12 @@ These rules are proved for any word, and any examples that `train` accepts. They
 - A guess changes one letter of the first suggestion. Its context is stored and is there in the word, and its counts are true.
 - No two suggestions sound alike. Sounds are compared whole, so "K S" on one letter differs from "K" and "S" on two.
 
-The proofs rest on some definitions, which have to be read to be trusted. model.stet defines "a table of every context", the order of widening, the rule for ties, capitonyms and a word's ways, and calls none of the package's code. The others are `Context.place` in contexts.stet, `sound_alike` in alike.stet, and the spec functions at the top of pronouncer.stet and suggestions.stet.
+The proofs rest on some definitions, which have to be read to be trusted. model.stet defines "a table of every context", the order of widening, the rule for ties, main examples, capitonyms and a word's ways, and calls none of the package's code. The others are `Context.place` in contexts.stet, `sound_alike` in alike.stet, and the spec functions at the top of pronouncer.stet and suggestions.stet.
 
 The claims in pronouncer.stet and suggestions.stet prove that:
 - `train`, `pronounce`, `sounds`, `suggest` and `stored` always end, and never panic. Running out of memory isn't covered.
 - `pronounce` returns a reading for each letter. `sounds` returns their sounds, or fails with the first flagged letter.
-- `suggest` returns at most the number asked for. Taught ways come in the order first listed, after a capitonym's own, and any other word gets the best answer and then only guesses.
+- `suggest` returns at most the number asked for. Taught ways come in the order first listed, after the one that the spelling gets, and any other word gets the best answer and then only guesses.
 - `train` refuses a misaligned example, and names the first. It also refuses 2^32 or more letters and word edges.
 
 No index or sum in the package can fail. Two `panic`s are left, in `byte_size` and `entry_count`, for totals that no memory could hold. A `Context` that you build yourself is checked at run time to have its letter at `letter_at`.
@@ -150,7 +152,7 @@ These are only tested:
 - That no guess is missed, that each has the context where its share is greatest, and that they come in the right order.
 - That the table is small. On 10,000 invented words, it keeps under a thirtieth of the contexts, at under 18 bytes each. On 130,000, suggestions add under a quarter.
 - That the filters stop most lookups of what isn't there, and that a word of 100,000 letters is quick to read and to make suggestions for, if near letters decide its sounds. Any other speed is only measured, by the benchmark.
-- That the order of different words doesn't matter.
+- That the order of different words doesn't matter, and that the examples' capitals change nothing for a word that was taught in no spelling.
 - `byte_size`, how a context or a failure is shown as text, and the demo.
 
 The tests also try the proved rules, and the whole list of suggestions, against a second plain pronouncer, in tests/, and on a real hash collision. They try both of the size limits with small numbers in their place.

@@ -17,6 +17,12 @@ pub spec fn sound_alike(a: [LetterSound], b: [LetterSound]) -> Bool {
   audible(a) == audible(b)
 }
 
+pub fn are_alike(a: [LetterSound], b: [LetterSound]) -> Bool {
+  claim result == sound_alike(a, b)
+
+  a.filter(sound => not sound.is_silent()) == b.filter(sound => not sound.is_silent())
+}
+
 // How changing one letter's sound is heard. Two changes to a pronunciation sound alike exactly when
 // their effects are equal, so a long word's guesses needn't be written out to be compared.
 pub data Effect { at: Size, dropped: LetterSound, added: LetterSound }

@@ -1,32 +1,34 @@
 // Finds the spellings that have to keep their own sounds.
 //
 // Capitals are read as small letters, so "Polish" and "polish" are one word, which gets the sounds
-// that were listed first. But each spelling has to come back as it was first taught. If that isn't
-// the word's first, the spelling is a capitonym, and is kept here.
+// of its main example. But each spelling has to come back as it was first taught. If that differs
+// from the main example, the spelling is a capitonym, and is kept here.
 
 import ./corpus { Example }
 import ./flat_table { Verdict }
-import ./model { capitonym_in, examples_of, is_capitonym, letter_count, small, votes_for }
-import ./ways { are_numbers_of, are_repeated }
+import ./model {
+  capitonym_in, examples_of, first_spelled, is_capitonym, letter_count, main_example, small,
+  votes_for,
+}
+import ./ways { are_repeated }
 
-// `word` is in small letters. There's a verdict for each letter whose sound isn't the word's first,
-// and it counts the examples of all the word's spellings.
-pub data Capitonym { word: Text, sounds: List<u32>, verdicts: List<Verdict?> }
+// `word` is in small letters. There's a verdict for each letter whose sound isn't the main
+// example's, and it counts the examples of all the word's spellings.
+pub data Capitonym { word: Text, verdicts: List<Verdict?> }
 
-pub fn Capitonym.byte_size(self) -> Int { @word.size + @sounds.size * 4 + @verdicts.size * 16 }
+pub fn Capitonym.byte_size(self) -> Int { @word.size + @verdicts.size * 16 }
 
-// It has this example's sounds, and true verdicts just where they differ from the first.
+// It has true verdicts for this example's sounds, just where they differ from the main one's.
 pub spec fn Capitonym.is_for(self, own: Example, said: [Example], names: [Text]) -> Bool {
   @word == small(own.word)
-    and are_numbers_of(@sounds, own.sounds, names)
     and @verdicts.size == own.sounds.size
     and @verdicts.size == letter_count(own.word)
     and said.size > 0
-    and said[0].sounds.size == own.sounds.size
+    and main_example(said).sounds.size == own.sounds.size
     and every i, verdict in @verdicts {
-      (verdict is none) == (own.sounds[i] == said[0].sounds[i])
+      (verdict is none) == (own.sounds[i] == main_example(said).sounds[i])
         and if verdict is some(it) {
-          it.sound == @sounds[i]
+          names.get(it.sound) == own.sounds[i]
             and it.agreeing == votes_for(said, i, own.sounds[i])
             and it.seen == said.size
         }
@@ -78,7 +80,8 @@ pub fn learn(
       capitonym_in(examples, spelling) is none or _rest.has(small(spelling)) or found.has(spelling)
     }
 
-    apart = set_apart(said)
+    main = main_of(said)
+    apart = set_apart(said, main)
     prove every spelling: Text {
       if capitonym_in(examples, spelling) is not none and small(spelling) == word {
         any it in apart { it.word == spelling }
@@ -100,7 +103,7 @@ pub fn learn(
 
       invariant every i in 0..done { found.has(apart[i].word) }
 
-      kept = capitonym(word, example, said, votes, ids, proof_only(sounds))
+      kept = capitonym(word, example, main, said, votes, ids, proof_only(sounds))
       prove is_kept(kept, example.word, examples, sounds)
       found[example.word] = kept
     }
@@ -109,8 +112,18 @@ pub fn learn(
   found
 }
 
-// The first example of each spelling, if its sounds aren't the word's first.
-fn set_apart(said: [read Example]) -> List<read Example> {
+// A word's first example that has no capital, or its first if they all have one.
+fn main_of(said: [read Example]) -> read Example {
+  proved require said.size > 0
+  claim result == main_example(said)
+
+  said.first_where(it => not it.is_capitalized()) else said[0]
+}
+
+// The first example of each spelling, if its sounds aren't the main one's.
+fn set_apart(said: [read Example], main: Example) -> List<read Example> {
+  from said
+  proved require said.size > 0 and main == main_example(said)
   claim every it in result { is_capitonym(said, it) }
   claim every it in said {
     if is_capitonym(said, it) { result.has(it) }
@@ -127,7 +140,8 @@ fn set_apart(said: [read Example]) -> List<read Example> {
     }
 
     own = same[0]
-    if own.sounds != said[0].sounds { apart.push(own) }
+    prove first_spelled(said, own.word) == own
+    if own.sounds != main.sounds { apart.push(own) }
   }
 
   apart
@@ -166,28 +180,32 @@ fn count_votes(said: [read Example]) -> Map<(Size, Str), u32> {
 fn capitonym(
   word: Str,
   own: Example,
+  main: Example,
   said: [read Example],
   votes: Map<(Size, Str), u32>,
   ids: Map<Str, u32>,
   names: ProofOnly<List<Text>>,
 ) -> Capitonym {
-  proved require said.has(own) and said.size <= 0xffff_ffff
+  proved require said.has(own) and main == main_example(said) and said.size <= 0xffff_ffff
   proved require every it in said { small(it.word) == word }
   proved require are_votes(votes, said) and are_numbered(ids, names, said)
   claim result.is_for(own, said, names)
 
-  sounds = own.sounds.map(sound => ids.get(sound) else never)
+  prove said.has(main) and small(main.word) == small(own.word)
+  prove main.sounds.size == own.sounds.size
   var verdicts = List<Verdict?>()
   for index, sound in own.sounds {
+    prove 0 < votes_for(said, index, sound) <= said.size and ids.has(sound)
     verdicts.push(
-      if sound == said[0].sounds[index] {
+      if sound == main.sounds[index] {
         none
       } else {
         agreeing = votes.get((index, sound)) else never
-        Verdict { sound: sounds[index], agreeing, seen: u32(said.size) }
+        prove agreeing == votes_for(said, index, sound)
+        Verdict { sound: ids.get(sound) else never, agreeing, seen: u32(said.size) }
       }
     )
   }
 
-  Capitonym { word, sounds, verdicts }
+  Capitonym { word, verdicts }
 }

@@ -9,14 +9,14 @@ fn found_in(lines: [Str]) -> Map<Text, Capitonym> {
   learn(repeated, ["0", "1", "2"], proof_only(examples))
 }
 
-test "a later spelling keeps its sounds, with a verdict just where they differ" {
-  found = found_in(["US 01", "us 21", "Us 01", "us 21", "US 20"])
+test "a spelling keeps its sounds, with a verdict just where they differ from the main example" {
+  found = found_in(["US 21", "us 01", "Us 01", "US 21", "us 20"])
   verdict = Verdict { sound: 2, agreeing: 3, seen: 5 }
-  expect found.keys() == ["us"]
-  expect found.get("us") == Capitonym { word: "us", sounds: [2, 1], verdicts: [verdict, none] }
+  expect found.keys() == ["US"]
+  expect found.get("US") == Capitonym { word: "us", verdicts: [verdict, none] }
 }
 
-test "each spelling that differs from the first is kept" {
+test "each spelling that differs from the main example is kept" {
   expect found_in(["us 00", "Us 01", "US 01", "uS 22"]).keys() == ["Us", "US", "uS"]
 }
 

@@ -3,12 +3,19 @@
 part proofs/corpus
 
 import ./model {
-  Place, Sample, are_distinct, place_in, row_of, samples_in, samples_of, small, word_edge,
+  Place, Sample, are_distinct, has_capital, place_in, row_of, samples_in, samples_of, small,
+  word_edge,
 }
 
 // A word, with one sound for each of its letters. A letter is a Unicode code point, and a sound is
 // any text. By convention a silent letter has "", and one like the x of "box" has "K S".
 pub data Example { word: Text, sounds: List<Text> }
+
+internal fn Example.is_capitalized(self) -> Bool {
+  claim result == has_capital(@word)
+
+  @word.bytes.any(byte => byte is 'A'..='Z')
+}
 
 pub type TrainingError = misaligned(index: Int, letter_count: Int, sound_count: Int) | too_large
 
@@ -32,9 +39,11 @@ pub const edge: u32 = 0
 pub data Occurrence { at: u32, sound: u32, sample: ProofOnly<Sample> }
 
 // `symbols` has the words in order and in small letters, with an edge before the first and after
-// each. `text` is the same in the model's symbols.
+// each. `text` is the same in the model's symbols. `in_capitalized` says, for each symbol, whether
+// its example had a capital anywhere.
 pub type Corpus {
   pub readonly symbols: List<u32>,
+  pub readonly in_capitalized: List<Bool>,
   pub readonly occurrences: List<Occurrence>,
   pub readonly alphabet: List<Char>,
   pub readonly sounds: List<Text>,
@@ -48,6 +57,7 @@ pub type Corpus {
   claim every it in @occurrences {
     @sounds.get(it.sound) == it.sample.sound and is_at(@text, it.sample.place, it.at)
   }
+  claim every it in @occurrences { @in_capitalized.get(it.at) == it.sample.in_capitalized }
 
 pub spec fn meaning(symbol: u32, alphabet: [Char]) -> Int {
   require symbol <= alphabet.size
@@ -110,6 +120,7 @@ pub fn Corpus.new(examples: [Example], limit: u32 = max_symbols) -> Corpus fails
 
   var layout = Layout {}
   layout.symbols.reserve_exact(Int(symbol_count) - 1)
+  layout.in_capitalized.reserve_exact(Int(symbol_count) - 1)
   layout.occurrences.reserve_exact(Int(letter_count))
   for done, example in examples {
     invariant layout.is_valid(layout.text) and layout.text.size == layout.symbols.size
@@ -124,6 +135,7 @@ pub fn Corpus.new(examples: [Example], limit: u32 = max_symbols) -> Corpus fails
   prove examples[..examples.size] == examples
   Corpus {
     symbols: take layout.symbols,
+    in_capitalized: take layout.in_capitalized,
     occurrences: take layout.occurrences,
     alphabet: layout.letter_ids.keys(),
     sounds: layout.sound_ids.keys(),
@@ -134,6 +146,7 @@ pub fn Corpus.new(examples: [Example], limit: u32 = max_symbols) -> Corpus fails
 // A corpus that's being built.
 type Layout {
   symbols: List<u32> = [edge],
+  in_capitalized: List<Bool> = [false],
   occurrences: List<Occurrence> = [],
   letter_ids: Map<Char, u32> = Map(),
   sound_ids: Map<Text, u32> = Map(),
@@ -155,6 +168,7 @@ inline fn Layout.add(edit self, example: Example) {
   proof appends_word(@text, small(example.word))
   spec text = @text + letters + [word_edge]
 
+  @in_capitalized.grow_by(example.sounds.size + 1, example.is_capitalized())
   var index = 0
   for letter in example.word.chars {
     invariant 0 <= index <= letters.size and utf8_chars(_rest) == written[index..]

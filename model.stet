@@ -88,19 +88,24 @@ pub spec fn Place.is_whole_word(self) -> Bool {
   @symbols[0] == word_edge and @symbols[@width() - 1] == word_edge
 }
 
-// One letter of one example.
-pub spec data Sample { place: Place, sound: Text }
+// One letter of one example, and whether that example has a capital anywhere.
+pub spec data Sample { place: Place, sound: Text, in_capitalized: Bool }
 
 pub spec fn samples_in(example: Example) -> [Sample] {
   opaque
 
   claim result.size == min(letter_count(example.word), example.sounds.size)
   claim every i, sample in result {
-    sample.place == place_in(small(example.word), i) and sample.sound == example.sounds[i]
+    sample.place == place_in(small(example.word), i)
+      and sample.sound == example.sounds[i]
+      and sample.in_capitalized == has_capital(example.word)
   }
 
-  range_list(0, min(letter_count(example.word), example.sounds.size))
-    .map(i => Sample { place: place_in(small(example.word), i), sound: example.sounds[i] })
+  range_list(0, min(letter_count(example.word), example.sounds.size)).map(i => Sample {
+    place: place_in(small(example.word), i),
+    sound: example.sounds[i],
+    in_capitalized: has_capital(example.word),
+  })
 }
 
 // Every training letter, in the order that they were supplied.
@@ -120,8 +125,19 @@ pub spec fn heard_in(samples: [Sample], context: Place) -> [Text] {
   if context.is_context_of(last.place) { earlier + [last.sound] } else { earlier }
 }
 
+// The first of those sounds that's from an example with no capital.
+pub spec fn first_in_small(samples: [Sample], context: Place) -> Text? {
+  opaque
+
+  claim if result is some(sound) { heard_in(samples, context).has(sound) }
+
+  last = samples.last() else return none
+  if first_in_small(samples[..samples.size - 1], context) is some(sound) { return sound }
+  if context.is_context_of(last.place) and not last.in_capitalized { last.sound } else { none }
+}
+
 // The sound that a table of every context would give. A context that no training letter has leaves
-// it to the next narrower one, and a whole word keeps its first pronunciation.
+// it to the next narrower one, and a whole word has its main example's sound.
 pub spec fn unpruned(samples: [Sample], context: Place) -> Text? {
   opaque
 
@@ -131,7 +147,8 @@ pub spec fn unpruned(samples: [Sample], context: Place) -> Text? {
   width = context.width()
   narrower = if width > 1 { unpruned(samples, context.narrowed(width - 1)) } else { none }
   if heard.size == 0 { return narrower }
-  if context.is_whole_word() { heard[0] } else { vote(heard, narrower) }
+  if context.is_whole_word() { return first_in_small(samples, context) else heard[0] }
+  vote(heard, narrower)
 }
 
 pub spec fn narrower_sound(samples: [Sample], context: Place) -> Text? {
@@ -196,7 +213,10 @@ pub spec fn examples_of(examples: [Example], word: [u8]) -> [Example] {
 
 // Of a word's examples, it's the first that has no capital. If they all have one, it's the first.
 pub spec fn main_example(said: [Example]) -> Example {
+  opaque
+
   require said.size > 0
+  claim said.has(result)
 
   said.first_where(it => not has_capital(it.word)) else said[0]
 }
@@ -206,9 +226,9 @@ pub spec fn first_spelled(examples: [Example], word: Str) -> Example? {
   examples.first_where(it => it.word == word)
 }
 
-// Among a word's examples, this is its spelling's first, and its sounds aren't the word's first.
+// Among a word's examples, this is its spelling's first, and its sounds aren't the main one's.
 pub spec fn is_capitonym(said: [Example], own: Example) -> Bool {
-  first_spelled(said, own.word) == own and said.has(own) and own.sounds != said[0].sounds
+  first_spelled(said, own.word) == own and said.has(own) and own.sounds != main_example(said).sounds
 }
 
 // The spelling's first example, if it's a capitonym.
@@ -227,12 +247,20 @@ pub spec fn capitonym_in(examples: [Example], word: Str) -> Example? {
   if is_capitonym(all, own) { own } else { none }
 }
 
-// A capitonym's sound for this letter, if it differs from the word's first. These have to be
+// The example that this spelling of a taught word gets.
+pub spec fn example_for(examples: [Example], word: Str) -> Example {
+  require examples_of(examples, small(word)).size > 0
+
+  capitonym_in(examples, word) else main_example(examples_of(examples, small(word)))
+}
+
+// A capitonym's sound for this letter, if it differs from the main example's. These have to be
 // stored.
 pub spec fn own_sound(examples: [Example], word: Str, index: Int) -> Text? {
   own = try capitonym_in(examples, word)
   sound = own.sounds.get(index)
-  if sound == examples_of(examples, small(word))[0].sounds.get(index) { none } else { sound }
+  main = main_example(examples_of(examples, small(word)))
+  if sound == main.sounds.get(index) { none } else { sound }
 }
 
 // The sound that a table of every context would give this letter of this spelling.
@@ -258,14 +286,15 @@ pub spec fn ways_in(examples: [Example]) -> [Example] {
   if any way in earlier { spoken(way) == spoken(last) } { earlier } else { earlier + [last] }
 }
 
-// A word's ways as they're suggested for this spelling. A capitonym takes its way to the front.
+// A word's ways as they're suggested for this spelling. The one that it gets comes first.
 pub spec fn ways_for(examples: [Example], word: Str) -> [Example] {
   opaque
 
   claim result.size == ways_in(examples_of(examples, small(word))).size
 
   ways = ways_in(examples_of(examples, small(word)))
-  own = capitonym_in(examples, word) else return ways
+  if ways.size == 0 { return ways }
+  own = example_for(examples, word)
   at = ways.find_where(way => spoken(way) == spoken(own)) else return ways
   [own] + ways[..at] + ways[at + 1..]
 }

@@ -22,7 +22,7 @@ import ./flat_table { FlatTable, Item, Poll, Verdict, max_entry_bytes }
 import ./model {
   Place, Sample, are_distinct, count_alike, examples_of, heard_in, letter_count, overrules,
   place_in, samples_of, unpruned, ways_in, capitonym_in, own_sound, small, spoken, votes_for,
-  ways_for,
+  example_for, ways_for,
 }
 import ./training { is_table_for, outgrows, places_of }
 import ./way_table { Way, WayTable, size_of }
@@ -34,7 +34,7 @@ pub type TrainingError = corpus.TrainingError
 
 // A stored context, in small letters, and its sound. Of the `seen` letters in the examples that had
 // this context, `agreeing` had this sound. An entry that has a `spelling` matches only that one, as
-// where "polish" was taught other sounds than "Polish".
+// where "Polish" was taught other sounds than "polish".
 pub data Evidence { sound: Str, context: Context, agreeing: Int, seen: Int, spelling: Str? = none }
 
 // What's suggested for one letter. It's unfamiliar if no example had it, as a capital or a small
@@ -57,6 +57,7 @@ pub type Pronouncer {
   samples: ProofOnly<List<Sample>>,
   examples: ProofOnly<List<Example>>,
 }
+  claim @samples == samples_of(@examples) and every it in @examples { it.is_aligned() }
   claim Listings { items: @ways.added, sounds: @sound_names }.are_all(@examples)
   claim capitonyms.are_all(@capitonyms, @examples, @sound_names)
   claim is_table_for(@entries.added, @samples, @sound_names)
@@ -121,7 +122,8 @@ internal spec fn are_apart(all: [Evidence]) -> Bool {
 }
 
 // Learns from the examples, and keeps no reference to them. A capital from A to Z is read as its
-// small letter. A spelling that's given several pronunciations gets the first.
+// small letter. Each spelling gets its own first example. One that has none gets its word's main
+// example, which is the first that has no capital, or the first if they all have one.
 pub fn Pronouncer.train(examples: [Example]) -> Pronouncer fails TrainingError {
   spec are_aligned = every example in examples { example.is_aligned() }
 

@@ -250,6 +250,14 @@ test "a word with very many ways is quick to learn" {
   expect suggested(voice, "a", 2) == ["0: taught, 1", "1: taught, 1"]
 }
 
+// Pronouncing it would try some 10^10 widths.
+test "a long word's ways are quick to suggest, if there are no capitonyms" {
+  word = "a".repeat(200_000)
+  rest = " A".repeat(199_999)
+  expect suggested(taught(["{word} A{rest}", "{word} E{rest}"]), word)
+    == ["A{rest}: taught, 1", "E{rest}: taught, 1"]
+}
+
 fn listed(voice: Pronouncer) -> List<Text> {
   voice.stored()
     .map(it => {
@@ -327,8 +335,8 @@ test "a capitonym's entry counts every spelling, and matches just its own" {
   expect explained(voice, each("us", "Us", "uS")) == "#[u]s#=AH:1/3 [s]=S:3/3"
   expect suggested(voice, "Us") == ["AH S: taught, 1", "Y S: taught, 2"]
 
-  // It takes two bytes for its spelling, two for its word and 20 for each letter.
-  expect voice.byte_size() == taught(["us AH S", "us Y S", "us Y S"]).byte_size() + 44
+  // It takes two bytes for its spelling, two for its word and 16 for each letter.
+  expect voice.byte_size() == taught(["us AH S", "us Y S", "us Y S"]).byte_size() + 36
 }
 
 test "a capitonym comes back lined up as it was taught" {

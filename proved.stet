@@ -9,7 +9,7 @@ import ./corpus { Example }
 import ./model {
   Place, Sample, examples_of, heard_in, letter_count, narrower_sound, overrules, place_in,
   samples_in, samples_of, spoken, unpruned, ways_in, capitonym_in, own_sound, small, small_letter,
-  first_spelled, has_capital, main_example, sound_for, votes_for, ways_for,
+  example_for, first_spelled, has_capital, main_example, sound_for, votes_for, ways_for,
 }
 import ./pronouncer { Evidence, Pronouncer, Reading, Suggestion, are_apart, are_read_as }
 
@@ -27,8 +27,7 @@ pub proof fn taught_words_come_back(examples: [Example], index: Int) {
 
   prove first_spelled(examples, taught.word) == taught
   spelling_is_among_word(examples, taught.word)
-  said = examples_of(examples, small(taught.word))
-  prove (capitonym_in(examples, taught.word) else said[0]).sounds == taught.sounds
+  prove example_for(examples, taught.word).sounds == taught.sounds
   just_capitonyms_are_told_apart(examples, taught.word)
 }
 
@@ -46,10 +45,10 @@ pub proof fn untaught_spellings_get_the_main_example(examples: [Example], word: 
   just_capitonyms_are_told_apart(examples, word)
 }
 
-// A word that was taught gets the sounds that were listed first, in any spelling but a capitonym.
+// A word that was taught gets the sounds of its main example, in any spelling but a capitonym.
 pub proof fn just_capitonyms_are_told_apart(examples: [Example], word: Str) {
   spec said = examples_of(examples, small(word))
-  spec taught = capitonym_in(examples, word) else said[0]
+  spec taught = capitonym_in(examples, word) else main_example(said)
 
   require said.size > 0
 
@@ -60,13 +59,7 @@ pub proof fn just_capitonyms_are_told_apart(examples: [Example], word: Str) {
   }
 
   if Pronouncer.train(examples) returns voice {
-    prove examples.has(taught) and small(taught.word) == small(word)
-    prove every i, reading in voice.pronounce(word) {
-      reading is :known(it) and it.sound == taught.sounds[i]
-    } by {
-      model.whole_word_is_as_first_taught(examples, small(word), i)
-      pruning_changes_no_sound(examples, word, i)
-    }
+    pronouncer.taught_word_gets_its_example(voice, word)
   }
 }
 
@@ -179,7 +172,7 @@ pub proof fn just_unfamiliar_letters_are_flagged(examples: [Example], word: Str,
   if Pronouncer.train(examples) returns _ {
     pruning_changes_no_sound(examples, word, index)
     if own_sound(examples, word, index) is not none {
-      model.whole_word_is_as_first_taught(examples, small(word), index)
+      model.whole_word_is_as_main(examples, small(word), index)
     }
 
     has_sound_if_seen(samples_of(examples), place_in(small(word), index))
@@ -369,7 +362,6 @@ pub proof fn guesses_are_true(examples: [Example], word: Str, limit: Int, rank: 
 
 // Rule 9. No two suggestions sound alike, of whatever kind.
 pub proof fn no_two_sound_alike(voice: Pronouncer, word: Str, limit: Int, i: Int, j: Int) {
-  spec said = examples_of(voice.lessons(), small(word))
   spec ways = ways_for(voice.lessons(), word)
 
   claim if voice.suggest(word, limit) returns all and 0 <= i < j < all.size {
@@ -378,7 +370,7 @@ pub proof fn no_two_sound_alike(voice: Pronouncer, word: Str, limit: Int, i: Int
 
   if voice.suggest(word, limit) returns all and 0 <= i < j < all.size and ways.size > 1 {
     ways_for_cover(voice.lessons(), word)
-    pronouncer.ways_sound_as_taught(all[i], ways[i], all[j], ways[j], said)
+    pronouncer.named_sound_as_taught(all[i].sounds, ways[i], all[j].sounds, ways[j])
   }
 }
 

@@ -89,66 +89,38 @@ pub fn Pronouncer.suggest(self, word: Str, limit: Int) -> List<Suggestion> {
 
   if limit <= 0 { return [] }
 
-  taught = @ways_of(word)
+  var taught = @ways_of(word)
   if taught.is_empty() { return @best_and_guesses(word, limit) }
-  taught.first_items(limit).map(way => @as_taught(way))
+  taught.truncate(limit)
+  taught
 }
 
 // It's empty unless the word was taught several ways.
-fn Pronouncer.ways_of(self, word: Str) -> List<Way> {
+fn Pronouncer.ways_of(self, word: Str) -> List<Suggestion> {
   spec said = examples_of(@examples, small(word))
 
   claim result.is_empty() == (ways_in(said).size <= 1)
-  claim result.is_empty() or are_ways(result, ways_for(@examples, word), said, @sound_names)
-  claim every way in result {
-    every id in way.sounds { id < @sound_names.size }
+  claim result.is_empty() or are_taught_as(result, ways_for(@examples, word), said)
+
+  var all = @ways.get(word.lower_ascii()).map(way => @as_taught(way))
+  if all.is_empty() { return all }
+  prove are_taught_as(all, ways_in(said), said)
+
+  // If no spelling differs from its main example, each gets the way that was listed first.
+  if @capitonyms.is_empty() {
+    proof first_way_leads(all, @examples, word)
+    return all
   }
 
-  var all = @ways.get(word.lower_ascii())
-  if all.is_empty() { return all }
-
-  // A capitonym's own way goes first, lined up as `pronounce` gives it.
-  capitonym = @capitonyms.get(word) else return all
-  spec example = capitonym_in(@examples, word) else never
-  spec firsts = ways_in(said)
-  proof model.ways_cover(said)
-  at = @find_way(all, capitonym.sounds, proof_only(firsts), proof_only(example))
+  // The way that this spelling gets goes first, lined up as `pronounce` gives it.
+  best = @best_sounds(word)
+  proof answer_is_a_way(self, word, all, best)
+  at = all.find_where(way => alike.are_alike(way.sounds, best)) else never
   spec was = all
   way = all.remove(at)
-  all.insert(0, Way { sounds: capitonym.sounds, count: way.count })
-  proof own_way_leads(was, all, at, example, said, @sound_names)
+  all.insert(0, Suggestion { sounds: best, kind: way.kind })
+  proof own_way_leads(was, all, at, @examples, word)
   all
-}
-
-// The index of the way that sounds like `own`.
-fn Pronouncer.find_way(
-  self,
-  all: [Way],
-  own: [u32],
-  firsts: ProofOnly<List<Example>>,
-  example: ProofOnly<Example>,
-) -> Size {
-  proved require are_numbers_of(own, example.sounds, @sound_names) and all.size == firsts.size
-  proved require every i, it in all { are_numbers_of(it.sounds, firsts[i].sounds, @sound_names) }
-  proved require any first in firsts { spoken(first) == spoken(example) }
-  claim firsts.find_where(first => spoken(first) == spoken(example)) == result
-
-  heard = @sounded(own, example)
-  for at, way in all {
-    if @sounded(way.sounds, proof_only(firsts[at])) == heard { return at }
-  }
-
-  never
-}
-
-// The sounds that aren't silent.
-fn Pronouncer.sounded(self, ids: [u32], example: ProofOnly<Example>) -> List<Text> {
-  proved require are_numbers_of(ids, example.sounds, @sound_names)
-  claim result == spoken(example)
-
-  names = ids.map(id => @sound_names[id])
-  prove names == example.sounds
-  names.filter(sound => sound != "")
 }
 
 fn Pronouncer.as_taught(self, way: Way) -> Suggestion {

@@ -13,8 +13,8 @@ import ./corpus { Corpus, Occurrence, TrainingError, edge, is_at, meaning, sampl
 import ./flat_table { Builder, FlatTable, Item, Verdict, Votes, max_entry_bytes, packed_size }
 import ./level { Group, Level, are_in_order, having }
 import ./model {
-  Place, Sample, are_distinct, heard_in, letter_count, narrower_sound, overrules, unpruned,
-  word_edge,
+  Place, Sample, are_distinct, first_in_small, heard_in, letter_count, narrower_sound, overrules,
+  unpruned, word_edge,
 }
 import ./tally { Tally, name_of, names_of, winner }
 
@@ -243,9 +243,10 @@ inline fn hold_vote(
     votes.add(member.sound, proof_only(cast[..done]))
   }
 
-  // A whole word's members are its pronunciations, and the first is kept so as not to mix them.
+  // A whole word's members are its pronunciations, and the main one is kept so as not to mix them.
   sound = if is_whole_word {
-    members[0].sound
+    proof main_member_decides(corpus, context)
+    (members.first_where(it => not corpus.in_capitalized[it.at]) else members[0]).sound
   } else {
     winner(votes, inherited, corpus.sounds, proof_only(cast))
   }

@@ -43,7 +43,7 @@ pub spec fn Listings.are_all(self, examples: [Example]) -> Bool {
 
 // It has all the examples of each word that has more than one.
 pub spec fn are_repeated(repeated: Map<Text, List<read Example>>, examples: [Example]) -> Bool {
-  (every word, said in repeated { said == examples_of(examples, word) })
+  (every word, said in repeated { said == examples_of(examples, word) and said.size > 1 })
     and every word: Text { examples_of(examples, word).size <= 1 or repeated.has(word) }
 }
 

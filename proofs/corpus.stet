@@ -7,6 +7,7 @@ spec fn Layout.is_valid(self, text: [Int]) -> Bool {
   letters = @letter_ids.entry_list()
   sounds = @sound_ids.entry_list()
   @occurrences.size < @symbols.size <= text.size
+    and @in_capitalized.size == text.size
     and letters.size <= @occurrences.size
     and sounds.size <= @occurrences.size
     and (every i, entry in letters { entry.value == i + 1 })
@@ -18,6 +19,7 @@ spec fn Layout.is_valid(self, text: [Int]) -> Bool {
     and (every it in @occurrences {
       it.sound < sounds.size and sounds[it.sound].key == it.sample.sound
     })
+    and (every it in @occurrences { @in_capitalized.get(it.at) == it.sample.in_capitalized })
     and every it in @occurrences { is_at(text, it.sample.place, it.at) }
 }
 

@@ -98,6 +98,23 @@ proof fn members_are_heard(occurrences: [Occurrence], count: Int, context: Place
   if count > 0 { members_are_heard(occurrences, count - 1, context) }
 }
 
+proof fn first_small_member(corpus: Corpus, count: Int, context: Place) {
+  spec members = members_of(corpus.occurrences, count, context)
+  spec first = first_in_small(corpus.samples()[..count], context)
+
+  require 0 <= count <= corpus.occurrences.size
+  decreases count
+
+  claim (first is none) == every it in members { it.sample.in_capitalized }
+  claim every i, it in members {
+    if not it.sample.in_capitalized and (every j in 0..i { members[j].sample.in_capitalized }) {
+      first == it.sample.sound
+    }
+  }
+
+  if count > 0 { first_small_member(corpus, count - 1, context) }
+}
+
 // A letter has a child's context exactly when it has the parent's, and then the child's symbol.
 proof fn has_child(corpus: Corpus, it: Occurrence, parent: Place?, key: u32) {
   spec child = child_of(parent, meaning(key, corpus.alphabet))

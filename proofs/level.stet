@@ -4,7 +4,7 @@ part of level
 
 // What a place holds until its member is copied there.
 spec fn blank() -> Sample {
-  Sample { place: Place { symbols: [0], focus: 0 }, sound: "" }
+  Sample { place: Place { symbols: [0], focus: 0 }, sound: "", in_capitalized: false }
 }
 
 proof fn having_counts(

@@ -199,14 +199,67 @@ pub proof fn whole_word_is_heard(examples: [Example], word: Str, index: Int, sou
   }
 }
 
-pub proof fn whole_word_is_as_first_taught(examples: [Example], word: Str, index: Int) {
+proof fn first_in_small_joins(a: [Sample], b: [Sample], context: Place) {
+  decreases b.size
+  claim first_in_small(a + b, context)
+    == (first_in_small(a, context) else first_in_small(b, context))
+
+  if b.size == 0 {} else { first_in_small_joins(a, b[..b.size - 1], context) }
+}
+
+// The samples of one example all have its capitals, or lack of them.
+proof fn first_in_small_of_one(samples: [Sample], context: Place, in_capitalized: Bool) {
+  require every it in samples { it.in_capitalized == in_capitalized }
+  decreases samples.size
+  claim first_in_small(samples, context)
+    == if in_capitalized { none } else { heard_in(samples, context).first() }
+
+  if samples.size > 0 {
+    first_in_small_of_one(samples[..samples.size - 1], context, in_capitalized)
+  }
+}
+
+proof fn whole_word_in_small(examples: [Example], word: Str, index: Int) {
+  spec first = examples_of(examples, word).first_where(it => not has_capital(it.word))
+
+  require 0 <= index < letter_count(word), every example in examples { example.is_aligned() }
+  decreases examples.size
+
+  claim if first is some(it) {
+    index < it.sounds.size
+      and first_in_small(samples_of(examples), place_in(word, index)) == it.sounds[index]
+  } else {
+    first_in_small(samples_of(examples), place_in(word, index)) is none
+  }
+
+  unfold samples_of(examples)
+  if examples.last() is some(last) {
+    earlier = examples[..examples.size - 1]
+    prove examples == earlier + [last]
+    whole_word_in_small(earlier, word, index)
+    first_in_small_joins(samples_of(earlier), samples_in(last), place_in(word, index))
+    first_in_small_of_one(samples_in(last), place_in(word, index), has_capital(last.word))
+    whole_word_in_example(last, word, index)
+  }
+}
+
+pub proof fn whole_word_is_as_main(examples: [Example], word: Str, index: Int) {
   spec said = examples_of(examples, word)
 
   require 0 <= index < letter_count(word), every example in examples { example.is_aligned() }
   require said.size > 0
 
-  claim index < said[0].sounds.size
-    and unpruned(samples_of(examples), place_in(word, index)) == said[0].sounds[index]
+  claim index < main_example(said).sounds.size
+    and unpruned(samples_of(examples), place_in(word, index)) == main_example(said).sounds[index]
 
   whole_word_is_heard(examples, word, index, "")
+  whole_word_in_small(examples, word, index)
+}
+
+pub proof fn first_way_is_first_listed(said: [Example]) {
+  require said.size > 0
+  decreases said.size
+  claim ways_in(said).size > 0 and ways_in(said)[0] == said[0]
+
+  if said.size > 1 { first_way_is_first_listed(said[..said.size - 1]) }
 }

@@ -52,9 +52,7 @@ proof fn own_sound_overrules(examples: [Example], word: Str, index: Int) {
   utf8_chars_size(word)
   spelling_is_among_word(examples, word)
   prove every it in said { examples.has(it) }
-  if said.size > 0 {
-    model.whole_word_is_as_first_taught(examples, small(word), index)
-  }
+  if said.size > 0 { model.whole_word_is_as_main(examples, small(word), index) }
 
   prove if needs_own_entry(examples, word, index) { own_sound(examples, word, index) is not none }
   prove if own_sound(examples, word, index) is not none { needs_own_entry(examples, word, index) }
@@ -107,18 +105,8 @@ proof fn ways_for_cover(examples: [Example], word: Str) {
     any way in ways { spoken(way) == spoken(example) }
   }
 
-  claim if said.size > 0 {
-    ways.size > 0 and ways[0] == (capitonym_in(examples, word) else said[0])
-  }
+  claim if said.size > 0 { ways.size > 0 and ways[0] == example_for(examples, word) }
 
   model.ways_cover(said)
-  if said.size > 0 { first_way_is_first_listed(said) }
-}
-
-proof fn first_way_is_first_listed(said: [Example]) {
-  require said.size > 0
-  decreases said.size
-  claim ways_in(said).size > 0 and ways_in(said)[0] == said[0]
-
-  if said.size > 1 { first_way_is_first_listed(said[..said.size - 1]) }
+  if said.size > 0 { prove said.has(example_for(examples, word)) }
 }

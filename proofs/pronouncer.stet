@@ -47,3 +47,24 @@ internal proof fn reads_as_unpruned(samples: [Sample], place: Place, reading: Re
   decided_at = if reading is :known(evidence) { evidence.context.place().width() } else { 0 }
   model.quiet_keeps_sound(samples, place, decided_at, place.width())
 }
+
+internal proof fn taught_word_gets_its_example(voice: Pronouncer, word: Str) {
+  spec taught = example_for(voice.lessons(), word)
+
+  require examples_of(voice.lessons(), small(word)).size > 0
+
+  claim voice.pronounce(word).size == taught.sounds.size
+  claim every i, reading in voice.pronounce(word) {
+    reading is :known(it) and it.sound == taught.sounds[i]
+  }
+
+  prove voice.lessons().has(taught) and small(taught.word) == small(word)
+  prove every i, reading in voice.pronounce(word) {
+    reading is :known(it) and it.sound == taught.sounds[i]
+  } by {
+    model.whole_word_is_as_main(voice.lessons(), small(word), i)
+    if own_sound(voice.lessons(), word, i) is none {
+      reads_as_unpruned(voice.taught(), place_in(small(word), i), reading)
+    }
+  }
+}

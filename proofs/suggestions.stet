@@ -67,21 +67,70 @@ proof fn poll_is_true(voice: Pronouncer, context: Context, poll: Poll) {
   model.overruling_was_voted(voice.samples, context.place(), "")
 }
 
+spec fn are_taught_as(all: [Suggestion], ways: [Example], said: [Example]) -> Bool {
+  all.size == ways.size and every i, it in all { it.is_way(ways[i], said) }
+}
+
+proof fn first_way_leads(all: [Suggestion], examples: [Example], word: Str) {
+  spec said = examples_of(examples, small(word))
+
+  require said.size > 0, are_taught_as(all, ways_in(said), said)
+  require every spelling: Text { capitonym_in(examples, spelling) is none }
+
+  claim are_taught_as(all, ways_for(examples, word), said)
+
+  model.first_way_is_first_listed(said)
+  prove small(said[0].word) == small(word) and capitonym_in(examples, said[0].word) is none
+  prove example_for(examples, word).sounds == said[0].sounds
+  prove spoken(example_for(examples, word)) == spoken(said[0])
+  prove ways_for(examples, word) == [example_for(examples, word)] + ways_in(said)[1..]
+}
+
+// The answer is the spelling's example, so it sounds like just the way that that example does.
+proof fn answer_is_a_way(voice: Pronouncer, word: Str, all: [Suggestion], best: [LetterSound]) {
+  spec said = examples_of(voice.examples, small(word))
+  spec own = example_for(voice.examples, word)
+
+  require said.size > 0, are_taught_as(all, ways_in(said), said)
+  require are_read_as(best, voice.pronounce(word))
+
+  claim are_named(best, own.sounds)
+  claim every i, it in all {
+    sound_alike(it.sounds, best) == (spoken(ways_in(said)[i]) == spoken(own))
+  }
+
+  claim any it in all { sound_alike(it.sounds, best) }
+
+  taught_word_gets_its_example(voice, word)
+  model.ways_cover(said)
+  prove said.has(own)
+  prove every i, it in all {
+    sound_alike(it.sounds, best) == (spoken(ways_in(said)[i]) == spoken(own))
+  } by {
+    named_sound_as_taught(it.sounds, ways_in(said)[i], best, own)
+  }
+}
+
 proof fn own_way_leads(
-  was: [Way],
-  now: [Way],
+  was: [Suggestion],
+  now: [Suggestion],
   at: Int,
-  own: Example,
-  said: [Example],
-  names: [Text],
+  examples: [Example],
+  word: Str,
 ) {
-  spec firsts = ways_in(said)
+  spec said = examples_of(examples, small(word))
+  spec own = example_for(examples, word)
 
-  require are_ways(was, firsts, said, names), 0 <= at < was.size, now.size == was.size
-  require spoken(firsts[at]) == spoken(own), now[1..] == was[..at] + was[at + 1..]
-  require are_numbers_of(now[0].sounds, own.sounds, names), now[0].count == was[at].count
+  require said.size > 0, are_taught_as(was, ways_in(said), said)
+  require 0 <= at < was.size, now.size == was.size, now[1..] == was[..at] + was[at + 1..]
+  require spoken(ways_in(said)[at]) == spoken(own)
+  require are_named(now[0].sounds, own.sounds), now[0].kind == was[at].kind
 
-  claim are_ways(now, [own] + firsts[..at] + firsts[at + 1..], said, names)
+  claim are_taught_as(now, ways_for(examples, word), said)
+
+  firsts = ways_in(said)
+  model.ways_cover(said)
+  prove ways_for(examples, word) == [own] + firsts[..at] + firsts[at + 1..]
 }
 
 spec fn are_named(sounds: [LetterSound], names: [Text]) -> Bool {
@@ -100,16 +149,15 @@ proof fn audible_are_spoken(sounds: [LetterSound], names: [Text]) {
   }
 }
 
-internal proof fn ways_sound_as_taught(
-  a: Suggestion,
+internal proof fn named_sound_as_taught(
+  a: [LetterSound],
   a_way: Example,
-  b: Suggestion,
+  b: [LetterSound],
   b_way: Example,
-  said: [Example],
 ) {
-  require a.is_way(a_way, said), b.is_way(b_way, said)
-  claim if sound_alike(a.sounds, b.sounds) { spoken(a_way) == spoken(b_way) }
+  require are_named(a, a_way.sounds), are_named(b, b_way.sounds)
+  claim sound_alike(a, b) == (spoken(a_way) == spoken(b_way))
 
-  audible_are_spoken(a.sounds, a_way.sounds)
-  audible_are_spoken(b.sounds, b_way.sounds)
+  audible_are_spoken(a, a_way.sounds)
+  audible_are_spoken(b, b_way.sounds)
 }

@@ -37,6 +37,30 @@ proof fn members_cast_votes(corpus: Corpus, context: Place) {
   members_are_heard(corpus.occurrences, corpus.occurrences.size, context)
 }
 
+// A whole word has the sound of its first member with no capital, or failing that of its first.
+proof fn main_member_decides(corpus: Corpus, context: Place) {
+  spec members = members_in(corpus, context)
+
+  require context.is_whole_word(), members.size > 0
+
+  claim every it in members { corpus.in_capitalized.get(it.at) == it.sample.in_capitalized }
+  claim every it in members { corpus.sounds.get(it.sound) == it.sample.sound }
+  claim if (every it in members { it.sample.in_capitalized }) {
+    unpruned(corpus.samples(), context) == members[0].sample.sound
+  }
+
+  claim every i, it in members {
+    if not it.sample.in_capitalized and (every j in 0..i { members[j].sample.in_capitalized }) {
+      unpruned(corpus.samples(), context) == it.sample.sound
+    }
+  }
+
+  prove corpus.samples()[..corpus.occurrences.size] == corpus.samples()
+  members_match(corpus.occurrences, corpus.occurrences.size, context)
+  members_are_heard(corpus.occurrences, corpus.occurrences.size, context)
+  first_small_member(corpus, corpus.occurrences.size, context)
+}
+
 // The tally lists sounds that were heard, each once and with its count.
 spec fn has_votes_of(votes: Tally, heard: [Text], sounds: [Text]) -> Bool {
   opaque

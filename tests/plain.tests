@@ -61,13 +61,16 @@ pub fn train(examples: [Example]) -> Plain {
 
   var plain = Plain { entries: Map(), overruling: Map(), heard, examples }
   for example in examples {
+    said = examples.filter(it => small(it.word) == small(example.word))
+    main = said.first_where(it => it.word == small(it.word)) else said[0]
     for index in 0..example.sounds.size {
       var narrower: Text? = none
       contexts = contexts_of(example.word, index)
       for context in contexts {
         if not plain.entries.has(context) {
           sounds = heard.get(context) else panic("it was filed above")
-          entry = vote(context, context == contexts.last(), sounds, narrower)
+          whole = if context == contexts.last() { main.sounds[index] } else { none }
+          entry = vote(context, whole, sounds, narrower)
           plain.entries[context] = entry
           if narrower != entry.sound { plain.overruling[context] = entry }
         }
@@ -80,12 +83,13 @@ pub fn train(examples: [Example]) -> Plain {
   plain
 }
 
-fn vote(context: Str, is_whole_word: Bool, sounds: [Text], narrower: Text?) -> Entry {
+// `whole` is the main example's sound, if the context is a whole word.
+fn vote(context: Str, whole: Text?, sounds: [Text], narrower: Text?) -> Entry {
   choices = Set.of(sounds).keys().sorted()
   most = choices.map(choice => sounds.count(each => each == choice)).max() else 0
   leaders = choices.filter(choice => sounds.count(each => each == choice) == most)
-  sound = if is_whole_word {
-    sounds[0]
+  sound = if whole is some(it) {
+    it
   } else if narrower is some(it) and leaders.has(it) {
     it
   } else {
