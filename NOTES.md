@@ -39,7 +39,7 @@ None.
 - If sounds tie for the most votes in a context, the narrower context's sound stays if it's one of
   them. Otherwise the first in byte order wins. So the order of the examples only matters among
   the pronunciations of one word.
-- An example that's supplied twice votes twice.
+- Every example votes, even an acronym that's spelled out. One that's supplied twice votes twice.
 - An empty word, or no examples at all, is accepted and teaches nothing.
 - An unfamiliar letter keeps its place in the word. Its neighbors are decided by contexts that stop
   short of it.

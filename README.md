@@ -44,7 +44,9 @@ or L at index 2, by [l]
 
 An example has one sound for each letter. A sound is any text, such as `""` for a silent letter or `"K S"` for an x. If a spelling is given several pronunciations, it gets the first, and `suggest` lists them all.
 
-A letter is a Unicode code point. A capital from A to Z is read as its small letter, both in the examples and in the words that you ask about, so you can pass words as they're printed. Any other letter is compared exactly, so É and é are different letters, and you should normalize accents first. An unfamiliar letter is flagged just as you wrote it.
+A letter is a Unicode code point. A capital from A to Z is read as its small letter, both in the examples and in the words that you ask about, so you can pass words as they're printed. **But acronyms that are spelled out can spoil new words.** Some dictionaries are wholly in capitals, so training doesn't guess which examples are acronyms, and every example teaches. If you add US (`"Y UW", "EH S"`), UK, IT, AM and BBC to the demo's dictionary, "bus" goes from B AH S to B Y UW EH S. If that hurts, leave spelled-out acronyms out of training.
+
+A letter outside A to Z is compared exactly, so É and é are different letters, and you should normalize accents first. An unfamiliar letter is flagged just as you wrote it.
 
 | Call | What it does |
 |-|-|

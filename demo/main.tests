@@ -74,6 +74,20 @@ test "capitals in the examples cost nothing" {
   expect ranks_of(all).count(rank => rank == 0) == 78
 }
 
+// README.md warns of this, with the same example.
+test "acronyms that are spelled out teach new words, as any example does" {
+  acronyms = [
+    Example { word: "US", sounds: ["Y UW", "EH S"] },
+    Example { word: "UK", sounds: ["Y UW", "K EY"] },
+    Example { word: "IT", sounds: ["AY", "T IY"] },
+    Example { word: "AM", sounds: ["EY", "EH M"] },
+    Example { word: "BBC", sounds: ["B IY", "B IY", "S IY"] },
+  ]
+
+  expect Pronouncer.train(examples()).sounds("bus") == ["B", "AH", "S"]
+  expect Pronouncer.train(examples() + acronyms).sounds("bus") == ["B", "Y UW", "EH S"]
+}
+
 fn printed_for(word: Str) -> Text {
   var stdout = FakeStdout.new()
   with Console = edit stdout, Env = FakeEnv { arguments: [word] } { expect main() == 0 }
