@@ -35,6 +35,8 @@ None.
 - Punctuation is a letter like any other. The caller splits text into words.
 - `UnfamiliarLetter`'s message has just the letter, even an invisible one, since the failure holds it.
 - A word's length has no limit.
+- The reported size is within a quarter of the memory that a pronouncer keeps. That includes what it
+  takes to hold each sound and capitonym, which the 4 GiB limit doesn't.
 - No table is saved. A program trains when it starts.
 - If sounds tie for the most votes in a context, the narrower context's sound stays if it's one of
   them. Otherwise the first in byte order wins. So the order of the examples only matters among

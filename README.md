@@ -55,7 +55,8 @@ A letter outside A to Z is compared exactly, so É and é are different letters,
 | `sounds(word)` | Returns just the sounds, and fails with `UnfamiliarLetter` at the first letter that it can't read. |
 | `suggest(word, limit)` | Returns at most `limit` pronunciations, best first. Zero or less gives none. |
 | `stored()` | Lists every entry of the table, as evidence. |
-| `entry_count()`, `byte_size()` | Say how large the table is. |
+| `entry_count()` | Says how many entries the table has. |
+| `byte_size()` | Estimates the memory that the pronouncer keeps, to within a quarter in a native build. Training needs more while it runs. |
 
 Evidence has the `sound`, the `context` that decided it, how many training letters were `seen` in that context, and how many of those were `agreeing`. It counts a capital and its small letter together, and its context is in small letters. It borrows from the pronouncer and the word, and so do the results of `sounds` and `suggest`.
 
@@ -66,7 +67,7 @@ A spelling that you taught always comes back as you first taught it. Any other s
 
 Capitals can't always tell which word is meant, and the pronouncer doesn't see the sentence. If you teach "Polish" and "polish", then "Polish" always gets the nationality's sounds, even in "Polish the silver". "POLISH" always gets the verb's, even in the headline "POLISH ELECTION". `suggest` lists both ways for either.
 
-A capitonym has an entry for each letter where its sound differs. That entry's evidence has the whole word as its context, and a `spelling`, which is the only one that it matches. For any other entry, `spelling` is none. Capitonyms count in `byte_size`, at about 22 bytes a letter, but not toward the 4 GiB limit.
+A capitonym has an entry for each letter where its sound differs. That entry's evidence has the whole word as its context, and a `spelling`, which is the only one that it matches. For any other entry, `spelling` is none. A capitonym takes about 140 bytes, and 16 to 20 more for each of its letters. That counts in `byte_size`, but not toward the 4 GiB limit. It adds up if you merge a dictionary in capitals with one that lines up its silent letters differently: 17,576 capitonyms of five letters take about 4 MB.
 
 ## Suggestions
 A `Suggestion` has `sounds`, which has `:known(sound)` or `:unfamiliar(letter)` for each letter, and a `kind`. No two sound alike, which means being the same once silent letters are dropped.
@@ -155,7 +156,8 @@ These are only tested:
 - That the table is small. On 10,000 invented words, it keeps under a thirtieth of the contexts, at under 18 bytes each. On 130,000, suggestions add under a quarter.
 - That the filters stop most lookups of what isn't there, and that a word of 100,000 letters is quick to read and to make suggestions for, if near letters decide its sounds. Any other speed is only measured, by the benchmark.
 - That the order of different words doesn't matter, and that the examples' capitals change nothing for a word that was taught in no spelling.
-- `byte_size`, how a context or a failure is shown as text, and the demo.
+- That `byte_size` is within a quarter of the memory that one more pronouncer takes. test/memory.sh measures that in a real process, for nine kinds of dictionary.
+- How a context or a failure is shown as text, and the demo.
 
 The tests also try the proved rules, and the whole list of suggestions, against a second plain pronouncer, in tests/, and on a real hash collision. They try both of the size limits with small numbers in their place.
 

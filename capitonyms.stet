@@ -6,6 +6,7 @@
 
 import ./corpus { Example }
 import ./flat_table { Verdict }
+import ./footprint { block_bytes, handle_bytes, text_bytes }
 import ./model {
   capitonym_in, examples_of, first_spelled, is_capitonym, letter_count, main_example, small,
   votes_for,
@@ -16,7 +17,9 @@ import ./ways { are_repeated }
 // example's, and it counts the examples of all the word's spellings.
 pub data Capitonym { word: Text, verdicts: List<Verdict?> }
 
-pub fn Capitonym.byte_size(self) -> Int { @word.size + @verdicts.size * 16 }
+pub fn Capitonym.byte_size(self) -> i128 {
+  text_bytes(@word) + handle_bytes + block_bytes(@verdicts.size * 16)
+}
 
 // It has true verdicts for this example's sounds, just where they differ from the main one's.
 pub spec fn Capitonym.is_for(self, own: Example, said: [Example], names: [Text]) -> Bool {
@@ -109,6 +112,7 @@ pub fn learn(
     }
   }
 
+  found.shrink_to_fit()
   found
 }
 
@@ -194,6 +198,7 @@ fn capitonym(
   prove said.has(main) and small(main.word) == small(own.word)
   prove main.sounds.size == own.sounds.size
   var verdicts = List<Verdict?>()
+  verdicts.reserve_exact(own.sounds.size)
   for index, sound in own.sounds {
     prove 0 < votes_for(said, index, sound) <= said.size and ids.has(sound)
     verdicts.push(

@@ -19,6 +19,7 @@ import ./capitonyms { Capitonym, is_kept }
 import ./contexts { Spelling, hash_of }
 import ./corpus { Corpus, is_first_misaligned, symbols_in }
 import ./flat_table { FlatTable, Item, Poll, Verdict, max_entry_bytes }
+import ./footprint { map_slot_bytes, text_bytes }
 import ./model {
   Place, Sample, are_distinct, count_alike, examples_of, heard_in, letter_count, overrules,
   place_in, samples_of, unpruned, ways_in, capitonym_in, own_sound, small, spoken, votes_for,
@@ -62,6 +63,9 @@ pub type Pronouncer {
   claim capitonyms.are_all(@capitonyms, @examples, @sound_names)
   claim is_table_for(@entries.added, @samples, @sound_names)
   claim every it in @entries.added { it.context.place().width() <= @widest }
+
+// What a Pronouncer's own fields take.
+const record_bytes = 192
 
 internal spec fn Pronouncer.taught(self) -> [Sample] { @samples }
 
@@ -413,10 +417,14 @@ pub fn Pronouncer.entry_count(self) -> Size {
   Size.of(@entries.size + @all_own_entries().size) else panic("all of these entries are in memory")
 }
 
-// The bytes of the table, the words' ways, the capitonyms and the sounds' text, without the
-// allocator's overhead.
+// About how much memory it keeps: the table, the words' ways, the capitonyms and the sounds' text,
+// with what it takes to hold each of those.
 pub fn Pronouncer.byte_size(self) -> Int {
-  var total = @sound_names.sum(name => i128(name.size)) + @entries.byte_size() + @ways.byte_size()
-  for spelling, capitonym in @capitonyms { total += spelling.size + capitonym.byte_size() }
+  var total = record_bytes + @sound_names.sum(name => text_bytes(name))
+  total += @entries.byte_size() + @ways.byte_size()
+  for spelling, capitonym in @capitonyms {
+    total += map_slot_bytes + text_bytes(spelling) + capitonym.byte_size()
+  }
+
   Int.of(total) else panic("all of these bytes are in memory")
 }

@@ -91,12 +91,16 @@ test "the table can be listed and measured" {
   voice = taught(["at AE T"])
   expect voice.stored().map(it => "{it.context}={it.sound}").sorted() == ["[a]=AE", "[t]=T"]
 
-  // That's two entries of six bytes, three buckets of eight, and the sounds.
-  expect voice.entry_count() == 2 and voice.byte_size() == 12 + 24 + 3
+  // That's two entries of six bytes, three buckets of eight, and two sounds of 40.
+  expect voice.entry_count() == 2 and voice.byte_size() == record_bytes + 12 + 24 + 80
 }
 
 test "a sound's text is measured once, in bytes" {
-  expect taught(["at éé éé", "ta éé éé"]).byte_size() == 12 + 24 + 4
+  sound = "é".repeat(9)
+  voice = taught(["at {sound} {sound}", "ta {sound} {sound}"])
+
+  // Its 18 bytes take a block of 32, and a handle of 24.
+  expect voice.byte_size() == record_bytes + 12 + 24 + 56
 }
 
 expect "{UnfamiliarLetter { letter: 'é' }}" == "no example has the letter 'é'"
@@ -240,7 +244,7 @@ test "a word's ways count in the table's size, and toward its limit" {
   examples = [Example { word: "a", sounds: ["A"] }, Example { word: "a", sounds: ["B"] }]
 
   // The entry takes nine bytes, and the word and its ways take 16. Then come buckets and sounds.
-  expect train_within(examples, 25).byte_size() == 25 + 16 + 2
+  expect train_within(examples, 25).byte_size() == record_bytes + 25 + 16 + 80
   expect train_within(examples, u32(each(0..25))) fails :too_large
 }
 
@@ -335,8 +339,9 @@ test "a capitonym's entry counts every spelling, and matches just its own" {
   expect explained(voice, each("us", "Us", "uS")) == "#[u]s#=AH:1/3 [s]=S:3/3"
   expect suggested(voice, "Us") == ["AH S: taught, 1", "Y S: taught, 2"]
 
-  // It takes two bytes for its spelling, two for its word and 16 for each letter.
-  expect voice.byte_size() == taught(["us AH S", "us Y S", "us Y S"]).byte_size() + 36
+  // It takes 32 bytes in the map, 40 each for its spelling and its word, and 24 for a list that has
+  // 16 for each letter.
+  expect voice.byte_size() == taught(["us AH S", "us Y S", "us Y S"]).byte_size() + 168
 }
 
 test "a capitonym comes back lined up as it was taught" {
@@ -432,6 +437,24 @@ test "the main example's way is lined up as the answer is, but only where it lea
   voice = taught(["CK S S", "Ck K -", "ck - K"])
   expect suggested(voice, each("ck", "cK")) == ["- K: taught, 2", "S S: taught, 1"]
   expect suggested(voice, "CK") == ["S S: taught, 1", "K -: taught, 2"]
+}
+
+test "capitonyms don't count toward the limit" {
+  examples = [Example { word: "A", sounds: ["B"] }, Example { word: "a", sounds: ["A"] }]
+  expect train_within(examples, 25).sounds("A") == ["B"]
+}
+
+test "a dictionary in capitals can be merged with one that's lined up another way" {
+  set_time_limit(120s)
+  letters = "ABCDEFGHIJKLMNOPQRSTUVWXYZ".char_list().map(letter => "{letter}")
+  starts = List.filled_by(17_576, n => [n / 676, n / 26 % 26, n % 26].map(at => letters[at]))
+  upper = starts.map(it => Example { word: "{it.join("")}LL", sounds: it + ["", "L"] })
+  lower =
+    starts.map(it => Example { word: "{it.join("").lower_ascii()}ll", sounds: it + ["L", ""] })
+  voice = Pronouncer.train(upper + lower)
+  for it in upper + lower {
+    expect voice.sounds(it.word).map(sound => "{sound}") == it.sounds
+  }
 }
 
 // Comparing each spelling with every other would take some 10^9 steps.

@@ -62,6 +62,14 @@ pub fn WayTable.add(edit self, word: Str, ways: [Way], limit: u32) fails Full {
   @added = proof_only(extended)
 }
 
+// Frees the room for more words, which `byte_size` doesn't count.
+pub fn WayTable.shrink_to_fit(edit self) {
+  claim @added == old @added
+
+  @spans.shrink_to_fit()
+  @bytes.shrink_to_fit()
+}
+
 // It's empty if the word wasn't added.
 pub fn WayTable.get(self, word: Str) -> List<Way> {
   claim every it in @added { it.word != word or result == it.ways }

@@ -95,6 +95,7 @@ pub fn learn(
     }
   }
 
+  kept.shrink_to_fit()
   kept
 }
 
