@@ -248,6 +248,19 @@ test "a word's ways count in the table's size, and toward its limit" {
   expect train_within(examples, u32(each(0..25))) fails :too_large
 }
 
+// Here the entries take 56 bytes, and no word has several ways.
+test "a dictionary that fits is accepted" {
+  examples = [
+    Example { word: "cat", sounds: ["K", "AE", "T"] },
+    Example { word: "cot", sounds: ["K", "AA", "T"] },
+    Example { word: "cell", sounds: ["S", "EH", "L", ""] },
+  ]
+
+  expect Pronouncer.train(examples).entry_count() == 8
+  expect train_within(examples, 56).entry_count() == 8
+  expect train_within(examples, 55) fails :too_large
+}
+
 // Comparing each example with every earlier way would take some 10^9 steps.
 test "a word with very many ways is quick to learn" {
   voice = Pronouncer.train(List.filled_by(50_000, n => Example { word: "a", sounds: ["{n}"] }))
