@@ -142,9 +142,9 @@ pub fn Pronouncer.train(examples: [Example]) -> Pronouncer fails TrainingError {
     is_first_misaligned(examples, i, letters, sounds)
   }
 
-  claim if fails :too_large {
-    are_aligned and (symbols_in(examples) >= 1 << 32 or is_too_large(examples, (1 << 32) - 1))
-  }
+  // This goes both ways, so `is_too_large` can't be true of anything that's accepted.
+  claim (fails :too_large)
+    == (are_aligned and (symbols_in(examples) >= 1 << 32 or is_too_large(examples, (1 << 32) - 1)))
 
   train_within(examples, max_entry_bytes)
 }
@@ -154,6 +154,8 @@ fn train_within(examples: [Example], byte_limit: u32) -> Pronouncer fails Traini
   claim if fails :too_large {
     symbols_in(examples) >= 1 << 32 or is_too_large(examples, byte_limit)
   }
+
+  claim if succeeds { not is_too_large(examples, byte_limit) }
 
   words = Corpus(examples)
   proof corpus_has_sounds(words, examples)
