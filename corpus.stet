@@ -4,7 +4,7 @@ part proofs/corpus
 
 import ./model {
   Place, Sample, are_distinct, has_capital, place_in, row_of, samples_in, samples_of, small,
-  word_edge,
+  sounds_in, word_edge,
 }
 
 // A word, with one sound for each of its letters. A letter is a Unicode code point, and a sound is
@@ -109,6 +109,7 @@ pub fn Corpus.new(examples: [Example], limit: u32 = max_symbols) -> Corpus fails
 
   claim succeeds == (are_aligned and symbols_in(examples) <= limit)
   claim if succeeds { result.samples() == samples_of(examples) }
+  claim if succeeds { result.sounds == sounds_in(samples_of(examples)) }
   claim if fails :too_large { are_aligned }
   claim if fails :misaligned(i, letters, sounds) {
     is_first_misaligned(examples, i, letters, sounds)
@@ -127,6 +128,7 @@ pub fn Corpus.new(examples: [Example], limit: u32 = max_symbols) -> Corpus fails
     invariant layout.text[layout.text.size - 1] == word_edge
     invariant layout.symbols.size == symbols_in(examples[..done])
     invariant samples_at(layout.occurrences) == samples_of(examples[..done])
+    invariant layout.sound_ids.keys() == sounds_in(samples_at(layout.occurrences))
 
     proof one_more_example(examples, done)
     layout.add(example)
@@ -156,10 +158,12 @@ type Layout {
 inline fn Layout.add(edit self, example: Example) {
   proved require @is_valid(@text) and @text.size == @symbols.size
   proved require @text[@text.size - 1] == word_edge
+  proved require @sound_ids.keys() == sounds_in(samples_at(@occurrences))
   proved require example.is_aligned() and @symbols.size + example.sounds.size < max_symbols
   claim @is_valid(@text) and @text.size == @symbols.size and @text[@text.size - 1] == word_edge
   claim @symbols.size == old @symbols.size + example.sounds.size + 1
   claim samples_at(@occurrences) == samples_at(old @occurrences) + samples_in(example)
+  claim @sound_ids.keys() == sounds_in(samples_at(@occurrences))
 
   spec written = utf8_chars(example.word)
   spec letters = utf8_chars(small(example.word))
@@ -173,8 +177,11 @@ inline fn Layout.add(edit self, example: Example) {
   for letter in example.word.chars {
     invariant 0 <= index <= letters.size and utf8_chars(_rest) == written[index..]
     invariant @is_valid(text) and @symbols.size == start + index
+    invariant @sound_ids.keys() == sounds_in(samples_at(@occurrences))
 
     prove index < letters.size and text[@symbols.size] == Int(letter.lower_ascii())
+    spec earlier = samples_at(@occurrences)
+    proof one_more_sound(earlier, samples[index])
     sound = @sound_ids.get_or_insert(example.sounds[index], u32(@sound_ids.size))
     @occurrences.push(Occurrence {
       at: u32(@symbols.size),
@@ -182,6 +189,7 @@ inline fn Layout.add(edit self, example: Example) {
       sample: proof_only(samples[index]),
     })
 
+    prove samples_at(@occurrences) == earlier + [samples[index]]
     @symbols.push(@letter_ids.get_or_insert(letter.lower_ascii(), u32(@letter_ids.size + 1)))
     index += 1
   }

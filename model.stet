@@ -116,6 +116,15 @@ pub spec fn samples_of(examples: [Example]) -> [Sample] {
   samples_of(examples[..examples.size - 1]) + samples_in(last)
 }
 
+// Each sound once, in the order first taught. A sound is stored as its index here.
+pub spec fn sounds_in(samples: [Sample]) -> [Text] {
+  opaque
+
+  last = samples.last() else return []
+  earlier = sounds_in(samples[..samples.size - 1])
+  if earlier.has(last.sound) { earlier } else { earlier + [last.sound] }
+}
+
 // The sounds of the training letters that have this context.
 pub spec fn heard_in(samples: [Sample], context: Place) -> [Text] {
   opaque

@@ -23,7 +23,7 @@ import ./footprint { map_slot_bytes, text_bytes }
 import ./model {
   Place, Sample, are_distinct, count_alike, examples_of, heard_in, letter_count, overrules,
   place_in, samples_of, unpruned, ways_in, capitonym_in, own_sound, small, spoken, votes_for,
-  example_for, ways_for,
+  example_for, sounds_in, ways_for,
 }
 import ./training { is_table_for, outgrows, places_of }
 import ./way_table { Way, WayTable, size_of }
@@ -73,10 +73,12 @@ internal spec fn Pronouncer.lessons(self) -> [Example] { @examples }
 
 // What has to be stored takes more than `limit` bytes: some words' ways, and then some entries.
 internal spec fn is_too_large(examples: [Example], limit: Int) -> Bool {
+  samples = samples_of(examples)
   any words: Listings {
-    words.are_needed(examples)
+    words.sounds == sounds_in(samples)
+      and words.are_needed(examples)
       and (size_of(words.items) > limit
-        or outgrows(samples_of(examples), limit - size_of(words.items)))
+        or outgrows(samples, sounds_in(samples), limit - size_of(words.items)))
   }
 }
 

@@ -75,17 +75,16 @@ pub spec fn is_table_for(items: [Item], samples: [Sample], sounds: [Text]) -> Bo
   }
 }
 
-// Some of the entries that have to be stored already take more than `limit` bytes, for some way of
-// numbering the sounds.
-pub spec fn outgrows(samples: [Sample], limit: Int) -> Bool {
-  any some_entries: Entries { some_entries.outgrow(samples, limit) }
+// Some of the entries that have to be stored already take more than `limit` bytes.
+pub spec fn outgrows(samples: [Sample], sounds: [Text], limit: Int) -> Bool {
+  any some_entries: Entries { some_entries.outgrow(samples, sounds, limit) }
 }
 
-pub spec data Entries { items: List<Item>, sounds: List<Text> }
+pub spec data Entries { items: List<Item> }
 
-pub spec fn Entries.outgrow(self, samples: [Sample], limit: Int) -> Bool {
+pub spec fn Entries.outgrow(self, samples: [Sample], sounds: [Text], limit: Int) -> Bool {
   are_distinct(places_of(@items))
-    and are_needed(@items, samples, @sounds)
+    and are_needed(@items, samples, sounds)
     and packed_size(@items) > limit
 }
 
@@ -97,7 +96,9 @@ pub fn learn(corpus: Corpus, byte_limit: u32 = max_entry_bytes) -> Learned fails
     every it in result.entries.added { it.context.place().width() <= result.widest }
   }
 
-  claim if fails { fails :too_large and outgrows(samples, byte_limit) }
+  claim if fails {
+    fails :too_large and outgrows(samples, corpus.sounds, byte_limit)
+  }
 
   var builder = Builder(byte_limit), widest: Size = 0, letters = ""
   var votes = Tally { counts: List.filled(corpus.sounds.size, u32(0)) }
@@ -161,12 +162,12 @@ pub fn learn(corpus: Corpus, byte_limit: u32 = max_entry_bytes) -> Learned fails
         // If the entry doesn't fit, these are the entries that outgrow the limit.
         spec entries = Entries {
           items: builder.added + [Item { context, hash: hash_of(place), verdict, others }],
-          sounds: corpus.sounds,
         }
 
         proof is_not_stored_yet(samples, progress)
         prove places_of(entries.items) == progress.stored + [place]
-        prove packed_size(entries.items) <= byte_limit or entries.outgrow(samples, byte_limit)
+        prove packed_size(entries.items) <= byte_limit
+          or entries.outgrow(samples, corpus.sounds, byte_limit)
         builder.add(context, context.hash_code(), verdict, others) catch _ { fail :too_large }
         widest = width
       }

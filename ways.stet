@@ -64,7 +64,9 @@ pub fn learn(
   claim if succeeds { size_of(result.added) <= limit }
   claim if fails {
     fails :too_large and any some_words: Listings {
-      some_words.are_needed(examples) and size_of(some_words.items) > limit
+      some_words.sounds == sounds
+        and some_words.are_needed(examples)
+        and size_of(some_words.items) > limit
     }
   }
 

@@ -32,6 +32,13 @@ proof fn one_more_example(examples: [Example], done: Int) {
     == samples_of(examples[..done]) + samples_in(examples[done])
 }
 
+proof fn one_more_sound(samples: [Sample], last: Sample) {
+  spec earlier = sounds_in(samples)
+
+  claim sounds_in(samples + [last])
+    == if earlier.has(last.sound) { earlier } else { earlier + [last.sound] }
+}
+
 // A word shares its first edge with the one before it.
 proof fn appends_word(text: [Int], word: Str) {
   spec longer = text + utf8_chars(word) + [word_edge]
