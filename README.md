@@ -140,18 +140,18 @@ These rules are proved for any word, and any examples that `train` accepts. They
 - A guess changes one letter of the first suggestion. Its context is stored and is there in the word, and its counts are true.
 - No two suggestions sound alike. Sounds are compared whole, so "K S" on one letter differs from "K" and "S" on two.
 
-The proofs rest on some definitions, which have to be read to be trusted. model.stet defines "a table of every context", the order of widening, the rule for ties, main examples, capitonyms and a word's ways, and calls none of the package's code. The others are `Context.place` in contexts.stet, `sound_alike` in alike.stet, and the spec functions at the top of pronouncer.stet and suggestions.stet.
+The proofs rest on some definitions, which have to be read to be trusted. model.stet defines "a table of every context", the order of widening, the rule for ties, main examples, capitonyms and a word's ways, and calls none of the package's code. The others are `Context.place` in contexts.stet, `sound_alike` in alike.stet, and the spec functions at the top of pronouncer.stet and suggestions.stet. The size limit also rests on those at the top of training.stet and ways.stet, and on the packed sizes in flat_table.stet and way_table.stet.
 
 The claims in pronouncer.stet and suggestions.stet prove that:
 - `train`, `pronounce`, `sounds`, `suggest` and `stored` always end, and never panic. Running out of memory isn't covered.
 - `pronounce` returns a reading for each letter. `sounds` returns their sounds, or fails with the first flagged letter.
 - `suggest` returns at most the number asked for. Taught ways come in the order first listed, after the one that the spelling gets, and any other word gets the best answer and then only guesses.
-- `train` refuses a misaligned example, and names the first. It also refuses 2^32 or more letters and word edges.
+- `train` refuses a misaligned example, and names the first.
+- `train` accepts any other dictionary that fits, and refuses any that doesn't. That's exact to the byte, for entries and taught ways alike: it's `:too_large` just when it has 2^32 or more letters and word edges, or when its entries and ways, as they're packed, take 4 GiB or more. The table's buckets, the sounds' text and capitonyms don't count.
 
 No index or sum in the package can fail. Two `panic`s are left, in `byte_size` and `entry_count`, for totals that no memory could hold. A `Context` that you build yourself is checked at run time to have its letter at `letter_at`.
 
 These are only tested:
-- That `train` accepts any other dictionary whose entries and ways take under 4 GiB. Its claim about this is too loose: it allows `:too_large` whenever some letter has two sounds.
 - That no guess is missed, that each has the context where its share is greatest, and that they come in the right order.
 - That the table is small. On 10,000 invented words, it keeps under a thirtieth of the contexts, at under 18 bytes each. On 130,000, suggestions add under a quarter.
 - That the filters stop most lookups of what isn't there, and that a word of 100,000 letters is quick to read and to make suggestions for, if near letters decide its sounds. Any other speed is only measured, by the benchmark.

@@ -16,6 +16,7 @@ part proofs/flat_table
 
 import leb128
 import ./contexts { Context }
+import ./model
 import ./varints { lies_at, number, read_number }
 
 const entries_per_bucket = 2

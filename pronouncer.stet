@@ -18,7 +18,7 @@ import ./alike { Effect, Runs, audible, effect_of, sound_alike }
 import ./capitonyms { Capitonym, is_kept }
 import ./contexts { Spelling, hash_of }
 import ./corpus { Corpus, is_first_misaligned, symbols_in }
-import ./flat_table { FlatTable, Item, Poll, Verdict, max_entry_bytes }
+import ./flat_table { FlatTable, Item, Poll, Verdict, max_entry_bytes, packed_size }
 import ./footprint { map_slot_bytes, text_bytes }
 import ./model {
   Place, Sample, are_distinct, count_alike, examples_of, heard_in, letter_count, overrules,
@@ -164,6 +164,8 @@ fn train_within(examples: [Example], byte_limit: u32) -> Pronouncer fails Traini
   repeated = ways.repeated_words(examples)
   taught_ways = ways.learn(repeated, words.sounds, byte_limit, proof_only(examples))
   learned = training.learn(words, byte_limit - u32(taught_ways.byte_size()))
+  spec all_ways = Listings { items: taught_ways.added, sounds: words.sounds }
+  proof is_within(examples, all_ways, learned.entries.added, byte_limit)
   Pronouncer {
     entries: learned.entries,
     widest: learned.widest,

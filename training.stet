@@ -34,7 +34,7 @@ pub spec fn is_verdict(
     and verdict.seen == heard_in(samples, context).size
 }
 
-// They're sounds that the context's letters had, besides the verdict's, each once and truly
+// They're all the sounds that the context's letters had, besides the verdict's, each once and truly
 // counted.
 pub spec fn are_others(others: [Votes], verdict: Verdict, heard: [Text], sounds: [Text]) -> Bool {
   opaque
@@ -42,6 +42,9 @@ pub spec fn are_others(others: [Votes], verdict: Verdict, heard: [Text], sounds:
   (every j in 0..others.size {
     every i in 0..j { others[i].sound != others[j].sound }
   })
+    and (every id, name in sounds {
+      id == verdict.sound or heard.count_of(name) == 0 or any it in others { it.sound == id }
+    })
     and every it in others {
       it.sound != verdict.sound
         and it.sound < sounds.size
@@ -92,6 +95,7 @@ pub fn learn(corpus: Corpus, byte_limit: u32 = max_entry_bytes) -> Learned fails
   spec samples = corpus.samples()
 
   claim if succeeds { is_table_for(result.entries.added, samples, corpus.sounds) }
+  claim if succeeds { packed_size(result.entries.added) <= byte_limit }
   claim if succeeds {
     every it in result.entries.added { it.context.place().width() <= result.widest }
   }
@@ -253,7 +257,7 @@ inline fn hold_vote(
   }
 
   proof tally.names_count_alike(cast, corpus.sounds, sound)
-  prove every id in votes.keys {
+  prove every id in 0..corpus.sounds.size {
     votes.counts[id] == heard_in(samples, context).count_of(corpus.sounds[id])
   } by {
     tally.names_count_alike(cast, corpus.sounds, id)
@@ -281,6 +285,10 @@ fn other_votes(
   for done, sound in votes.keys {
     invariant every it in others {
       any i in 0..done { votes.keys[i] == it.sound }
+    }
+
+    invariant every i in 0..done {
+      votes.keys[i] == verdict.sound or any it in others { it.sound == votes.keys[i] }
     }
 
     proof if sound != verdict.sound {

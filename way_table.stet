@@ -8,6 +8,7 @@ part proofs/way_table
 
 import leb128
 import ./flat_table { Full }
+import ./model
 import ./varints { lies_at, number, read_number }
 
 // A way to say a word, which `count` examples gave. Its sounds are indexes into a list of sounds.

@@ -2,7 +2,7 @@
 
 part of flat_table
 
-spec fn Item.bytes(self) -> [u8] { packed(@context, @verdict, @others) }
+pub spec fn Item.bytes(self) -> [u8] { packed(@context, @verdict, @others) }
 
 // An entry's bytes.
 spec fn packed(context: Context, verdict: Verdict, others: [Votes]) -> [u8] {
@@ -23,6 +23,26 @@ spec fn with_size(bytes: [u8]) -> [u8] { number(bytes.size) + bytes }
 
 spec fn packed_votes(votes: [Votes]) -> [u8] {
   votes.flat_map(it => number(it.sound) + number(it.count))
+}
+
+// The order of an entry's other votes doesn't change its size.
+pub proof fn order_of_votes_is_free(a: Item, b: Item) {
+  require a.context == b.context, a.verdict == b.verdict
+  require model.are_distinct(a.others), every it in a.others { b.others.has(it) }
+  require model.are_distinct(b.others), every it in b.others { a.others.has(it) }
+
+  claim a.bytes().size == b.bytes().size
+
+  votes_add_up(a.others)
+  votes_add_up(b.others)
+  model.part_sums_to_less(a.others, b.others, it => it, it => it.byte_count())
+  model.part_sums_to_less(b.others, a.others, it => it, it => it.byte_count())
+}
+
+spec fn Votes.byte_count(self) -> Int { number(@sound).size + number(@count).size }
+
+proof fn votes_add_up(votes: [Votes]) {
+  claim packed_votes(votes).size == votes.sum(it => it.byte_count())
 }
 
 spec fn all_packed(items: [Item]) -> [u8] {

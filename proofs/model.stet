@@ -263,3 +263,31 @@ pub proof fn first_way_is_first_listed(said: [Example]) {
 
   if said.size > 1 { first_way_is_first_listed(said[..said.size - 1]) }
 }
+
+// If each of `chosen` has its own match in `all`, of the same size, then they add up to no more.
+pub proof fn part_sums_to_less<T: Exact, K: Exact>(
+  chosen: [T],
+  all: [T],
+  key: fn(T) -> K,
+  size: fn(T) -> Int,
+) {
+  require every j in 0..chosen.size {
+    every i in 0..j { not identical(key(chosen[i]), key(chosen[j])) }
+  }
+
+  require every a in chosen {
+    any b in all { identical(key(a), key(b)) and size(a) == size(b) }
+  }
+
+  require every it in all { size(it) >= 0 }
+  decreases chosen.size
+
+  claim chosen.sum(size) <= all.sum(size)
+
+  if chosen.last() is some(last)
+      and all.find_where(it => identical(key(last), key(it)) and size(last) == size(it))
+        is some(at) {
+    sum_without(all, at, size)
+    part_sums_to_less(chosen[..chosen.size - 1], all.without(at), key, size)
+  }
+}

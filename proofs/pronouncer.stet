@@ -37,6 +37,27 @@ proof fn corpus_has_sounds(words: Corpus, examples: [Example]) {
   model.sounds_are_sampled(examples)
 }
 
+// If all the words' ways and the whole table fit, then so does any part of them.
+proof fn is_within(examples: [Example], all: Listings, items: [Item], limit: Int) {
+  spec samples = samples_of(examples)
+
+  require all.sounds == sounds_in(samples), are_distinct(all.sounds)
+  require all.are_all(examples), is_table_for(items, samples, all.sounds)
+  require size_of(all.items) + packed_size(items) <= limit
+
+  claim not is_too_large(examples, limit)
+
+  prove every words: Listings {
+    if words.sounds == all.sounds and words.are_needed(examples) {
+      size_of(words.items) <= limit
+        and not outgrows(samples, all.sounds, limit - size_of(words.items))
+    }
+  } by {
+    ways.all_words_are_largest(words, all, examples)
+    training.table_is_largest(items, samples, all.sounds, limit - size_of(words.items))
+  }
+}
+
 internal proof fn reads_as_unpruned(samples: [Sample], place: Place, reading: Reading) {
   require reading.is_right(samples, place)
   claim match reading {

@@ -61,13 +61,18 @@ proof fn main_member_decides(corpus: Corpus, context: Place) {
   first_small_member(corpus, corpus.occurrences.size, context)
 }
 
-// The tally lists sounds that were heard, each once and with its count.
+// The tally lists the sounds that were heard, each once and with its count.
 spec fn has_votes_of(votes: Tally, heard: [Text], sounds: [Text]) -> Bool {
   opaque
 
-  votes.counts.size == sounds.size and are_distinct(votes.keys) and every id in votes.keys {
-    id < sounds.size and votes.counts[id] > 0 and votes.counts[id] == heard.count_of(sounds[id])
-  }
+  votes.counts.size == sounds.size
+    and are_distinct(votes.keys)
+    and (every id, name in sounds {
+      heard.count_of(name) == 0 or any key in votes.keys { key == id }
+    })
+    and every id in votes.keys {
+      id < sounds.size and votes.counts[id] > 0 and votes.counts[id] == heard.count_of(sounds[id])
+    }
 }
 
 proof fn counts_are_apart(heard: [Text], a: Text, b: Text) {
@@ -174,4 +179,53 @@ proof fn deciding_is_sound(samples: [Sample], was: Progress, children: [Place]) 
 
 spec fn Progress.widened(self) -> Progress {
   Progress { width: @width + 1, stored: @stored, current: @next, done: 0, next: [] }
+}
+
+// The entry that a context needs is fixed, but for the order of its other votes.
+proof fn needed_are_alike(a: Item, b: Item, samples: [Sample], sounds: [Text]) {
+  spec heard = heard_in(samples, a.context.place())
+
+  require are_distinct(sounds), a.context.place() == b.context.place()
+  require is_verdict(a.verdict, a.context.place(), samples, sounds)
+  require is_verdict(b.verdict, a.context.place(), samples, sounds)
+  require are_others(a.others, a.verdict, heard, sounds)
+  require are_others(b.others, b.verdict, heard, sounds)
+
+  claim a.bytes().size == b.bytes().size
+
+  contexts.place_is_exact(a.context, b.context)
+  prove a.verdict == b.verdict
+  prove every it in a.others { b.others.has(it) }
+  prove every it in b.others { a.others.has(it) }
+  flat_table.order_of_votes_is_free(a, b)
+}
+
+// No choice of needed entries takes more than the whole table.
+pub proof fn table_is_largest(items: [Item], samples: [Sample], sounds: [Text], limit: Int) {
+  require are_distinct(sounds), is_table_for(items, samples, sounds), packed_size(items) <= limit
+  claim not outgrows(samples, sounds, limit)
+
+  prove every chosen: Entries { not chosen.outgrow(samples, sounds, limit) } by {
+    if chosen.outgrow(samples, sounds, limit) {
+      chosen_take_less(chosen.items, items, samples, sounds)
+    }
+  }
+}
+
+proof fn chosen_take_less(chosen: [Item], items: [Item], samples: [Sample], sounds: [Text]) {
+  require are_distinct(sounds), is_table_for(items, samples, sounds)
+  require are_distinct(places_of(chosen)), are_needed(chosen, samples, sounds)
+  claim packed_size(chosen) <= packed_size(items)
+
+  prove every a in chosen {
+    every b in items {
+      if a.context.place() == b.context.place() { a.bytes().size == b.bytes().size }
+    }
+  } by {
+    needed_are_alike(a, b, samples, sounds)
+  }
+
+  prove every a in chosen { places_of(items).has(a.context.place()) }
+
+  model.part_sums_to_less(chosen, items, it => it.context.place(), it => it.bytes().size)
 }

@@ -24,3 +24,15 @@ spec fn is_span_of(bytes: [u8], span: Span, listing: Listing) -> Bool {
     and listing.ways.size <= 1 << 56
     and lies_at(bytes, packed_ways(listing.ways), span.end)
 }
+
+pub proof fn some_words_take_less(chosen: [Listing], all: [Listing]) {
+  require are_sorted(chosen), every it in chosen { all.has(it) }
+  claim size_of(chosen) <= size_of(all)
+
+  model.part_sums_to_less(
+    chosen,
+    all,
+    it => it.word,
+    it => 8 + it.word.size + packed_ways(it.ways).size,
+  )
+}

@@ -40,3 +40,29 @@ proof fn one_more_way(said: [Example], done: Int) {
 
   model.ways_cover(said[..done])
 }
+
+// A word's ways are fixed, once the sounds are numbered.
+proof fn ways_are_fixed(a: [Way], b: [Way], said: [Example], sounds: [Text]) {
+  require model.are_distinct(sounds)
+  require are_ways(a, ways_in(said), said, sounds), are_ways(b, ways_in(said), said, sounds)
+  claim a == b
+
+  prove every i in 0..a.size { a[i].sounds == b[i].sounds }
+}
+
+// No choice of needed words takes more than all of them.
+pub proof fn all_words_are_largest(chosen: Listings, all: Listings, examples: [Example]) {
+  require model.are_distinct(all.sounds), chosen.sounds == all.sounds
+  require chosen.are_needed(examples), all.are_all(examples)
+  claim size_of(chosen.items) <= size_of(all.items)
+
+  prove every a in chosen.items {
+    every b in all.items {
+      if a.word == b.word { a.ways == b.ways }
+    }
+  } by {
+    ways_are_fixed(a.ways, b.ways, examples_of(examples, a.word), all.sounds)
+  }
+
+  way_table.some_words_take_less(chosen.items, all.items)
+}
