@@ -97,6 +97,10 @@ pub fn learn(
 
     if apart.is_empty() { continue }
     votes = count_votes(said)
+
+    // Without these steps, the proof only passes by a long search.
+    prove every it in said { examples.has(it) }
+    prove are_numbered(ids, sounds, said)
     spec before = found
     for done, example in apart {
       invariant every spelling, it in found { is_kept(it, spelling, examples, sounds) }
@@ -193,6 +197,7 @@ fn capitonym(
   proved require said.has(own) and main == main_example(said) and said.size <= 0xffff_ffff
   proved require every it in said { small(it.word) == word }
   proved require are_votes(votes, said) and are_numbered(ids, names, said)
+  claim never panics
   claim result.is_for(own, said, names)
 
   prove said.has(main) and small(main.word) == small(own.word)
