@@ -200,8 +200,6 @@ fn capitonym(
   claim never panics
   claim result.is_for(own, said, names)
 
-  prove said.has(main) and small(main.word) == small(own.word)
-  prove main.sounds.size == own.sounds.size
   var verdicts = List<Verdict?>()
   verdicts.reserve_exact(own.sounds.size)
   for index, sound in own.sounds {

@@ -25,9 +25,7 @@ pub proof fn taught_words_come_back(examples: [Example], index: Int) {
       and every i, sound in voice.sounds(taught.word) { sound == taught.sounds[i] }
   }
 
-  prove first_spelled(examples, taught.word) == taught
   spelling_is_among_word(examples, taught.word)
-  prove example_for(examples, taught.word).sounds == taught.sounds
   just_capitonyms_are_told_apart(examples, taught.word)
 }
 

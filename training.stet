@@ -287,6 +287,7 @@ fn other_votes(
       any i in 0..done { votes.keys[i] == it.sound }
     }
 
+    // No sound is left out.
     invariant every i in 0..done {
       votes.keys[i] == verdict.sound or any it in others { it.sound == votes.keys[i] }
     }

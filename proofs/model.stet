@@ -232,10 +232,8 @@ proof fn whole_word_in_small(examples: [Example], word: Str, index: Int) {
     first_in_small(samples_of(examples), place_in(word, index)) is none
   }
 
-  unfold samples_of(examples)
   if examples.last() is some(last) {
     earlier = examples[..examples.size - 1]
-    prove examples == earlier + [last]
     whole_word_in_small(earlier, word, index)
     first_in_small_joins(samples_of(earlier), samples_in(last), place_in(word, index))
     first_in_small_of_one(samples_in(last), place_in(word, index), has_capital(last.word))
@@ -287,6 +285,7 @@ pub proof fn part_sums_to_less<T: Exact, K: Exact>(
   if chosen.last() is some(last)
       and all.find_where(it => identical(key(last), key(it)) and size(last) == size(it))
         is some(at) {
+    // The last one and its match are taken from both sides.
     sum_without(all, at, size)
     part_sums_to_less(chosen[..chosen.size - 1], all.without(at), key, size)
   }

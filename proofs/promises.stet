@@ -49,13 +49,8 @@ proof fn own_sound_overrules(examples: [Example], word: Str, index: Int) {
   claim (own_sound(examples, word, index) is not none) == needs_own_entry(examples, word, index)
 
   said = examples_of(examples, small(word))
-  utf8_chars_size(word)
   spelling_is_among_word(examples, word)
-  prove every it in said { examples.has(it) }
   if said.size > 0 { model.whole_word_is_as_main(examples, small(word), index) }
-
-  prove if needs_own_entry(examples, word, index) { own_sound(examples, word, index) is not none }
-  prove if own_sound(examples, word, index) is not none { needs_own_entry(examples, word, index) }
 }
 
 // A capitonym's own entry is for a whole word that's heard, and has that context's counts.
@@ -86,7 +81,6 @@ proof fn spelling_is_among_word(examples: [Example], word: Str) {
 
   if examples.last() is some(last) {
     earlier = examples[..examples.size - 1]
-    prove examples == earlier + [last]
     spelling_is_among_word(earlier, word)
   }
 }
@@ -108,5 +102,4 @@ proof fn ways_for_cover(examples: [Example], word: Str) {
   claim if said.size > 0 { ways.size > 0 and ways[0] == example_for(examples, word) }
 
   model.ways_cover(said)
-  if said.size > 0 { prove said.has(example_for(examples, word)) }
 }

@@ -82,8 +82,6 @@ proof fn first_way_leads(all: [Suggestion], examples: [Example], word: Str) {
   model.first_way_is_first_listed(said)
   prove small(said[0].word) == small(word) and capitonym_in(examples, said[0].word) is none
   prove example_for(examples, word).sounds == said[0].sounds
-  prove spoken(example_for(examples, word)) == spoken(said[0])
-  prove ways_for(examples, word) == [example_for(examples, word)] + ways_in(said)[1..]
 }
 
 // The answer is the spelling's example, so it sounds like just the way that that example does.

@@ -55,7 +55,6 @@ proof fn main_member_decides(corpus: Corpus, context: Place) {
     }
   }
 
-  prove corpus.samples()[..corpus.occurrences.size] == corpus.samples()
   members_match(corpus.occurrences, corpus.occurrences.size, context)
   members_are_heard(corpus.occurrences, corpus.occurrences.size, context)
   first_small_member(corpus, corpus.occurrences.size, context)
@@ -194,9 +193,6 @@ proof fn needed_are_alike(a: Item, b: Item, samples: [Sample], sounds: [Text]) {
   claim a.bytes().size == b.bytes().size
 
   contexts.place_is_exact(a.context, b.context)
-  prove a.verdict == b.verdict
-  prove every it in a.others { b.others.has(it) }
-  prove every it in b.others { a.others.has(it) }
   flat_table.order_of_votes_is_free(a, b)
 }
 
@@ -224,8 +220,6 @@ proof fn chosen_take_less(chosen: [Item], items: [Item], samples: [Sample], soun
   } by {
     needed_are_alike(a, b, samples, sounds)
   }
-
-  prove every a in chosen { places_of(items).has(a.context.place()) }
 
   model.part_sums_to_less(chosen, items, it => it.context.place(), it => it.bytes().size)
 }

@@ -46,8 +46,6 @@ proof fn ways_are_fixed(a: [Way], b: [Way], said: [Example], sounds: [Text]) {
   require model.are_distinct(sounds)
   require are_ways(a, ways_in(said), said, sounds), are_ways(b, ways_in(said), said, sounds)
   claim a == b
-
-  prove every i in 0..a.size { a[i].sounds == b[i].sounds }
 }
 
 // No choice of needed words takes more than all of them.
