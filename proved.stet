@@ -128,7 +128,7 @@ pub proof fn widest_match_decides(examples: [Example], word: Str, index: Int) {
   }
 }
 
-// Rule 3. Each letter of any word, taught or new, gets the sound that a table of every context
+// Rule 1. Each letter of any word, taught or new, gets the sound that a table of every context
 // would give it.
 pub proof fn pruning_changes_no_sound(examples: [Example], word: Str, index: Int) {
   spec expected = sound_for(examples, word, index)
@@ -151,7 +151,7 @@ pub proof fn pruning_changes_no_sound(examples: [Example], word: Str, index: Int
   }
 }
 
-// Rule 4. A letter is flagged, as it was written, exactly when no example has it in either form.
+// Rule 3. A letter is flagged, as it was written, exactly when no example has it in either form.
 pub proof fn just_unfamiliar_letters_are_flagged(examples: [Example], word: Str, index: Int) {
   spec letter = utf8_chars(word)[index]
   spec is_familiar = any example in examples {
@@ -184,7 +184,7 @@ pub proof fn just_unfamiliar_letters_are_flagged(examples: [Example], word: Str,
   }
 }
 
-// Rule 5. A context is stored exactly when its sound differs from the next narrower one's, and then
+// Rule 4. A context is stored exactly when its sound differs from the next narrower one's, and then
 // only once.
 pub proof fn just_overruling_contexts_are_stored(examples: [Example], context: Place) {
   spec samples = samples_of(examples)
@@ -207,7 +207,7 @@ spec fn needs_own_entry(examples: [Example], word: Str, index: Int) -> Bool {
     and own.sounds.get(index) != unpruned(samples_of(examples), place_in(small(word), index))
 }
 
-// Rule 5. A spelling has an entry for a letter exactly when it needs one to come back as taught.
+// Rule 4. A spelling has an entry for a letter exactly when it needs one to come back as taught.
 pub proof fn just_overruling_spellings_are_stored(examples: [Example], word: Str, index: Int) {
   spec place = place_in(small(word), index)
 
@@ -226,7 +226,7 @@ pub proof fn just_overruling_spellings_are_stored(examples: [Example], word: Str
   }
 }
 
-// Rule 6. An entry's counts are those of the training letters that its context fits. At least one
+// Rule 5. An entry's counts are those of the training letters that its context fits. At least one
 // of them had its sound, so no sound is made up. Only a whole word's can have been outvoted.
 pub proof fn evidence_is_true(examples: [Example], evidence: Evidence, other: Text) {
   spec context = evidence.context.place()
@@ -256,7 +256,7 @@ pub proof fn evidence_is_true(examples: [Example], evidence: Evidence, other: Te
   }
 }
 
-// Rule 7. The first suggestion has the sounds and the flags that `pronounce` gives.
+// Rule 6. The first suggestion has the sounds and the flags that `pronounce` gives.
 pub proof fn first_suggestion_is_the_answer(examples: [Example], word: Str, limit: Int) {
   require limit > 0
 
@@ -273,7 +273,7 @@ pub proof fn first_suggestion_is_the_answer(examples: [Example], word: Str, limi
   }
 }
 
-// Rule 7. Asking for fewer gives the start of the longer list, and as much of it as was asked for.
+// Rule 6. Asking for fewer gives the start of the longer list, and as much of it as was asked for.
 pub proof fn asking_for_more_only_adds(voice: Pronouncer, word: Str, fewer: Int, more: Int) {
   require fewer <= more
 
@@ -282,7 +282,7 @@ pub proof fn asking_for_more_only_adds(voice: Pronouncer, word: Str, fewer: Int,
   }
 }
 
-// Rule 8. If two of a word's examples don't sound alike, each suggestion is one of its examples,
+// Rule 7. If two of a word's examples don't sound alike, each suggestion is one of its examples,
 // whole and truly counted. Unless the list is full, each of its examples sounds like one of those.
 pub proof fn taught_ways_are_never_blended(examples: [Example], word: Str, limit: Int) {
   spec said = examples_of(examples, small(word))
@@ -316,7 +316,7 @@ pub proof fn taught_ways_are_never_blended(examples: [Example], word: Str, limit
   }
 }
 
-// Rule 9. A guess changes one letter of the first suggestion, to the sound of its evidence. That
+// Rule 5. A guess changes one letter of the first suggestion, to the sound of its evidence. That
 // context is stored and is there in the word, and its counts are those of the letters that it fits.
 pub proof fn guesses_are_true(examples: [Example], word: Str, limit: Int, rank: Int) {
   claim if Pronouncer.train(examples) returns voice
@@ -358,7 +358,7 @@ pub proof fn guesses_are_true(examples: [Example], word: Str, limit: Int, rank: 
   }
 }
 
-// Rule 9. No two suggestions sound alike, of whatever kind.
+// Rule 8. No two suggestions sound alike, of whatever kind.
 pub proof fn no_two_sound_alike(voice: Pronouncer, word: Str, limit: Int, i: Int, j: Int) {
   spec ways = ways_for(voice.lessons(), word)
 
@@ -372,7 +372,7 @@ pub proof fn no_two_sound_alike(voice: Pronouncer, word: Str, limit: Int, i: Int
   }
 }
 
-// Rule 10. Two spellings of a word, neither of which was taught, get the same sounds, by the same
+// Rule 9. Two spellings of a word, neither of which was taught, get the same sounds, by the same
 // evidence, and have the same letters flagged.
 pub proof fn capitals_change_no_new_word(examples: [Example], a: Str, b: Str, index: Int) {
   require small(a) == small(b), 0 <= index < letter_count(a)
@@ -393,8 +393,8 @@ pub proof fn capitals_change_no_new_word(examples: [Example], a: Str, b: Str, in
   }
 }
 
-// Rule 11. Without capitals, every word is read as it's written, and none is a capitonym. So the
-// claims above then say what they would if letters were compared exactly.
+// Without capitals, every word is read as it's written, and none is a capitonym. So the claims
+// above then say what they would if letters were compared exactly.
 pub proof fn small_letters_are_read_exactly(examples: [Example], word: Str) {
   require not has_capital(word), every it in examples { not has_capital(it.word) }
 
