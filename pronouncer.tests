@@ -1,19 +1,4 @@
-// Each line is a word and then its sounds, with - for a silent letter.
-fn taught(lines: [Str]) -> Pronouncer {
-  Pronouncer.train(lines.map(line => {
-    parts = line.words().list()
-    Example { word: parts[0], sounds: parts[1..].map(sound => sound.replace("-", "")) }
-  }))
-}
-
-fn explained(voice: Pronouncer, word: Str) -> Text {
-  voice.pronounce(word)
-    .map(reading => match reading {
-      :known(it) => "{it.context}={it.sound}:{it.agreeing}/{it.seen}"
-      :unfamiliar(letter) => "{letter}?"
-    })
-    .join(" ")
-}
+import ./tests/helpers { examples_from, explained, listed, suggested, three_cs, trained_on }
 
 const hard_and_soft: List<Text> = [
   "cat K AE T",
@@ -25,7 +10,7 @@ const hard_and_soft: List<Text> = [
   "cello CH EH L - OW",
 ]
 
-fn english() -> Pronouncer { taught(hard_and_soft.map(line => line[..])) }
+fn english() -> Pronouncer { trained_on(hard_and_soft.map(line => line[..])) }
 
 test "a new word gets a sound for each letter, and the evidence for it" {
   voice = english()
@@ -48,22 +33,22 @@ test "an unfamiliar letter is flagged, and its neighbors are still read" {
 
 test "nothing in, nothing out" {
   expect english().pronounce("").is_empty()
-  expect explained(taught([]), "ab") == "a? b?"
+  expect explained(trained_on([]), "ab") == "a? b?"
 }
 
 test "a word with two pronunciations gets the first whole, and the other shows in the counts" {
-  voice = taught(["record R EH K ER - D", "record R IH K AO R D", "sick S IH K -", "or AO R"])
+  voice = trained_on(["record R EH K ER - D", "record R IH K AO R D", "sick S IH K -", "or AO R"])
   expect voice.sounds("record") == ["R", "EH", "K", "ER", "", "D"]
   expect explained(voice, "record").contains(" #rec[o]rd#=ER:1/2 ")
 }
 
 test "a # in a word isn't taken for its edge" {
-  voice = taught(["a X", "#a# H Y H"])
+  voice = trained_on(["a X", "#a# H Y H"])
   expect voice.sounds("a") == ["X"] and voice.sounds("#a#") == ["H", "Y", "H"]
 }
 
 test "the evidence doesn't show a # in a word as its edge" {
-  voice = taught(["cat K AE T", "cot K AA T", "tac T AE S", "c# SEE SHARP"])
+  voice = trained_on(["cat K AE T", "cot K AA T", "tac T AE S", "c# SEE SHARP"])
   expect explained(voice, "toc").ends_with(" [c]#=S:1/1")
   expect explained(voice, "c#") == `[c]\#=SEE:1/1 [\#]=SHARP:1/1`
 }
@@ -71,7 +56,7 @@ test "the evidence doesn't show a # in a word as its edge" {
 test "long words that differ only at their far ends are told apart" {
   middle = "m".repeat(300)
   hum = " M".repeat(300)
-  voice = taught(["a{middle}x A{hum} X", "a{middle}y E{hum} Y"])
+  voice = trained_on(["a{middle}x A{hum} X", "a{middle}y E{hum} Y"])
   expect voice.sounds("a{middle}x")[0] == "A" and voice.sounds("a{middle}y")[0] == "E"
   expect voice.entry_count() == 5
 }
@@ -79,16 +64,16 @@ test "long words that differ only at their far ends are told apart" {
 // No claim is about time. If training or lookup widened each letter's context to the whole word,
 // this would take some 10^10 steps, and run over the test's time limit.
 test "a long word is quick to learn and to read, if near letters decide its sounds" {
-  voice = taught(["cace".repeat(25_000) + " K AE S EH".repeat(25_000)])
+  voice = trained_on(["cace".repeat(25_000) + " K AE S EH".repeat(25_000)])
   expect voice.sounds("ceca".repeat(25_000)).join("") == "SEHKAE".repeat(25_000)
 }
 
 test "a misaligned example is refused" {
-  expect taught(["at AE T", "the DH AH"]) fails :misaligned(1, 3, 2)
+  expect trained_on(["at AE T", "the DH AH"]) fails :misaligned(1, 3, 2)
 }
 
 test "the table can be listed and measured" {
-  voice = taught(["at AE T"])
+  voice = trained_on(["at AE T"])
   expect voice.stored().map(it => "{it.context}={it.sound}").sorted() == ["[a]=AE", "[t]=T"]
 
   // That's two entries of six bytes, three buckets of eight, and two sounds of 40.
@@ -97,7 +82,7 @@ test "the table can be listed and measured" {
 
 test "a sound's text is measured once, in bytes" {
   sound = "é".repeat(9)
-  voice = taught(["at {sound} {sound}", "ta {sound} {sound}"])
+  voice = trained_on(["at {sound} {sound}", "ta {sound} {sound}"])
 
   // Its 18 bytes take a block of 32, and a handle of 24.
   expect voice.byte_size() == record_bytes + 12 + 24 + 56
@@ -117,31 +102,10 @@ test "a context that only has a stored one's hash doesn't decide" {
   expect Spelling("x{real}q").hash_code(1, 1027) == Spelling("x{impostor}q").hash_code(1, 1027)
 
   hum = " M".repeat(1024)
-  voice = taught(["x{real}p A{hum} P", "x{real}q B{hum} Q"])
+  voice = trained_on(["x{real}p A{hum} P", "x{real}q B{hum} Q"])
   expect voice.pronounce("x{real}q")[0] is :known(it) and it.context.width() == 1027
   expect voice.sounds("x{impostor}q")[0] == "A"
 }
-
-// A - is a silent letter, a ? is a flagged one, and letters are counted from 1.
-fn suggested(voice: Pronouncer, word: Str, limit: Int = 10) -> List<Text> {
-  voice.suggest(word, limit).map(suggestion => {
-    sounds = suggestion.sounds.map(sound => match sound {
-      :known(name) => if name == "" { "-" } else { name }
-      :unfamiliar(_) => "?"
-    })
-
-    kind = match suggestion.kind {
-      :taught(count) => "taught, {count}"
-      :best => "best"
-      :guess(Guess { index, evidence }) =>
-        "letter {index + 1}, {evidence.context} {evidence.agreeing} of {evidence.seen}"
-    }
-
-    "{sounds.join(" ")}: {kind}"
-  })
-}
-
-fn three_cs() -> Pronouncer { taught(["cat K AE T", "cot K AA T", "cell S EH L -"]) }
 
 test "the best answer is followed by guesses, greatest share first" {
   all: List<Text> = [
@@ -168,7 +132,7 @@ test "a word that was taught one way gets guesses too, if its letters have rival
 }
 
 fn read_and_red() -> Pronouncer {
-  taught([
+  trained_on([
     "read R IY - D",
     "read R EH - D",
     "read R EH - D",
@@ -188,7 +152,7 @@ test "equal shares at one letter go by their sounds' bytes" {
 }
 
 test "a guess that sounds like an earlier one is left out" {
-  voice = taught(["cat K AE T", "tack T AE - K", "kit K IH T", "knit - N IH T", "cot K AA T"])
+  voice = trained_on(["cat K AE T", "tack T AE - K", "kit K IH T", "knit - N IH T", "cot K AA T"])
   expect suggested(voice, "kc") == ["K K: best", "- K: letter 1, [k] 1 of 3"]
   expect suggested(voice, "k!c").size == 3
 }
@@ -201,7 +165,7 @@ test "shares are compared exactly, even where floats would round them alike" {
 }
 
 test "a long word's first suggestions are quick" {
-  voice = taught(["cace".repeat(25_000) + " K AE S EH".repeat(25_000)])
+  voice = trained_on(["cace".repeat(25_000) + " K AE S EH".repeat(25_000)])
   rest = " S EH K AE".repeat(24_999)
   expect suggested(voice, "ceca".repeat(25_000), 3) == [
     "S EH K AE{rest}: best",
@@ -212,7 +176,7 @@ test "a long word's first suggestions are quick" {
 
 // Writing out each guess to compare it would take some 10^10 steps.
 test "a long word is quick even if nearly all its guesses sound alike" {
-  voice = taught(["ak AE K", "ka K AE", "kn - N"])
+  voice = trained_on(["ak AE K", "ka K AE", "kn - N"])
   expect voice.suggest("k".repeat(100_000), 3).size == 2
 }
 
@@ -223,25 +187,21 @@ test "a word that was taught several ways gets just those, in the order first li
 }
 
 test "examples that only differ in their silent letters are a single way" {
-  expect suggested(taught(["ck K -", "ck - K"]), "ck")
+  expect suggested(trained_on(["ck K -", "ck - K"]), "ck")
     == ["K -: best", "- -: letter 1, #[c]k# 1 of 2", "K K: letter 2, [k] 1 of 2"]
 }
 
 test "sounds are compared whole" {
-  voice = Pronouncer.train([
-    Example { word: "xs", sounds: ["K S", ""] },
-    Example { word: "xs", sounds: ["K", "S"] },
-  ])
-
+  voice = trained_on(["xs K+S -", "xs K S"])
   expect voice.suggest("xs", 10).map(it => it.kind) == [:taught(1), :taught(1)]
 }
 
 test "a word that was taught a single way isn't remembered" {
-  expect taught(["at AE T", "at AE T", "ck K -", "ck - K"]).ways.byte_size() == 0
+  expect trained_on(["at AE T", "at AE T", "ck K -", "ck - K"]).ways.byte_size() == 0
 }
 
 test "a word's ways count in the table's size, and toward its limit" {
-  examples = [Example { word: "a", sounds: ["A"] }, Example { word: "a", sounds: ["B"] }]
+  examples = examples_from(["a A", "a B"])
 
   // The entry takes nine bytes, and the word and its ways take 16. Then come buckets and sounds.
   expect train_within(examples, 25).byte_size() == record_bytes + 25 + 16 + 80
@@ -250,12 +210,7 @@ test "a word's ways count in the table's size, and toward its limit" {
 
 // Here the entries take 56 bytes, and no word has several ways.
 test "a dictionary that fits is accepted" {
-  examples = [
-    Example { word: "cat", sounds: ["K", "AE", "T"] },
-    Example { word: "cot", sounds: ["K", "AA", "T"] },
-    Example { word: "cell", sounds: ["S", "EH", "L", ""] },
-  ]
-
+  examples = examples_from(["cat K AE T", "cot K AA T", "cell S EH L -"])
   expect Pronouncer.train(examples).entry_count() == 8
   expect train_within(examples, 56).entry_count() == 8
   expect train_within(examples, 55) fails :too_large
@@ -271,17 +226,8 @@ test "a word with very many ways is quick to learn" {
 test "a long word's ways are quick to suggest, if there are no capitonyms" {
   word = "a".repeat(200_000)
   rest = " A".repeat(199_999)
-  expect suggested(taught(["{word} A{rest}", "{word} E{rest}"]), word)
+  expect suggested(trained_on(["{word} A{rest}", "{word} E{rest}"]), word)
     == ["A{rest}: taught, 1", "E{rest}: taught, 1"]
-}
-
-fn listed(voice: Pronouncer) -> List<Text> {
-  voice.stored()
-    .map(it => {
-      only = if it.spelling is some(spelling) { " in {spelling}" } else { "" }
-      "{it.context}={it.sound}:{it.agreeing}/{it.seen}{only}"
-    })
-    .sorted()
 }
 
 fn expect_celt(voice: Pronouncer, word: Str) {
@@ -296,13 +242,13 @@ test "a capital in a word is read as its small letter" {
 }
 
 test "a capital in an example is read as its small letter" {
-  voice = taught(["Cat K AE T", "COT K AA T", "cell S EH L -"])
+  voice = trained_on(["Cat K AE T", "COT K AA T", "cell S EH L -"])
   expect_celt(voice, "celt")
   expect listed(voice) == listed(three_cs()) and voice.entry_count() == 8
 }
 
 test "a capital and its small letter vote together" {
-  voice = taught(["Kent K EH N T", "knit - N IH T", "Knot - N AA T"])
+  voice = trained_on(["Kent K EH N T", "knit - N IH T", "Knot - N AA T"])
   expect suggested(voice, "Knet") == ["- N EH T: best", "K N EH T: letter 1, [k] 1 of 3"]
   expect explained(voice, "Knet").starts_with("[k]=:2/3 ")
   expect suggested(voice, "ken")[0] == "K EH N: best"
@@ -318,25 +264,25 @@ test "an unfamiliar capital is flagged as it was written" {
 }
 
 test "a word gets its ways however it's capitalized" {
-  voice = taught(["read R IY - D", "read R EH - D", "read R EH - D", "red R EH D"])
+  voice = trained_on(["read R IY - D", "read R EH - D", "read R EH - D", "red R EH D"])
   expect suggested(voice, "Read") == ["R IY - D: taught, 1", "R EH - D: taught, 2"]
 }
 
 test "only the capitals from A to Z are read as small letters" {
-  voice = taught(["café K AE F EY"])
+  voice = trained_on(["café K AE F EY"])
   expect suggested(voice, "CAFé") == ["K AE F EY: best"]
   expect suggested(voice, "CAFÉ") == ["K AE F ?: best"]
   expect voice.pronounce("CAFÉ")[3] == :unfamiliar('É')
 
   // These are the neighbors of A and Z, and the Kelvin sign, whose small letter is k.
-  expect explained(taught(["`az\{k 1 2 3 4 5"]), "@AZ[\u{212a}")
+  expect explained(trained_on(["`az\{k 1 2 3 4 5"]), "@AZ[\u{212a}")
     == "@? [a]=2:1/1 [z]=3:1/1 [? \u{212a}?"
 }
 
 test "spellings that were taught different sounds each come back, in either order" {
   name: Str = "Polish P OW L IH SH -"
   verb: Str = "polish P AA L IH SH -"
-  voice = taught(each([name, verb], [verb, name]))
+  voice = trained_on(each([name, verb], [verb, name]))
   expect voice.sounds("Polish").join(" ") == "P OW L IH SH "
   expect voice.sounds("polish").join(" ") == "P AA L IH SH "
   expect suggested(voice, "Polish") == ["P OW L IH SH -: taught, 1", "P AA L IH SH -: taught, 1"]
@@ -345,7 +291,7 @@ test "spellings that were taught different sounds each come back, in either orde
 }
 
 test "a capitonym's entry counts every spelling, and matches just its own" {
-  voice = taught(["us AH S", "US Y S", "US Y S"])
+  voice = trained_on(["us AH S", "US Y S", "US Y S"])
   expect listed(voice) == ["#[u]s#=AH:1/3", "#[u]s#=Y:2/3 in US", "[s]=S:3/3", "[u]=Y:2/3"]
   expect voice.entry_count() == 4
   expect explained(voice, "US") == "#[u]s#=Y:2/3 [s]=S:3/3"
@@ -354,18 +300,18 @@ test "a capitonym's entry counts every spelling, and matches just its own" {
 
   // It takes 32 bytes in the map, 40 each for its spelling and its word, and 24 for a list that has
   // 16 for each letter.
-  expect voice.byte_size() == taught(["us AH S", "us Y S", "us Y S"]).byte_size() + 168
+  expect voice.byte_size() == trained_on(["us AH S", "us Y S", "us Y S"]).byte_size() + 168
 }
 
 test "a capitonym comes back lined up as it was taught" {
-  expect suggested(taught(["ck K -", "Ck - K"]), "Ck")
+  expect suggested(trained_on(["ck K -", "Ck - K"]), "Ck")
     == ["- K: best", "K K: letter 1, #[c]k# 1 of 2", "- -: letter 2, [k] 1 of 2"]
-  expect suggested(taught(["ck S S", "ck K -", "ck S K", "Ck - K"]), "Ck")
+  expect suggested(trained_on(["ck S S", "ck K -", "ck S K", "Ck - K"]), "Ck")
     == ["- K: taught, 2", "S S: taught, 1", "S K: taught, 1"]
 }
 
 fn polish_twice() -> Pronouncer {
-  taught(["Polish P OW L IH SH -", "polish P AA L IH SH -", "polish P AA L IH - SH"])
+  trained_on(["Polish P OW L IH SH -", "polish P AA L IH SH -", "polish P AA L IH - SH"])
 }
 
 test "a spelling that's lined up in two ways gets its own first, and not another spelling's" {
@@ -378,7 +324,7 @@ test "a spelling that's lined up in two ways gets its own first, and not another
 
 test "a spelling's own first way leads, and the rest follow as they were listed" {
   voice =
-    taught(["Reading R EH - D IH NG -", "reading R IY - D IH NG -", "reading R IY - D IH N -"])
+    trained_on(["Reading R EH - D IH NG -", "reading R IY - D IH NG -", "reading R IY - D IH N -"])
   first: Text = "R EH - D IH NG -: taught, 1"
   second: Text = "R IY - D IH NG -: taught, 1"
   third: Text = "R IY - D IH N -: taught, 1"
@@ -389,7 +335,7 @@ test "a spelling's own first way leads, and the rest follow as they were listed"
 }
 
 test "a capitonym may have been taught several ways" {
-  voice = taught(["nice N AY S -", "Nice N IY S -", "Nice N IH S -"])
+  voice = trained_on(["nice N AY S -", "Nice N IY S -", "Nice N IH S -"])
   expect voice.sounds("Nice") == ["N", "IY", "S", ""]
   expect explained(voice, "Nice").contains(" #n[i]ce#=IY:1/3 ")
   expect voice.pronounce("Nice")[1] is :known(it) and it.spelling == "Nice"
@@ -413,33 +359,33 @@ const acronym: Str = "US Y+UW EH+S"
 const pronoun: Str = "us AH S"
 
 test "an acronym doesn't take over the ordinary word, in either order" {
-  voice = taught(each([acronym, pronoun], [pronoun, acronym]))
+  voice = trained_on(each([acronym, pronoun], [pronoun, acronym]))
   word = each("us", "Us", "uS")
   expect explained(voice, word) == "[u]=AH:1/2 #u[s]#=S:1/2"
   expect voice.pronounce(word).all(reading => reading is :known(it) and it.spelling is none)
   expect suggested(voice, word) == ["AH S: taught, 1", "Y+UW EH+S: taught, 1"]
-  expect voice.sounds("US") == ["Y+UW", "EH+S"]
+  expect voice.sounds("US") == ["Y UW", "EH S"]
   expect voice.pronounce("US").all(reading => reading is :known(it) and it.spelling == "US")
   expect voice.entry_count() == 5
 }
 
 test "the main example is the first of those that have no capital" {
-  voice = taught([acronym, pronoun, "us AX S"])
+  voice = trained_on([acronym, pronoun, "us AX S"])
   expect voice.sounds(each("us", "Us")) == ["AH", "S"]
 }
 
 test "if every example has a capital, the main one is the first listed" {
-  voice = taught(["LIMA L AY M AH", "Lima L IY M AH"])
+  voice = trained_on(["LIMA L AY M AH", "Lima L IY M AH"])
   expect voice.sounds(each("lima", "LIMA")) == ["L", "AY", "M", "AH"]
   expect voice.sounds("Lima") == ["L", "IY", "M", "AH"]
 }
 
 test "only a capital from A to Z keeps an example from being the main one" {
-  expect taught(["ÉAB X X X", "Éab Y Y Y"]).sounds("ÉAb") == ["Y", "Y", "Y"]
+  expect trained_on(["ÉAB X X X", "Éab Y Y Y"]).sounds("ÉAb") == ["Y", "Y", "Y"]
 }
 
 test "spellings that sound alike each lead their guesses, lined up as they were taught" {
-  voice = taught(["BELL B EH - L", "bell B EH L -"])
+  voice = trained_on(["BELL B EH - L", "bell B EH L -"])
   expect suggested(voice, "Bell")
     == ["B EH L -: best", "B EH - -: letter 3, #be[l]l# 1 of 2", "B EH L L: letter 4, [l] 2 of 4"]
   expect suggested(voice, "BELL")
@@ -447,13 +393,13 @@ test "spellings that sound alike each lead their guesses, lined up as they were 
 }
 
 test "the main example's way is lined up as the answer is, but only where it leads" {
-  voice = taught(["CK S S", "Ck K -", "ck - K"])
+  voice = trained_on(["CK S S", "Ck K -", "ck - K"])
   expect suggested(voice, each("ck", "cK")) == ["- K: taught, 2", "S S: taught, 1"]
   expect suggested(voice, "CK") == ["S S: taught, 1", "K -: taught, 2"]
 }
 
 test "capitonyms don't count toward the limit" {
-  examples = [Example { word: "A", sounds: ["B"] }, Example { word: "a", sounds: ["A"] }]
+  examples = examples_from(["A B", "a A"])
   expect train_within(examples, 25).sounds("A") == ["B"]
 }
 

@@ -1,15 +1,12 @@
 // Learns from a small dictionary, and suggests how to say each word on the command line.
 
 import pronouncer { Example, Pronouncer, Suggestion }
+import ./notation { example_from, written }
 
-// A line has a word and then a sound for each letter. A - is silent, and a + joins two sounds.
 const dictionary: [u8] = embed "dictionary.txt"
 
 fn examples() -> List<Example> {
-  dictionary.utf8_lossy().lines().map(line => {
-    parts = line.words().list()
-    Example { word: parts[0], sounds: parts[1..].map(it => it.replace("-", "").replace("+", " ")) }
-  })
+  dictionary.utf8_lossy().lines().map(line => example_from(line))
 }
 
 fn explain(voice: Pronouncer, word: Str) {
@@ -37,11 +34,6 @@ fn explain(voice: Pronouncer, word: Str) {
 
 // The sounds are written as in the dictionary, one for each letter. Letters are counted from 1.
 fn described(suggestion: Suggestion) -> Text {
-  sounds = suggestion.sounds.map(sound => match sound {
-    :known(name) => if name == "" { "-" } else { name.replace(" ", "+") }
-    :unfamiliar(_) => "?"
-  })
-
   reason = match suggestion.kind {
     :taught(count) => "taught, {count.with_noun("example", "examples")}"
     :best => "best"
@@ -51,7 +43,7 @@ fn described(suggestion: Suggestion) -> Text {
     }
   }
 
-  "{sounds.join(" ")} ({reason})"
+  "{written(suggestion.sounds)} ({reason})"
 }
 
 fn main() -> u8 {

@@ -1,5 +1,6 @@
 import pronouncer { LetterSound }
 import system { FakeEnv, FakeStdout }
+import /tests/helpers { examples_from }
 
 test "every word of the dictionary comes back, and read as it's first listed" {
   voice = Pronouncer.train(examples())
@@ -76,14 +77,9 @@ test "capitals in the examples cost nothing" {
 
 // README.md warns of this, with the same example.
 test "acronyms that are spelled out teach new words, as any example does" {
-  acronyms = [
-    Example { word: "US", sounds: ["Y UW", "EH S"] },
-    Example { word: "UK", sounds: ["Y UW", "K EY"] },
-    Example { word: "IT", sounds: ["AY", "T IY"] },
-    Example { word: "AM", sounds: ["EY", "EH M"] },
-    Example { word: "BBC", sounds: ["B IY", "B IY", "S IY"] },
-  ]
-
+  acronyms = examples_from([
+    "US Y+UW EH+S", "UK Y+UW K+EY", "IT AY T+IY", "AM EY EH+M", "BBC B+IY B+IY S+IY",
+  ])
   expect Pronouncer.train(examples()).sounds("bus") == ["B", "AH", "S"]
   expect Pronouncer.train(examples() + acronyms).sounds("bus") == ["B", "Y UW", "EH S"]
 }
