@@ -1,3 +1,4 @@
+import ./bench/invented { double_ls }
 import ./tests/helpers { examples_from, explained, listed, suggested, three_cs, trained_on }
 
 const hard_and_soft: List<Text> = [
@@ -405,13 +406,9 @@ test "capitonyms don't count toward the limit" {
 
 test "a dictionary in capitals can be merged with one that's lined up another way" {
   set_time_limit(120s)
-  letters = "ABCDEFGHIJKLMNOPQRSTUVWXYZ".char_list().map(letter => "{letter}")
-  starts = List.filled_by(17_576, n => [n / 676, n / 26 % 26, n % 26].map(at => letters[at]))
-  upper = starts.map(it => Example { word: "{it.join("")}LL", sounds: it + ["", "L"] })
-  lower =
-    starts.map(it => Example { word: "{it.join("").lower_ascii()}ll", sounds: it + ["L", ""] })
-  voice = Pronouncer.train(upper + lower)
-  for it in upper + lower {
+  examples = double_ls(true, ["", "L"]) + double_ls(false, ["L", ""])
+  voice = Pronouncer.train(examples)
+  for it in examples {
     expect voice.sounds(it.word).map(sound => "{sound}") == it.sounds
   }
 }

@@ -1,5 +1,4 @@
-// Invents a dictionary that's spelled about as badly as English: words are built from syllables,
-// some letters depend on their neighbors, and some vowels follow no rule at all.
+// Invents large dictionaries, for the benchmarks and the tests.
 
 import pronouncer { Example }
 import random
@@ -29,7 +28,9 @@ fn add_one_of(choices: [Example], edit rng: random.Rng, edit example: Example) {
   example.sounds.extend(piece.sounds)
 }
 
-// The words are all different, and the same on every run.
+// It's spelled about as badly as English: words are built from syllables, some letters depend on
+// their neighbors, and some vowels follow no rule at all. The words are all different, and the same
+// on every run.
 pub fn dictionary(size: Int) -> List<Example> {
   syllable = [pieces(onsets), pieces(vowels), pieces(codas)]
   last_pieces = pieces(endings)
@@ -56,4 +57,13 @@ pub fn dictionary(size: Int) -> List<Example> {
   }
 
   examples
+}
+
+// All 17,576 words of three letters and then "ll". The three sound as their capitals.
+pub fn double_ls(in_capitals: Bool, ending: [Text]) -> List<Example> {
+  List.filled_by(26 * 26 * 26, n => {
+    sounds = [n / 676, n / 26 % 26, n % 26].map(letter => "{Char('A' + u8(letter))}")
+    word = "{sounds.join("")}LL"
+    Example { word: if in_capitals { word } else { word.lower_ascii() }, sounds: sounds + ending }
+  })
 }

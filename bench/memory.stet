@@ -3,7 +3,7 @@
 
 import pronouncer { Example, Pronouncer }
 import unix { Process }
-import ./invented
+import ./invented { double_ls }
 
 // In each of these, a different part of the pronouncer takes most of its memory.
 type Dictionary =
@@ -45,15 +45,6 @@ fn twice(examples: [Example], respell: fn(Str) -> Text) -> List<Example> {
     var sounds = copy it.sounds
     sounds[0] = "other"
     Example { word: respell(it.word), sounds }
-  })
-}
-
-// Each word of three letters and then "ll". The three sound as their capitals.
-fn double_ls(in_capitals: Bool, ending: [Text]) -> List<Example> {
-  List.filled_by(26 * 26 * 26, n => {
-    sounds = [n / 676, n / 26 % 26, n % 26].map(letter => "{Char('A' + u8(letter))}")
-    word = "{sounds.join("")}LL"
-    Example { word: if in_capitals { word } else { word.lower_ascii() }, sounds: sounds + ending }
   })
 }
 
