@@ -280,15 +280,30 @@ test "only the capitals from A to Z are read as small letters" {
     == "@? [a]=2:1/1 [z]=3:1/1 [? \u{212a}?"
 }
 
-test "spellings that were taught different sounds each come back, in either order" {
-  name: Str = "Polish P OW L IH SH -"
-  verb: Str = "polish P AA L IH SH -"
-  voice = trained_on(each([name, verb], [verb, name]))
-  expect voice.sounds("Polish").join(" ") == "P OW L IH SH "
-  expect voice.sounds("polish").join(" ") == "P AA L IH SH "
-  expect suggested(voice, "Polish") == ["P OW L IH SH -: taught, 1", "P AA L IH SH -: taught, 1"]
-  expect suggested(voice, "polish") == ["P AA L IH SH -: taught, 1", "P OW L IH SH -: taught, 1"]
-  expect suggested(voice, "polish", 1) == ["P AA L IH SH -: taught, 1"]
+const nationality: Str = "Polish P OW L IH SH -"
+const verb: Str = "polish P AA L IH SH -"
+
+test "each spelling gets its own first example, and an untaught one gets the main example" {
+  // In the last of these, the verb is lined up in a second way too.
+  lines: List<Str> =
+    each([nationality, verb], [verb, nationality], [nationality, verb, "polish P AA L IH - SH"])
+  voice = trained_on(lines)
+  as_nationality: Text = "P OW L IH SH -: taught, 1"
+  as_verb = "P AA L IH SH -: taught, {lines.size - 1}"
+
+  expect voice.sounds("Polish") == ["P", "OW", "L", "IH", "SH", ""]
+  expect suggested(voice, "Polish") == [as_nationality, as_verb]
+  expect explained(voice, "Polish").contains(" #p[o]lish#=OW:1/{lines.size} ")
+  expect voice.pronounce("Polish")[1] is :known(it) and it.spelling == "Polish"
+
+  word = each("polish", "POLISH")
+  expect voice.sounds(word) == ["P", "AA", "L", "IH", "SH", ""]
+  expect suggested(voice, word) == [as_verb, as_nationality]
+  expect suggested(voice, word, 1) == [as_verb]
+
+  expect voice.entry_count() == 7
+  expect listed(voice).filter(it => it.contains(" in "))
+    == ["#p[o]lish#=OW:1/{lines.size} in Polish"]
 }
 
 test "a capitonym's entry counts every spelling, and matches just its own" {
@@ -311,18 +326,6 @@ test "a capitonym comes back lined up as it was taught" {
     == ["- K: taught, 2", "S S: taught, 1", "S K: taught, 1"]
 }
 
-fn polish_twice() -> Pronouncer {
-  trained_on(["Polish P OW L IH SH -", "polish P AA L IH SH -", "polish P AA L IH - SH"])
-}
-
-test "a spelling that's lined up in two ways gets its own first, and not another spelling's" {
-  voice = polish_twice()
-  expect voice.sounds("polish") == ["P", "AA", "L", "IH", "SH", ""]
-  expect voice.sounds("Polish") == ["P", "OW", "L", "IH", "SH", ""]
-  expect suggested(voice, "polish") == ["P AA L IH SH -: taught, 2", "P OW L IH SH -: taught, 1"]
-  expect suggested(voice, "Polish") == ["P OW L IH SH -: taught, 1", "P AA L IH SH -: taught, 2"]
-}
-
 test "a spelling's own first way leads, and the rest follow as they were listed" {
   voice =
     trained_on(["Reading R EH - D IH NG -", "reading R IY - D IH NG -", "reading R IY - D IH N -"])
@@ -343,17 +346,6 @@ test "a capitonym may have been taught several ways" {
   expect suggested(voice, "Nice")
     == ["N IY S -: taught, 1", "N AY S -: taught, 1", "N IH S -: taught, 1"]
   expect voice.sounds(each("nice", "NICE")) == ["N", "AY", "S", ""]
-}
-
-test "an untaught spelling gets the example without capitals, though a name is listed first" {
-  voice = polish_twice()
-  word = each("polish", "POLISH")
-  expect voice.sounds(word) == ["P", "AA", "L", "IH", "SH", ""]
-  expect suggested(voice, word) == ["P AA L IH SH -: taught, 2", "P OW L IH SH -: taught, 1"]
-  expect explained(voice, "Polish").contains(" #p[o]lish#=OW:1/3 ")
-  expect voice.pronounce("Polish")[1] is :known(it) and it.spelling == "Polish"
-  expect voice.entry_count() == 7
-  expect listed(voice).filter(it => it.contains(" in ")) == ["#p[o]lish#=OW:1/3 in Polish"]
 }
 
 const acronym: Str = "US Y+UW EH+S"

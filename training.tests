@@ -44,8 +44,10 @@ test "any other tie goes to the sound that sorts first, in either order" {
   expect stored(["ab AB", "a Z"]) == "[a]#=Z:1/1 [a]=A:1/2 [b]=B:1/1"
 }
 
-test "a whole word keeps its first pronunciation, even if it's outvoted" {
+test "a whole word keeps its main example's sound, even if it's outvoted" {
   expect stored(["a Z", "a A", "a A"]) == "#[a]#=Z:1/3 [a]=A:2/3"
+  expect stored(["A A", "a Z", "A A"]) == "#[a]#=Z:1/3 [a]=A:2/3"
+  expect stored(["A Z", "A A", "A A"]) == "#[a]#=Z:1/3 [a]=A:2/3"
 }
 
 test "the width of the widest stored context is noted" {
