@@ -1,6 +1,6 @@
 // Guesses, and then the ways of words that were taught several.
 
-import ./tests/helpers { suggested, three_cs, trained_on }
+import ./tests/helpers { explained, suggested, three_cs, trained_on }
 
 fn read_and_red() -> Pronouncer {
   trained_on([
@@ -59,10 +59,28 @@ test "a guess that sounds like an earlier one is left out" {
   expect suggested(voice, "k!c").size == 3
 }
 
+test "a new word can get a blend of two taught ways" {
+  voice = trained_on(["record R EH K ER - D", "record R IH K AO R D", "s Z"])
+  expect suggested(voice, "records") == [
+    "R EH K AO R D Z: best",
+    "R IH K AO R D Z: letter 2, [e] 1 of 2",
+    "R EH K ER R D Z: letter 4, [o] 1 of 2",
+    "- EH K AO R D Z: letter 1, [r] 1 of 4",
+    "R EH K AO - D Z: letter 5, [r] 1 of 4",
+  ]
+}
+
 test "a word that was taught several ways gets just those, in the order first listed" {
   expect suggested(read_and_red(), "read") == ["R IY - D: taught, 2", "R EH - D: taught, 3"]
   expect suggested(read_and_red(), "read", 1) == ["R IY - D: taught, 2"]
   expect suggested(read_and_red(), "read", each(0, -1)).is_empty()
+}
+
+test "the first way leads, even against 100 examples of another" {
+  voice = trained_on(List.filled_by(101, n => if n == 0 { "the T HH IY" } else { "the DH - AH" }))
+  word = each("the", "The")
+  expect explained(voice, word) == "#[t]he#=T:1/101 #t[h]e#=HH:1/101 #th[e]#=IY:1/101"
+  expect suggested(voice, word) == ["T HH IY: taught, 1", "DH - AH: taught, 100"]
 }
 
 test "examples that only differ in their silent letters are a single way" {

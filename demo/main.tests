@@ -1,6 +1,6 @@
 import pronouncer { LetterSound }
 import system { FakeEnv, FakeStdout }
-import /tests/helpers { examples_from }
+import /tests/helpers { examples_from, suggested }
 
 test "every word of the dictionary comes back, and read as it's first listed" {
   voice = Pronouncer.train(examples())
@@ -82,6 +82,18 @@ test "acronyms that are spelled out teach new words, as any example does" {
   ])
   expect Pronouncer.train(examples()).sounds("bus") == ["B", "AH", "S"]
   expect Pronouncer.train(examples() + acronyms).sounds("bus") == ["B", "Y UW", "EH S"]
+}
+
+// README.md warns of this too.
+test "a short new word can be wholly silent, with nothing flagged" {
+  voice = Pronouncer.train(examples())
+  expect voice.sounds("he") == ["", ""]
+  expect suggested(voice, "he") == [
+    "- -: best",
+    "- EH: letter 2, [e] 21 of 53",
+    "HH -: letter 1, [h] 5 of 26",
+    "- IY: letter 2, [e] 9 of 53",
+  ]
 }
 
 fn printed_for(word: Str) -> Text {

@@ -57,6 +57,12 @@ test "a word gets its ways however it's capitalized" {
   expect suggested(voice, "Read") == ["R IY - D: taught, 1", "R EH - D: taught, 2"]
 }
 
+test "a word's ways are in the same order, whether or not another word has a capitonym" {
+  reads: List<Str> = ["read R IY - D", "read R EH - D", "read R EH - D"]
+  voice = trained_on(each(reads, reads + [acronym, pronoun]))
+  expect suggested(voice, "READ") == ["R IY - D: taught, 1", "R EH - D: taught, 2"]
+}
+
 test "the main example is the first of those that have no capital" {
   voice = trained_on([acronym, pronoun, "us AX S"])
   expect voice.sounds(each("us", "Us")) == ["AH", "S"]
@@ -117,6 +123,27 @@ test "a capitonym's entry counts every spelling, and matches just its own" {
   // It takes 32 bytes in the map, 40 each for its spelling and its word, and 24 for a list that has
   // 16 for each letter.
   expect voice.byte_size() == trained_on(["us AH S", "us Y S", "us Y S"]).byte_size() + 168
+}
+
+test "a capitonym's entry doesn't match a longer word" {
+  expect suggested(trained_on([acronym, pronoun]), "US!")
+    == ["AH EH+S ?: best", "Y+UW EH+S ?: letter 1, [u] 1 of 2", "AH S ?: letter 2, [s] 1 of 2"]
+}
+
+test "the entries of several capitonyms are all listed and counted" {
+  voice = trained_on([pronoun, acronym, "Us AH Z", "it IH T", "IT AY T+IY", "It IH T"])
+  expect voice.entry_count() == 10 and voice.stored().size == 10
+  expect voice.stored().filter_map(it => it.spelling).sorted() == ["IT", "IT", "US", "US", "Us"]
+  expect suggested(voice, "Us") == ["AH Z: taught, 1", "AH S: taught, 1", "Y+UW EH+S: taught, 1"]
+  expect suggested(voice, "It") == ["IH T: taught, 2", "AY T+IY: taught, 1"]
+}
+
+test "a capitonym may have letters outside A to Z" {
+  voice = trained_on(["rosé R OW Z EY", "Rosé R AA S EY", "ROSé R OW Z EY", "éa EY AH", "éA EY EY"])
+  expect explained(voice, "éA") == "[é]=EY:5/5 #é[a]#=EY:1/2"
+  expect voice.pronounce("éA")[1] is :known(it) and it.spelling == "éA"
+  expect suggested(voice, "ROSÉ")
+    == ["R OW Z ?: best", "R AA Z ?: letter 2, [o] 1 of 3", "R OW S ?: letter 3, [s] 1 of 3"]
 }
 
 test "a capitonym may have been taught several ways" {
