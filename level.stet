@@ -10,6 +10,10 @@ import ./tally { Tally }
 // Splits are stable, so they're in the order that they were supplied.
 pub data Group { start: u32, end: u32, before: u32, inherited: u32? }
 
+// A way to split a group: by the symbol that's `distance` to the right of each member. The new
+// groups get `before` and `inherited`.
+pub data Split { distance: Int, before: u32, inherited: u32? }
+
 // The groups that are still undecided at one width.
 pub data Level { occurrences: List<Occurrence> = [], groups: List<Group> = [] }
 
@@ -65,51 +69,49 @@ pub spec fn Level.has_split(
     }
 }
 
-// Adds a group for each symbol that's `distance` to the right of some member, by a counting sort.
+// Adds a group for each symbol that the split finds among the members, by a counting sort.
 pub fn Level.add_split(
   edit self,
   symbols: [u32],
   members: [Occurrence],
-  distance: Int,
-  before: u32,
-  inherited: u32?,
+  split: Split,
   edit tally: Tally,
 ) {
   proved require tally.is_clearable() and @occurrences.size + members.size <= 0xffff_ffff
   proved require every it in members {
-    0 <= it.at + distance < symbols.size and symbols[it.at + distance] < tally.counts.size
+    0 <= it.at + split.distance < symbols.size
+      and symbols[it.at + split.distance] < tally.counts.size
   }
 
   claim tally.is_clearable() and tally.counts.size == old tally.counts.size
-  claim @has_split(old self, members, symbols, distance, tally.keys)
+  claim @has_split(old self, members, symbols, split.distance, tally.keys)
   claim every i in old @groups.size..@groups.size {
-    @groups[i].before == before and @groups[i].inherited == inherited
+    @groups[i].before == split.before and @groups[i].inherited == split.inherited
   }
 
-  spec cast = members.map(it => symbols[it.at + distance])
+  spec cast = members.map(it => symbols[it.at + split.distance])
   tally.clear()
   for done, member in members {
     // The tally has the next symbols of the members so far.
     invariant tally.has_counted(cast[..done])
 
-    tally.add(symbols[member.at + distance], proof_only(cast[..done]))
+    tally.add(symbols[member.at + split.distance], proof_only(cast[..done]))
   }
 
   prove every key in tally.keys {
-    tally.counts[key] == having(members, members.size, symbols, distance, key).size
+    tally.counts[key] == having(members, members.size, symbols, split.distance, key).size
   } by {
-    having_counts(members, members.size, symbols, distance, key, cast)
+    having_counts(members, members.size, symbols, split.distance, key, cast)
   }
 
-  @open_groups(before, inherited, edit tally, proof_only(cast))
-  @fill_groups(symbols, members, distance, edit tally)
+  @open_groups(split, edit tally, proof_only(cast))
+  @fill_groups(symbols, members, split.distance, edit tally)
 }
 
 // Adds an empty group of the right size for each key. Its count becomes its group's start.
 inline fn Level.open_groups(
   edit self,
-  before: u32,
-  inherited: u32?,
+  split: Split,
   edit tally: Tally,
   cast: ProofOnly<List<u32>>,
 ) {
@@ -127,7 +129,7 @@ inline fn Level.open_groups(
   }
 
   claim every i in first..@groups.size {
-    @groups[i].before == before and @groups[i].inherited == inherited
+    @groups[i].before == split.before and @groups[i].inherited == split.inherited
   }
 
   var start = u32(@occurrences.size)
@@ -139,7 +141,7 @@ inline fn Level.open_groups(
     }
 
     end = start + replace(edit tally.counts[symbol], start)
-    @groups.push(Group { start, end, before, inherited })
+    @groups.push(Group { start, end, before: split.before, inherited: split.inherited })
     start = end
   }
 }

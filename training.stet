@@ -11,12 +11,15 @@ part proofs/groups, proofs/training
 import ./contexts { Context, hash_of, widens_rightward }
 import ./corpus { Corpus, Occurrence, TrainingError, edge, is_at, meaning, samples_at }
 import ./flat_table { Builder, FlatTable, Item, Verdict, Votes, max_entry_bytes, packed_size }
-import ./level { Group, Level, are_in_order, having }
+import ./level { Group, Level, Split, are_in_order, having }
 import ./model {
   Place, Sample, are_distinct, first_in_small, heard_in, letter_count, narrower_sound, overrules,
   unpruned, word_edge,
 }
 import ./tally { Tally, name_of, names_of, winner }
+
+// The first split, of all the training letters by the letter itself.
+const by_letter = Split { distance: 0, before: 0, inherited: none }
 
 // No stored context is wider than `widest`.
 pub data Learned { entries: FlatTable, widest: Size }
@@ -113,9 +116,7 @@ pub fn learn(corpus: Corpus, byte_limit: u32 = max_entry_bytes) -> Learned fails
     edit current,
     corpus,
     corpus.occurrences,
-    0,
-    0,
-    none,
+    by_letter,
     edit symbols,
     proof_only(none),
     proof_only([]),
@@ -180,16 +181,11 @@ pub fn learn(corpus: Corpus, byte_limit: u32 = max_entry_bytes) -> Learned fails
       if votes.keys.size == 1 or is_whole_word {
         proof has_no_children(corpus, place, corpus.sounds[verdict.sound])
       } else {
-        is_rightward = widens_rightward(width, starts_word, ends_word)
-        before = if is_rightward { group.before } else { group.before + 1 }
-        distance = if is_rightward { width - before } else { -Int(before) }
         add_children(
           edit next,
           corpus,
           members,
-          distance,
-          before,
-          verdict.sound,
+          widening(width, group.before, starts_word, ends_word, verdict.sound),
           edit symbols,
           proof_only(place),
           proof_only(progress.next),
@@ -302,14 +298,23 @@ fn other_votes(
   others
 }
 
+// How a context is split: by one more symbol, on the side that it widens to.
+fn widening(width: Size, before: u32, starts_word: Bool, ends_word: Bool, sound: u32) -> Split {
+  proved require before < width <= 0xffff_ffff
+
+  if widens_rightward(width, starts_word, ends_word) {
+    Split { distance: width - before, before, inherited: sound }
+  } else {
+    Split { distance: -Int(before) - 1, before: before + 1, inherited: sound }
+  }
+}
+
 // Splits the members of `parent` by their next symbol. The groups in `into` stand for `contexts`.
 inline fn add_children(
   edit into: Level,
   corpus: Corpus,
   members: [Occurrence],
-  distance: Int,
-  before: u32,
-  inherited: u32?,
+  split: Split,
   edit symbols: Tally,
   parent: ProofOnly<Place?>,
   contexts: ProofOnly<List<Place>>,
@@ -318,8 +323,8 @@ inline fn add_children(
   proved require stands_for(corpus, into, contexts) and can_widen(parent)
   proved require members == members_in(corpus, parent)
   proved require into.occurrences.size + members.size <= corpus.occurrences.size
-  proved require distance == next_distance(parent) and before == next_focus(parent)
-  proved require is_sound_of(corpus, parent, inherited)
+  proved require split.distance == next_distance(parent) and split.before == next_focus(parent)
+  proved require is_sound_of(corpus, parent, split.inherited)
   claim symbols.is_clearable() and symbols.counts.size == corpus.alphabet.size + 1
   claim stands_for(corpus, into, contexts + children_of(corpus, parent, symbols.keys))
   claim are_children(corpus.samples(), parent, children_of(corpus, parent, symbols.keys))
@@ -327,8 +332,8 @@ inline fn add_children(
 
   spec was = into
   proof can_split(corpus, parent)
-  into.add_split(corpus.symbols, members, distance, before, inherited, edit symbols)
-  proof split_adds_children(corpus, was, contexts, into, parent, inherited, symbols.keys)
+  into.add_split(corpus.symbols, members, split, edit symbols)
+  proof split_adds_children(corpus, was, contexts, into, parent, split.inherited, symbols.keys)
 }
 
 // Sets `letters` to the window's letters, and returns the offset there of the symbol at `focus`.
