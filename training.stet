@@ -6,7 +6,7 @@
 // goes no further, since no wider context could overrule it. The others are split by their next
 // symbol. So the time depends on how far out each letter has to look, and not on its word's length.
 
-part proofs/groups, proofs/training
+part candidate, proofs/groups, proofs/training
 
 import ./contexts { Context, hash_of, widens_rightward }
 import ./corpus { Corpus, Occurrence, TrainingError, edge, is_at, meaning, samples_at }
@@ -146,46 +146,23 @@ pub fn learn(corpus: Corpus, byte_limit: u32 = max_entry_bytes) -> Learned fails
       invariant next.occurrences.size <= if done == 0 { 0 } else { current.groups[done - 1].end }
 
       spec place = progress.current[done]
-      proof group_has_window(corpus, current.occurrences, group, place)
-      members = current.occurrences[group.start..group.end]
-      start = Int(members[0].at) - group.before
-      window = corpus.symbols[start..start + width]
-      starts_word = window[0] == edge
-      ends_word = window[width - 1] == edge
-      is_whole_word = starts_word and ends_word
-      prove starts_word == (place.symbols[0] == word_edge)
-        and ends_word == (place.symbols[width - 1] == word_edge)
-      verdict =
-        hold_vote(corpus, members, group.inherited, is_whole_word, edit votes, proof_only(place))
-
-      if group.inherited != verdict.sound {
-        letter_at = spell(window, group.before, corpus.alphabet, edit letters, proof_only(place))
-        context = Context { letters, letter_at, starts_word, ends_word }
-        prove context.place() == place
-        others = other_votes(corpus, votes, verdict, proof_only(place))
-
-        // If the entry doesn't fit, these are the entries that outgrow the limit.
-        spec entries = Entries {
-          items: builder.added + [Item { context, hash: hash_of(place), verdict, others }],
-        }
-
+      candidate = Candidate(corpus, current, group, width, proof_only(place))
+      verdict = hold_vote(corpus, candidate, edit votes)
+      if candidate.inherited != verdict.sound {
         proof is_not_stored_yet(samples, progress)
-        prove places_of(entries.items) == progress.stored + [place]
-        prove packed_size(entries.items) <= byte_limit
-          or entries.outgrow(samples, corpus.sounds, byte_limit)
-        builder.add(context, context.hash_code(), verdict, others) catch _ { fail :too_large }
+        store(edit builder, corpus, candidate, verdict, votes, edit letters)
         widest = width
       }
 
       spec var children: [Place] = []
-      if votes.keys.size == 1 or is_whole_word {
+      if votes.keys.size == 1 or candidate.is_whole_word() {
         proof has_no_children(corpus, place, corpus.sounds[verdict.sound])
       } else {
         add_children(
           edit next,
           corpus,
-          members,
-          widening(width, group.before, starts_word, ends_word, verdict.sound),
+          candidate.members,
+          candidate.widening(verdict.sound),
           edit symbols,
           proof_only(place),
           proof_only(progress.next),
@@ -212,29 +189,21 @@ pub fn learn(corpus: Corpus, byte_limit: u32 = max_entry_bytes) -> Learned fails
 }
 
 // Counts the members' sounds into `votes`, and chooses their context's sound.
-inline fn hold_vote(
-  corpus: Corpus,
-  members: [Occurrence],
-  inherited: u32?,
-  is_whole_word: Bool,
-  edit votes: Tally,
-  context: ProofOnly<Place>,
-) -> Verdict {
+inline fn hold_vote(corpus: Corpus, candidate: Candidate, edit votes: Tally) -> Verdict {
   spec samples = corpus.samples()
+  spec context = candidate.place
 
   proved require votes.is_clearable() and votes.counts.size == corpus.sounds.size
-  proved require members == members_in(corpus, context) and members.size > 0
-  proved require is_whole_word == context.is_whole_word()
-  proved require if inherited is some(sound) { sound < corpus.sounds.size }
-  proved require name_of(inherited, corpus.sounds) == narrower_sound(samples, context)
+  proved require candidate.is_from(corpus)
   claim votes.is_clearable() and votes.counts.size == corpus.sounds.size
   claim has_votes_of(votes, heard_in(samples, context), corpus.sounds)
   claim is_verdict(result, context, samples, corpus.sounds)
-  claim overrules(samples, context) == (inherited != result.sound)
+  claim overrules(samples, context) == (candidate.inherited != result.sound)
   claim if votes.keys.size == 1 {
     every sound in heard_in(samples, context) { sound == corpus.sounds[result.sound] }
   }
 
+  members = candidate.members
   spec cast = members.map(it => it.sound)
   proof members_cast_votes(corpus, context)
   votes.clear()
@@ -245,11 +214,11 @@ inline fn hold_vote(
   }
 
   // A whole word's members are its pronunciations, and the main one is kept so as not to mix them.
-  sound = if is_whole_word {
+  sound = if candidate.is_whole_word() {
     proof main_member_decides(corpus, context)
     (members.first_where(it => not corpus.in_capitalized[it.at]) else members[0]).sound
   } else {
-    winner(votes, inherited, corpus.sounds, proof_only(cast))
+    winner(votes, candidate.inherited, corpus.sounds, proof_only(cast))
   }
 
   proof tally.names_count_alike(cast, corpus.sounds, sound)
@@ -261,6 +230,54 @@ inline fn hold_vote(
 
   prove votes.keys.size != 1 or every each in cast { each == votes.keys[0] }
   Verdict { sound, agreeing: votes.counts[sound], seen: u32(members.size) }
+}
+
+// Adds the candidate's entry to the table. `letters` is room to spell it in.
+inline fn store(
+  edit builder: Builder,
+  corpus: Corpus,
+  candidate: Candidate,
+  verdict: Verdict,
+  votes: Tally,
+  edit letters: Text,
+) fails TrainingError {
+  spec samples = corpus.samples()
+  spec place = candidate.place
+
+  proved require candidate.is_from(corpus) and overrules(samples, place)
+  proved require is_verdict(verdict, place, samples, corpus.sounds)
+  proved require has_votes_of(votes, heard_in(samples, place), corpus.sounds)
+  proved require are_needed(builder.added, samples, corpus.sounds)
+  proved require are_distinct(places_of(builder.added) + [place])
+  claim builder.limit == old builder.limit and are_needed(builder.added, samples, corpus.sounds)
+  claim if succeeds {
+    places_of(builder.added) == places_of(old builder.added) + [place]
+  }
+
+  claim if fails {
+    fails :too_large and outgrows(samples, corpus.sounds, builder.limit)
+  }
+
+  letter_at = candidate.spell(corpus.alphabet, edit letters)
+  context = Context {
+    letters,
+    letter_at,
+    starts_word: candidate.starts_word,
+    ends_word: candidate.ends_word,
+  }
+
+  prove context.place() == place
+  others = other_votes(corpus, votes, verdict, candidate.place)
+
+  // If the entry doesn't fit, these are the entries that outgrow the limit.
+  spec entries = Entries {
+    items: builder.added + [Item { context, hash: hash_of(place), verdict, others }],
+  }
+
+  prove places_of(entries.items) == places_of(builder.added) + [place]
+  prove packed_size(entries.items) <= builder.limit
+    or entries.outgrow(samples, corpus.sounds, builder.limit)
+  builder.add(context, context.hash_code(), verdict, others) catch _ { fail :too_large }
 }
 
 // The votes that the verdict went against. Suggestions draw their guesses from these.
@@ -298,17 +315,6 @@ fn other_votes(
   others
 }
 
-// How a context is split: by one more symbol, on the side that it widens to.
-fn widening(width: Size, before: u32, starts_word: Bool, ends_word: Bool, sound: u32) -> Split {
-  proved require before < width <= 0xffff_ffff
-
-  if widens_rightward(width, starts_word, ends_word) {
-    Split { distance: width - before, before, inherited: sound }
-  } else {
-    Split { distance: -Int(before) - 1, before: before + 1, inherited: sound }
-  }
-}
-
 // Splits the members of `parent` by their next symbol. The groups in `into` stand for `contexts`.
 inline fn add_children(
   edit into: Level,
@@ -334,39 +340,4 @@ inline fn add_children(
   proof can_split(corpus, parent)
   into.add_split(corpus.symbols, members, split, edit symbols)
   proof split_adds_children(corpus, was, contexts, into, parent, split.inherited, symbols.keys)
-}
-
-// Sets `letters` to the window's letters, and returns the offset there of the symbol at `focus`.
-fn spell(
-  window: [u32],
-  focus: Size,
-  alphabet: [Char],
-  edit letters: Text,
-  context: ProofOnly<Place>,
-) -> Size {
-  spec first = Int(window[0] == edge)
-  spec end = window.size - Int(window[window.size - 1] == edge)
-
-  proved require is_window(window, alphabet, context) and focus == context.focus
-  claim utf8_chars(letters) == context.symbols[first..end]
-  claim result < letters.size and letters.is_boundary(result)
-  claim letter_count(letters[..result]) == focus - first
-
-  letters.clear()
-  var letter_at: Size = 0
-  for index, symbol in window {
-    invariant utf8_chars(letters) == context.symbols[first..min(max(index, first), end)]
-    invariant if index > focus {
-      letter_at < letters.size
-        and letters.is_boundary(letter_at)
-        and letter_count(letters[..letter_at]) == focus - first
-    }
-
-    spec was = letters.bytes
-    if index == focus { letter_at = letters.size }
-    if symbol != edge { letters.push_char(alphabet[symbol - 1]) }
-    prove index < focus or letters[..letter_at] == was[..letter_at]
-  }
-
-  letter_at
 }

@@ -12,6 +12,24 @@ spec fn is_window(window: [u32], alphabet: [Char], context: Place) -> Bool {
     }
 }
 
+spec fn Candidate.has_shape_of_place(self) -> Bool {
+  @window.size == @place.width()
+    and @before == @place.focus
+    and @starts_word == (@place.symbols[0] == word_edge)
+    and @ends_word == (@place.symbols[@place.width() - 1] == word_edge)
+}
+
+// It's what the corpus has for its place.
+spec fn Candidate.is_from(self, corpus: Corpus) -> Bool {
+  @has_shape_of_place()
+    and @window.size <= corpus.symbols.size
+    and is_window(@window, corpus.alphabet, @place)
+    and @members == members_in(corpus, @place)
+    and @members.size > 0
+    and (if @inherited is some(sound) { sound < corpus.sounds.size })
+    and name_of(@inherited, corpus.sounds) == narrower_sound(corpus.samples(), @place)
+}
+
 proof fn group_has_window(corpus: Corpus, occurrences: [Occurrence], group: Group, context: Place) {
   spec start = occurrences[group.start].at - group.before
 
