@@ -107,85 +107,94 @@ pub fn learn(corpus: Corpus, byte_limit: u32 = max_entry_bytes) -> Learned fails
     fails :too_large and outgrows(samples, corpus.sounds, byte_limit)
   }
 
-  var builder = Builder(byte_limit), widest: Size = 0, letters = ""
-  var votes = Tally { counts: List.filled(corpus.sounds.size, u32(0)) }
-  var symbols = Tally { counts: List.filled(corpus.alphabet.size + 1, u32(0)) }
-  var current = Level {}, next = Level {}
-  proof members_match(corpus.occurrences, corpus.occurrences.size, none)
-  add_children(
-    edit current,
-    corpus,
-    corpus.occurrences,
-    by_letter,
-    edit symbols,
-    proof_only(none),
-    proof_only([]),
-  )
-
-  // Every context that overrules is either stored, or under a group that's still to come. So once
-  // the groups run out, all of them are stored.
-  spec var progress = first_progress(children_of(corpus, none, symbols.keys))
+  var trainer = Trainer(corpus, byte_limit), level = Level {}
 
   // No context is wider than the corpus, so the groups have run out by then.
   for width in 1..corpus.symbols.size + 1 {
-    invariant votes.is_clearable() and votes.counts.size == corpus.sounds.size
-    invariant progress.is_sound(samples) and progress.stored == places_of(builder.added)
-    invariant progress.width == width and progress.done == 0 and progress.next.is_empty()
-    invariant stands_for(corpus, current, progress.current)
-    invariant current.occurrences.size <= corpus.occurrences.size
+    invariant trainer.is_ready_for(corpus, width) and trainer.builder.limit == byte_limit
 
-    if current.groups.is_empty() { break }
-    for done, group in current.groups {
-      invariant symbols.is_clearable() and symbols.counts.size == corpus.alphabet.size + 1
-      invariant builder.limit == byte_limit and are_needed(builder.added, samples, corpus.sounds)
-      invariant widest <= width and every it in progress.stored { it.width() <= widest }
-      invariant progress.is_sound(samples) and progress.stored == places_of(builder.added)
-      invariant progress.width == width and progress.done == done
-      invariant stands_for(corpus, current, progress.current)
-        and stands_for(corpus, next, progress.next)
-      invariant next.occurrences.size <= if done == 0 { 0 } else { current.groups[done - 1].end }
+    if trainer.next.groups.is_empty() { break }
+    trainer.widen(edit level)
+    for done, group in level.groups {
+      invariant trainer.has_decided(corpus, level, width, done)
+      invariant trainer.builder.limit == byte_limit
 
-      spec place = progress.current[done]
-      candidate = Candidate(corpus, current, group, width, proof_only(place))
-      verdict = hold_vote(corpus, candidate, edit votes)
-      if candidate.inherited != verdict.sound {
-        proof is_not_stored_yet(samples, progress)
-        store(edit builder, corpus, candidate, verdict, votes, edit letters)
-        widest = width
-      }
-
-      spec var children: [Place] = []
-      if votes.keys.size == 1 or candidate.is_whole_word() {
-        proof has_no_children(corpus, place, corpus.sounds[verdict.sound])
-      } else {
-        add_children(
-          edit next,
-          corpus,
-          candidate.members,
-          candidate.widening(verdict.sound),
-          edit symbols,
-          proof_only(place),
-          proof_only(progress.next),
-        )
-        spec children = children_of(corpus, place, symbols.keys)
-      }
-
-      proof deciding_is_sound(samples, progress, children)
-      spec progress = progress.decided(samples, children)
+      trainer.decide(corpus, level, group, width)
     }
-
-    spec progress = progress.widened()
-    swap(edit current, edit next)
-    next.occurrences.clear()
-    next.groups.clear()
   }
 
-  // A group that was left would be wider than the corpus.
-  proof if not current.groups.is_empty() {
-    group_has_window(corpus, current.occurrences, current.groups[0], progress.current[0])
+  proof groups_fit_corpus(corpus, trainer.next, trainer.progress.next)
+  Learned { entries: trainer.builder.finish(), widest: trainer.widest }
+}
+
+// `next` has the groups of the width after the one being decided. The tallies and `letters` are
+// only kept so that each group needn't allocate its own.
+type Trainer {
+  builder: Builder,
+  widest: Size = 0,
+  next: Level = Level {},
+  votes: Tally,
+  symbols: Tally,
+  letters: Text = "",
+  progress: ProofOnly<Progress> = proof_only(no_progress()),
+}
+
+// It starts with a group for each letter.
+fn Trainer.new(corpus: Corpus, byte_limit: u32) -> Trainer {
+  claim result.is_ready_for(corpus, 1) and result.builder.limit == byte_limit
+
+  var trainer = Trainer {
+    builder: Builder(byte_limit),
+    votes: Tally { counts: List.filled(corpus.sounds.size, u32(0)) },
+    symbols: Tally { counts: List.filled(corpus.alphabet.size + 1, u32(0)) },
   }
 
-  Learned { entries: builder.finish(), widest }
+  proof members_match(corpus.occurrences, corpus.occurrences.size, none)
+  trainer.add_children(corpus, corpus.occurrences, by_letter, proof_only(none))
+  spec letters = children_of(corpus, none, trainer.symbols.keys)
+  trainer.progress = proof_only(Progress { ..no_progress(), next: letters })
+  trainer
+}
+
+// Goes on to the next width, whose groups are left in `level`.
+inline fn Trainer.widen(edit self, edit level: Level) {
+  swap(edit level, edit @next)
+  @next.occurrences.clear()
+  @next.groups.clear()
+  @progress = proof_only(@progress.widened())
+}
+
+// The group votes, is stored if it overrules, and is split unless nothing wider could overrule it.
+inline fn Trainer.decide(edit self, corpus: Corpus, level: Level, group: Group, width: Size)
+    fails TrainingError {
+  spec samples = corpus.samples()
+  spec done = old @progress.done
+
+  proved require @has_decided(corpus, level, width, done) and level.groups.get(done) == group
+  claim if succeeds { @has_decided(corpus, level, width, done + 1) }
+  claim @builder.limit == old @builder.limit
+  claim if fails {
+    fails :too_large and outgrows(samples, corpus.sounds, @builder.limit)
+  }
+
+  candidate = Candidate(corpus, level, group, width, proof_only(@progress.current[done]))
+  verdict = hold_vote(corpus, candidate, edit @votes)
+  if candidate.inherited != verdict.sound {
+    proof is_not_stored_yet(samples, @progress)
+    @store(corpus, candidate, verdict)
+  }
+
+  spec var children: [Place] = []
+  if @votes.keys.size == 1 or candidate.is_whole_word() {
+    proof has_no_children(corpus, candidate.place, corpus.sounds[verdict.sound])
+  } else {
+    split = candidate.widening(verdict.sound)
+    @add_children(corpus, candidate.members, split, proof_only(candidate.place))
+    spec children = children_of(corpus, candidate.place, @symbols.keys)
+  }
+
+  proof deciding_is_sound(samples, @progress, children)
+  @progress = proof_only(@progress.decided(samples, children))
 }
 
 // Counts the members' sounds into `votes`, and chooses their context's sound.
@@ -232,52 +241,48 @@ inline fn hold_vote(corpus: Corpus, candidate: Candidate, edit votes: Tally) -> 
   Verdict { sound, agreeing: votes.counts[sound], seen: u32(members.size) }
 }
 
-// Adds the candidate's entry to the table. `letters` is room to spell it in.
-inline fn store(
-  edit builder: Builder,
-  corpus: Corpus,
-  candidate: Candidate,
-  verdict: Verdict,
-  votes: Tally,
-  edit letters: Text,
-) fails TrainingError {
+// Adds the candidate's entry to the table, with the votes that were just counted.
+inline fn Trainer.store(edit self, corpus: Corpus, candidate: Candidate, verdict: Verdict)
+    fails TrainingError {
   spec samples = corpus.samples()
   spec place = candidate.place
 
   proved require candidate.is_from(corpus) and overrules(samples, place)
   proved require is_verdict(verdict, place, samples, corpus.sounds)
-  proved require has_votes_of(votes, heard_in(samples, place), corpus.sounds)
-  proved require are_needed(builder.added, samples, corpus.sounds)
-  proved require are_distinct(places_of(builder.added) + [place])
-  claim builder.limit == old builder.limit and are_needed(builder.added, samples, corpus.sounds)
+  proved require has_votes_of(@votes, heard_in(samples, place), corpus.sounds)
+  proved require are_needed(@builder.added, samples, corpus.sounds)
+  proved require are_distinct(places_of(@builder.added) + [place])
+  claim @builder.limit == old @builder.limit and are_needed(@builder.added, samples, corpus.sounds)
   claim if succeeds {
-    places_of(builder.added) == places_of(old builder.added) + [place]
+    places_of(@builder.added) == places_of(old @builder.added) + [place]
   }
 
+  claim if succeeds { @widest == place.width() }
   claim if fails {
-    fails :too_large and outgrows(samples, corpus.sounds, builder.limit)
+    fails :too_large and outgrows(samples, corpus.sounds, @builder.limit)
   }
 
-  letter_at = candidate.spell(corpus.alphabet, edit letters)
+  letter_at = candidate.spell(corpus.alphabet, edit @letters)
   context = Context {
-    letters,
+    letters: @letters,
     letter_at,
     starts_word: candidate.starts_word,
     ends_word: candidate.ends_word,
   }
 
   prove context.place() == place
-  others = other_votes(corpus, votes, verdict, candidate.place)
+  others = other_votes(corpus, @votes, verdict, candidate.place)
 
   // If the entry doesn't fit, these are the entries that outgrow the limit.
   spec entries = Entries {
-    items: builder.added + [Item { context, hash: hash_of(place), verdict, others }],
+    items: @builder.added + [Item { context, hash: hash_of(place), verdict, others }],
   }
 
-  prove places_of(entries.items) == places_of(builder.added) + [place]
-  prove packed_size(entries.items) <= builder.limit
-    or entries.outgrow(samples, corpus.sounds, builder.limit)
-  builder.add(context, context.hash_code(), verdict, others) catch _ { fail :too_large }
+  prove places_of(entries.items) == places_of(@builder.added) + [place]
+  prove packed_size(entries.items) <= @builder.limit
+    or entries.outgrow(samples, corpus.sounds, @builder.limit)
+  @builder.add(context, context.hash_code(), verdict, others) catch _ { fail :too_large }
+  @widest = candidate.window.size
 }
 
 // The votes that the verdict went against. Suggestions draw their guesses from these.
@@ -315,29 +320,29 @@ fn other_votes(
   others
 }
 
-// Splits the members of `parent` by their next symbol. The groups in `into` stand for `contexts`.
-inline fn add_children(
-  edit into: Level,
+// Splits the members of `parent` into groups of the next width.
+inline fn Trainer.add_children(
+  edit self,
   corpus: Corpus,
   members: [Occurrence],
   split: Split,
-  edit symbols: Tally,
   parent: ProofOnly<Place?>,
-  contexts: ProofOnly<List<Place>>,
 ) {
-  proved require symbols.is_clearable() and symbols.counts.size == corpus.alphabet.size + 1
-  proved require stands_for(corpus, into, contexts) and can_widen(parent)
+  proved require @symbols.is_clearable() and @symbols.counts.size == corpus.alphabet.size + 1
+  proved require stands_for(corpus, @next, @progress.next) and can_widen(parent)
   proved require members == members_in(corpus, parent)
-  proved require into.occurrences.size + members.size <= corpus.occurrences.size
+  proved require @next.occurrences.size + members.size <= corpus.occurrences.size
   proved require split.distance == next_distance(parent) and split.before == next_focus(parent)
   proved require is_sound_of(corpus, parent, split.inherited)
-  claim symbols.is_clearable() and symbols.counts.size == corpus.alphabet.size + 1
-  claim stands_for(corpus, into, contexts + children_of(corpus, parent, symbols.keys))
-  claim are_children(corpus.samples(), parent, children_of(corpus, parent, symbols.keys))
-  claim into.occurrences.size == old into.occurrences.size + members.size
+  claim @symbols.is_clearable() and @symbols.counts.size == corpus.alphabet.size + 1
+  claim stands_for(corpus, @next, @progress.next + children_of(corpus, parent, @symbols.keys))
+  claim are_children(corpus.samples(), parent, children_of(corpus, parent, @symbols.keys))
+  claim @next.occurrences.size == old @next.occurrences.size + members.size
 
-  spec was = into
+  spec was = @next
   proof can_split(corpus, parent)
-  into.add_split(corpus.symbols, members, split, edit symbols)
-  proof split_adds_children(corpus, was, contexts, into, parent, split.inherited, symbols.keys)
+  @next.add_split(corpus.symbols, members, split, edit @symbols)
+  proof {
+    split_adds_children(corpus, was, @progress.next, @next, parent, split.inherited, @symbols.keys)
+  }
 }

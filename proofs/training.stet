@@ -45,6 +45,16 @@ proof fn group_has_window(corpus: Corpus, occurrences: [Occurrence], group: Grou
   members_match(corpus.occurrences, corpus.occurrences.size, context)
 }
 
+// No group's context is wider than the corpus.
+proof fn groups_fit_corpus(corpus: Corpus, level: Level, contexts: [Place]) {
+  require stands_for(corpus, level, contexts)
+  claim level.groups.is_empty() or contexts[0].width() <= corpus.symbols.size
+
+  if not level.groups.is_empty() {
+    group_has_window(corpus, level.occurrences, level.groups[0], contexts[0])
+  }
+}
+
 proof fn members_cast_votes(corpus: Corpus, context: Place) {
   spec cast = members_in(corpus, context).map(it => it.sound)
 
@@ -168,8 +178,8 @@ spec fn Progress.covers(self, it: Place) -> Bool {
     or (it.width() > @width and @next.has(it.narrowed(@width + 1)))
 }
 
-spec fn first_progress(letters: [Place]) -> Progress {
-  Progress { width: 1, stored: [], current: letters, done: 0, next: [] }
+spec fn no_progress() -> Progress {
+  Progress { width: 0, stored: [], current: [], done: 0, next: [] }
 }
 
 spec fn Progress.decided(self, samples: [Sample], children: [Place]) -> Progress {
@@ -196,6 +206,39 @@ proof fn deciding_is_sound(samples: [Sample], was: Progress, children: [Place]) 
 
 spec fn Progress.widened(self) -> Progress {
   Progress { width: @width + 1, stored: @stored, current: @next, done: 0, next: [] }
+}
+
+// Its table and its next groups are those that its progress lists, and its tallies can be reused.
+spec fn Trainer.is_in_step(self, corpus: Corpus) -> Bool {
+  @votes.is_clearable()
+    and @votes.counts.size == corpus.sounds.size
+    and @symbols.is_clearable()
+    and @symbols.counts.size == corpus.alphabet.size + 1
+    and @progress.stored == places_of(@builder.added)
+    and are_needed(@builder.added, corpus.samples(), corpus.sounds)
+    and @widest <= @progress.width
+    and (every it in @progress.stored { it.width() <= @widest })
+    and stands_for(corpus, @next, @progress.next)
+}
+
+// Every context that overrules is either stored, or under one of the next groups. So once those run
+// out, all of them are stored.
+spec fn Trainer.is_ready_for(self, corpus: Corpus, width: Int) -> Bool {
+  @is_in_step(corpus)
+    and @progress.width + 1 == width
+    and @progress.widened().is_sound(corpus.samples())
+    and @next.occurrences.size <= corpus.occurrences.size
+}
+
+// It has decided the first `done` groups of the level, and split just those.
+spec fn Trainer.has_decided(self, corpus: Corpus, level: Level, width: Int, done: Int) -> Bool {
+  @is_in_step(corpus)
+    and @progress.is_sound(corpus.samples())
+    and @progress.width == width
+    and @progress.done == done
+    and stands_for(corpus, level, @progress.current)
+    and level.occurrences.size <= corpus.occurrences.size
+    and @next.occurrences.size <= if done == 0 { 0 } else { level.groups[done - 1].end }
 }
 
 // The entry that a context needs is fixed, but for the order of its other votes.
