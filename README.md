@@ -140,7 +140,7 @@ These rules are proved for any word, and any examples that `train` accepts. They
 - A guess changes one letter of the first suggestion. Its context is stored and is there in the word, and its counts are true.
 - No two suggestions sound alike. Sounds are compared whole, so "K S" on one letter differs from "K" and "S" on two.
 
-The proofs rest on some definitions, which have to be read to be trusted. model.stet defines "a table of every context", the order of widening, the rule for ties, main examples, capitonyms and a word's ways, and calls none of the package's code. The others are `Context.place` in contexts.stet, `sound_alike` in alike.stet, and the spec functions at the top of pronouncer.stet and suggestions.stet. The size limit also rests on those at the top of training.stet and ways.stet, and on the packed sizes in flat_table.stet and way_table.stet.
+The proofs rest on some definitions, which have to be read to be trusted. model.stet defines "a table of every context", the order of widening, the rule for ties, main examples, capitonyms and a word's ways, and calls none of the package's code. The others are `Context.place` in contexts.stet, `sound_alike` in alike.stet, and the spec functions in specs/. The size limit also rests on the packed sizes in flat_table.stet and way_table.stet.
 
 The claims in pronouncer.stet and suggestions.stet prove that:
 - `train`, `pronounce`, `sounds`, `suggest` and `stored` always end, and never panic. Running out of memory isn't covered.
