@@ -75,9 +75,12 @@ pub fn Pronouncer.train(examples: [Example]) -> Pronouncer fails TrainingError {
 
   claim never panics
   claim terminates
-  claim if succeeds { are_aligned and result.taught() == samples_of(examples) }
   claim if succeeds {
-    result.lessons() == examples and symbols_in(examples) < 1 << 32
+    are_aligned and result.training_letters() == samples_of(examples)
+  }
+
+  claim if succeeds {
+    result.training_examples() == examples and symbols_in(examples) < 1 << 32
   }
 
   claim if fails :misaligned(i, letters, sounds) {
@@ -99,20 +102,20 @@ fn train_within(examples: [Example], byte_limit: u32) -> Pronouncer fails Traini
 
   claim if succeeds { not is_too_large(examples, byte_limit) }
 
-  words = Corpus(examples)
-  proof corpus_has_sounds(words, examples)
+  corpus = Corpus(examples)
+  proof corpus_has_sounds(corpus, examples)
   repeated = ways.repeated_words(examples)
-  taught_ways = ways.learn(repeated, words.sounds, byte_limit, proof_only(examples))
-  learned = training.learn(words, byte_limit - u32(taught_ways.byte_size()))
-  spec all_ways = Listings { items: taught_ways.added, sounds: words.sounds }
+  taught_ways = ways.learn(repeated, corpus.sounds, byte_limit, proof_only(examples))
+  learned = training.learn(corpus, byte_limit - u32(taught_ways.byte_size()))
+  spec all_ways = Listings { items: taught_ways.added, sounds: corpus.sounds }
   proof is_within(examples, all_ways, learned.entries.added, byte_limit)
   Pronouncer {
     entries: learned.entries,
     widest: learned.widest,
     ways: taught_ways,
-    capitonyms: capitonyms.learn(repeated, words.sounds, proof_only(examples)),
-    sound_names: words.sounds,
-    samples: proof_only(words.samples()),
+    capitonyms: capitonyms.learn(repeated, corpus.sounds, proof_only(examples)),
+    sound_names: corpus.sounds,
+    samples: proof_only(corpus.samples()),
     examples: proof_only(examples),
   }
 }
@@ -123,10 +126,10 @@ pub fn Pronouncer.pronounce(self, word: Str) -> List<Reading> {
   claim terminates
   claim result.size == word.char_count() and result.size == letter_count(word)
   claim every i, reading in result {
-    if own_sound(@lessons(), word, i) is none {
-      reading.is_right(@taught(), place_in(small(word), i))
+    if own_sound(@training_examples(), word, i) is none {
+      reading.is_right(@training_letters(), place_in(small(word), i))
     } else {
-      reading is :known(it) and it.is_own(@lessons(), word, i)
+      reading is :known(it) and it.is_own(@training_examples(), word, i)
     }
   }
 
@@ -261,22 +264,22 @@ pub fn Pronouncer.stored(self) -> List<Evidence> {
   claim terminates
   claim every it in result {
     if it.spelling is some(word) {
-      it.is_own(@lessons(), word, it.context.place().focus - 1)
+      it.is_own(@training_examples(), word, it.context.place().focus - 1)
     } else {
-      it.is_true_of(@taught())
+      it.is_true_of(@training_letters())
     }
   }
 
   claim every context: Place {
-    if overrules(@taught(), context) {
+    if overrules(@training_letters(), context) {
       any it in result { it.context.place() == context and it.spelling is none }
     }
   }
 
   claim every word: Text {
     every index in 0..letter_count(word) {
-      own_sound(@lessons(), word, index) is none
-        or any it in result { it.is_own(@lessons(), word, index) }
+      own_sound(@training_examples(), word, index) is none
+        or any it in result { it.is_own(@training_examples(), word, index) }
     }
   }
 

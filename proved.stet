@@ -360,14 +360,14 @@ pub proof fn guesses_are_true(examples: [Example], word: Str, limit: Int, rank: 
 
 // Rule 8. No two suggestions sound alike, of whatever kind.
 pub proof fn no_two_sound_alike(voice: Pronouncer, word: Str, limit: Int, i: Int, j: Int) {
-  spec ways = ways_for(voice.lessons(), word)
+  spec ways = ways_for(voice.training_examples(), word)
 
   claim if voice.suggest(word, limit) returns all and 0 <= i < j < all.size {
     not sound_alike(all[i].sounds, all[j].sounds)
   }
 
   if voice.suggest(word, limit) returns all and 0 <= i < j < all.size and ways.size > 1 {
-    ways_for_cover(voice.lessons(), word)
+    ways_for_cover(voice.training_examples(), word)
     pronouncer.named_sound_as_taught(all[i].sounds, ways[i], all[j].sounds, ways[j])
   }
 }

@@ -16,8 +16,8 @@ pub data Guess { index: Size, evidence: Evidence }
 // Returns at most `limit` pronunciations, best first. No two sound alike. A word that was taught
 // several ways gets just those. Any other gets what `pronounce` gives, and then guesses.
 pub fn Pronouncer.suggest(self, word: Str, limit: Int) -> List<Suggestion> {
-  spec said = examples_of(@lessons(), small(word))
-  spec taught_ways = ways_for(@lessons(), word)
+  spec said = examples_of(@training_examples(), small(word))
+  spec taught_ways = ways_for(@training_examples(), word)
 
   claim never panics
   claim terminates
@@ -30,7 +30,7 @@ pub fn Pronouncer.suggest(self, word: Str, limit: Int) -> List<Suggestion> {
   claim if taught_ways.size <= 1 and limit > 0 {
     result[0].kind is :best
       and are_read_as(result[0].sounds, @pronounce(word))
-      and are_guesses(result, @taught(), word)
+      and are_guesses(result, @training_letters(), word)
   }
 
   if limit <= 0 { return [] }

@@ -25,11 +25,11 @@ proof fn is_stored_as(voice: Pronouncer, context: Context) {
   }
 }
 
-proof fn corpus_has_sounds(words: Corpus, examples: [Example]) {
-  require words.samples() == samples_of(examples),
+proof fn corpus_has_sounds(corpus: Corpus, examples: [Example]) {
+  require corpus.samples() == samples_of(examples),
     every example in examples { example.is_aligned() }
   claim every example in examples {
-    every sound in example.sounds { words.sounds.has(sound) }
+    every sound in example.sounds { corpus.sounds.has(sound) }
   }
 
   claim every example in examples { letter_count(example.word) == example.sounds.size }
@@ -47,14 +47,14 @@ proof fn is_within(examples: [Example], all: Listings, items: [Item], limit: Int
 
   claim not is_too_large(examples, limit)
 
-  prove every words: Listings {
-    if words.sounds == all.sounds and words.are_needed(examples) {
-      size_of(words.items) <= limit
-        and not outgrows(samples, all.sounds, limit - size_of(words.items))
+  prove every listings: Listings {
+    if listings.sounds == all.sounds and listings.are_needed(examples) {
+      size_of(listings.items) <= limit
+        and not outgrows(samples, all.sounds, limit - size_of(listings.items))
     }
   } by {
-    ways.all_words_are_largest(words, all, examples)
-    training.table_is_largest(items, samples, all.sounds, limit - size_of(words.items))
+    ways.all_words_are_largest(listings, all, examples)
+    training.table_is_largest(items, samples, all.sounds, limit - size_of(listings.items))
   }
 }
 
@@ -70,22 +70,22 @@ internal proof fn reads_as_unpruned(samples: [Sample], place: Place, reading: Re
 }
 
 internal proof fn taught_word_gets_its_example(voice: Pronouncer, word: Str) {
-  spec taught = example_for(voice.lessons(), word)
+  spec taught = example_for(voice.training_examples(), word)
 
-  require examples_of(voice.lessons(), small(word)).size > 0
+  require examples_of(voice.training_examples(), small(word)).size > 0
 
   claim voice.pronounce(word).size == taught.sounds.size
   claim every i, reading in voice.pronounce(word) {
     reading is :known(it) and it.sound == taught.sounds[i]
   }
 
-  prove voice.lessons().has(taught) and small(taught.word) == small(word)
+  prove voice.training_examples().has(taught) and small(taught.word) == small(word)
   prove every i, reading in voice.pronounce(word) {
     reading is :known(it) and it.sound == taught.sounds[i]
   } by {
-    model.whole_word_is_as_main(voice.lessons(), small(word), i)
-    if own_sound(voice.lessons(), word, i) is none {
-      reads_as_unpruned(voice.taught(), place_in(small(word), i), reading)
+    model.whole_word_is_as_main(voice.training_examples(), small(word), i)
+    if own_sound(voice.training_examples(), word, i) is none {
+      reads_as_unpruned(voice.training_letters(), place_in(small(word), i), reading)
     }
   }
 }

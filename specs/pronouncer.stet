@@ -2,18 +2,18 @@
 
 part of pronouncer
 
-internal spec fn Pronouncer.taught(self) -> [Sample] { @samples }
+internal spec fn Pronouncer.training_letters(self) -> [Sample] { @samples }
 
-internal spec fn Pronouncer.lessons(self) -> [Example] { @examples }
+internal spec fn Pronouncer.training_examples(self) -> [Example] { @examples }
 
 // What has to be stored takes more than `limit` bytes: some words' ways, and then some entries.
 internal spec fn is_too_large(examples: [Example], limit: Int) -> Bool {
   samples = samples_of(examples)
-  any words: Listings {
-    words.sounds == sounds_in(samples)
-      and words.are_needed(examples)
-      and (size_of(words.items) > limit
-        or outgrows(samples, sounds_in(samples), limit - size_of(words.items)))
+  any listings: Listings {
+    listings.sounds == sounds_in(samples)
+      and listings.are_needed(examples)
+      and (size_of(listings.items) > limit
+        or outgrows(samples, sounds_in(samples), limit - size_of(listings.items)))
   }
 }
 
