@@ -226,6 +226,15 @@ pub inline fn Spelling.context(self, focus: Size, width: Size) -> Context {
   }
 }
 
+// The letter's widest context.
+pub inline fn Spelling.whole_word(self, focus: Size) -> Context {
+  from self
+  require 1 <= focus < @symbol_count() - 1
+  claim result.place() == place_in(@word, focus - 1) and result.letters == @word
+
+  Context { letters: @word, letter_at: @marks[focus].offset, starts_word: true, ends_word: true }
+}
+
 pub inline fn Spelling.hash_code(self, focus: Size, width: Size) -> u64 {
   require 1 <= focus < @symbol_count() - 1, 1 <= width <= @symbol_count()
   claim result == hash_of(place_in(@word, focus - 1).narrowed(width))

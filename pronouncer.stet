@@ -12,7 +12,8 @@ pub module
 
 must only panic explicitly
 
-part suggestions, specs/pronouncer, specs/suggestions, proofs/pronouncer, proofs/suggestions
+part own_entries, suggestions
+part specs/pronouncer, specs/suggestions, proofs/pronouncer, proofs/suggestions
 
 import ./alike { Effect, Runs, audible, effect_of, sound_alike }
 import ./capitonyms { Capitonym, is_kept }
@@ -137,6 +138,7 @@ pub fn Pronouncer.pronounce(self, word: Str) -> List<Reading> {
     if reading is :unfamiliar(letter) { Int(letter) == utf8_chars(word)[i] }
   }
 
+  capitonym: read Capitonym? = @capitonyms.get(word)
   lowered = word.lower_ascii()
   spelling = Spelling(lowered)
   var readings = List<Reading>()
@@ -144,29 +146,15 @@ pub fn Pronouncer.pronounce(self, word: Str) -> List<Reading> {
   for letter in word.chars {
     invariant readings.size <= letter_count(word)
       and utf8_chars(_rest) == utf8_chars(word)[readings.size..]
-    invariant every i, reading in readings { reading.is_right(@samples, place_in(small(word), i)) }
+    invariant every i, reading in readings { @reads_rightly(reading, word, i) }
 
-    readings.push(match @decide(spelling, readings.size + 1) {
+    // A capitonym's own entry is wider than any other.
+    focus = readings.size + 1
+    own = if capitonym is some(it) { @own_entry(word, it, spelling, focus) } else { none }
+    readings.push(match own else @decide(spelling, focus) {
       some(evidence) => :known(evidence)
       none => :unfamiliar(letter)
     })
-  }
-
-  // A capitonym's own entries are wider than any other.
-  if @capitonyms.get(word) is some(capitonym) {
-    spec shared = readings
-    entries = @own_entries(word, capitonym)
-    for index, entry in entries {
-      invariant readings.size == shared.size and every i, reading in readings {
-        if i < index and entries[i] is some(it) {
-          reading == :known(it)
-        } else {
-          reading == shared[i]
-        }
-      }
-
-      if entry is some(evidence) { readings[index] = :known(evidence) }
-    }
   }
 
   readings
@@ -225,26 +213,6 @@ inline fn Pronouncer.decide(self, spelling: Spelling, focus: Size) -> Evidence? 
   }
 
   none
-}
-
-// The entry that the capitonym has for each of its letters, if any.
-fn Pronouncer.own_entries(self, spelling: Str, capitonym: Capitonym) -> List<Evidence?> {
-  proved require is_kept(capitonym, spelling, @examples, @sound_names)
-  claim result.size == letter_count(spelling) and result.size == capitonym.verdicts.size
-  claim every i, entry in result {
-    (entry is none) == (capitonym.verdicts[i] is none)
-      and if entry is some(it) {
-        it.is_own(@examples, spelling, i)
-      } else {
-        own_sound(@examples, spelling, i) is none
-      }
-  }
-
-  word = Spelling(capitonym.word)
-  List.filled_by(capitonym.verdicts.size, index => {
-    verdict = try capitonym.verdicts[index]
-    Evidence { ..@evidence(word.context(index + 1, word.symbol_count()), verdict), spelling }
-  })
 }
 
 fn Pronouncer.evidence(self, context: Context, verdict: Verdict) -> Evidence {
@@ -310,56 +278,6 @@ fn Pronouncer.shared_entries(self) -> List<Evidence> {
   }
 
   @entries.list().map(((context, verdict)) => @evidence(context, verdict))
-}
-
-// The entries that match just one spelling.
-fn Pronouncer.all_own_entries(self) -> List<Evidence> {
-  claim are_apart(result)
-  claim every it in result {
-    it.spelling is some(word) and it.is_own(@examples, word, it.context.place().focus - 1)
-  }
-
-  claim every word: Text {
-    every index in 0..letter_count(word) {
-      own_sound(@examples, word, index) is none
-        or any it in result { it.is_own(@examples, word, index) }
-    }
-  }
-
-  var all = List<Evidence>()
-  for spelling, capitonym in @capitonyms {
-    invariant every it in all {
-      it.spelling is some(word)
-        and not _rest.has(word)
-        and it.is_own(@examples, word, it.context.place().focus - 1)
-    }
-
-    invariant every word: Text {
-      every index in 0..letter_count(word) {
-        _rest.has(word)
-          or own_sound(@examples, word, index) is none
-          or any it in all { it.is_own(@examples, word, index) }
-      }
-    }
-
-    entries = @own_entries(spelling, capitonym)
-    spec before = all
-    for done, entry in entries {
-      invariant are_apart(all) and before.size <= all.size and all[..before.size] == before
-      invariant every j in before.size..all.size {
-        all[j].is_own(@examples, spelling, all[j].context.place().focus - 1)
-          and all[j].context.place().focus <= done
-      }
-
-      invariant every i in 0..done {
-        entries[i] is none or any it in all { it.is_own(@examples, spelling, i) }
-      }
-
-      if entry is some(evidence) { all.push(evidence) }
-    }
-  }
-
-  all
 }
 
 pub fn Pronouncer.entry_count(self) -> Size {
