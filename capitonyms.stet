@@ -6,7 +6,7 @@
 
 import ./corpus { Example }
 import ./flat_table { Verdict }
-import ./footprint { block_bytes, handle_bytes, text_bytes }
+import ./footprint { block_bytes, handle_bytes, map_slot_bytes, text_bytes }
 import ./model {
   capitonym_in, examples_of, first_spelled, is_capitonym, letter_count, main_example, small,
   votes_for,
@@ -17,8 +17,35 @@ import ./ways { are_repeated }
 // example's, and it counts the examples of all the word's spellings.
 pub data Capitonym { word: Text, verdicts: List<Verdict?> }
 
-pub fn Capitonym.byte_size(self) -> i128 {
+// Each verdict stands for one entry of the table.
+pub fn entry_count(found: Map<Text, Capitonym>) -> i128 {
+  claim result == verdicts_in(found.entry_list())
+
+  var total: i128 = 0
+  for _, it in found {
+    invariant total + verdicts_in(_rest.entry_list()) == verdicts_in(found.entry_list())
+
+    total += it.verdicts.count(verdict => verdict is not none)
+  }
+
+  total
+}
+
+pub fn byte_size(found: Map<Text, Capitonym>) -> i128 {
+  var total: i128 = 0
+  for spelling, it in found {
+    total += map_slot_bytes + text_bytes(spelling) + it.byte_size()
+  }
+
+  total
+}
+
+fn Capitonym.byte_size(self) -> i128 {
   text_bytes(@word) + handle_bytes + block_bytes(@verdicts.size * 16)
+}
+
+pub spec fn verdicts_in(found: [MapEntry<Text, Capitonym>]) -> Int {
+  found.sum(it => it.value.verdicts.count(verdict => verdict is not none))
 }
 
 // It has true verdicts for this example's sounds, just where they differ from the main one's.

@@ -1,6 +1,9 @@
 // Estimates what small values take in memory, which can be many times the bytes that they hold.
 // The numbers are for a native build, and bench/memory.stet checks them against a real process.
 
+// What a Pronouncer's own fields take.
+pub const record_bytes = 192
+
 // A Text or a List is a pointer, a size and a capacity, wherever its contents are.
 pub const handle_bytes = 24
 

@@ -29,7 +29,7 @@ inline fn Pronouncer.own_entry(
 
 // The entries of every capitonym.
 fn Pronouncer.all_own_entries(self) -> List<Evidence> {
-  claim are_apart(result)
+  claim are_apart(result) and result.size == verdicts_in(@capitonyms.entry_list())
   claim every it in result {
     it.spelling is some(word) and it.is_own(@examples, word, it.context.place().focus - 1)
   }
@@ -43,6 +43,7 @@ fn Pronouncer.all_own_entries(self) -> List<Evidence> {
 
   var all = List<Evidence>()
   for spelling, capitonym in @capitonyms {
+    invariant all.size + verdicts_in(_rest.entry_list()) == verdicts_in(@capitonyms.entry_list())
     invariant every it in all {
       it.spelling is some(word)
         and not _rest.has(word)
@@ -62,6 +63,7 @@ fn Pronouncer.all_own_entries(self) -> List<Evidence> {
     spec before = all
     for done in 0..capitonym.verdicts.size {
       invariant are_apart(all) and before.size <= all.size and all[..before.size] == before
+      invariant all.size == before.size + capitonym.verdicts[..done].count(it => it is not none)
       invariant every j in before.size..all.size {
         all[j].is_own(@examples, spelling, all[j].context.place().focus - 1)
           and all[j].context.place().focus <= done

@@ -16,11 +16,11 @@ part own_entries, suggestions
 part specs/pronouncer, specs/suggestions, proofs/pronouncer, proofs/suggestions
 
 import ./alike { Effect, Runs, audible, effect_of, sound_alike }
-import ./capitonyms { Capitonym, is_kept }
+import ./capitonyms { Capitonym, is_kept, verdicts_in }
 import ./contexts { Spelling, hash_of }
 import ./corpus { Corpus, is_first_misaligned, symbols_in }
 import ./flat_table { FlatTable, Item, Poll, Verdict, max_entry_bytes, packed_size }
-import ./footprint { map_slot_bytes, text_bytes }
+import ./footprint { record_bytes, text_bytes }
 import ./model {
   Place, Sample, are_distinct, count_alike, examples_of, heard_in, letter_count, overrules,
   place_in, samples_of, unpruned, ways_in, capitonym_in, own_sound, small, spoken, votes_for,
@@ -64,9 +64,6 @@ pub type Pronouncer {
   claim capitonyms.are_all(@capitonyms, @examples, @sound_names)
   claim is_table_for(@entries.added, @samples, @sound_names)
   claim every it in @entries.added { it.context.place().width() <= @widest }
-
-// What a Pronouncer's own fields take.
-const record_bytes = 192
 
 // Learns from the examples, and keeps no reference to them. A capital from A to Z is read as its
 // small letter. Each spelling gets its own first example. One that has none gets its word's main
@@ -280,18 +277,16 @@ fn Pronouncer.shared_entries(self) -> List<Evidence> {
   @entries.list().map(((context, verdict)) => @evidence(context, verdict))
 }
 
+// Says how many entries `stored` lists.
 pub fn Pronouncer.entry_count(self) -> Size {
-  Size.of(@entries.size + @all_own_entries().size) else panic("all of these entries are in memory")
+  Size.of(@entries.size + capitonyms.entry_count(@capitonyms))
+    else panic("all of these entries are in memory")
 }
 
 // About how much memory it keeps: the table, the words' ways, the capitonyms and the sounds' text,
 // with what it takes to hold each of those.
 pub fn Pronouncer.byte_size(self) -> Int {
   var total = record_bytes + @sound_names.sum(name => text_bytes(name))
-  total += @entries.byte_size() + @ways.byte_size()
-  for spelling, capitonym in @capitonyms {
-    total += map_slot_bytes + text_bytes(spelling) + capitonym.byte_size()
-  }
-
+  total += @entries.byte_size() + @ways.byte_size() + capitonyms.byte_size(@capitonyms)
   Int.of(total) else panic("all of these bytes are in memory")
 }
