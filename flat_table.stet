@@ -28,9 +28,6 @@ pub data Verdict { sound: u32, agreeing: u32, seen: u32 } where agreeing <= seen
 // How many of a context's training letters had this sound.
 pub data Votes { sound: u32, count: u32 }
 
-// A context's verdict, and the votes for its other sounds.
-pub data Poll { context: Context, verdict: Verdict, others: List<Votes> }
-
 // An entry as it was added. Only proofs keep these.
 pub spec data Item { context: Context, hash: u64, verdict: Verdict, others: List<Votes> }
   where others.is_empty() or verdict.agreeing < verdict.seen
@@ -78,46 +75,11 @@ pub inline fn FlatTable.may_have(self, hash: u64) -> Bool {
   (@buckets[bucket_index(hash, @buckets.size - 1)].filter & bits) == bits
 }
 
-// `hash` is the one that the context was added with. The context that comes back is the table's
-// own, so it can outlive the one that was asked for.
-pub fn FlatTable.get(self, context: Context, hash: u64) -> (Context, Verdict)? {
+// `hash` is the one that the context was added with. The entry that comes back is the table's own,
+// so it can outlive the context that was asked for.
+pub fn FlatTable.get(self, context: Context, hash: u64) -> Entry? {
   from self
-  claim if result is some((stored, verdict)) {
-    stored == context and any item in @added { item.context == context and item.verdict == verdict }
-  }
-
-  claim if result is none {
-    every item in @added { item.context != context or item.hash != hash }
-  }
-
-  entry = try @find(context, hash)
-  (entry.context(), entry.verdict)
-}
-
-// The same as `get`, with the votes that the verdict went against.
-pub fn FlatTable.poll(self, context: Context, hash: u64) -> Poll? {
-  from self
-  claim if result is some(poll) {
-    poll.context == context and any item in @added {
-      item.context == context and item.verdict == poll.verdict and item.others == poll.others
-    }
-  }
-
-  claim if result is none {
-    every item in @added { item.context != context or item.hash != hash }
-  }
-
-  entry = try @find(context, hash)
-  others = read_votes(entry.others, proof_only(entry.item.others))
-  Poll { context: entry.context(), verdict: entry.verdict, others }
-}
-
-inline fn FlatTable.find(self, context: Context, hash: u64) -> PackedEntry? {
-  from self
-  claim if result is some(entry) {
-    @added.has(entry.item) and entry.item.context == context and entry.is_unpacked()
-  }
-
+  claim if result is some(entry) { @added.has(entry.item) and entry.item.context == context }
   claim if result is none {
     every item in @added { item.context != context or item.hash != hash }
   }
@@ -176,23 +138,18 @@ pub fn FlatTable.list(self) -> List<(Context, Verdict)> {
 
 pub fn FlatTable.byte_size(self) -> Int { @entries.size + @buckets.size * 8 }
 
-type PackedEntry {
+// An entry in the table's bytes. Its context and its other votes are only unpacked on request.
+pub type Entry {
   shape: Int,
   letters: [u8],
-  verdict: Verdict,
+  pub readonly verdict: Verdict,
   others: [u8],
-  item: ProofOnly<Item>,
+  pub readonly item: ProofOnly<Item>,
 }
+  claim @shape == shape_of(@item.context) and @letters == @item.context.letters.bytes
+  claim @verdict == @item.verdict and @others == packed_votes(@item.others)
 
-spec fn PackedEntry.is_unpacked(self) -> Bool {
-  @shape == shape_of(@item.context)
-    and @letters == @item.context.letters.bytes
-    and @verdict == @item.verdict
-    and @others == packed_votes(@item.others)
-}
-
-inline fn PackedEntry.context(self) -> Context {
-  proved require @is_unpacked()
+pub inline fn Entry.context(self) -> Context {
   claim result == @item.context
 
   Context {
@@ -201,6 +158,13 @@ inline fn PackedEntry.context(self) -> Context {
     starts_word: (@shape & 2) != 0,
     ends_word: (@shape & 1) != 0,
   }
+}
+
+// The votes that the verdict went against.
+pub fn Entry.other_votes(self) -> List<Votes> {
+  claim result == @item.others
+
+  read_votes(@others, proof_only(@item.others))
 }
 
 fn write_entry(edit out: List<u8>, context: Context, verdict: Verdict, others: [Votes]) {
@@ -253,9 +217,9 @@ fn read_votes(bytes: [u8], written: ProofOnly<List<Votes>>) -> List<Votes> {
 }
 
 // `item` is what was written at `at`. It's read back, and the read stops where the write did.
-inline fn read_entry(bytes: [u8], edit at: Int, item: ProofOnly<Item>) -> PackedEntry {
+inline fn read_entry(bytes: [u8], edit at: Int, item: ProofOnly<Item>) -> Entry {
   proved require lies_at(bytes, item.bytes(), at)
-  claim result.item == item and result.is_unpacked()
+  claim result.item == item
   claim at == old at + item.bytes().size
 
   shape = Int(read_number(bytes, edit at, proof_only(shape_of(item.context))))
@@ -274,7 +238,7 @@ inline fn read_entry(bytes: [u8], edit at: Int, item: ProofOnly<Item>) -> Packed
 
   others = bytes[at..at + others_size]
   at += others_size
-  PackedEntry { shape, letters, verdict, others, item }
+  Entry { shape, letters, verdict, others, item }
 }
 
 // A bucket's start is a u32, so that's all the bytes of entries that a table can have.

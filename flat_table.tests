@@ -17,6 +17,13 @@ fn bare(letters: Str) -> Context {
 
 const once = Verdict { sound: 0, agreeing: 1, seen: 1 }
 
+fn FlatTable.unpacked(self, context: Context, hash: u64) -> (Context, Verdict, List<Votes>)? {
+  from self
+
+  entry = try @get(context, hash)
+  (entry.context(), entry.verdict, entry.other_votes())
+}
+
 test "it holds what a Map does, even if every hash is the same" (
   items: List<(Key, u32, u32, u32)>,
   others: List<Key>,
@@ -37,7 +44,8 @@ test "it holds what a Map does, even if every hash is the same" (
   for key in items.map(item => item.0) + others {
     context = key.context()
     hash = if is_colliding { 7 } else { context.hash_code() }
-    expect flat.get(context, hash) == model.get("{context}").map(verdict => (context, verdict))
+    expect flat.unpacked(context, hash)
+      == model.get("{context}").map(verdict => (context, verdict, List<Votes>()))
     expect flat.may_have(hash) or not model.has("{context}")
   }
 }
@@ -48,7 +56,7 @@ test "a long context's sizes take several bytes" {
   var builder = Builder()
   builder.add(context, 1, once)
   flat = builder.finish()
-  expect flat.get(context, 1) == (context, once) and flat.get(bare(letters), 1) is none
+  expect flat.unpacked(context, 1) == (context, once, []) and flat.get(bare(letters), 1) is none
   expect flat.list() == [(context, once)]
 }
 
@@ -79,9 +87,9 @@ test "other votes come back, and a lookup skips those of the entries before its 
   builder.add(bare("b"), 7, split, second)
   builder.add(bare("c"), 7, once)
   flat = builder.finish()
-  expect flat.poll(bare("a"), 7) == Poll { context: bare("a"), verdict: split, others: first }
-  expect flat.poll(bare("b"), 7) == Poll { context: bare("b"), verdict: split, others: second }
-  expect flat.poll(bare("c"), 7) == Poll { context: bare("c"), verdict: once, others: [] }
-  expect flat.poll(bare("d"), 7) is none
+  expect flat.unpacked(bare("a"), 7) == (bare("a"), split, first)
+  expect flat.unpacked(bare("b"), 7) == (bare("b"), split, second)
+  expect flat.unpacked(bare("c"), 7) == (bare("c"), once, [])
+  expect flat.unpacked(bare("d"), 7) is none
   expect flat.list() == [(bare("a"), split), (bare("b"), split), (bare("c"), once)]
 }

@@ -19,7 +19,7 @@ import ./alike { Effect, Runs, audible, effect_of, sound_alike }
 import ./capitonyms { Capitonym, is_kept, verdicts_in }
 import ./contexts { Spelling, hash_of }
 import ./corpus { Corpus, is_first_misaligned, symbols_in }
-import ./flat_table { FlatTable, Item, Poll, Verdict, max_entry_bytes, packed_size }
+import ./flat_table { Entry, FlatTable, Item, Verdict, max_entry_bytes, packed_size }
 import ./footprint { record_bytes, text_bytes }
 import ./model {
   Place, Sample, are_distinct, count_alike, examples_of, heard_in, letter_count, overrules,
@@ -206,7 +206,9 @@ inline fn Pronouncer.decide(self, spelling: Spelling, focus: Size) -> Evidence? 
     if not @entries.may_have(hash) { continue }
     context = spelling.context(focus, width)
     proof is_stored_as(self, context)
-    if @entries.get(context, hash) is some((stored, verdict)) { return @evidence(stored, verdict) }
+    if @entries.get(context, hash) is some(entry) {
+      return @evidence(entry.context(), entry.verdict)
+    }
   }
 
   none

@@ -172,12 +172,13 @@ fn Pronouncer.heard_at(self, spelling: Spelling, focus: Size) -> Map<u32, Eviden
     hash = spelling.hash_code(focus, width)
     if not @entries.may_have(hash) { continue }
     context = spelling.context(focus, width)
-    poll = @entries.poll(context, hash) else continue
-    proof poll_is_true(self, context, poll)
-    keep_greater(edit heard, poll.verdict.sound, @evidence(poll.context, poll.verdict))
-    for votes in poll.others {
-      verdict = Verdict { sound: votes.sound, agreeing: votes.count, seen: poll.verdict.seen }
-      keep_greater(edit heard, votes.sound, @evidence(poll.context, verdict))
+    entry = @entries.get(context, hash) else continue
+    proof entry_is_true(self, entry.item)
+    stored = entry.context()
+    keep_greater(edit heard, entry.verdict.sound, @evidence(stored, entry.verdict))
+    for votes in entry.other_votes() {
+      verdict = Verdict { sound: votes.sound, agreeing: votes.count, seen: entry.verdict.seen }
+      keep_greater(edit heard, votes.sound, @evidence(stored, verdict))
     }
   }
 

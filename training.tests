@@ -62,8 +62,9 @@ test "training fails if the entries don't fit" {
 test "an entry keeps the votes for its other sounds" {
   corpus = corpus_of(["a Z", "a A", "a A", "a E"])
   letter = Context { letters: "a", letter_at: 0, starts_word: false, ends_word: false }
-  poll = try learn(corpus).entries.poll(letter, letter.hash_code())
-  expect poll.others.map(it => "{corpus.sounds[it.sound]}:{it.count}") == ["Z:1", "E:1"]
+  learned = learn(corpus)
+  entry = try learned.entries.get(letter, letter.hash_code())
+  expect entry.other_votes().map(it => "{corpus.sounds[it.sound]}:{it.count}") == ["Z:1", "E:1"]
 }
 
 // The one entry takes six bytes, and three more for its other sound.

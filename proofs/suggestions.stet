@@ -47,24 +47,22 @@ proof fn effects_tell_apart(guesses: [Guess], best: [LetterSound]) {
   }
 }
 
-proof fn poll_is_true(voice: Pronouncer, context: Context, poll: Poll) {
-  spec heard = heard_in(voice.samples, context.place())
+proof fn entry_is_true(voice: Pronouncer, item: Item) {
+  spec heard = heard_in(voice.samples, item.context.place())
   spec names = voice.sound_names
 
-  require any item in voice.entries.added {
-    item.context == context and item.verdict == poll.verdict and item.others == poll.others
-  }
+  require voice.entries.added.has(item)
 
-  claim overrules(voice.samples, context.place()) and poll.verdict.seen == heard.size
-  claim poll.verdict.sound < names.size and poll.verdict.agreeing > 0
-  claim poll.verdict.agreeing == heard.count_of(names[poll.verdict.sound])
-  claim every it in poll.others {
+  claim overrules(voice.samples, item.context.place()) and item.verdict.seen == heard.size
+  claim item.verdict.sound < names.size and item.verdict.agreeing > 0
+  claim item.verdict.agreeing == heard.count_of(names[item.verdict.sound])
+  claim every it in item.others {
     it.sound < names.size
       and 0 < it.count <= heard.size
       and it.count == heard.count_of(names[it.sound])
   }
 
-  model.overruling_was_voted(voice.samples, context.place(), "")
+  model.overruling_was_voted(voice.samples, item.context.place(), "")
 }
 
 spec fn are_taught_as(all: [Suggestion], ways: [Example], said: [Example]) -> Bool {
