@@ -77,7 +77,7 @@ pub inline fn FlatTable.may_have(self, hash: u64) -> Bool {
 
 // `hash` is the one that the context was added with. The entry that comes back is the table's own,
 // so it can outlive the context that was asked for.
-pub fn FlatTable.get(self, context: Context, hash: u64) -> Entry? {
+pub inline fn FlatTable.get(self, context: Context, hash: u64) -> Entry? {
   from self
   claim if result is some(entry) { @added.has(entry.item) and entry.item.context == context }
   claim if result is none {

@@ -12,7 +12,7 @@ pub module
 
 must only panic explicitly
 
-part own_entries, suggestions
+part lookup, own_entries, suggestions
 part specs/pronouncer, specs/suggestions, proofs/pronouncer, proofs/suggestions
 
 import ./alike { Effect, Runs, audible, effect_of, sound_alike }
@@ -92,32 +92,6 @@ pub fn Pronouncer.train(examples: [Example]) -> Pronouncer fails TrainingError {
   train_within(examples, max_entry_bytes)
 }
 
-// The entries and the words' ways share one limit.
-fn train_within(examples: [Example], byte_limit: u32) -> Pronouncer fails TrainingError {
-  claim if fails :too_large {
-    symbols_in(examples) >= 1 << 32 or is_too_large(examples, byte_limit)
-  }
-
-  claim if succeeds { not is_too_large(examples, byte_limit) }
-
-  corpus = Corpus(examples)
-  proof corpus_has_sounds(corpus, examples)
-  repeated = ways.repeated_words(examples)
-  taught_ways = ways.learn(repeated, corpus.sounds, byte_limit, proof_only(examples))
-  learned = training.learn(corpus, byte_limit - u32(taught_ways.byte_size()))
-  spec all_ways = Listings { items: taught_ways.added, sounds: corpus.sounds }
-  proof is_within(examples, all_ways, learned.entries.added, byte_limit)
-  Pronouncer {
-    entries: learned.entries,
-    widest: learned.widest,
-    ways: taught_ways,
-    capitonyms: capitonyms.learn(repeated, corpus.sounds, proof_only(examples)),
-    sound_names: corpus.sounds,
-    samples: proof_only(corpus.samples()),
-    examples: proof_only(examples),
-  }
-}
-
 // Returns a reading for each letter of the word, in order.
 pub fn Pronouncer.pronounce(self, word: Str) -> List<Reading> {
   claim never panics
@@ -180,51 +154,6 @@ pub fn Pronouncer.sounds(self, word: Str) -> List<Str> fails UnfamiliarLetter {
   })
 }
 
-// Finds the widest stored context of a letter. Pruning leaves gaps among the widths, so a miss says
-// nothing about the others. Each letter that was seen is stored by itself, at width 1.
-inline fn Pronouncer.decide(self, spelling: Spelling, focus: Size) -> Evidence? {
-  spec place = place_in(spelling.word, focus - 1)
-
-  from self
-  proved require 1 <= focus <= letter_count(spelling.word)
-  claim if result is some(evidence) {
-    evidence.decides(@samples, place)
-  } else {
-    place.is_quiet_above(@samples, 0)
-  }
-
-  prove every width in @widest + 1..place.width() + 1 {
-    not overrules(@samples, place.narrowed(width))
-  } by {
-    is_stored(self, place.narrowed(width))
-  }
-
-  for width in reverse 1..min(@widest, spelling.symbol_count()) + 1 {
-    invariant place.is_quiet_above(@samples, width - 1)
-
-    hash = spelling.hash_code(focus, width)
-    if not @entries.may_have(hash) { continue }
-    context = spelling.context(focus, width)
-    proof is_stored_as(self, context)
-    if @entries.get(context, hash) is some(entry) {
-      return @evidence(entry.context(), entry.verdict)
-    }
-  }
-
-  none
-}
-
-fn Pronouncer.evidence(self, context: Context, verdict: Verdict) -> Evidence {
-  proved require verdict.sound < @sound_names.size
-
-  Evidence {
-    sound: @sound_names[verdict.sound],
-    context,
-    agreeing: verdict.agreeing,
-    seen: verdict.seen,
-  }
-}
-
 // Lists all that's stored, in no particular order.
 pub fn Pronouncer.stored(self) -> List<Evidence> {
   claim never panics
@@ -255,30 +184,6 @@ pub fn Pronouncer.stored(self) -> List<Evidence> {
   @shared_entries() + @all_own_entries()
 }
 
-// The entries that match any spelling.
-fn Pronouncer.shared_entries(self) -> List<Evidence> {
-  claim result.size == @entries.size
-  claim every j in 0..result.size {
-    every i in 0..j { result[i].context != result[j].context }
-  }
-
-  claim every it in result { it.is_true_of(@samples) }
-  claim every context: Place {
-    if overrules(@samples, context) {
-      any it in result { it.context.place() == context }
-    }
-  }
-
-  spec listed = @entries.listed()
-  prove every context: Place {
-    if overrules(@samples, context) {
-      any it in listed { it.context.place() == context }
-    }
-  }
-
-  @entries.list().map(((context, verdict)) => @evidence(context, verdict))
-}
-
 // Says how many entries `stored` lists.
 pub fn Pronouncer.entry_count(self) -> Size {
   Size.of(@entries.size + capitonyms.entry_count(@capitonyms))
@@ -291,4 +196,30 @@ pub fn Pronouncer.byte_size(self) -> Int {
   var total = record_bytes + @sound_names.sum(name => text_bytes(name))
   total += @entries.byte_size() + @ways.byte_size() + capitonyms.byte_size(@capitonyms)
   Int.of(total) else panic("all of these bytes are in memory")
+}
+
+// The entries and the words' ways share one limit.
+fn train_within(examples: [Example], byte_limit: u32) -> Pronouncer fails TrainingError {
+  claim if fails :too_large {
+    symbols_in(examples) >= 1 << 32 or is_too_large(examples, byte_limit)
+  }
+
+  claim if succeeds { not is_too_large(examples, byte_limit) }
+
+  corpus = Corpus(examples)
+  proof corpus_has_sounds(corpus, examples)
+  repeated = ways.repeated_words(examples)
+  taught_ways = ways.learn(repeated, corpus.sounds, byte_limit, proof_only(examples))
+  learned = training.learn(corpus, byte_limit - u32(taught_ways.byte_size()))
+  spec all_ways = Listings { items: taught_ways.added, sounds: corpus.sounds }
+  proof is_within(examples, all_ways, learned.entries.added, byte_limit)
+  Pronouncer {
+    entries: learned.entries,
+    widest: learned.widest,
+    ways: taught_ways,
+    capitonyms: capitonyms.learn(repeated, corpus.sounds, proof_only(examples)),
+    sound_names: corpus.sounds,
+    samples: proof_only(corpus.samples()),
+    examples: proof_only(examples),
+  }
 }

@@ -165,20 +165,18 @@ fn Pronouncer.heard_at(self, spelling: Spelling, focus: Size) -> Map<u32, Eviden
   proved require 1 <= focus <= letter_count(spelling.word)
   claim every _, it in result { it.is_heard_at(@samples, place) }
 
-  var heard = Map<u32, Evidence>()
-  for width in reverse 1..min(@widest, spelling.symbol_count()) + 1 {
+  var heard = Map<u32, Evidence>(), max_width = @widest
+  while @widest_match(spelling, focus, max_width) is some(Match { entry, width }) {
     invariant every _, it in heard { it.is_heard_at(@samples, place) }
+    decreases max_width
 
-    hash = spelling.hash_code(focus, width)
-    if not @entries.may_have(hash) { continue }
-    context = spelling.context(focus, width)
-    entry = @entries.get(context, hash) else continue
+    max_width = width - 1
     proof entry_is_true(self, entry.item)
-    stored = entry.context()
-    keep_greater(edit heard, entry.verdict.sound, @evidence(stored, entry.verdict))
+    context = entry.context()
+    keep_greater(edit heard, entry.verdict.sound, @evidence(context, entry.verdict))
     for votes in entry.other_votes() {
       verdict = Verdict { sound: votes.sound, agreeing: votes.count, seen: entry.verdict.seen }
-      keep_greater(edit heard, votes.sound, @evidence(stored, verdict))
+      keep_greater(edit heard, votes.sound, @evidence(context, verdict))
     }
   }
 
