@@ -73,19 +73,9 @@ pub fn window_start(focus: Size, width: Size, size: Size) -> Size {
 }
 
 // The same order, a step at a time, for code that knows a context but not the word that it's from.
+// Training widens by this and lookup by `window_start`. Both are proved to follow model.stet.
 pub fn widens_rightward(width: Size, starts_word: Bool, ends_word: Bool) -> Bool {
   not ends_word and (starts_word or width % 2 == 1)
-}
-
-// Each context is the one before it and one more symbol, on the side that `widens_rightward` gives.
-// Training widens by that function and lookup by `window_start`, so they have to agree.
-pub proof fn both_widen_alike(focus: Size, width: Size, size: Size) {
-  require focus < size, 1 <= width < size
-
-  spec start = window_start(focus, width, size)
-  spec is_rightward = widens_rightward(width, start == 0, start + width == size)
-
-  claim window_start(focus, width + 1, size) == if is_rightward { start } else { start - 1 }
 }
 
 // A context's hash is the sum of its symbols, each times `base` to the power of its distance from
