@@ -11,7 +11,8 @@ import ./model {
   capitonym_in, examples_of, first_spelled, is_capitonym, letter_count, main_example, small,
   votes_for,
 }
-import ./ways { are_repeated }
+import ./repeats { are_repeated, main_index }
+import ./ways
 
 // `word` is in small letters. There's a verdict for each letter whose sound isn't the main
 // example's, and it counts the examples of all the word's spellings.
@@ -110,7 +111,8 @@ pub fn learn(
       capitonym_in(examples, spelling) is none or _rest.has(small(spelling)) or found.has(spelling)
     }
 
-    main = main_of(said)
+    main = said[main_index(said.map(it => it.is_capitalized()))]
+    prove main == main_example(said)
     apart = set_apart(said, main)
     prove every spelling: Text {
       if capitonym_in(examples, spelling) is not none and small(spelling) == word {
@@ -145,14 +147,6 @@ pub fn learn(
 
   found.shrink_to_fit()
   found
-}
-
-// A word's first example that has no capital, or its first if they all have one.
-fn main_of(said: [read Example]) -> read Example {
-  proved require said.size > 0
-  claim result == main_example(said)
-
-  said.first_where(it => not it.is_capitalized()) else said[0]
 }
 
 // The first example of each spelling, if its sounds aren't the main one's.

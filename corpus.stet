@@ -40,7 +40,7 @@ pub data Occurrence { at: u32, sound: u32, sample: ProofOnly<Sample> }
 
 // `symbols` has the words in order and in small letters, with an edge before the first and after
 // each. `text` is the same in the model's symbols. `in_capitalized` says, for each symbol, whether
-// its example had a capital anywhere.
+// its example had a capital anywhere, which is what `repeats.main_index` goes by.
 pub type Corpus {
   pub readonly symbols: List<u32>,
   pub readonly in_capitalized: List<Bool>,

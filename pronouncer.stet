@@ -26,6 +26,7 @@ import ./model {
   place_in, samples_of, unpruned, ways_in, capitonym_in, own_sound, small, spoken, votes_for,
   example_for, sounds_in, ways_for,
 }
+import ./repeats
 import ./training { is_table_for, outgrows, places_of }
 import ./way_table { Way, WayTable, size_of }
 import ./ways { Listings, are_numbers_of, are_ways }
@@ -208,7 +209,7 @@ fn train_within(examples: [Example], byte_limit: u32) -> Pronouncer fails Traini
 
   corpus = Corpus(examples)
   proof corpus_has_sounds(corpus, examples)
-  repeated = ways.repeated_words(examples)
+  repeated = repeats.find(examples)
   taught_ways = ways.learn(repeated, corpus.sounds, byte_limit, proof_only(examples))
   learned = training.learn(corpus, byte_limit - u32(taught_ways.byte_size()))
   spec all_ways = Listings { items: taught_ways.added, sounds: corpus.sounds }

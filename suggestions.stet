@@ -52,7 +52,9 @@ fn Pronouncer.ways_of(self, word: Str) -> List<Suggestion> {
   if all.is_empty() { return all }
   prove are_taught_as(all, ways_in(said), said)
 
-  // If no spelling differs from its main example, each gets the way that was listed first.
+  // This shortcut is only for speed. If no spelling differs from its main example, each gets the
+  // way that was listed first, so the word needn't be pronounced, which is slow for a very long
+  // one.
   if @capitonyms.is_empty() {
     proof first_way_leads(all, @examples, word)
     return all

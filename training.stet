@@ -16,6 +16,7 @@ import ./model {
   Place, Sample, are_distinct, first_in_small, heard_in, letter_count, narrower_sound, overrules,
   unpruned, word_edge,
 }
+import ./repeats { main_index }
 import ./tally { Tally, name_of, names_of, winner }
 
 // The first split, of all the training letters by the letter itself.
@@ -156,7 +157,7 @@ inline fn hold_vote(corpus: Corpus, candidate: Candidate, edit votes: Tally) -> 
   // A whole word's members are its pronunciations, and the main one is kept so as not to mix them.
   sound = if candidate.is_whole_word() {
     proof main_member_decides(corpus, context)
-    (members.first_where(it => not corpus.in_capitalized[it.at]) else members[0]).sound
+    members[main_index(members.map(it => corpus.in_capitalized[it.at]))].sound
   } else {
     winner(votes, candidate.inherited, corpus.sounds, proof_only(cast))
   }

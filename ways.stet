@@ -3,14 +3,9 @@
 part specs/ways, proofs/ways
 
 import ./corpus { Example, TrainingError }
-import ./model { count_alike, examples_of, small, spoken, ways_in }
+import ./model { count_alike, examples_of, spoken, ways_in }
+import ./repeats { are_repeated }
 import ./way_table { Listing, Way, WayTable, are_sorted, size_of }
-
-// It has all the examples of each word that has more than one.
-pub spec fn are_repeated(repeated: Map<Text, List<read Example>>, examples: [Example]) -> Bool {
-  (every word, said in repeated { said == examples_of(examples, word) and said.size > 1 })
-    and every word: Text { examples_of(examples, word).size <= 1 or repeated.has(word) }
-}
 
 // The table takes at most `limit` bytes.
 pub fn learn(
@@ -74,32 +69,6 @@ pub fn numbered(sounds: [Text]) -> Map<Str, u32> {
   var ids = Map<Str, u32>()
   for id, sound in sounds { ids[sound] = u32(id) }
   ids
-}
-
-// The examples of each word that has more than one, by its small letters. Most have just one, and
-// never get a list.
-pub fn repeated_words(examples: [Example]) -> Map<Text, List<read Example>> {
-  claim are_repeated(result, examples)
-
-  words = examples.map(example => example.word.lower_ascii())
-  var firsts = Map<Str, Size>(), repeated = Map<Text, List<read Example>>()
-  firsts.reserve(examples.size)
-  for index, example in examples {
-    invariant every word: Text {
-      is_filed(examples, examples_of(examples[..index], word), firsts.get(word), repeated.get(word))
-    }
-
-    invariant every _, first in firsts { first < index }
-
-    prove words[index] == small(example.word)
-    proof one_more_example(examples, index)
-    first = firsts.get_or_insert(words[index], index)
-    if first != index {
-      repeated.get_or_insert(words[index], [examples[first]]).push(example)
-    }
-  }
-
-  repeated
 }
 
 // Examples that sound alike are one way, which is lined up as the first of them was.
