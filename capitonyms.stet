@@ -4,7 +4,7 @@
 // of its main example. But each spelling has to come back as it was first taught. If that differs
 // from the main example, the spelling is a capitonym, and is kept here.
 
-import ./corpus { Example }
+import ./corpus { Corpus, Example }
 import ./flat_table { Verdict }
 import ./footprint { block_bytes, handle_bytes, map_slot_bytes, text_bytes }
 import ./model {
@@ -12,7 +12,6 @@ import ./model {
   votes_for,
 }
 import ./repeats { are_repeated, main_index }
-import ./ways
 
 // `word` is in small letters. There's a verdict for each letter whose sound isn't the main
 // example's, and it counts the examples of all the word's spellings.
@@ -81,29 +80,22 @@ pub spec fn are_all(found: Map<Text, Capitonym>, examples: [Example], names: [Te
     }
 }
 
-// The examples are aligned, and `ids` has the number of each of their sounds.
-spec fn are_numbered(ids: Map<Str, u32>, names: [Text], examples: [Example]) -> Bool {
-  (every sound, id in ids { id < names.size and names[id] == sound }) and every it in examples {
-    letter_count(it.word) == it.sounds.size and every sound in it.sounds { ids.has(sound) }
-  }
+spec fn are_aligned(examples: [Example]) -> Bool {
+  every it in examples { letter_count(it.word) == it.sounds.size }
 }
 
 // `repeated` has the examples of each word that has more than one. The result is by spelling.
 pub fn learn(
   repeated: Map<Text, List<read Example>>,
-  sounds: [Text],
+  corpus: Corpus,
   examples: ProofOnly<List<Example>>,
 ) -> Map<Text, Capitonym> {
-  proved require are_repeated(repeated, examples)
-  proved require examples.size <= 0xffff_ffff and sounds.size <= 0xffff_ffff
-  proved require every example in examples {
-    letter_count(example.word) == example.sounds.size
-      and every sound in example.sounds { sounds.has(sound) }
-  }
+  spec sounds = corpus.sounds
 
+  proved require are_repeated(repeated, examples) and examples.size <= 0xffff_ffff
+  proved require are_aligned(examples) and corpus.has_sounds_of(examples)
   claim are_all(result, examples, sounds)
 
-  ids = ways.numbered(sounds)
   var found = Map<Text, Capitonym>()
   for word, said in repeated {
     invariant every spelling, it in found { is_kept(it, spelling, examples, sounds) }
@@ -129,7 +121,7 @@ pub fn learn(
 
     // Without these steps, the proof only passes by a long search.
     prove every it in said { examples.has(it) }
-    prove are_numbered(ids, sounds, said)
+    prove are_aligned(said) and corpus.has_sounds_of(said)
     spec before = found
     for done, example in apart {
       invariant every spelling, it in found { is_kept(it, spelling, examples, sounds) }
@@ -139,7 +131,7 @@ pub fn learn(
 
       invariant every i in 0..done { found.has(apart[i].word) }
 
-      kept = capitonym(word, example, main, said, votes, ids, proof_only(sounds))
+      kept = capitonym(word, example, main, said, votes, corpus)
       prove is_kept(kept, example.word, examples, sounds)
       found[example.word] = kept
     }
@@ -212,26 +204,25 @@ fn capitonym(
   main: Example,
   said: [read Example],
   votes: Map<(Size, Str), u32>,
-  ids: Map<Str, u32>,
-  names: ProofOnly<List<Text>>,
+  corpus: Corpus,
 ) -> Capitonym {
   proved require said.has(own) and main == main_example(said) and said.size <= 0xffff_ffff
   proved require every it in said { small(it.word) == word }
-  proved require are_votes(votes, said) and are_numbered(ids, names, said)
+  proved require are_votes(votes, said) and are_aligned(said) and corpus.has_sounds_of(said)
   claim never panics
-  claim result.is_for(own, said, names)
+  claim result.is_for(own, said, corpus.sounds)
 
   var verdicts = List<Verdict?>()
   verdicts.reserve_exact(own.sounds.size)
   for index, sound in own.sounds {
-    prove 0 < votes_for(said, index, sound) <= said.size and ids.has(sound)
+    prove 0 < votes_for(said, index, sound) <= said.size and corpus.sounds.has(sound)
     verdicts.push(
       if sound == main.sounds[index] {
         none
       } else {
         agreeing = votes.get((index, sound)) else never
         prove agreeing == votes_for(said, index, sound)
-        Verdict { sound: ids.get(sound) else never, agreeing, seen: u32(said.size) }
+        Verdict { sound: corpus.sound_id(sound), agreeing, seen: u32(said.size) }
       }
     )
   }

@@ -4,9 +4,9 @@ fn found_in(lines: [Str]) -> Map<Text, Capitonym> {
     Example { word: line[..2], sounds: line[3..].char_list().map(sound => "{sound}") }
   })
 
-  var repeated = Map<Text, List<read Example>>()
-  for example in examples { repeated.get_or_insert("us", []).push(example) }
-  learn(repeated, ["0", "1", "2"], proof_only(examples))
+  // The first example gives each digit its own number.
+  all = [Example { word: "abc", sounds: ["0", "1", "2"] }] + examples
+  learn(repeats.find(all), Corpus(all), proof_only(all))
 }
 
 test "a spelling keeps its sounds, with a verdict just where they differ from the main example" {

@@ -47,6 +47,7 @@ pub type Corpus {
   pub readonly occurrences: List<Occurrence>,
   pub readonly alphabet: List<Char>,
   pub readonly sounds: List<Text>,
+  sound_ids: Map<Text, u32>,
   pub readonly text: ProofOnly<List<Int>>,
 }
   claim @occurrences.size < @symbols.size <= max_symbols and @text.size == @symbols.size
@@ -58,6 +59,23 @@ pub type Corpus {
     @sounds.get(it.sound) == it.sample.sound and is_at(@text, it.sample.place, it.at)
   }
   claim every it in @occurrences { @in_capitalized.get(it.at) == it.sample.in_capitalized }
+  claim every sound in @sounds { @sound_ids.has(sound) }
+  claim every sound, id in @sound_ids { @sounds.get(id) == sound }
+
+// The number that stands for this sound in every table.
+pub fn Corpus.sound_id(self, sound: Str) -> u32 {
+  proved require @sounds.has(sound)
+  claim result < @sounds.size and @sounds[result] == sound
+
+  @sound_ids.get(sound) else never
+}
+
+// Each sound of these examples has a number.
+pub spec fn Corpus.has_sounds_of(self, examples: [Example]) -> Bool {
+  every example in examples {
+    every sound in example.sounds { @sounds.has(sound) }
+  }
+}
 
 pub spec fn meaning(symbol: u32, alphabet: [Char]) -> Int {
   require symbol <= alphabet.size
@@ -141,6 +159,7 @@ pub fn Corpus.new(examples: [Example], limit: u32 = max_symbols) -> Corpus fails
     occurrences: take layout.occurrences,
     alphabet: layout.letter_ids.keys(),
     sounds: layout.sound_ids.keys(),
+    sound_ids: take layout.sound_ids,
     text: layout.text,
   }
 }

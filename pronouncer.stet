@@ -210,7 +210,7 @@ fn train_within(examples: [Example], byte_limit: u32) -> Pronouncer fails Traini
   corpus = Corpus(examples)
   proof corpus_has_sounds(corpus, examples)
   repeated = repeats.find(examples)
-  taught_ways = ways.learn(repeated, corpus.sounds, byte_limit, proof_only(examples))
+  taught_ways = ways.learn(repeated, corpus, byte_limit, proof_only(examples))
   learned = training.learn(corpus, byte_limit - u32(taught_ways.byte_size()))
   spec all_ways = Listings { items: taught_ways.added, sounds: corpus.sounds }
   proof is_within(examples, all_ways, learned.entries.added, byte_limit)
@@ -218,7 +218,7 @@ fn train_within(examples: [Example], byte_limit: u32) -> Pronouncer fails Traini
     entries: learned.entries,
     widest: learned.widest,
     ways: taught_ways,
-    capitonyms: capitonyms.learn(repeated, corpus.sounds, proof_only(examples)),
+    capitonyms: capitonyms.learn(repeated, corpus, proof_only(examples)),
     sound_names: corpus.sounds,
     samples: proof_only(corpus.samples()),
     examples: proof_only(examples),

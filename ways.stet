@@ -2,7 +2,7 @@
 
 part specs/ways, proofs/ways
 
-import ./corpus { Example, TrainingError }
+import ./corpus { Corpus, Example, TrainingError }
 import ./model { count_alike, examples_of, spoken, ways_in }
 import ./repeats { are_repeated }
 import ./way_table { Listing, Way, WayTable, are_sorted, size_of }
@@ -10,16 +10,14 @@ import ./way_table { Listing, Way, WayTable, are_sorted, size_of }
 // The table takes at most `limit` bytes.
 pub fn learn(
   repeated: Map<Text, List<read Example>>,
-  sounds: [Text],
+  corpus: Corpus,
   limit: u32,
   examples: ProofOnly<List<Example>>,
 ) -> WayTable fails TrainingError {
-  proved require are_repeated(repeated, examples)
-  proved require examples.size <= 0xffff_ffff and sounds.size <= 0xffff_ffff
-  proved require every example in examples {
-    every sound in example.sounds { sounds.has(sound) }
-  }
+  spec sounds = corpus.sounds
 
+  proved require are_repeated(repeated, examples)
+  proved require examples.size <= 0xffff_ffff and corpus.has_sounds_of(examples)
   claim if succeeds { Listings { items: result.added, sounds }.are_all(examples) }
   claim if succeeds { size_of(result.added) <= limit }
   claim if fails {
@@ -30,7 +28,6 @@ pub fn learn(
     }
   }
 
-  ids = numbered(sounds)
   words = repeated.keys().sorted()
   prove every j in 0..words.size {
     every i in 0..j { words[i] < words[j] }
@@ -48,7 +45,7 @@ pub fn learn(
         or any it in kept.added { it.word == words[i] }
     }
 
-    ways = ways_among(repeated.get(word) else never, ids, proof_only(sounds))
+    ways = ways_among(repeated.get(word) else never, corpus)
     if ways.size > 1 {
       // If the word doesn't fit, these are the words that outgrow the limit.
       spec extended = Listings { items: kept.added + [Listing { word, ways }], sounds }
@@ -61,25 +58,10 @@ pub fn learn(
   kept
 }
 
-pub fn numbered(sounds: [Text]) -> Map<Str, u32> {
-  proved require sounds.size <= 0xffff_ffff
-  claim every sound in sounds { result.has(sound) }
-  claim every sound, id in result { id < sounds.size and sounds[id] == sound }
-
-  var ids = Map<Str, u32>()
-  for id, sound in sounds { ids[sound] = u32(id) }
-  ids
-}
-
 // Examples that sound alike are one way, which is lined up as the first of them was.
-fn ways_among(said: [read Example], ids: Map<Str, u32>, names: ProofOnly<List<Text>>) -> List<Way> {
-  proved require said.size <= 0xffff_ffff
-  proved require every sound, id in ids { id < names.size and names[id] == sound }
-  proved require every example in said {
-    every sound in example.sounds { ids.has(sound) }
-  }
-
-  claim are_ways(result, ways_in(said), said, names)
+fn ways_among(said: [read Example], corpus: Corpus) -> List<Way> {
+  proved require said.size <= 0xffff_ffff and corpus.has_sounds_of(said)
+  claim are_ways(result, ways_in(said), said, corpus.sounds)
 
   var ways = Map<List<Text>, Way>()
   for done, example in said {
@@ -87,12 +69,12 @@ fn ways_among(said: [read Example], ids: Map<Str, u32>, names: ProofOnly<List<Te
     invariant every i, entry in ways.entry_list() {
       first = ways_in(said[..done])[i]
       entry.key == spoken(first)
-        and are_numbers_of(entry.value.sounds, first.sounds, names)
+        and are_numbers_of(entry.value.sounds, first.sounds, corpus.sounds)
         and entry.value.count == count_alike(said[..done], first)
     }
 
     proof one_more_way(said, done)
-    sounds = example.sounds.map(sound => ids.get(sound) else never)
+    sounds = example.sounds.map(sound => corpus.sound_id(sound))
     heard = example.sounds.filter(sound => sound != "")
     prove heard == spoken(example)
     ways.get_or_insert(heard, Way { sounds, count: 0 }).count += 1

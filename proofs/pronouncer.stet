@@ -39,10 +39,7 @@ proof fn is_stored_as(voice: Pronouncer, context: Context) {
 proof fn corpus_has_sounds(corpus: Corpus, examples: [Example]) {
   require corpus.samples() == samples_of(examples),
     every example in examples { example.is_aligned() }
-  claim every example in examples {
-    every sound in example.sounds { corpus.sounds.has(sound) }
-  }
-
+  claim corpus.has_sounds_of(examples)
   claim every example in examples { letter_count(example.word) == example.sounds.size }
 
   model.sounds_are_sampled(examples)
