@@ -46,7 +46,7 @@ fn Candidate.is_whole_word(self) -> Bool { @starts_word and @ends_word }
 // How its members are split: by one more symbol, on the side that it widens to. The wider contexts
 // inherit `sound`.
 inline fn Candidate.widening(self, sound: u32) -> Split {
-  proved require @has_shape_of_place() and @window.size <= 0xffff_ffff
+  proved require @has_shape_of_place() and @window.size <= max_count
   claim result.distance == next_distance(@place) and result.before == next_focus(@place)
   claim result.inherited == sound
 

@@ -6,7 +6,8 @@
 
 import ./corpus { Corpus, Example }
 import ./flat_table { Verdict }
-import ./footprint { block_bytes, handle_bytes, map_slot_bytes, text_bytes }
+import ./footprint { block_bytes, handle_bytes, map_slot_bytes, text_bytes, verdict_bytes }
+import ./limits { max_count }
 import ./model {
   capitonym_in, examples_of, first_spelled, is_capitonym, letter_count, main_example, small,
   votes_for,
@@ -41,7 +42,7 @@ pub fn byte_size(found: Map<Text, Capitonym>) -> i128 {
 }
 
 fn Capitonym.byte_size(self) -> i128 {
-  text_bytes(@word) + handle_bytes + block_bytes(@verdicts.size * 16)
+  text_bytes(@word) + handle_bytes + block_bytes(@verdicts.size * verdict_bytes)
 }
 
 pub spec fn verdicts_in(found: [MapEntry<Text, Capitonym>]) -> Int {
@@ -92,7 +93,7 @@ pub fn learn(
 ) -> Map<Text, Capitonym> {
   spec sounds = corpus.sounds
 
-  proved require are_repeated(repeated, examples) and examples.size <= 0xffff_ffff
+  proved require are_repeated(repeated, examples) and examples.size <= max_count
   proved require are_aligned(examples) and corpus.has_sounds_of(examples)
   claim are_all(result, examples, sounds)
 
@@ -176,7 +177,7 @@ spec fn are_votes(votes: Map<(Size, Str), u32>, said: [Example]) -> Bool {
 
 // How many of the examples have each sound at each index.
 fn count_votes(said: [read Example]) -> Map<(Size, Str), u32> {
-  proved require said.size <= 0xffff_ffff
+  proved require said.size <= max_count
   claim are_votes(result, said)
 
   var votes = Map<(Size, Str), u32>()
@@ -206,7 +207,7 @@ fn capitonym(
   votes: Map<(Size, Str), u32>,
   corpus: Corpus,
 ) -> Capitonym {
-  proved require said.has(own) and main == main_example(said) and said.size <= 0xffff_ffff
+  proved require said.has(own) and main == main_example(said) and said.size <= max_count
   proved require every it in said { small(it.word) == word }
   proved require are_votes(votes, said) and are_aligned(said) and corpus.has_sounds_of(said)
   claim never panics

@@ -2,6 +2,7 @@
 
 part proofs/corpus
 
+import ./limits { max_symbols }
 import ./model {
   Place, Sample, are_distinct, has_capital, place_in, row_of, samples_in, samples_of, small,
   sounds_in, word_edge,
@@ -97,9 +98,6 @@ pub spec fn is_at(text: [Int], place: Place, at: Int) -> Bool {
 pub spec fn Corpus.samples(self) -> [Sample] { samples_at(@occurrences) }
 
 pub spec fn samples_at(occurrences: [Occurrence]) -> [Sample] { occurrences.map(it => it.sample) }
-
-// An occurrence's position is a u32, so that's all the symbols that a corpus can have.
-const max_symbols: u32 = 0xffff_ffff
 
 pub spec fn Example.is_aligned(self) -> Bool { @word.char_count() == @sounds.size }
 

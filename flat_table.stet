@@ -16,6 +16,8 @@ part proofs/flat_table
 
 import leb128
 import ./contexts { Context }
+import ./footprint { bucket_bytes }
+import ./limits { max_packed_bytes }
 import ./model
 import ./varints { lies_at, number, read_number }
 
@@ -136,7 +138,7 @@ pub fn FlatTable.list(self) -> List<(Context, Verdict)> {
   all
 }
 
-pub fn FlatTable.byte_size(self) -> Int { @entries.size + @buckets.size * 8 }
+pub fn FlatTable.byte_size(self) -> Int { @entries.size + @buckets.size * bucket_bytes }
 
 // An entry in the table's bytes. Its context and its other votes are only unpacked on request.
 pub type Entry {
@@ -241,9 +243,6 @@ inline fn read_entry(bytes: [u8], edit at: Int, item: ProofOnly<Item>) -> Entry 
   Entry { shape, letters, verdict, others, item }
 }
 
-// A bucket's start is a u32, so that's all the bytes of entries that a table can have.
-pub const max_entry_bytes: u32 = 0xffff_ffff
-
 pub data Full {}
 
 // Where an entry is in a builder's bytes.
@@ -261,7 +260,7 @@ pub type Builder {
 // The bytes that these entries take.
 pub spec fn packed_size(items: [Item]) -> Int { items.sum(item => item.bytes().size) }
 
-pub fn Builder.new(limit: u32 = max_entry_bytes) -> Builder {
+pub fn Builder.new(limit: u32 = max_packed_bytes) -> Builder {
   claim result.added.is_empty() and result.limit == limit
 
   Builder { limit }

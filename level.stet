@@ -3,6 +3,7 @@
 part proofs/level
 
 import ./corpus { Occurrence }
+import ./limits { max_count }
 import ./model { Place, Sample, are_distinct }
 import ./tally { Tally }
 
@@ -77,7 +78,7 @@ pub inline fn Level.add_split(
   split: Split,
   edit tally: Tally,
 ) {
-  proved require tally.is_clearable() and @occurrences.size + members.size <= 0xffff_ffff
+  proved require tally.is_clearable() and @occurrences.size + members.size <= max_count
   proved require every it in members {
     0 <= it.at + split.distance < symbols.size
       and symbols[it.at + split.distance] < tally.counts.size
@@ -118,7 +119,7 @@ inline fn Level.open_groups(
   spec first = old @groups.size
   spec counts = old tally.counts
 
-  proved require tally.has_counted(cast) and @occurrences.size + cast.size <= 0xffff_ffff
+  proved require tally.has_counted(cast) and @occurrences.size + cast.size <= max_count
   claim tally.is_clearable() and tally.keys == old tally.keys and tally.counts.size == counts.size
   claim @occurrences == old @occurrences
   claim @groups.size == first + tally.keys.size and @groups[..first] == old @groups
@@ -160,7 +161,7 @@ inline fn Level.fill_groups(
 
   proved require tally.is_clearable() and are_distinct(keys)
   proved require are_in_order(@groups, first, base, base + members.size)
-  proved require base + members.size <= 0xffff_ffff
+  proved require base + members.size <= max_count
   proved require every it in members {
     symbols.get(it.at + distance) is some(key) and keys.has(key)
   }

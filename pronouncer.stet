@@ -19,8 +19,9 @@ import ./alike { Effect, Runs, audible, effect_of, sound_alike }
 import ./capitonyms { Capitonym, is_kept, verdicts_in }
 import ./contexts { Spelling, hash_of }
 import ./corpus { Corpus, is_first_misaligned, symbols_in }
-import ./flat_table { Entry, FlatTable, Item, Verdict, max_entry_bytes, packed_size }
+import ./flat_table { Entry, FlatTable, Item, Verdict, packed_size }
 import ./footprint { record_bytes, text_bytes }
+import ./limits { max_packed_bytes }
 import ./model {
   Place, Sample, are_distinct, count_alike, examples_of, heard_in, letter_count, overrules,
   place_in, samples_of, unpruned, ways_in, capitonym_in, own_sound, small, spoken, votes_for,
@@ -90,7 +91,7 @@ pub fn Pronouncer.train(examples: [Example]) -> Pronouncer fails TrainingError {
   claim (fails :too_large)
     == (are_aligned and (symbols_in(examples) >= 1 << 32 or is_too_large(examples, (1 << 32) - 1)))
 
-  train_within(examples, max_entry_bytes)
+  train_within(examples, max_packed_bytes)
 }
 
 // Returns a reading for each letter of the word, in order.

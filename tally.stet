@@ -1,5 +1,6 @@
 // Counts sounds or symbols by their numbers, and finds the winner of a vote.
 
+import ./limits { max_count }
 import ./model { are_distinct, beats, favorite, vote }
 
 // Counts small numbers. It lists those that it met, so clearing it costs no more than counting did.
@@ -21,7 +22,7 @@ pub spec fn Tally.has_counted(self, added: [u32]) -> Bool {
 }
 
 pub inline fn Tally.add(edit self, key: u32, earlier: ProofOnly<List<u32>>) {
-  proved require @has_counted(earlier) and key < @counts.size and earlier.size < 0xffff_ffff
+  proved require @has_counted(earlier) and key < @counts.size and earlier.size < max_count
   claim @has_counted(earlier + [key]) and @counts.size == old @counts.size
 
   if @counts[key] == 0 { @keys.push(key) }

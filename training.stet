@@ -10,8 +10,9 @@ part candidate, specs/training, proofs/groups, proofs/training
 
 import ./contexts { Context, hash_of, widens_rightward }
 import ./corpus { Corpus, Occurrence, TrainingError, edge, is_at, meaning, samples_at }
-import ./flat_table { Builder, FlatTable, Item, Verdict, Votes, max_entry_bytes, packed_size }
+import ./flat_table { Builder, FlatTable, Item, Verdict, Votes, packed_size }
 import ./level { Group, Level, Split, are_in_order, having }
+import ./limits { max_count, max_packed_bytes }
 import ./model {
   Place, Sample, are_distinct, first_in_small, heard_in, letter_count, narrower_sound, overrules,
   unpruned, word_edge,
@@ -26,7 +27,7 @@ const by_letter = Split { distance: 0, before: 0, inherited: none }
 pub data Learned { entries: FlatTable, widest: Size }
 
 // It fails if the entries would take more than `byte_limit` bytes.
-pub fn learn(corpus: Corpus, byte_limit: u32 = max_entry_bytes) -> Learned fails TrainingError {
+pub fn learn(corpus: Corpus, byte_limit: u32 = max_packed_bytes) -> Learned fails TrainingError {
   spec samples = corpus.samples()
 
   claim if succeeds { is_table_for(result.entries.added, samples, corpus.sounds) }

@@ -8,6 +8,7 @@ part proofs/way_table
 
 import leb128
 import ./flat_table { Full }
+import ./footprint { span_bytes }
 import ./model
 import ./varints { lies_at, number, read_number }
 
@@ -26,7 +27,7 @@ pub type WayTable {
   pub readonly added: ProofOnly<List<Listing>> = proof_only([]),
 }
   claim @spans.size == @added.size and are_sorted(@added)
-  claim @bytes.size + @spans.size * 8 == size_of(@added)
+  claim @bytes.size + @spans.size * span_bytes == size_of(@added)
   claim every i, span in @spans { is_span_of(@bytes, span, @added[i]) }
 
 pub spec fn are_sorted(listings: [Listing]) -> Bool {
@@ -36,8 +37,12 @@ pub spec fn are_sorted(listings: [Listing]) -> Bool {
 }
 
 // The bytes that these words take.
-pub spec fn size_of(listings: [Listing]) -> Int {
-  listings.sum(it => 8 + it.word.size + packed_ways(it.ways).size)
+pub spec fn size_of(listings: [Listing]) -> Int { listings.sum(it => it.byte_count()) }
+
+spec fn Listing.byte_count(self) -> Int {
+  // A span is two u32s. This doesn't use `span_bytes`, so that it checks that number.
+  span = 2 * 4
+  span + @word.size + packed_ways(@ways).size
 }
 
 pub fn WayTable.new() -> WayTable {
@@ -55,7 +60,7 @@ pub fn WayTable.add(edit self, word: Str, ways: [Way], limit: u32) fails Full {
   claim @added == if succeeds { extended } else { old @added }
 
   packed = write_ways(ways)
-  if @byte_size() + 8 + word.size + packed.size > limit { fail Full {} }
+  if @byte_size() + span_bytes + word.size + packed.size > limit { fail Full {} }
 
   @spans.push(Span { start: u32(@bytes.size), end: u32(@bytes.size + word.size) })
   @bytes.extend(word)
@@ -85,7 +90,7 @@ pub fn WayTable.get(self, word: Str) -> List<Way> {
 pub fn WayTable.byte_size(self) -> Int {
   claim result == size_of(@added)
 
-  @bytes.size + @spans.size * 8
+  @bytes.size + @spans.size * span_bytes
 }
 
 fn write_ways(ways: [Way]) -> List<u8> {

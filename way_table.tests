@@ -1,6 +1,8 @@
+import ./limits { max_packed_bytes }
+
 test "it holds what a Map does" (words: Map<Text, List<Way>>, others: List<Text>) {
   var packed = WayTable()
-  for word in words.keys().sorted() { packed.add(word, try words.get(word), 0xffff_ffff) }
+  for word in words.keys().sorted() { packed.add(word, try words.get(word), max_packed_bytes) }
   for word in words.keys() + others + words.keys().map(word => "{word}s") {
     expect packed.get(word) == (words.get(word) else [])
   }

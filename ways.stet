@@ -3,6 +3,7 @@
 part specs/ways, proofs/ways
 
 import ./corpus { Corpus, Example, TrainingError }
+import ./limits { max_count }
 import ./model { count_alike, examples_of, spoken, ways_in }
 import ./repeats { are_repeated }
 import ./way_table { Listing, Way, WayTable, are_sorted, size_of }
@@ -17,7 +18,7 @@ pub fn learn(
   spec sounds = corpus.sounds
 
   proved require are_repeated(repeated, examples)
-  proved require examples.size <= 0xffff_ffff and corpus.has_sounds_of(examples)
+  proved require examples.size <= max_count and corpus.has_sounds_of(examples)
   claim if succeeds { Listings { items: result.added, sounds }.are_all(examples) }
   claim if succeeds { size_of(result.added) <= limit }
   claim if fails {
@@ -60,7 +61,7 @@ pub fn learn(
 
 // Examples that sound alike are one way, which is lined up as the first of them was.
 fn ways_among(said: [read Example], corpus: Corpus) -> List<Way> {
-  proved require said.size <= 0xffff_ffff and corpus.has_sounds_of(said)
+  proved require said.size <= max_count and corpus.has_sounds_of(said)
   claim are_ways(result, ways_in(said), said, corpus.sounds)
 
   var ways = Map<List<Text>, Way>()

@@ -29,10 +29,5 @@ pub proof fn some_words_take_less(chosen: [Listing], all: [Listing]) {
   require are_sorted(chosen), every it in chosen { all.has(it) }
   claim size_of(chosen) <= size_of(all)
 
-  model.part_sums_to_less(
-    chosen,
-    all,
-    it => it.word,
-    it => 8 + it.word.size + packed_ways(it.ways).size,
-  )
+  model.part_sums_to_less(chosen, all, it => it.word, it => it.byte_count())
 }
