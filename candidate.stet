@@ -33,8 +33,8 @@ inline fn Candidate.new(
   Candidate {
     window,
     before: group.before,
-    starts_word: window[0] == edge,
-    ends_word: window[width - 1] == edge,
+    starts_word: window[0] == edge_id,
+    ends_word: window[width - 1] == edge_id,
     members,
     inherited: group.inherited,
     place,
@@ -59,8 +59,8 @@ inline fn Candidate.widening(self, sound: u32) -> Split {
 
 // Sets `letters` to its letters, and returns the offset there of the one that it's a context of.
 fn Candidate.spell(self, alphabet: [Char], edit letters: Text) -> Size {
-  spec first = Int(@window[0] == edge)
-  spec end = @window.size - Int(@window[@window.size - 1] == edge)
+  spec first = Int(@window[0] == edge_id)
+  spec end = @window.size - Int(@window[@window.size - 1] == edge_id)
 
   proved require is_window(@window, alphabet, @place) and @before == @place.focus
   claim utf8_chars(letters) == @place.symbols[first..end]
@@ -79,7 +79,7 @@ fn Candidate.spell(self, alphabet: [Char], edit letters: Text) -> Size {
 
     spec was = letters.bytes
     if index == @before { letter_at = letters.size }
-    if symbol != edge { letters.push_char(alphabet[symbol - 1]) }
+    if symbol != edge_id { letters.push_char(alphabet[symbol - 1]) }
     prove index < @before or letters[..letter_at] == was[..letter_at]
   }
 

@@ -57,8 +57,8 @@ fn escaped(letters: Str) -> Text {
   text
 }
 
-// A letter's symbol is its code point. An edge's is the first number that isn't one.
-const edge: u32 = 0x11_0000
+// A letter is hashed by its code point, and a word edge by the first number past those.
+const edge_code_point: u32 = 0x11_0000
 
 fn symbol_of(letter: Char) -> u32 { u32(Int(letter)) }
 
@@ -116,7 +116,7 @@ internal fn Context.hash_code(self) -> u64 {
     power = power *% inverse_base
   }
 
-  if @starts_word { sum = term(edge, power *% inverse_base) }
+  if @starts_word { sum = term(edge_code_point, power *% inverse_base) }
   spec count = Int(@starts_word)
   prove sum == sum_of(symbols, count, focus) by { unfold sum_of(symbols, count, focus) 2 }
   for letter in @letters.chars {
@@ -132,7 +132,7 @@ internal fn Context.hash_code(self) -> u64 {
   }
 
   proof unfold sum_of(symbols, count + 1, focus)
-  if @ends_word { sum = sum +% term(edge, power) }
+  if @ends_word { sum = sum +% term(edge_code_point, power) }
   mix(sum)
 }
 
@@ -158,7 +158,7 @@ pub fn Spelling.new(word: Str) -> Spelling {
   marks.reserve_exact(word.size + 3)
   marks.push(Mark { offset: 0, sum: 0, inverse_power: 1 })
 
-  var offset = 0, sum = term(edge, 1), power = base, inverse_power = inverse_base
+  var offset = 0, sum = term(edge_code_point, 1), power = base, inverse_power = inverse_base
   for letter in word.chars {
     invariant marks.size >= 1 and is_offset(word, offset, marks.size - 1)
     invariant _rest == word[offset..]
@@ -182,7 +182,7 @@ pub fn Spelling.new(word: Str) -> Spelling {
 
   proof unfold sum_of(row, marks.size + 1, 0)
   marks.push(Mark { offset, sum, inverse_power })
-  marks.push(Mark { offset, sum: sum +% term(edge, power), inverse_power: 0 })
+  marks.push(Mark { offset, sum: sum +% term(edge_code_point, power), inverse_power: 0 })
   Spelling { word, marks }
 }
 

@@ -33,8 +33,8 @@ pub TrainingError is Shown {
   }
 }
 
-// Any other symbol is one more than its letter's index in the alphabet.
-pub const edge: u32 = 0
+// A word edge's number in the corpus. A letter's is one more than its index in the alphabet.
+pub const edge_id: u32 = 0
 
 // One letter of one example. It's at `symbols[at]`, and has the sound `sounds[sound]`.
 pub data Occurrence { at: u32, sound: u32, sample: ProofOnly<Sample> }
@@ -81,7 +81,7 @@ pub spec fn Corpus.has_sounds_of(self, examples: [Example]) -> Bool {
 pub spec fn meaning(symbol: u32, alphabet: [Char]) -> Int {
   require symbol <= alphabet.size
 
-  if symbol == edge { word_edge } else { Int(alphabet[symbol - 1]) }
+  if symbol == edge_id { word_edge } else { Int(alphabet[symbol - 1]) }
 }
 
 // The text has this letter at `at`, and the rest of its word around it.
@@ -164,7 +164,7 @@ pub fn Corpus.new(examples: [Example], limit: u32 = max_symbols) -> Corpus fails
 
 // A corpus that's being built.
 type Layout {
-  symbols: List<u32> = [edge],
+  symbols: List<u32> = [edge_id],
   in_capitalized: List<Bool> = [false],
   occurrences: List<Occurrence> = [],
   letter_ids: Map<Char, u32> = Map(),
@@ -211,7 +211,7 @@ inline fn Layout.add(edit self, example: Example) {
     index += 1
   }
 
-  @symbols.push(edge)
+  @symbols.push(edge_id)
   @text = proof_only(text)
 }
 

@@ -3,7 +3,7 @@ const ox = Example { word: "ox", sounds: ["AA", "K S"] }
 test "words are laid out between edges, with a number for each letter and sound" {
   corpus =
     Corpus([ox, Example { word: "", sounds: [] }, Example { word: "éo", sounds: ["", "AA"] }])
-  expect corpus.symbols == [edge, 1, 2, edge, edge, 3, 1, edge]
+  expect corpus.symbols == [edge_id, 1, 2, edge_id, edge_id, 3, 1, edge_id]
   expect corpus.alphabet == ['o', 'x', 'é']
   expect corpus.sounds == ["AA", "K S", ""]
   expect corpus.occurrences.map(each => (each.at, each.sound)) == [(1, 0), (2, 1), (5, 2), (6, 0)]

@@ -9,7 +9,7 @@
 part candidate, specs/training, proofs/groups, proofs/training
 
 import ./contexts { Context, hash_of, widens_rightward }
-import ./corpus { Corpus, Occurrence, TrainingError, edge, is_at, meaning, samples_at }
+import ./corpus { Corpus, Occurrence, TrainingError, edge_id, is_at, meaning, samples_at }
 import ./flat_table { Builder, FlatTable, Item, Verdict, Votes, packed_size }
 import ./level { Group, Level, Split, are_in_order, having }
 import ./limits { max_count, max_packed_bytes }

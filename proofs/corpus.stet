@@ -14,7 +14,7 @@ spec fn Layout.is_valid(self, text: [Int]) -> Bool {
     and (every i, entry in sounds { entry.value == i })
     and (every i, symbol in @symbols {
       symbol <= letters.size
-        and text[i] == if symbol == edge { word_edge } else { Int(letters[symbol - 1].key) }
+        and text[i] == if symbol == edge_id { word_edge } else { Int(letters[symbol - 1].key) }
     })
     and (every it in @occurrences {
       it.sound < sounds.size and sounds[it.sound].key == it.sample.sound

@@ -5,8 +5,8 @@ part of training
 // The window of the corpus spells this context, whose edges can only be at its ends.
 spec fn is_window(window: [u32], alphabet: [Char], context: Place) -> Bool {
   window.size == context.width()
-    and window[context.focus] != edge
-    and (every i in 1..window.size - 1 { window[i] != edge })
+    and window[context.focus] != edge_id
+    and (every i in 1..window.size - 1 { window[i] != edge_id })
     and every i, symbol in window {
       symbol <= alphabet.size and context.symbols[i] == meaning(symbol, alphabet)
     }
