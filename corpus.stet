@@ -64,7 +64,7 @@ pub type Corpus {
   claim every sound, id in @sound_ids { @sounds.get(id) == sound }
 
 // The number that stands for this sound in every table.
-pub fn Corpus.sound_id(self, sound: Str) -> u32 {
+pub inline fn Corpus.sound_id(self, sound: Str) -> u32 {
   proved require @sounds.has(sound)
   claim result < @sounds.size and @sounds[result] == sound
 
@@ -199,7 +199,10 @@ inline fn Layout.add(edit self, example: Example) {
     prove index < letters.size and text[@symbols.size] == Int(letter.lower_ascii())
     spec earlier = samples_at(@occurrences)
     proof one_more_sound(earlier, samples[index])
-    sound = @sound_ids.get_or_insert(example.sounds[index], u32(@sound_ids.size))
+
+    // Nearly every sound has been met before, and `get` finds those sooner than `get_or_insert`.
+    name = example.sounds[index]
+    sound = @sound_ids.get(name) else @sound_ids.get_or_insert(name, u32(@sound_ids.size))
     @occurrences.push(Occurrence {
       at: u32(@symbols.size),
       sound,

@@ -71,7 +71,7 @@ pub spec fn Level.has_split(
 }
 
 // Adds a group for each symbol that the split finds among the members, by a counting sort.
-pub inline fn Level.add_split(
+pub fn Level.add_split(
   edit self,
   symbols: [u32],
   members: [Occurrence],

@@ -73,7 +73,7 @@ type Trainer {
 }
 
 // It starts with a group for each letter.
-fn Trainer.new(corpus: Corpus, byte_limit: u32) -> Trainer {
+inline fn Trainer.new(corpus: Corpus, byte_limit: u32) -> Trainer {
   claim result.is_ready_for(corpus, 1) and result.builder.limit == byte_limit
 
   var trainer = Trainer {
