@@ -195,7 +195,7 @@ pub fn Spelling.symbol_count(self) -> Size {
 
 pub inline fn Spelling.context(self, focus: Size, width: Size) -> Context {
   from self
-  require 1 <= focus < @symbol_count() - 1, 1 <= width <= @symbol_count()
+  proved require 1 <= focus < @symbol_count() - 1, 1 <= width <= @symbol_count()
   claim result.place() == place_in(@word, focus - 1).narrowed(width)
 
   start = window_start(focus, width, @symbol_count())
@@ -226,7 +226,7 @@ pub inline fn Spelling.whole_word(self, focus: Size) -> Context {
 }
 
 pub inline fn Spelling.hash_code(self, focus: Size, width: Size) -> u64 {
-  require 1 <= focus < @symbol_count() - 1, 1 <= width <= @symbol_count()
+  proved require 1 <= focus < @symbol_count() - 1, 1 <= width <= @symbol_count()
   claim result == hash_of(place_in(@word, focus - 1).narrowed(width))
 
   start = window_start(focus, width, @symbol_count())

@@ -52,7 +52,7 @@ pub type FlatTable {
   }
 
 fn bucket_index(hash: u64, bucket_count: Size) -> Int {
-  require bucket_count > 0
+  proved require bucket_count > 0
   claim 0 <= result < bucket_count and result == bucket_of(hash, bucket_count)
 
   Int(hash.mul_high(u64(bucket_count)))

@@ -2,43 +2,27 @@
 
 part of pronouncer
 
-// A stored context of some letter.
-type Match { entry: Entry, width: Size }
+// A lookup starts at this width, and tries each narrower one. Pruning leaves gaps among the widths,
+// so a miss says nothing about the others.
+fn Pronouncer.widest_for(self, spelling: Spelling) -> Size { min(@widest, spelling.symbol_count()) }
 
-// Finds the letter's widest stored context that's no wider than `max_width`. Pruning leaves gaps
-// among the widths, so a miss says nothing about the others.
-inline fn Pronouncer.widest_match(
-  self,
-  spelling: Spelling,
-  focus: Size,
-  max_width: Size,
-) -> Match? {
+// The entry for the letter's context of this width, if that's stored.
+inline fn Pronouncer.entry_at(self, spelling: Spelling, focus: Size, width: Size) -> Entry? {
   spec place = place_in(spelling.word, focus - 1)
-  spec last = min(max_width, place.width())
 
   from self
-  proved require 1 <= focus <= letter_count(spelling.word)
-  claim if result is some(it) {
-    1 <= it.width <= last
-      and @entries.added.has(it.entry.item)
-      and it.entry.item.context.place() == place.narrowed(it.width)
+  proved require 1 <= focus <= letter_count(spelling.word) and 1 <= width <= place.width()
+  claim if result is some(entry) {
+    @entries.added.has(entry.item) and entry.item.context.place() == place.narrowed(width)
+  } else {
+    not overrules(@samples, place.narrowed(width))
   }
 
-  claim every wider in (result?.width else 0) + 1..last + 1 {
-    not overrules(@samples, place.narrowed(wider))
-  }
-
-  for width in reverse 1..min(max_width, spelling.symbol_count()) + 1 {
-    invariant every wider in width..last + 1 { not overrules(@samples, place.narrowed(wider)) }
-
-    hash = spelling.hash_code(focus, width)
-    if not @entries.may_have(hash) { continue }
-    context = spelling.context(focus, width)
-    proof is_stored_as(self, context)
-    if @entries.get(context, hash) is some(entry) { return Match { entry, width } }
-  }
-
-  none
+  hash = spelling.hash_code(focus, width)
+  if not @entries.may_have(hash) { return none }
+  context = spelling.context(focus, width)
+  proof is_stored_as(self, context)
+  @entries.get(context, hash)
 }
 
 // The widest stored context decides. Each letter that was seen is stored by itself, at width 1, so
@@ -60,8 +44,14 @@ inline fn Pronouncer.decide(self, spelling: Spelling, focus: Size) -> Evidence? 
     is_stored(self, place.narrowed(width))
   }
 
-  found = try @widest_match(spelling, focus, @widest)
-  @evidence(found.entry.context(), found.entry.verdict)
+  for width in reverse 1..@widest_for(spelling) + 1 {
+    invariant place.is_quiet_above(@samples, width - 1)
+
+    entry = @entry_at(spelling, focus, width) else continue
+    return @evidence(entry.context(), entry.verdict)
+  }
+
+  none
 }
 
 fn Pronouncer.evidence(self, context: Context, verdict: Verdict) -> Evidence {

@@ -167,12 +167,11 @@ fn Pronouncer.heard_at(self, spelling: Spelling, focus: Size) -> Map<u32, Eviden
   proved require 1 <= focus <= letter_count(spelling.word)
   claim every _, it in result { it.is_heard_at(@samples, place) }
 
-  var heard = Map<u32, Evidence>(), max_width = @widest
-  while @widest_match(spelling, focus, max_width) is some(Match { entry, width }) {
+  var heard = Map<u32, Evidence>()
+  for width in reverse 1..@widest_for(spelling) + 1 {
     invariant every _, it in heard { it.is_heard_at(@samples, place) }
-    decreases max_width
 
-    max_width = width - 1
+    entry = @entry_at(spelling, focus, width) else continue
     proof entry_is_true(self, entry.item)
     context = entry.context()
     keep_greater(edit heard, entry.verdict.sound, @evidence(context, entry.verdict))
