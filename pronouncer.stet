@@ -7,6 +7,8 @@
 //     voice.sounds("bat")      // ["B", "AE", "T"]
 //     voice.pronounce("bat")   // The same, with the evidence for each sound.
 //     voice.suggest("bat", 5)  // That, and up to four other ways to say it.
+//
+// The public calls are all here, apart from `suggest`, which is in suggestions.stet.
 
 pub module
 
