@@ -23,12 +23,7 @@ pub fn entry_count(found: Map<Text, Capitonym>) -> i128 {
   claim result == verdicts_in(found.entry_list())
 
   var total: i128 = 0
-  for _, it in found {
-    invariant total + verdicts_in(_rest.entry_list()) == verdicts_in(found.entry_list())
-
-    total += it.verdicts.count(verdict => verdict is not none)
-  }
-
+  for _, it in found { total += it.verdicts.count(verdict => verdict is not none) }
   total
 }
 

@@ -38,6 +38,7 @@ inline fn Pronouncer.decide(self, spelling: Spelling, focus: Size) -> Evidence? 
     place.is_quiet_above(@samples, 0)
   }
 
+  // The widths that aren't tried have no entries.
   prove every width in @widest + 1..place.width() + 1 {
     not overrules(@samples, place.narrowed(width))
   } by {

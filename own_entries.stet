@@ -50,6 +50,7 @@ fn Pronouncer.all_own_entries(self) -> List<Evidence> {
         and it.is_own(@examples, word, it.context.place().focus - 1)
     }
 
+    // No entry of an earlier capitonym is missing.
     invariant every word: Text {
       every index in 0..letter_count(word) {
         _rest.has(word)

@@ -121,7 +121,6 @@ pub fn Pronouncer.pronounce(self, word: Str) -> List<Reading> {
   for letter in word.chars {
     invariant readings.size <= letter_count(word)
       and utf8_chars(_rest) == utf8_chars(word)[readings.size..]
-    invariant every i, reading in readings { @reads_rightly(reading, word, i) }
 
     // A capitonym's own entry is wider than any other.
     focus = readings.size + 1

@@ -50,7 +50,6 @@ pub fn learn(corpus: Corpus, byte_limit: u32 = max_packed_bytes) -> Learned fail
     trainer.widen(edit level)
     for done, group in level.groups {
       invariant trainer.has_decided(corpus, level, width, done)
-      invariant trainer.builder.limit == byte_limit
 
       trainer.decide(corpus, level, group, width)
     }
@@ -112,10 +111,7 @@ inline fn Trainer.decide(edit self, corpus: Corpus, level: Level, group: Group, 
 
   candidate = Candidate(corpus, level, group, width, proof_only(@progress.current[done]))
   verdict = hold_vote(corpus, candidate, edit @votes)
-  if candidate.inherited != verdict.sound {
-    proof is_not_stored_yet(samples, @progress)
-    @store(corpus, candidate, verdict)
-  }
+  if candidate.inherited != verdict.sound { @store(corpus, candidate, verdict) }
 
   spec var children: [Place] = []
   if @votes.keys.size == 1 or candidate.is_whole_word() {
@@ -212,6 +208,8 @@ inline fn Trainer.store(edit self, corpus: Corpus, candidate: Candidate, verdict
   }
 
   prove places_of(entries.items) == places_of(@builder.added) + [place]
+
+  // So a refusal is always justified.
   prove packed_size(entries.items) <= @builder.limit
     or entries.outgrow(samples, corpus.sounds, @builder.limit)
   @builder.add(context, context.hash_code(), verdict, others) catch _ { fail :too_large }

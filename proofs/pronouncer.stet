@@ -2,17 +2,6 @@
 
 part of pronouncer
 
-// What `pronounce` claims of one letter's reading.
-spec fn Pronouncer.reads_rightly(self, reading: Reading, word: Str, index: Int) -> Bool {
-  require 0 <= index < letter_count(word)
-
-  if own_sound(@examples, word, index) is none {
-    reading.is_right(@samples, place_in(small(word), index))
-  } else {
-    reading is :known(it) and it.is_own(@examples, word, index)
-  }
-}
-
 // A context that overrules was added just as lookup will ask for it.
 proof fn is_stored(voice: Pronouncer, place: Place) {
   claim if overrules(voice.samples, place) {

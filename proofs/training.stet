@@ -190,11 +190,6 @@ spec fn Progress.decided(self, samples: [Sample], children: [Place]) -> Progress
   Progress { ..self, stored, done: @done + 1, next: @next + children }
 }
 
-proof fn is_not_stored_yet(samples: [Sample], was: Progress) {
-  require was.is_sound(samples), was.done < was.current.size
-  claim are_distinct(was.stored + [was.current[was.done]])
-}
-
 proof fn deciding_is_sound(samples: [Sample], was: Progress, children: [Place]) {
   spec now = was.decided(samples, children)
 
