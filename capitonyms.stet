@@ -19,7 +19,7 @@ import ./repeats { are_repeated, main_index }
 pub data Capitonym { word: Text, verdicts: List<Verdict?> }
 
 // Each verdict stands for one entry of the table.
-pub fn entry_count(found: Map<Text, Capitonym>) -> i128 {
+pub inline fn entry_count(found: Map<Text, Capitonym>) -> i128 {
   claim result == verdicts_in(found.entry_list())
 
   var total: i128 = 0
