@@ -3,10 +3,12 @@
 
 import pronouncer { Example, LetterSound }
 
-// A line has a word and then its sounds, as in "box B AA K+S".
+// A line has a word and then its sounds, as in "box B AA K+S". A blank one has the empty word,
+// which teaches nothing.
 pub fn example_from(line: Str) -> Example {
   parts = line.words().list()
-  Example { word: parts[0], sounds: parts[1..].map(it => it.replace("-", "").replace("+", " ")) }
+  word = parts.first() else return Example { word: "", sounds: [] }
+  Example { word, sounds: parts[1..].map(it => it.replace("-", "").replace("+", " ")) }
 }
 
 pub fn written(sounds: [LetterSound]) -> Text {
@@ -19,4 +21,5 @@ pub fn written(sounds: [LetterSound]) -> Text {
 }
 
 expect example_from("axe AE K+S -") == Example { word: "axe", sounds: ["AE", "K S", ""] }
+expect example_from("") == Example { word: "", sounds: [] }
 expect written([:known("K S"), :known(""), :unfamiliar('!')]) == "K+S - ?"
